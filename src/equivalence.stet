@@ -1,0 +1,48 @@
+// The table of sequences that count as the same spelling. It gives each word a *key*, which is the
+// simplest of its spellings, and a dictionary stores and looks up only keys.
+//
+// One pass of search and replace wouldn't do, because sequences overlap. If ൻ്റ is the same as ന്റ,
+// then so is ൻ്റ with its chillu spelled the old way. So the table adds rules until no overlap is
+// in conflict, which is known as Knuth-Bendix completion.
+import ./rewriting { Pair, Rule }
+
+// Sequences that are all the same spelling.
+pub type Group = List<List<Char>>
+
+pub type Table { pub readonly groups: List<Group>, rules: List<Rule> }
+
+// Some tables, such as aba = bab, need new rules forever.
+pub data Unsettled {}
+
+pub fn Table.of(groups: [Group]) -> Table fails Unsettled {
+  declared = declared_pairs(groups)
+  var rules = List<Rule>(), allowance = rule_allowance(declared)
+  loop {
+    pairs = unmet(rules, declared) + rewriting.conflicts(rules)
+    if pairs.is_empty() { return Table { groups, rules } }
+
+    for (a, b) in pairs {
+      reduced_a = rewriting.reduce(rules, a)
+      reduced_b = rewriting.reduce(rules, b)
+      if reduced_a == reduced_b { continue }
+
+      allowance -= reduced_a.size + reduced_b.size
+      if allowance < 0 { fail Unsettled {} }
+      rules.push(Rule.between(reduced_a, reduced_b))
+    }
+  }
+}
+
+pub fn Table.key(self, word: [Char]) -> List<Char> { rewriting.reduce(@rules, word) }
+
+fn declared_pairs(groups: [Group]) -> List<Pair> {
+  groups.flat_map(group => group.map(sequence => (group[0], sequence)))
+}
+
+fn unmet(rules: [Rule], pairs: [Pair]) -> List<Pair> {
+  pairs.filter(((a, b)) => rewriting.reduce(rules, a) != rewriting.reduce(rules, b))
+}
+
+// How many characters the rules may hold. There's no way to tell whether completion will ever end,
+// so it stops here, far beyond what a real table needs.
+fn rule_allowance(declared: [Pair]) -> Int { 2000 + 4 * declared.sum(((a, b)) => a.size + b.size) }

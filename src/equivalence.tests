@@ -1,0 +1,67 @@
+fn table_of(lines: [Str]) -> Table {
+  Table.of(lines.map(line => line.split('=').map(sequence => sequence.char_list())))
+}
+
+fn Table.is_same(self, a: Str, b: Str) -> Bool { @key(a.char_list()) == @key(b.char_list()) }
+
+test "an old chillu inside another declared sequence" {
+  same = table_of(["ൻ=ന്\u{200d}", "ന്റ=ൻ്റ"])
+  expect same.is_same("എന്റെ", each("എൻ്റെ", "എന്\u{200d}\u{0d4d}റെ"))
+  expect not same.is_same("അവൻ", "അവന്")
+}
+
+test "a character that counts for nothing, even inside a sequence" {
+  same = table_of(["\u{200c}=", "\u{d4b}=\u{d47}\u{d3e}"])
+  expect same.is_same("ക\u{d4b}ഴി", "\u{200c}ക\u{d47}\u{200c}\u{d3e}ഴി")
+}
+
+test "sequences that overlap" {
+  same = table_of(["ab=x", "bc=y"])
+  expect same.is_same("xc", "ay")
+  expect not same.is_same("xc", "xy")
+}
+
+test "lines that share a sequence are one group" {
+  expect table_of(["a=b", "c=b"]).is_same("a", "c")
+}
+
+test "a table that never settles is refused" { expect table_of(["aba=bab"]) fails Unsettled {} }
+
+table Letter | char: Char {
+  a          | 'a'
+  b          | 'b'
+  c          | 'c'
+}
+
+type Sequence = List<Letter> where it.size <= 3
+type Lines = List<(Sequence, Sequence)> where it.size <= 3
+
+fn chars(letters: [Letter]) -> List<Char> { letters.map(letter => letter.char) }
+
+test "declared sequences have one key, whatever is around them" (
+  lines: Lines,
+  before: List<Letter>,
+  after: List<Letter>,
+) {
+  set_time_limit(120s)
+  same = Table.of(lines.map(((a, b)) => [chars(a), chars(b)])) catch _ { return }
+  for (a, b) in lines {
+    expect same.key(chars(before + a + after)) == same.key(chars(before + b + after))
+  }
+}
+
+// With these lines, two words are the same just when writing out x and y makes them equal.
+test "nothing else has the same key" {
+  same = table_of(["ab=x", "ba=y"])
+  var words: List<Text> = [""]
+  for _ in 0..3 {
+    words = words.flat_map(word => ["", "a", "b", "x", "y"].map(next => word + next))
+  }
+
+  for a in words {
+    written_out = a.replace("x", "ab").replace("y", "ba")
+    for b in words {
+      expect same.is_same(a, b) == (written_out == b.replace("x", "ab").replace("y", "ba"))
+    }
+  }
+}
