@@ -1,3 +1,5 @@
+import ./samples { Letter, Letters, chars }
+
 fn table_of(lines: [Str]) -> Table {
   Table.of(lines.map(line => line.split('=').map(sequence => sequence.char_list())))
 }
@@ -27,16 +29,7 @@ test "lines that share a sequence are one group" {
 
 test "a table that never settles is refused" { expect table_of(["aba=bab"]) fails Unsettled {} }
 
-table Letter | char: Char {
-  a          | 'a'
-  b          | 'b'
-  c          | 'c'
-}
-
-type Sequence = List<Letter> where it.size <= 3
-type Lines = List<(Sequence, Sequence)> where it.size <= 3
-
-fn chars(letters: [Letter]) -> List<Char> { letters.map(letter => letter.char) }
+type Lines = List<(Letters, Letters)> where it.size <= 3
 
 test "declared sequences have one key, whatever is around them" (
   lines: Lines,
