@@ -9,7 +9,7 @@ import ./rewriting { Pair, Rule }
 // Sequences that are all the same spelling.
 pub type Group = List<List<Char>>
 
-pub type Table { pub readonly groups: List<Group>, rules: List<Rule> }
+pub type Table { pub readonly groups: List<Group>, rules: List<Rule>, swaps: List<Pair> }
 
 // Some tables, such as aba = bab, need new rules forever.
 pub data Unsettled {}
@@ -19,7 +19,9 @@ pub fn Table.of(groups: [Group]) -> Table fails Unsettled {
   var rules = List<Rule>(), allowance = rule_allowance(declared)
   loop {
     pairs = unmet(rules, declared) + rewriting.conflicts(rules)
-    if pairs.is_empty() { return Table { groups, rules } }
+    if pairs.is_empty() {
+      return Table { groups, rules, swaps: swaps_of(rules, groups) }
+    }
 
     for (a, b) in pairs {
       reduced_a = rewriting.reduce(rules, a)
@@ -34,6 +36,33 @@ pub fn Table.of(groups: [Group]) -> Table fails Unsettled {
 }
 
 pub fn Table.key(self, word: [Char]) -> List<Char> { rewriting.reduce(@rules, word) }
+
+// The word itself, and then each spelling of it that has one sequence swapped for another.
+pub fn Table.respellings(self, word: [Char]) -> List<List<Char>> {
+  var found: List<List<Char>> = [word]
+  for (from, to) in @swaps {
+    for at in 0..word.size {
+      if word[at..].strip_prefix(from) is some(rest) { found.push(word[..at] + to + rest) }
+    }
+  }
+
+  found
+}
+
+// Pairs up the sequences that have the same key, even if they were declared on different lines.
+fn swaps_of(rules: [Rule], groups: [Group]) -> List<Pair> {
+  var swaps = List<Pair>()
+  for key, declared in groups.flatten().group_by(sequence => rewriting.reduce(rules, sequence)) {
+    sequences = Set.of(declared + [key])
+    for from in sequences {
+      for to in sequences {
+        if from != to and not from.is_empty() { swaps.push((from, to)) }
+      }
+    }
+  }
+
+  swaps
+}
 
 fn declared_pairs(groups: [Group]) -> List<Pair> {
   groups.flat_map(group => group.map(sequence => (group[0], sequence)))

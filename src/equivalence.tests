@@ -27,6 +27,11 @@ test "lines that share a sequence are one group" {
   expect table_of(["a=b", "c=b"]).is_same("a", "c")
 }
 
+test "respellings swap one sequence at a time" {
+  found = table_of(["a=xy", "b=xy", "z="]).respellings("aza".char_list())
+  expect found.map(word => Text.from_chars(word)) == ["aza", "xyza", "azxy", "bza", "azb", "aa"]
+}
+
 test "a table that never settles is refused" { expect table_of(["aba=bab"]) fails Unsettled {} }
 
 type Lines = List<(Letters, Letters)> where it.size <= 3

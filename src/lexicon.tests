@@ -1,0 +1,33 @@
+const virama = "\u{d4d}"
+
+fn joined(stem: Str, drop: Str, link: Str, suffix: Str) -> Text? {
+  same = Table.of([["ൻ".char_list(), "ന്\u{200d}".char_list()], [['\u{200c}'], []]])
+  ending = Ending {
+    drop: drop.char_list(),
+    link: link.char_list(),
+    suffix: suffix.char_list(),
+    label: "",
+  }
+
+  ending.attach(stem.char_list(), same).map(word => Text.from_chars(word))
+}
+
+test "a joining change replaces, drops or adds letters" {
+  expect joined("കുട്ടി", "", "", "കൾ") == "കുട്ടികൾ"
+  expect joined("മരം", "ം", "ത്ത", "ിൽ") == "മരത്തിൽ"
+  expect joined("കണ്ണ്", virama, "", "ിൽ") == "കണ്ണിൽ"
+  expect joined("ആന", "", "യ", "\u{0d41}ടെ") == "ആനയുടെ"
+}
+
+test "an ending doesn't fit a stem that lacks what it drops" {
+  expect joined(each("ആന", "സംഖ്യ", ""), "ം", "ത്ത", "ിൽ") is none
+}
+
+test "the stem and the change may be spelled differently" {
+  stem = each("മകൻ", "മകന്\u{200d}", "മകൻ\u{200c}")
+  expect joined(stem, each("ൻ", "ന്\u{200d}"), "ന", "\u{0d4b}ട്") == "മകനോട്"
+}
+
+test "a change may drop part of a sequence" {
+  expect joined(each("മകൻ", "മകന്\u{200d}"), "{virama}\u{200d}", "", "\u{0d4b}ട്") == "മകനോട്"
+}
