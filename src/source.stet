@@ -1,0 +1,180 @@
+// Reads the text files that teachers write. README.md describes them.
+import unicode
+import ./equivalence { Group, Table }
+import ./lexicon { Class, Ending, Lexicon, Stem }
+import ./words
+
+// Far longer than any word. It bounds the depth of recursion when the graph is built.
+const max_word_chars = 1000
+
+pub data File { name: Text, bytes: List<u8> }
+
+pub data Place { file: Text, line: Int }
+
+pub data Mistake { place: Place, problem: Problem }
+
+pub type Problem =
+  | not_utf8
+  | bad_heading
+  | bad_group
+  | bad_ending
+  | bad_escape
+  | not_in_words(Char)
+  | too_long
+  | repeated_class(Text)
+  | unknown_class(Text)
+
+Mistake is Shown {
+  fn text(self) -> Text { "{@place.file}:{@place.line}: {@problem.message()}" }
+}
+
+fn Problem.message(self) -> Text {
+  match self {
+    :not_utf8 => "this line isn't UTF-8"
+    :bad_heading => "expected [words], [same], [class NAME] or [stems NAME]"
+    :bad_group => "expected two or more sequences with = between them, and - for nothing"
+    :bad_ending => "expected + ENDING or OLD > NEW + ENDING, with - for nothing"
+    :bad_escape => `expected {ZWJ}, {ZWNJ} or a code such as {0D4D}`
+    :not_in_words(char) => "'{char}' (U+{Int(char).hex(4).upper_ascii()}) can't be part of a word"
+    :too_long => "a word can't have more than {max_word_chars} characters"
+    :repeated_class(name) => "there is already a class {name}"
+    :unknown_class(name) => "there is no class {name}"
+  }
+}
+
+pub fn parse(files: [File]) -> Lexicon fails Mistake | equivalence.Unsettled {
+  var draft = Draft {}
+  for file in files {
+    draft.section = :words  // So a plain word list needs no heading.
+    var line_number = 0
+    for line in (file.bytes.strip_prefix("\u{feff}") else file.bytes).split('\n') {
+      line_number += 1
+      place = Place { file: file.name, line: line_number }
+      draft.add_line(line, place) catch problem { fail Mistake { place, problem } }
+    }
+  }
+
+  draft.finish()
+}
+
+type Section = words | same | class(name: Text) | stems(list: Size)
+
+// The stems under one heading. Their classes may not have been read yet.
+data StemList { heading: Place, classes: List<Text>, spellings: List<List<Char>> = [] }
+
+data Draft {
+  section: Section = :words,
+  groups: List<Group> = [],
+  classes: Map<Text, List<Ending>> = Map(),
+  stem_lists: List<StemList> = [],
+  words: List<List<Char>> = [],
+}
+
+fn Draft.add_line(edit self, line: [u8], place: Place) fails Problem {
+  (uncommented, _) = (line.utf8() else fail Problem.not_utf8).cut('#')
+  text = unicode.trim(uncommented)
+  if text.is_empty() { return }
+  if text.strip_prefix("[") is some(rest) {
+    return @begin_section(rest.strip_suffix("]") else fail Problem.bad_heading, place)
+  }
+
+  match @section {
+    :words => @words.append(unicode.words(text).map(parse_word))
+    :same => @groups.push(parse_group(text))
+    :class(name) => @classes[name].push(parse_ending(text))
+    :stems(list) => @stem_lists[list].spellings.append(unicode.words(text).map(parse_word))
+  }
+}
+
+fn Draft.begin_section(edit self, heading: Str, place: Place) fails Problem {
+  parts = unicode.words(heading)
+  match parts {
+    ["words"] => @section = :words
+    ["same"] => @section = :same
+    ["class", name] => {
+      if @classes.has(name) { fail Problem.repeated_class(name) }
+      @classes[name] = []
+      @section = :class(name)
+    }
+    ["stems", _, ..] => {
+      @section = :stems(@stem_lists.size)
+      @stem_lists.push(StemList { heading: place, classes: parts[1..].map(name => copy name) })
+    }
+    else => fail Problem.bad_heading
+  }
+}
+
+fn Draft.finish(take self) -> Lexicon {
+  var stems = List<Stem>()
+  for list in @stem_lists {
+    for name in list.classes {
+      class = @classes.position(name)
+        else fail Mistake { place: list.heading, problem: :unknown_class(name) }
+      for spelling in list.spellings { stems.push(Stem { spelling, class }) }
+    }
+  }
+
+  classes = @classes.map((name, endings) => Class { name, endings })
+  Lexicon { same: Table.of(@groups), classes, stems, words: @words }
+}
+
+// SEQUENCE = SEQUENCE ...
+fn parse_group(text: Str) -> Group fails Problem {
+  if not text.has('=') { fail Problem.bad_group }
+  text.split('=').map(part => parse_sequence(part) else fail Problem.bad_group)
+}
+
+// [OLD > NEW] + ENDING [: LABEL]
+fn parse_ending(text: Str) -> Ending fails Problem {
+  (rule, label) = text.cut(':')
+  (change, some(suffix)) = rule.cut('+') else fail Problem.bad_ending
+  (drop, some(link)) =
+    (if change.is_empty() { "- > -" } else { change }).cut('>') else fail Problem.bad_ending
+
+  Ending {
+    drop: parse_sequence(drop) else fail Problem.bad_ending,
+    link: parse_sequence(link) else fail Problem.bad_ending,
+    suffix: parse_sequence(suffix) else fail Problem.bad_ending,
+    label: unicode.trim(label else ""),
+  }
+}
+
+// A dash stands for no characters, so that a part that was left blank by mistake is noticed.
+fn parse_sequence(text: Str) -> List<Char>? fails Problem {
+  match unicode.trim(text) {
+    "" => none
+    "-" => List<Char>()
+    word => parse_word(word)
+  }
+}
+
+fn parse_word(text: Str) -> List<Char> fails Problem {
+  word = unescape(text) else fail Problem.bad_escape
+  if word.size > max_word_chars { fail Problem.too_long }
+  for char in word {
+    if not words.is_word_char(char) { fail Problem.not_in_words(char) }
+  }
+
+  word
+}
+
+// Characters that can't be seen may be written in braces, by name or by code.
+fn unescape(text: Str) -> List<Char>? {
+  parts = text.split('{').list()
+  var chars = parts[0].char_list()
+  for part in parts[1..] {
+    (name, rest) = part.cut('}')
+    chars.push(try named_char(name))
+    chars.append((try rest).char_list())
+  }
+
+  chars
+}
+
+fn named_char(name: Str) -> Char? {
+  match name {
+    "ZWJ" => words.zero_width_joiner
+    "ZWNJ" => words.zero_width_non_joiner
+    else => Char.of(try u32.of(try name.parse_digits(16)))
+  }
+}

@@ -1,0 +1,58 @@
+fn parsed(text: [u8]) -> Lexicon { parse([File { name: "in", bytes: text }]) }
+
+fn mistake(text: [u8]) -> (Int, Problem)? {
+  _ = parsed(text) catch Mistake(found) { return (found.place.line, found.problem) }
+  none
+}
+
+test "every kind of line" {
+  lexicon = parsed("""
+    ഒരു ഈ  # Words need no heading.
+    [stems two one]
+    s
+    [class one]
+    + -
+    [class two]
+    \{61} > b + c : a label
+    [same]
+    x = y\{ZWJ}z = \{0D4D}\{ZWNJ} = -
+    [words]
+    ആ
+    """)
+
+  expect lexicon.words == ["ഒരു".char_list(), ['ഈ'], ['ആ']]
+  expect lexicon.stems == [Stem { spelling: ['s'], class: 1 }, Stem { spelling: ['s'], class: 0 }]
+  expect lexicon.classes == [
+    Class { name: "one", endings: [Ending { drop: [], link: [], suffix: [], label: "" }] },
+    Class {
+      name: "two",
+      endings: [Ending { drop: ['a'], link: ['b'], suffix: ['c'], label: "a label" }],
+    },
+  ]
+  expect lexicon.same.groups.map(group => group.map(sequence => Text.from_chars(sequence)))
+    == [["x", "y\u{200d}z", "\u{d4d}\u{200c}", ""]]
+}
+
+test "a file from Notepad" { expect parsed("\u{feff}[words]\r\nആ\r\n").words == [['ആ']] }
+
+test "each file begins with words, and can use another's classes" {
+  lexicon = parse([
+    File { name: "a", bytes: "[stems n]\ns".bytes },
+    File { name: "b", bytes: "w\n[class n]".bytes },
+  ])
+  expect lexicon.stems == [Stem { spelling: ['s'], class: 0 }] and lexicon.words == [['w']]
+}
+
+test mistake {
+  each("[words", "[]", "[class]", "[class a b]", "[stems]", "[word]") => (1, :bad_heading)
+  "[same]\n" + each("a", "a =", "= a") => (2, :bad_group)
+  "[class n]\n" + each("a", "+", "a + b", "a > + b", "> a + b") => (2, :bad_ending)
+  each(`a{ZWJ`, `{zwj}`, `{}`, `{D800}`, `{FFFFFFFFF}`) => (1, :bad_escape)
+  "a-b"                                => (1, :not_in_words('-'))
+  "[same]\na = b c"                    => (2, :not_in_words(' '))
+  "a".repeat(1000)                     => none
+  "a".repeat(1001)                     => (1, :too_long)
+  "[class n]\n[class n]"               => (2, :repeated_class("n"))
+  "\n[stems n]\ns"                     => (2, :unknown_class("n"))
+  ['a', '\n', 0xff]                    => (2, :not_utf8)
+}
