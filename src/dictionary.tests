@@ -1,0 +1,51 @@
+import ./compile
+import ./source
+
+const school: [u8] = embed "../sample/school.txt"
+
+fn file_of(text: [u8]) -> List<u8> {
+  compile.to_file(source.parse([source.File { name: "in", bytes: text }]))
+}
+
+// The words of `candidates` that the source's dictionary accepts.
+fn accepted(text: [u8], candidates: Str) -> Text {
+  file = file_of(text)
+  dictionary = Dictionary.open(file)
+  candidates.words().filter(word => dictionary.accepts(word.char_list())).join(" ")
+}
+
+test "listed words, forms and their other spellings" {
+  good = "ഒരു മരം മരത്തിൽ മരത്തില്\u{200d} ഓടുന്നു അവന്റെ അവൻ്റെ അവന്\u{200d}റെ സൌമ്യ"
+  expect accepted(school, good) == good
+}
+
+test "no other class's ending, skipped joining change, bare stem or part of a word" {
+  expect accepted(school, "മരംകൾ കുട്ടിത്തിൽ ആനങ്ങൾ ഓടയുടെ ഓട്ുക ഓട് മര മരത്തി ഒരുകൾ") == ""
+}
+
+test "an empty dictionary" { expect accepted("", "a") == "" }
+
+test "stems that end alike keep to their own classes" {
+  text = "[class n]\n+ s\n[class v]\n+ ed\n[stems n]\ncat\n[stems v]\npat\n[stems n v]\nbat"
+  expect accepted(text, "cats cated pats pated bats bated") == "cats pated bats bated"
+}
+
+test "another stem adds no copy of its class's endings" {
+  with_stem = concat([school, "[stems am-noun]\nപഴം"])
+  expect file_of(with_stem).size - file_of(school).size < 10
+}
+
+test "a file with any byte changed, or cut short anywhere, is refused" {
+  file = file_of(school)
+  for at in 0..file.size {
+    var changed = copy file
+    changed[at] ^= 0x10
+    for damaged in [changed[..], file[..at]] {
+      if at < magic.size {
+        expect Dictionary.open(damaged) fails NotADictionary {}
+      } else {
+        expect Dictionary.open(damaged) fails Damaged {}
+      }
+    }
+  }
+}
