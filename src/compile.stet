@@ -35,7 +35,7 @@ fn stem_branch(edit graph: Graph, lexicon: Lexicon, stem: Stem) -> Branch {
     form = ending.attach(stem.spelling, lexicon.same) else continue
     key = lexicon.same.key(form)
     shared = key.common_prefix(stem_key).size
-    note = Note.form(stem.class, index, key.size - shared, stem_key[shared..])
+    note = Note.form(stem.class, index, key.size - shared, copy stem_key[shared..])
     branches.push(graph.entry(key, bytes.encode(note)))
   }
 

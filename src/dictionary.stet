@@ -30,6 +30,12 @@ pub type Dictionary { pub readonly same: Table, classes: List<Class>, graph: Pac
 
 pub data NotADictionary {}
 
+NotADictionary is Shown {
+  fn text(self) -> Text {
+    "the first file isn't a dictionary; make one with spellpack pack"
+  }
+}
+
 pub fn file_bytes(header: Header, graph: [u8]) -> List<u8> {
   var file = copy magic.bytes
   cursor.put_length_prefixed(edit file, bytes.encode(header))

@@ -14,6 +14,12 @@ pub type Table { pub readonly groups: List<Group>, rules: List<Rule>, swaps: Lis
 // Some tables, such as aba = bab, need new rules forever.
 pub data Unsettled {}
 
+Unsettled is Shown {
+  fn text(self) -> Text {
+    "the sequences under [same] overlap in too many ways to give each word one spelling"
+  }
+}
+
 pub fn Table.of(groups: [Group]) -> Table fails Unsettled {
   declared = declared_pairs(groups)
   var rules = List<Rule>(), allowance = rule_allowance(declared)

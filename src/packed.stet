@@ -15,6 +15,10 @@ pub data Packed { bytes: [u8], root: Size }
 // The bytes aren't a graph.
 pub data Damaged {}
 
+Damaged is Shown {
+  fn text(self) -> Text { "the dictionary is damaged; copy it or pack it again" }
+}
+
 // Returns the bytes of all that can be reached from `root`, and root's offset in them.
 pub fn pack(graph: Graph, root: Size) -> (List<u8>, Size) {
   is_used = used_nodes(graph, root)

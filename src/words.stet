@@ -11,3 +11,23 @@ pub fn is_word_char(char: Char) -> Bool {
     or unicode.category(char) is :nonspacing_mark | :spacing_mark | :enclosing_mark
     or [zero_width_joiner, zero_width_non_joiner, soft_hyphen].has(char)
 }
+
+// Calls `visit` with each word of a line and its column, which counts characters from 1.
+pub fn each_word<E>(line: Str, visit: fn([Char], Int) fails E) {
+  var word = List<Char>(), column = 1
+  for char in line.chars {
+    if is_word_char(char) {
+      word.push(char)
+    } else if not word.is_empty() {
+      visit(word, column - word.size)
+      word.clear()
+    }
+
+    column += 1
+  }
+
+  if not word.is_empty() { visit(word, column - word.size) }
+}
+
+// A stray joiner, as between the parts of an emoji, is nothing that a pupil could correct.
+pub fn is_invisible(word: [Char]) -> Bool { word.all(unicode.is_default_ignorable) }
