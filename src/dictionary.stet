@@ -5,7 +5,7 @@ import bytes { Bytes }
 import crc
 import cursor
 import ./equivalence { Group, Table }
-import ./lexicon { Class }
+import ./lexicon { Class, Ending }
 import ./packed { Damaged, Packed }
 
 const magic = "spellpack 1\n"
@@ -27,6 +27,11 @@ pub type Note =
 pub Note is Bytes { is_saved = true }
 
 pub type Dictionary { pub readonly same: Table, classes: List<Class>, graph: Packed }
+
+// A reason why a word is accepted. `spelling` is the word as the teacher's files give it.
+pub data Reading { spelling: List<Char>, origin: Origin }
+
+pub type Origin = listed | made(stem: List<Char>, class: Text, ending: Ending)
 
 pub data NotADictionary {}
 
@@ -63,6 +68,49 @@ pub fn Dictionary.open(file: [u8]) -> Dictionary fails NotADictionary | Damaged 
 
 pub fn Dictionary.accepts(self, word: [Char]) -> Bool fails Damaged {
   @notes(@same.key(word)).any(note => note is :listed(_) | :form(_, _, _, _))
+}
+
+// Every way in which the word is listed or made.
+pub fn Dictionary.readings(self, word: [Char]) -> List<Reading> fails Damaged {
+  key = @same.key(word)
+  var readings = List<Reading>()
+  for note in @notes(key) {
+    match note {
+      :listed(spelling) => readings.push(Reading { spelling: spelling else key, origin: :listed })
+      :form(class, ending, cut, rest) => {
+        shared = key.slice(0, key.size - cut) else fail Damaged {}
+        readings.append(@form_readings(key, shared + rest, class, ending))
+      }
+      :stem(_, _) => {}
+    }
+  }
+
+  readings
+}
+
+// Makes the form again, from each spelling that the teacher gave for its stem.
+fn Dictionary.form_readings(
+  self,
+  key: [Char],
+  stem_key: [Char],
+  class_index: Size,
+  ending_index: Size,
+) -> List<Reading> fails Damaged {
+  class = @classes.get(class_index) else fail Damaged {}
+  ending = class.endings.get(ending_index) else fail Damaged {}
+  var readings = List<Reading>()
+  for note in @notes(stem_key) {
+    :stem(stem_class, stem_spelling) = note else continue
+    if stem_class != class_index { continue }
+
+    // Two spellings of one stem make different forms if the change cuts into where they differ.
+    stem = stem_spelling else stem_key
+    if ending.attach(stem, @same) is some(spelling) and @same.key(spelling) == key {
+      readings.push(Reading { spelling, origin: :made(stem, class.name, ending) })
+    }
+  }
+
+  readings
 }
 
 fn Dictionary.notes(self, key: [Char]) -> List<Note> fails Damaged {

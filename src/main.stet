@@ -4,6 +4,7 @@ import io
 import system
 import ./compile
 import ./dictionary { Dictionary }
+import ./report
 import ./source
 import ./words
 
@@ -13,12 +14,14 @@ type Command =
   | pack(sources: Sources, PackOptions)  // make a dictionary from source files
   // list the unknown words of files or standard input
   | check(dictionary: cli.File, texts: List<cli.File>)
+  | explain(dictionary: cli.File, words: Words)  // say why each word is accepted
 
 data PackOptions {
   out: cli.File,  // the dictionary to write
 }
 
 type Sources = List<cli.File> where it.size > 0
+type Words = List<Text> where it.size > 0
 
 Command is cli.Cli
 PackOptions is cli.Cli { out as "-o --out FILE" }
@@ -53,6 +56,7 @@ fn run(command: Command) -> Outcome {
   match command {
     :pack(sources, options) => pack(sources, options.out.path())
     :check(file, texts) => with_dictionary(file, dictionary => check(dictionary, texts))
+    :explain(file, asked) => with_dictionary(file, dictionary => explain(dictionary, asked))
   }
 }
 
@@ -106,4 +110,18 @@ fn check_text(dictionary: Dictionary, name: Str, take input: io.Reader) -> Int {
   })
 
   unknown_count
+}
+
+fn explain(dictionary: Dictionary, asked: [Text]) -> Outcome {
+  var outcome = Outcome.fine
+  for word in asked {
+    readings = dictionary.readings(word.char_list())
+    for reading in readings { Console.print("{word}: {report.explanation(word, reading)}") }
+    if readings.is_empty() {
+      Console.print("{word}: unknown")
+      outcome = :unknown_word
+    }
+  }
+
+  outcome
 }

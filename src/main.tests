@@ -35,6 +35,35 @@ test "a joiner belongs to its word, and isn't one by itself" with scenarios {
   })
 }
 
+test "explain names the stem, the change and the ending" with scenarios {
+  with_school(() => {
+    result = run_command("explain dict ഒരു മരം മരത്തിൽ ആനയുടെ ഓടി സൌമ്യ എന്റെ അവൻ്റെ ഓട്")
+    expect result.exit_code == 1
+    expect result.stdout.lines() == [
+      "ഒരു: listed",
+      "മരം: stem മരം, class am-noun, no ending (singular)",
+      "മരത്തിൽ: stem മരം, class am-noun, ം becomes ത്ത, ending ിൽ (locative)",
+      "ആനയുടെ: stem ആന, class vowel-noun, യ is added, ending \u{d41}ടെ (genitive)",
+      "ഓടി: stem ഓട്, class verb, \u{d4d} is dropped, ending ി (past)",
+      "സൌമ്യ: same as സൗമ്യ, listed",
+      "എന്റെ: listed",
+      "അവൻ്റെ: same as അവൻറെ, stem അവൻ, class an-noun, ending റെ (genitive)",
+      "ഓട്: unknown",
+    ]
+  })
+}
+
+test "explain gives every reading, each once" with scenarios {
+  with_school(() => {
+    write_file("more", "ab ab\n[class n]\n+ b\n[class v]\n+ b\n[stems n v]\na a")
+    expect run_command("pack more -o dict") == CommandResult {}
+    result = run_command("explain dict ab")
+    expect result.exit_code == 0
+    expect result.stdout.lines().sorted()
+      == ["ab: listed", "ab: stem a, class n, ending b", "ab: stem a, class v, ending b"]
+  })
+}
+
 test "several sources make one dictionary" with scenarios {
   with_school(() => {
     expect run_command("pack school more -o dict") == CommandResult {}

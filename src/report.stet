@@ -1,0 +1,31 @@
+// The wording of answers.
+import ./dictionary { Reading }
+import ./lexicon { Ending }
+
+pub fn explanation(word: Str, reading: Reading) -> Text {
+  spelling = Text.from_chars(reading.spelling)
+  origin = match reading.origin {
+    :listed => "listed"
+    :made(stem, class, ending) => "stem {Text.from_chars(stem)}, class {class}, {describe(ending)}"
+  }
+
+  if spelling == word { origin } else { "same as {spelling}, {origin}" }
+}
+
+fn describe(ending: Ending) -> Text {
+  change = match (Text.from_chars(ending.drop), Text.from_chars(ending.link)) {
+    ("", "") => ""
+    ("", link) => "{link} is added, "
+    (drop, "") => "{drop} is dropped, "
+    (drop, link) => "{drop} becomes {link}, "
+  }
+
+  suffix = if ending.suffix.is_empty() {
+    "no ending"
+  } else {
+    "ending {Text.from_chars(ending.suffix)}"
+  }
+
+  label = if ending.label.is_empty() { "" } else { " ({ending.label})" }
+  change + suffix + label
+}
