@@ -17,7 +17,14 @@ pub fn to_file(lexicon: Lexicon) -> List<u8> {
   root_id = graph.root(all)
 
   (graph_bytes, root) = packed.pack(graph, root_id)
-  header = Header { groups: lexicon.same.groups, classes: lexicon.classes, root }
+  header = Header {
+    groups: lexicon.same.groups,
+    classes: lexicon.classes,
+    alphabet: lexicon.alphabet(),
+    max_word_size: lexicon.max_word_size(),
+    root,
+  }
+
   dictionary.file_bytes(header, graph_bytes)
 }
 

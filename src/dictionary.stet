@@ -11,7 +11,13 @@ import ./packed { Damaged, Packed }
 const magic = "spellpack 1\n"
 const checksum_size = 4
 
-pub data Header { groups: List<Group>, classes: List<Class>, root: Size }
+pub data Header {
+  groups: List<Group>,
+  classes: List<Class>,
+  alphabet: List<Char>,
+  max_word_size: Size,
+  root: Size,
+}
 
 Header is Bytes { is_saved = true }
 
@@ -26,7 +32,13 @@ pub type Note =
 
 pub Note is Bytes { is_saved = true }
 
-pub type Dictionary { pub readonly same: Table, classes: List<Class>, graph: Packed }
+pub type Dictionary {
+  pub readonly same: Table,
+  pub readonly alphabet: List<Char>,
+  pub readonly max_word_size: Size,
+  classes: List<Class>,
+  graph: Packed,
+}
 
 // A reason why a word is accepted. `spelling` is the word as the teacher's files give it.
 pub data Reading { spelling: List<Char>, origin: Origin }
@@ -61,6 +73,8 @@ pub fn Dictionary.open(file: [u8]) -> Dictionary fails NotADictionary | Damaged 
   same = Table.of(header.groups) catch _ { fail Damaged {} }
   Dictionary {
     same,
+    alphabet: header.alphabet,
+    max_word_size: header.max_word_size,
     classes: header.classes,
     graph: Packed { bytes: input.rest, root: header.root },
   }

@@ -43,6 +43,10 @@ pub fn Table.of(groups: [Group]) -> Table fails Unsettled {
 
 pub fn Table.key(self, word: [Char]) -> List<Char> { rewriting.reduce(@rules, word) }
 
+pub fn Table.max_sequence_size(self) -> Size {
+  @groups.flatten().map(sequence => sequence.size).max() else 0
+}
+
 // The word itself, and then each spelling of it that has one sequence swapped for another.
 pub fn Table.respellings(self, word: [Char]) -> List<List<Char>> {
   var found: List<List<Char>> = [word]

@@ -24,6 +24,25 @@ pub fn Lexicon.unused_stems(self) -> List<Stem> {
   })
 }
 
+// Every character that any spelling of a word can have, in order.
+pub fn Lexicon.alphabet(self) -> List<Char> {
+  var letters = Set.of(@same.groups.flatten().flatten())
+  for word in @words { letters.extend(word) }
+  for stem in @stems { letters.extend(stem.spelling) }
+  for ending in @endings() { letters.extend(ending.link + ending.suffix) }
+  letters.keys().sorted()
+}
+
+// No word is listed or made with more characters than this.
+pub fn Lexicon.max_word_size(self) -> Size {
+  word = @words.map(each => each.size).max() else 0
+  stem = @stems.map(each => each.spelling.size).max() else 0
+  ending = @endings().map(each => each.link.size + each.suffix.size).max() else 0
+  max(word, stem + @same.max_sequence_size() + ending)  // Joining may respell the stem.
+}
+
+fn Lexicon.endings(self) -> List<Ending> { @classes.flat_map(class => class.endings) }
+
 // The stem and the ending may have been typed on different keyboards. So if the stem doesn't end in
 // `tail` as it's written, other spellings of both are tried.
 fn without_tail(stem: [Char], tail: [Char], same: Table) -> List<Char>? {

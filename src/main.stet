@@ -6,18 +6,27 @@ import ./compile
 import ./dictionary { Dictionary }
 import ./report
 import ./source
+import ./suggestions
 import ./words
 
 // Packs a Malayalam word list and its ending rules, and checks spellings from the packed file.
 // Exits with 1 if a word isn't accepted, and with 2 if the work couldn't be done.
 type Command =
-  | pack(sources: Sources, PackOptions)  // make a dictionary from source files
-  // list the unknown words of files or standard input
-  | check(dictionary: cli.File, texts: List<cli.File>)
-  | explain(dictionary: cli.File, words: Words)  // say why each word is accepted
+  // make a dictionary from source files
+  | pack(sources: Sources, PackOptions)
+  // list the unknown words in files, or in standard input
+  | check(dictionary: cli.File, texts: List<cli.File>, CheckOptions)
+  // say why each word is accepted
+  | explain(dictionary: cli.File, words: Words)
+  // list the words that are one edit from each unknown word
+  | suggest(dictionary: cli.File, words: Words)
 
 data PackOptions {
   out: cli.File,  // the dictionary to write
+}
+
+data CheckOptions {
+  suggest: Bool,  // suggest corrections too
 }
 
 type Sources = List<cli.File> where it.size > 0
@@ -25,6 +34,7 @@ type Words = List<Text> where it.size > 0
 
 Command is cli.Cli
 PackOptions is cli.Cli { out as "-o --out FILE" }
+CheckOptions is cli.Cli { suggest as "-s --suggest" }
 
 table Outcome  | exit_code: u8 {
   fine         | 0
@@ -55,8 +65,10 @@ fn main() -> u8 {
 fn run(command: Command) -> Outcome {
   match command {
     :pack(sources, options) => pack(sources, options.out.path())
-    :check(file, texts) => with_dictionary(file, dictionary => check(dictionary, texts))
+    :check(file, texts, options) =>
+      with_dictionary(file, dictionary => check(dictionary, texts, options))
     :explain(file, asked) => with_dictionary(file, dictionary => explain(dictionary, asked))
+    :suggest(file, asked) => with_dictionary(file, dictionary => suggest(dictionary, asked))
   }
 }
 
@@ -86,18 +98,26 @@ fn with_dictionary<E>(file: cli.File, use: fn(Dictionary) -> Outcome fails E) ->
   use(Dictionary.open(bytes))
 }
 
-fn check(dictionary: Dictionary, texts: [cli.File]) -> Outcome {
+fn check(dictionary: Dictionary, texts: [cli.File], options: CheckOptions) -> Outcome {
   var unknown_count = 0
-  if texts.is_empty() { unknown_count += check_text(dictionary, "stdin", io.stdin()) }
+  if texts.is_empty() {
+    unknown_count += check_text(dictionary, "stdin", io.stdin(), options)
+  }
+
   for text in texts {
-    unknown_count += check_text(dictionary, text.text(), io.reader(text.path()))
+    unknown_count += check_text(dictionary, text.text(), io.reader(text.path()), options)
   }
 
   if unknown_count == 0 { :fine } else { :unknown_word }
 }
 
 // Prints each unknown word with its place, and returns how many there were.
-fn check_text(dictionary: Dictionary, name: Str, take input: io.Reader) -> Int {
+fn check_text(
+  dictionary: Dictionary,
+  name: Str,
+  take input: io.Reader,
+  options: CheckOptions,
+) -> Int {
   var unknown_count = 0, line_number = 0
   input.each_line(line => {
     line_number += 1
@@ -105,7 +125,13 @@ fn check_text(dictionary: Dictionary, name: Str, take input: io.Reader) -> Int {
     words.each_word(text, (word, column) => {
       if dictionary.accepts(word) or words.is_invisible(dictionary.same.key(word)) { return }
       unknown_count += 1
-      Console.print("{name}:{line_number}:{column}: {Text.from_chars(word)}")
+      advice = if options.suggest {
+        ": {report.advice(suggestions.find(dictionary, word))}"
+      } else {
+        ""
+      }
+
+      Console.print("{name}:{line_number}:{column}: {Text.from_chars(word)}{advice}")
     })
   })
 
@@ -119,6 +145,20 @@ fn explain(dictionary: Dictionary, asked: [Text]) -> Outcome {
     for reading in readings { Console.print("{word}: {report.explanation(word, reading)}") }
     if readings.is_empty() {
       Console.print("{word}: unknown")
+      outcome = :unknown_word
+    }
+  }
+
+  outcome
+}
+
+fn suggest(dictionary: Dictionary, asked: [Text]) -> Outcome {
+  var outcome = Outcome.fine
+  for word in asked {
+    if dictionary.accepts(word.char_list()) {
+      Console.print("{word}: accepted")
+    } else {
+      Console.print("{word}: {report.advice(suggestions.find(dictionary, word.char_list()))}")
       outcome = :unknown_word
     }
   }

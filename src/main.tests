@@ -64,6 +64,26 @@ test "explain gives every reading, each once" with scenarios {
   })
 }
 
+test "suggest mends each kind of slip, in the teacher's spelling" with scenarios {
+  with_school(() => {
+    result = run_command("suggest dict മരത്തൽ കുട്ടിി പുസ്ഥകം രമം കാടി എന്റ മരത്തില് മരം xyz")
+    expect result.exit_code == 1
+    expect result.stdout.lines() == [
+      "മരത്തൽ: try മരത്തിൽ",
+      "കുട്ടിി: try കുട്ടി",
+      "പുസ്ഥകം: try പുസ്തകം",
+      "രമം: try മരം",
+      "കാടി: try ചാടി, പാടി",
+      "എന്റ: try എന്റെ",
+      "മരത്തില്: try മരത്തിൽ",  // This lacks only the joiner of an old chillu.
+      "മരം: accepted",
+      "xyz: no suggestions",
+    ]
+    expect run_command("check -s dict", input: "ഈ എന്രെ")
+      == CommandResult { exit_code: 1, stdout: "stdin:1:3: എന്രെ: try എന്റെ\n" }
+  })
+}
+
 test "several sources make one dictionary" with scenarios {
   with_school(() => {
     expect run_command("pack school more -o dict") == CommandResult {}

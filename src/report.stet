@@ -12,6 +12,11 @@ pub fn explanation(word: Str, reading: Reading) -> Text {
   if spelling == word { origin } else { "same as {spelling}, {origin}" }
 }
 
+pub fn advice(suggestions: [List<Char>]) -> Text {
+  if suggestions.is_empty() { return "no suggestions" }
+  "try {suggestions.map(word => Text.from_chars(word)).join(", ")}"
+}
+
 fn describe(ending: Ending) -> Text {
   change = match (Text.from_chars(ending.drop), Text.from_chars(ending.link)) {
     ("", "") => ""
