@@ -10,6 +10,7 @@ import ./rewriting { Pair, Rule }
 pub type Group = List<List<Char>>
 
 pub type Table { pub readonly groups: List<Group>, rules: List<Rule>, swaps: List<Pair> }
+  claim rewriting.is_settled(@rules) and unites(@rules, @groups)
 
 // Some tables, such as aba = bab, need new rules forever.
 pub data Unsettled {}
@@ -21,10 +22,11 @@ Unsettled is Shown {
 }
 
 pub fn Table.of(groups: [Group]) -> Table fails Unsettled {
-  declared = declared_pairs(groups)
-  var rules = List<Rule>(), allowance = rule_allowance(declared)
+  claim if succeeds { result.groups == groups }
+
+  var rules = List<Rule>(), allowance = rule_allowance(groups)
   loop {
-    pairs = unmet(rules, declared) + rewriting.conflicts(rules)
+    pairs = unmet(rules, groups) + rewriting.conflicts(rules)
     if pairs.is_empty() {
       return Table { groups, rules, swaps: swaps_of(rules, groups) }
     }
@@ -41,7 +43,11 @@ pub fn Table.of(groups: [Group]) -> Table fails Unsettled {
   }
 }
 
-pub fn Table.key(self, word: [Char]) -> List<Char> { rewriting.reduce(@rules, word) }
+pub fn Table.key(self, word: [Char]) -> List<Char> {
+  claim result == @key_of(word)
+
+  rewriting.reduce(@rules, word)
+}
 
 pub fn Table.max_sequence_size(self) -> Size {
   @groups.flatten().map(sequence => sequence.size).max() else 0
@@ -74,14 +80,52 @@ fn swaps_of(rules: [Rule], groups: [Group]) -> List<Pair> {
   swaps
 }
 
-fn declared_pairs(groups: [Group]) -> List<Pair> {
-  groups.flat_map(group => group.map(sequence => (group[0], sequence)))
-}
+// The declared pairs that the rules don't yet make the same.
+fn unmet(rules: [Rule], groups: [Group]) -> List<Pair> {
+  claim if result.is_empty() { unites(rules, groups) }
 
-fn unmet(rules: [Rule], pairs: [Pair]) -> List<Pair> {
-  pairs.filter(((a, b)) => rewriting.reduce(rules, a) != rewriting.reduce(rules, b))
+  var pairs = List<Pair>()
+  for group in groups {
+    for sequence in group {
+      if rewriting.reduce(rules, sequence) != rewriting.reduce(rules, group[0]) {
+        pairs.push((sequence, group[0]))
+      }
+    }
+  }
+
+  pairs
 }
 
 // How many characters the rules may hold. There's no way to tell whether completion will ever end,
 // so it stops here, far beyond what a real table needs.
-fn rule_allowance(declared: [Pair]) -> Int { 2000 + 4 * declared.sum(((a, b)) => a.size + b.size) }
+fn rule_allowance(groups: [Group]) -> Int {
+  2000 + 4 * groups.flatten().sum(sequence => sequence.size)
+}
+
+// ## What's proved
+
+pub spec fn Table.key_of(self, word: [Char]) -> [Char] { rewriting.normal(@rules, word) }
+
+spec fn unites(rules: [Rule], groups: [Group]) -> Bool {
+  every group in groups {
+    every sequence in group {
+      rewriting.normal(rules, sequence) == rewriting.normal(rules, group[0])
+    }
+  }
+}
+
+// Swapping one declared sequence for another, anywhere in any word, doesn't change its key.
+pub proof fn declared_share_a_key(
+  same: Table,
+  group: Group,
+  a: [Char],
+  b: [Char],
+  before: [Char],
+  after: [Char],
+) {
+  require same.groups.has(group), group.has(a), group.has(b)
+
+  claim same.key_of(before + a + after) == same.key_of(before + b + after)
+
+  rewriting.same_in_any_word(same.rules, before, a, b, after)
+}

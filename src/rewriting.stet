@@ -1,4 +1,5 @@
 // Rules that replace one sequence of characters with a simpler one.
+part proofs/rewriting
 
 // Every rule makes a word simpler, so rewriting always comes to an end.
 pub data Rule { from: List<Char>, to: List<Char> } where is_simpler(to, from)
@@ -22,11 +23,17 @@ pub fn Rule.between(take a: List<Char>, take b: List<Char>) -> Rule {
 
 // Applies rules, from the left, until none applies.
 pub fn reduce(rules: [Rule], word: [Char]) -> List<Char> {
+  claim result == normal(rules, word)
+
   var done = List<Char>(), pending = word.reversed()
   done.reserve(word.size)
   while pending.pop() is some(next) {
+    invariant first_match(rules, done) is none
+    invariant normal(rules, done + pending.reversed()) == normal(rules, word)
+
     done.push(next)
     if rules.find_where(rule => done.ends_with(rule.from)) is some(found) {
+      proof first_match_at_end(rules, done, found, pending.reversed())
       done.truncate(done.size - rules[found].from.size)
       pending.append(rules[found].to.reversed())  // The replacement may set off another rule.
     }
@@ -38,6 +45,8 @@ pub fn reduce(rules: [Rule], word: [Char]) -> List<Char> {
 // Where two rules overlap in a word, either could be applied first. Returns the pairs of results
 // for which that choice matters.
 pub fn conflicts(rules: [Rule]) -> List<Pair> {
+  claim if result.is_empty() { is_settled(rules) }
+
   var found = List<Pair>()
   for first in rules {
     for second in rules {
@@ -54,10 +63,70 @@ pub fn conflicts(rules: [Rule]) -> List<Pair> {
 fn conflict(rules: [Rule], first: Rule, second: Rule, offset: Size) -> Pair? {
   require offset < first.from.size
 
+  claim if result is none { overlap_agrees(rules, first, second, offset) }
+
   overlap = min(first.from.size - offset, second.from.size)
   if first.from[offset..offset + overlap] != second.from[..overlap] { return none }
 
   by_first = reduce(rules, first.to + second.from[overlap..])
   by_second = reduce(rules, first.from[..offset] + second.to + first.from[offset + overlap..])
   if by_first == by_second { none } else { (by_first, by_second) }
+}
+
+// ## What's proved
+
+spec data Match { rule: Int, at: Int }
+
+// The match that ends first, and the earliest rule among those that end there.
+spec fn first_match(rules: [Rule], word: [Char]) -> Match? {
+  claim if result is some(found) {
+    0 <= found.rule < rules.size and applies(rules[found.rule], word, found.at)
+  }
+
+  if word.is_empty() { return none }
+  if first_match(rules, word[..word.size - 1]) is some(earlier) { return earlier }
+  found = try rules.find_where(rule => applies(rule, word, word.size - rule.from.size))
+  Match { rule: found, at: word.size - rules[found].from.size }
+}
+
+spec fn applies(rule: Rule, word: [Char], at: Int) -> Bool {
+  0 <= at <= word.size - rule.from.size and word[at..at + rule.from.size] == rule.from
+}
+
+// What a word becomes when its first match is rewritten, again and again.
+pub spec fn normal(rules: [Rule], word: [Char]) -> [Char] {
+  decreases rank(word)
+
+  found = first_match(rules, word) else return word
+  rule = rules[found.rule]
+  (before, after) = (word[..found.at], word[found.at + rule.from.size..])
+  prove word == before + rule.from + after
+  proof rule_lowers_rank(before, rule, after)
+  normal(rules, before + rule.to + after)
+}
+
+spec fn overlap_agrees(rules: [Rule], first: Rule, second: Rule, offset: Int) -> Bool {
+  if not 0 <= offset < first.from.size { return true }
+  overlap = min(first.from.size - offset, second.from.size)
+  first.from[offset..offset + overlap] != second.from[..overlap]
+    or normal(rules, first.to + second.from[overlap..])
+      == normal(rules, first.from[..offset] + second.to + first.from[offset + overlap..])
+}
+
+pub spec fn is_settled(rules: [Rule]) -> Bool {
+  every first in rules {
+    every second in rules {
+      every offset in 0..first.from.size { overlap_agrees(rules, first, second, offset) }
+    }
+  }
+}
+
+// Once no overlap is in conflict, sequences that reduce alike do so inside every word.
+pub proof fn same_in_any_word(rules: [Rule], before: [Char], a: [Char], b: [Char], after: [Char]) {
+  require is_settled(rules), normal(rules, a) == normal(rules, b)
+
+  claim normal(rules, before + a + after) == normal(rules, before + b + after)
+
+  middle_first(rules, before, a, after)
+  middle_first(rules, before, b, after)
 }
