@@ -29,12 +29,16 @@ pub fn to_file(lexicon: Lexicon) -> List<u8> {
 }
 
 fn word_branch(edit graph: Graph, lexicon: Lexicon, word: [Char]) -> Branch {
+  claim (old graph).all().is_prefix_of(graph.all()), result.node < graph.all().size
+
   key = lexicon.same.key(word)
   note = Note.listed(unless_key(word, key))
   graph.entry(key, bytes.encode(note))
 }
 
 fn stem_branch(edit graph: Graph, lexicon: Lexicon, stem: Stem) -> Branch {
+  claim (old graph).all().is_prefix_of(graph.all()), result.node < graph.all().size
+
   stem_key = lexicon.same.key(stem.spelling)
   stem_note = Note.stem(stem.class, unless_key(stem.spelling, stem_key))
   var branches: List<Branch> = [graph.entry(stem_key, bytes.encode(stem_note))]
