@@ -11,6 +11,7 @@ pub type Group = List<List<Char>>
 
 pub type Table { pub readonly groups: List<Group>, rules: List<Rule>, swaps: List<Pair> }
   claim rewriting.is_settled(@rules) and unites(@rules, @groups)
+  claim are_same(@rules, @swaps)
 
 // Some tables, such as aba = bab, need new rules forever.
 pub data Unsettled {}
@@ -55,10 +56,16 @@ pub fn Table.max_sequence_size(self) -> Size {
 
 // The word itself, and then each spelling of it that has one sequence swapped for another.
 pub fn Table.respellings(self, word: [Char]) -> List<List<Char>> {
+  claim every spelling in result { @key_of(spelling) == @key_of(word) }
+
   var found: List<List<Char>> = [word]
   for (from, to) in @swaps {
     for at in 0..word.size {
-      if word[at..].strip_prefix(from) is some(rest) { found.push(word[..at] + to + rest) }
+      if word[at..].strip_prefix(from) is some(rest) {
+        prove word == word[..at] + from + rest
+        proof same_in_any_word(self, word[..at], from, to, rest)
+        found.push(word[..at] + to + rest)
+      }
     }
   }
 
@@ -67,13 +74,15 @@ pub fn Table.respellings(self, word: [Char]) -> List<List<Char>> {
 
 // Pairs up the sequences that have the same key, even if they were declared on different lines.
 fn swaps_of(rules: [Rule], groups: [Group]) -> List<Pair> {
+  claim are_same(rules, result)
+
+  declared = groups.flatten()
+  sequences = Set.of(declared + declared.map(each => rewriting.reduce(rules, each))).keys()
+  keys = sequences.map(each => rewriting.reduce(rules, each))
   var swaps = List<Pair>()
-  for key, declared in groups.flatten().group_by(sequence => rewriting.reduce(rules, sequence)) {
-    sequences = Set.of(declared + [key])
-    for from in sequences {
-      for to in sequences {
-        if from != to and not from.is_empty() { swaps.push((from, to)) }
-      }
+  for i, from in sequences {
+    for j, to in sequences {
+      if i != j and keys[i] == keys[j] and not from.is_empty() { swaps.push((from, to)) }
     }
   }
 
@@ -114,6 +123,20 @@ spec fn unites(rules: [Rule], groups: [Group]) -> Bool {
   }
 }
 
+spec fn are_same(rules: [Rule], pairs: [Pair]) -> Bool {
+  every pair in pairs {
+    rewriting.normal(rules, pair.0) == rewriting.normal(rules, pair.1)
+  }
+}
+
+pub proof fn same_in_any_word(same: Table, before: [Char], a: [Char], b: [Char], after: [Char]) {
+  require same.key_of(a) == same.key_of(b)
+
+  claim same.key_of(before + a + after) == same.key_of(before + b + after)
+
+  rewriting.same_in_any_word(same.rules, before, a, b, after)
+}
+
 // Swapping one declared sequence for another, anywhere in any word, doesn't change its key.
 pub proof fn declared_share_a_key(
   same: Table,
@@ -127,5 +150,5 @@ pub proof fn declared_share_a_key(
 
   claim same.key_of(before + a + after) == same.key_of(before + b + after)
 
-  rewriting.same_in_any_word(same.rules, before, a, b, after)
+  same_in_any_word(same, before, a, b, after)
 }

@@ -13,6 +13,12 @@ pub data Lexicon { same: Table, classes: List<Class>, stems: List<Stem>, words: 
 
 // The word that a stem makes with this ending, or none if the joining change doesn't fit the stem.
 pub fn Ending.attach(self, stem: [Char], same: Table) -> List<Char>? {
+  claim if stem.strip_suffix(@drop) is some(base) { result == base + @link + @suffix }
+  claim if result is some(word) {
+    word.ends_with(@link + @suffix)
+      and same.key_of(word[..word.size - @link.size - @suffix.size] + @drop) == same.key_of(stem)
+  }
+
   base = try without_tail(stem, @drop, same)
   base + @link + @suffix
 }
@@ -46,12 +52,18 @@ fn Lexicon.endings(self) -> List<Ending> { @classes.flat_map(class => class.endi
 // The stem and the ending may have been typed on different keyboards. So if the stem doesn't end in
 // `tail` as it's written, other spellings of both are tried.
 fn without_tail(stem: [Char], tail: [Char], same: Table) -> List<Char>? {
+  claim if stem.strip_suffix(tail) is some(base) { result == base }
+  claim if result is some(base) { same.key_of(base + tail) == same.key_of(stem) }
+
   if stem.strip_suffix(tail) is some(base) { return base }
 
   tail_key = same.key(tail)
   for spelling in same.respellings(stem) {
     for cut in 0..spelling.size + 1 {
-      if same.key(spelling[cut..]) == tail_key { return spelling[..cut] }
+      if same.key(spelling[cut..]) == tail_key {
+        proof equivalence.same_in_any_word(same, spelling[..cut], spelling[cut..], tail, [])
+        return spelling[..cut]
+      }
     }
   }
 
