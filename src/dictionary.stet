@@ -32,12 +32,18 @@ pub type Note =
 
 pub Note is Bytes { is_saved = true }
 
+pub fn Note.encode(self) -> List<u8> {
+  claim if self is :stem(_, _) { marks_stem(result) } else { marks_word(result) }
+
+  bytes.encode(self)
+}
+
 pub type Dictionary {
   pub readonly same: Table,
   pub readonly alphabet: List<Char>,
   pub readonly max_word_size: Size,
   classes: List<Class>,
-  graph: Packed,
+  pub readonly graph: Packed,
 }
 
 // A reason why a word is accepted. `spelling` is the word as the teacher's files give it.
@@ -54,6 +60,8 @@ NotADictionary is Shown {
 }
 
 pub fn file_bytes(header: Header, graph: [u8]) -> List<u8> {
+  claim split_file(result) == (header, graph)
+
   var file = copy magic.bytes
   cursor.put_length_prefixed(edit file, bytes.encode(header))
   file.extend(graph)
@@ -61,8 +69,7 @@ pub fn file_bytes(header: Header, graph: [u8]) -> List<u8> {
   file
 }
 
-// Only the header is decoded. The graph stays where it is, in `file`.
-pub fn Dictionary.open(file: [u8]) -> Dictionary fails NotADictionary | Damaged {
+pub fn split_file(file: [u8]) -> (Header, [u8]) fails NotADictionary | Damaged {
   if not file.starts_with(magic) { fail NotADictionary {} }
   checked = file[..file.size - checksum_size]
   if file.le32(checked.size) != crc.crc32(0, checked) { fail Damaged {} }
@@ -70,18 +77,35 @@ pub fn Dictionary.open(file: [u8]) -> Dictionary fails NotADictionary | Damaged 
   var input = cursor.new(checked.strip_prefix(magic) else fail Damaged {})
   header_bytes = input.length_prefixed() catch _ { fail Damaged {} }
   header = bytes.try_decode<Header>(header_bytes) else fail Damaged {}
+  (header, input.rest)
+}
+
+// Only the header is decoded. The graph stays where it is, in `file`.
+pub fn Dictionary.open(file: [u8]) -> Dictionary fails NotADictionary | Damaged {
+  (header, graph_bytes) = split_file(file)
   same = Table.of(header.groups) catch _ { fail Damaged {} }
   Dictionary {
     same,
     alphabet: header.alphabet,
     max_word_size: header.max_word_size,
     classes: header.classes,
-    graph: Packed { bytes: input.rest, root: header.root },
+    graph: Packed { bytes: graph_bytes, root: header.root },
   }
 }
 
 pub fn Dictionary.accepts(self, word: [Char]) -> Bool fails Damaged {
-  @notes(@same.key(word)).any(note => note is :listed(_) | :form(_, _, _, _))
+  claim if @graph.notes(@same.key(word)) returns found {
+    if every note in found { marks_word(note) or marks_stem(note) } {
+      succeeds
+        and if result {
+          any note in found { not marks_stem(note) }
+        } else {
+          every note in found { not marks_word(note) }
+        }
+    }
+  }
+
+  @notes(@same.key(word)).any(note => note is not :stem(_, _))
 }
 
 // Every way in which the word is listed or made.
@@ -129,4 +153,33 @@ fn Dictionary.form_readings(
 
 fn Dictionary.notes(self, key: [Char]) -> List<Note> fails Damaged {
   @graph.notes(key).map(note => bytes.try_decode<Note>(note) else fail Damaged {})
+}
+
+// ## What's proved
+
+pub spec fn marks_word(saved: [u8]) -> Bool {
+  any note: Note { bytes.spells(saved, note) and note is not :stem(_, _) }
+}
+
+pub spec fn marks_stem(saved: [u8]) -> Bool {
+  any note: Note { bytes.spells(saved, note) and note is :stem(_, _) }
+}
+
+// Two words that differ only in which of a group's sequences they use get the same verdict.
+pub proof fn declared_share_a_verdict(
+  dictionary: Dictionary,
+  group: Group,
+  a: [Char],
+  b: [Char],
+  before: [Char],
+  after: [Char],
+) {
+  require dictionary.same.groups.has(group), group.has(a), group.has(b)
+  require before.size + max(a.size, b.size) + after.size <= Size.max_items()
+
+  claim if dictionary.accepts(before + a + after) returns verdict {
+    dictionary.accepts(before + b + after) == verdict
+  }
+
+  equivalence.declared_share_a_key(dictionary.same, group, a, b, before, after)
 }

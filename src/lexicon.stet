@@ -69,3 +69,16 @@ fn without_tail(stem: [Char], tail: [Char], same: Table) -> List<Char>? {
 
   none
 }
+
+// ## What's proved
+
+// SPEC.md's rule: some word with this key is listed, or is made from a stem and a permitted ending.
+pub spec fn Lexicon.has_key(self, key: [Char]) -> Bool {
+  (any word in @words { @same.key_of(word) == key }) or any stem in @stems { @makes_key(stem, key) }
+}
+
+pub spec fn Lexicon.makes_key(self, stem: Stem, key: [Char]) -> Bool {
+  stem.class < @classes.size and any ending in @classes[stem.class].endings {
+    ending.attach(stem.spelling, @same) is some(form) and @same.key_of(form) == key
+  }
+}

@@ -43,6 +43,8 @@ fn Problem.message(self) -> Text {
 }
 
 pub fn parse(files: [File]) -> Lexicon fails Mistake | equivalence.Unsettled {
+  claim if succeeds { Table.of(result.same.groups) == result.same }
+
   var draft = Draft {}
   for file in files {
     draft.section = :words  // So a plain word list needs no heading.
