@@ -23,6 +23,25 @@ test "no other class's ending, skipped joining change, bare stem or part of a wo
   expect accepted(school, "മരംകൾ കുട്ടിത്തിൽ ആനങ്ങൾ ഓടയുടെ ഓട്ുക ഓട് മര മരത്തി ഒരുകൾ") == ""
 }
 
+test "a fuller table of old and new spellings" {
+  doubled = "കഗചജടണതദനപബമയവ".char_list().map(each => "ർ{each}\u{d4d}{each} = ർ{each}\n").join("")
+  others = """
+    ർ = ൎ
+    \u{d48} = \u{d46}\u{d46}
+    ഐ = എ\u{d46}
+    ഓ = ഒ\u{d3e}
+    ഔ = ഒ\u{d57}
+    \u{d41}\u{d4d} = \u{d4d}
+    ൽപ = ല്പ
+    റ്റ = ററ
+    മ്പ = ൻപ
+    """
+
+  text = concat([school, "വാർത്ത ഒമ്പത്\n[same]\n{doubled}{others}"])
+  good = "വാർത വാൎത്ത വാര്\u{200d}ത്ത ഒൻപതു്"
+  expect accepted(text, "{good} വാത്ത ഒമ്പതു") == good
+}
+
 test "an empty dictionary" { expect accepted("", "a") == "" }
 
 test "stems that end alike keep to their own classes" {

@@ -16,16 +16,14 @@ pub type Table { pub readonly groups: List<Group>, rules: List<Rule>, swaps: Lis
 // Some tables, such as aba = bab, need new rules forever.
 pub data Unsettled {}
 
-Unsettled is Shown {
-  fn text(self) -> Text {
-    "the sequences under [same] overlap in too many ways to give each word one spelling"
-  }
-}
-
 pub fn Table.of(groups: [Group]) -> Table fails Unsettled {
   claim if succeeds { result.groups == groups }
 
-  var rules = List<Rule>(), allowance = rule_allowance(groups)
+  // There's no way to tell whether completion will ever end. So it stops when one rule, or all of
+  // them together, are far longer than a real table needs.
+  max_rule_size = 16 + 4 * longest_size(groups)
+  var allowance = 2000 + 4 * groups.flatten().sum(sequence => sequence.size)
+  var rules = List<Rule>()
   loop {
     pairs = unmet(rules, groups) + rewriting.conflicts(rules)
     if pairs.is_empty() {
@@ -37,11 +35,28 @@ pub fn Table.of(groups: [Group]) -> Table fails Unsettled {
       reduced_b = rewriting.reduce(rules, b)
       if reduced_a == reduced_b { continue }
 
-      allowance -= reduced_a.size + reduced_b.size
-      if allowance < 0 { fail Unsettled {} }
+      rule_size = reduced_a.size + reduced_b.size
+      allowance -= rule_size
+      if rule_size > max_rule_size or allowance < 0 { fail Unsettled {} }
       rules.push(Rule.between(reduced_a, reduced_b))
     }
   }
+}
+
+// For groups that don't settle, finds one to blame: those before it settle, and with it they don't.
+pub fn unsettling_group(groups: [Group]) -> Size {
+  var settled = 0, unsettled = groups.size
+  while unsettled - settled > 1 {
+    middle = (settled + unsettled) / 2
+    if settles(groups[..middle]) { settled = middle } else { unsettled = middle }
+  }
+
+  settled
+}
+
+fn settles(groups: [Group]) -> Bool {
+  _ = Table.of(groups) catch Unsettled(_) { return false }
+  true
 }
 
 pub fn Table.key(self, word: [Char]) -> List<Char> {
@@ -50,9 +65,7 @@ pub fn Table.key(self, word: [Char]) -> List<Char> {
   rewriting.reduce(@rules, word)
 }
 
-pub fn Table.max_sequence_size(self) -> Size {
-  @groups.flatten().map(sequence => sequence.size).max() else 0
-}
+pub fn Table.max_sequence_size(self) -> Size { longest_size(@groups) }
 
 // The word itself, and then each spelling of it that has one sequence swapped for another.
 pub fn Table.respellings(self, word: [Char]) -> List<List<Char>> {
@@ -105,10 +118,8 @@ fn unmet(rules: [Rule], groups: [Group]) -> List<Pair> {
   pairs
 }
 
-// How many characters the rules may hold. There's no way to tell whether completion will ever end,
-// so it stops here, far beyond what a real table needs.
-fn rule_allowance(groups: [Group]) -> Int {
-  2000 + 4 * groups.flatten().sum(sequence => sequence.size)
+fn longest_size(groups: [Group]) -> Size {
+  groups.flatten().map(sequence => sequence.size).max() else 0
 }
 
 // ## What's proved

@@ -106,7 +106,7 @@ test "a pack that's refused changes no file" with scenarios {
     write_file("knot", "[same]\naba = bab")
     expect run_command("pack typo -o dict") == refused("typo:2: there is no class noun")
     expect run_command("pack knot -o dict") == refused(
-      "the sequences under [same] overlap in too many ways to give each word one spelling"
+      "knot:2: this line makes the [same] sequences overlap without end; simplify or remove it"
     )
     expect run_command("pack gone -o dict") == refused(`"gone": no such file or folder`)
     expect run_command("pack more school -o ./school")

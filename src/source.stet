@@ -23,6 +23,7 @@ pub type Problem =
   | too_long
   | repeated_class(Text)
   | unknown_class(Text)
+  | unsettled
 
 Mistake is Shown {
   fn text(self) -> Text { "{@place.file}:{@place.line}: {@problem.message()}" }
@@ -39,10 +40,11 @@ fn Problem.message(self) -> Text {
     :too_long => "a word can't have more than {max_word_chars} characters"
     :repeated_class(name) => "there is already a class {name}"
     :unknown_class(name) => "there is no class {name}"
+    :unsettled => "this line makes the [same] sequences overlap without end; simplify or remove it"
   }
 }
 
-pub fn parse(files: [File]) -> Lexicon fails Mistake | equivalence.Unsettled {
+pub fn parse(files: [File]) -> Lexicon fails Mistake {
   claim if succeeds { Table.of(result.same.groups) == result.same }
 
   var draft = Draft {}
@@ -66,7 +68,7 @@ data StemList { heading: Place, classes: List<Text>, spellings: List<List<Char>>
 
 data Draft {
   section: Section = :words,
-  groups: List<Group> = [],
+  groups: List<(Group, Place)> = [],
   classes: Map<Text, List<Ending>> = Map(),
   stem_lists: List<StemList> = [],
   words: List<List<Char>> = [],
@@ -82,7 +84,7 @@ fn Draft.add_line(edit self, line: [u8], place: Place) fails Problem {
 
   match @section {
     :words => @words.append(unicode.words(text).map(parse_word))
-    :same => @groups.push(parse_group(text))
+    :same => @groups.push((parse_group(text), place))
     :class(name) => @classes[name].push(parse_ending(text))
     :stems(list) => @stem_lists[list].spellings.append(unicode.words(text).map(parse_word))
   }
@@ -116,8 +118,14 @@ fn Draft.finish(take self) -> Lexicon {
     }
   }
 
+  groups = @groups.map(((group, _)) => group)
+  same = Table.of(groups) catch _ {
+    (_, place) = @groups[equivalence.unsettling_group(groups)]
+    fail Mistake { place, problem: :unsettled }
+  }
+
   classes = @classes.map((name, endings) => Class { name, endings })
-  Lexicon { same: Table.of(@groups), classes, stems, words: @words }
+  Lexicon { same, classes, stems, words: @words }
 }
 
 // SEQUENCE = SEQUENCE ...

@@ -54,5 +54,6 @@ test mistake {
   "a".repeat(1001)                     => (1, :too_long)
   "[class n]\n[class n]"               => (2, :repeated_class("n"))
   "\n[stems n]\ns"                     => (2, :unknown_class("n"))
+  "[same]\nx = y\naba = bab\nc = d"    => (3, :unsettled)
   ['a', '\n', 0xff]                    => (2, :not_utf8)
 }
