@@ -68,3 +68,20 @@ test "a file with any byte changed, or cut short anywhere, is refused" {
     }
   }
 }
+
+test "damage that comes with a matching checksum causes no panic" {
+  set_time_limit(120s)
+  file = file_of("za\n[same]\nz = -\n[class n]\na > b + c : d\n[stems n]\nca cza")
+  for at in magic.size..file.size - checksum_size {
+    for byte in [0, 0x7f, 0xff, file[at] +% 1, file[at] -% 1] {
+      var changed = copy file[..file.size - checksum_size]
+      changed[at] = byte
+      changed.put_le32(crc.crc32(0, changed))
+      dictionary = Dictionary.open(changed) catch Damaged(_) { continue }
+      for word in ["a", "ca", "cbc"] {
+        readings = dictionary.readings(word.char_list()) catch Damaged(_) { continue }
+        expect readings.is_empty() or dictionary.accepts(word.char_list())
+      }
+    }
+  }
+}

@@ -64,6 +64,15 @@ test "explain gives every reading, each once" with scenarios {
   })
 }
 
+test "explain keeps a joiner, but lets no label control the terminal" with scenarios {
+  with_school(() => {
+    write_file("more", "[class n]\n+ b : \u{1b}[2J\n[stems n]\na\u{200d}\u{200c}")
+    expect run_command("pack more -o dict") == CommandResult {}
+    expect run_command("explain dict a\u{200d}\u{200c}b").stdout
+      == "a\u{200d}\u{200c}b: stem a\u{200d}\u{200c}, class n, ending b (\u{fffd}[2J)\n"
+  })
+}
+
 test "suggest mends each kind of slip, in the teacher's spelling" with scenarios {
   with_school(() => {
     result = run_command("suggest dict മരത്തൽ കുട്ടിി പുസ്ഥകം രമം കാടി എന്റ മരത്തില് മരം xyz")

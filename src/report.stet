@@ -1,4 +1,5 @@
 // The wording of answers.
+import printf
 import ./dictionary { Reading }
 import ./lexicon { Ending }
 
@@ -9,7 +10,10 @@ pub fn explanation(word: Str, reading: Reading) -> Text {
     :made(stem, class, ending) => "stem {Text.from_chars(stem)}, class {class}, {describe(ending)}"
   }
 
-  if spelling == word { origin } else { "same as {spelling}, {origin}" }
+  // Class names and labels are free text, from a file that someone else may have made.
+  printf.replace_control_chars(
+    if spelling == word { origin } else { "same as {spelling}, {origin}" }
+  )
 }
 
 pub fn advice(suggestions: [List<Char>]) -> Text {
