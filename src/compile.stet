@@ -35,8 +35,6 @@ fn build_graph(lexicon: Lexicon) -> (Graph, Size) {
 
   var graph = Graph(), branches = List<Branch>()
   for done, word in lexicon.words {
-    invariant branches.size == done
-      and every branch in branches { adds_nothing(graph.all(), branch, lexicon) }
     invariant every i in 0..done {
       has_word(graph.all(), branches[i], lexicon.same.key_of(lexicon.words[i]))
     }

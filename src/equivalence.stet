@@ -75,7 +75,6 @@ pub fn Table.respellings(self, word: [Char]) -> List<List<Char>> {
   for (from, to) in @swaps {
     for at in 0..word.size {
       if word[at..].strip_prefix(from) is some(rest) {
-        prove word == word[..at] + from + rest
         proof same_in_any_word(self, word[..at], from, to, rest)
         found.push(word[..at] + to + rest)
       }

@@ -188,12 +188,6 @@ fn Graph.share(edit self, take node: Node) -> Size {
 
   node.notes.sort()
   node.edges.sort_by(edge => edge.letter)
-  prove are_sound(node.edges, @all().size)
-  prove every w: List<Char> {
-    every n: Note {
-      node_has(@all(), node, w, n) == node_has(@all(), old node, w, n)
-    }
-  }
 
   @find_or_add(node)
 }

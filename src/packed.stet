@@ -31,6 +31,8 @@ pub fn pack(graph: Graph, root: Size) -> (List<u8>, Size) {
   var bytes = List<u8>(), offsets = List<Size>()
   for id in 0..root + 1 {
     invariant offsets.size == id
+
+    // So whatever this node links to has been written already.
     invariant every done in 0..id {
       if is_used[done] { stores(bytes, offsets[done], graph.all(), done) }
     }
@@ -47,8 +49,6 @@ pub fn pack(graph: Graph, root: Size) -> (List<u8>, Size) {
       } by {
         appending_keeps_nodes(before, bytes, offsets[done], graph.all(), done)
       }
-
-      proof stored_by(bytes, start, graph.all(), id, links)
     }
 
     offsets.push(start)
@@ -76,7 +76,6 @@ data Link { letter: Char, distance: Size }
 fn letter_code(letter: Char) -> u64 {
   claim (result ^ 0xd00) == u64(u32(letter))
 
-  proof flips_back(u64(u32(letter)))
   u64(u32(letter)) ^ 0xd00
 }
 

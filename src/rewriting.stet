@@ -127,6 +127,7 @@ pub proof fn same_in_any_word(rules: [Rule], before: [Char], a: [Char], b: [Char
 
   claim normal(rules, before + a + after) == normal(rules, before + b + after)
 
+  // Reducing the middle first makes the two words equal.
   middle_first(rules, before, a, after)
   middle_first(rules, before, b, after)
 }

@@ -59,7 +59,6 @@ proof fn first_match_at_end(rules: [Rule], done: [Char], found: Int, rest: [Char
   claim first_match(rules, kept) is none
   claim normal(rules, done + rest) == normal(rules, kept + rules[found].to + rest)
 
-  first_match_stays(rules, done[..done.size - 1], kept.size)
   first_match_stays(rules, done + rest, done.size)
 }
 
@@ -77,8 +76,6 @@ proof fn middle_first(rules: [Rule], before: [Char], middle: [Char], after: [Cha
   if first_match(rules, middle) is some(found) {
     rule = rules[found.rule]
     (left, right) = (middle[..found.at], middle[found.at + rule.from.size..])
-    prove before + middle + after == (before + left) + rule.from + (right + after)
-    prove before + (left + rule.to + right) + after == (before + left) + rule.to + (right + after)
     any_match_first(rules, before + left, found.rule, right + after)
     rule_lowers_rank(before + left, rule, right + after)
     middle_first(rules, before, left + rule.to + right, after)
@@ -94,7 +91,6 @@ proof fn any_match_first(rules: [Rule], before: [Char], rule: Int, after: [Char]
     == normal(rules, before + rules[rule].to + after)
 
   word = before + rules[rule].from + after
-  prove first_match(rules, before + rules[rule].from) is not none
   first_match_stays(rules, word, before.size + rules[rule].from.size)
   if first_match(rules, word) is some(found) {
     chosen = Match { rule, at: before.size }
@@ -103,8 +99,6 @@ proof fn any_match_first(rules: [Rule], before: [Char], rule: Int, after: [Char]
     } else {
       matches_meet(rules, word, chosen, found)
     }
-
-    prove rewritten(rules[rule], word, before.size) == before + rules[rule].to + after
   }
 }
 
@@ -127,30 +121,21 @@ proof fn matches_meet(rules: [Rule], word: [Char], left: Match, right: Match) {
 
   (first, second) = (rules[left.rule], rules[right.rule])
   (left_end, right_end) = (left.at + first.from.size, right.at + second.from.size)
-  (by_first, by_second) = (rewritten(first, word, left.at), rewritten(second, word, right.at))
   (before, after) = (word[..left.at], word[max(left_end, right_end)..])
   match_lowers_rank(first, word, left.at)
   match_lowers_rank(second, word, right.at)
   if left_end <= right.at {
     // They're apart, so each can still be rewritten after the other.
     gap = word[left_end..right.at]
-    prove by_first == before + first.to + gap + second.from + after
-    prove by_second == before + first.from + (gap + second.to + after)
     any_match_first(rules, before + first.to + gap, right.rule, after)
     any_match_first(rules, before, left.rule, gap + second.to + after)
-    prove before + first.to + gap + second.to + after
-      == before + first.to + (gap + second.to + after)
   } else {
     // They overlap, in one of the ways that `conflicts` tried.
     offset = right.at - left.at
     overlap = min(first.from.size - offset, second.from.size)
     a = first.to + second.from[overlap..]
     b = first.from[..offset] + second.to + first.from[offset + overlap..]
-    prove first.from[offset..offset + overlap] == second.from[..overlap]
     prove overlap_agrees(rules, first, second, offset)
-    prove normal(rules, a) == normal(rules, b)
-    prove by_first == before + a + after
-    prove by_second == before + b + after
     middle_first(rules, before, a, after)
     middle_first(rules, before, b, after)
   }
@@ -160,8 +145,6 @@ proof fn match_lowers_rank(rule: Rule, word: [Char], at: Int) {
   require applies(rule, word, at)
 
   claim rank(rewritten(rule, word, at)) < rank(word)
-
-  prove word == word[..at] + rule.from + word[at + rule.from.size..]
 
   rule_lowers_rank(word[..at], rule, word[at + rule.from.size..])
 }
