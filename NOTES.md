@@ -4,6 +4,7 @@
 - **Is a bare stem a word?** SPEC.md accepts what is listed, or made from a stem and an ending, and many verb stems can't stand alone. So a stem is a word only if its class has the empty ending, or it's listed too.
 - **What is one edit?** Here it's adding, removing or replacing one Unicode character, or swapping two neighbours. A vowel sign or a virama is one character. Suggestions include forms made from stems, as well as listed words.
 - **How direct is "directly from the file"?** The packed file is read once and searched as it is, with nothing unpacked. So checking takes about as much memory as the file's size.
+- **May a table of equivalent sequences be refused?** Some overlap so that no finite set of replacements is found that gives each word one spelling. `aba = bab` is one, and so is `ഐ = എെ = െഎ` beside `ൈ = െെ` (without `െഎ` it's fine). `pack` refuses such a table and names the line, rather than break rule 2. Ranking the letters in another order would settle some of them, and isn't tried.
 
 ## Rules that must always hold
 1. A word is accepted exactly when I listed it, or it can be made from one of my stems and an ending of that stem's class.
@@ -12,3 +13,13 @@
 4. An explanation names a stem and an ending that really make the word.
 5. Every suggestion is a word of my dictionary, spelled as I wrote it, and none that is one edit away is left out.
 6. A damaged dictionary is refused, and a failed pack leaves my old dictionary and my sources as they were.
+
+## Other rules
+- A word is a run of letters and marks of any script, joiners and soft hyphens. Digits and punctuation end a word, and a source can't have them in one. So English words in a text are reported, unless they're listed.
+- Nothing counts as the same unless it's declared: there is no case folding or Unicode normalization.
+- `check` passes over a run of invisible characters, and stops at a line that isn't UTF-8. Its columns count Unicode characters from 1.
+- A stem takes one ending. Endings don't stack.
+- A joining change is tried on the stem as it's written. Only if that fails is it tried on other spellings of OLD, and on the stem with one sequence respelled. So if OLD cuts into a declared sequence, the stem's spelling can decide which form is made.
+- Suggestions are one edit from the word as typed, from its simplest spelling, or from that with one sequence respelled. They're in code point order, and an accepted word gets none.
+- A stem that fits none of its class's endings gets a warning, and the dictionary is still written.
+- A word, stem, ending or sequence in a source has at most 1,000 characters, which keeps the packer's recursion within its stack.
