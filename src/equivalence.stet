@@ -4,6 +4,7 @@
 // One pass of search and replace wouldn't do, because sequences overlap. If ൻ്റ is the same as ന്റ,
 // then so is ൻ്റ with its chillu spelled the old way. So the table adds rules until no overlap is
 // in conflict, which is known as Knuth-Bendix completion.
+import ./declared
 import ./rewriting { Pair, Rule }
 
 // Sequences that are all the same spelling.
@@ -11,7 +12,8 @@ pub type Group = List<List<Char>>
 
 pub type Table { pub readonly groups: List<Group>, rules: List<Rule>, swaps: List<Pair> }
   claim rewriting.is_settled(@rules) and unites(@rules, @groups)
-  claim are_same(@rules, @swaps)
+  claim rewriting.follow_from(@rules, @groups)
+  claim share_keys(@rules, @swaps)
 
 // Some tables, such as aba = bab, need new rules forever.
 pub data Unsettled {}
@@ -25,12 +27,18 @@ pub fn Table.of(groups: [Group]) -> Table fails Unsettled {
   var allowance = 2000 + 4 * groups.flatten().sum(sequence => sequence.size)
   var rules = List<Rule>()
   loop {
+    invariant rewriting.follow_from(rules, groups)
+
     pairs = unmet(rules, groups) + rewriting.conflicts(rules)
     if pairs.is_empty() {
       return Table { groups, rules, swaps: swaps_of(rules, groups) }
     }
 
+    prove every pair in pairs { declared.are_same(groups, pair.0, pair.1) }
     for (a, b) in pairs {
+      invariant rewriting.follow_from(rules, groups)
+
+      proof rewriting.normals_are_same(groups, rules, a, b)
       reduced_a = rewriting.reduce(rules, a)
       reduced_b = rewriting.reduce(rules, b)
       if reduced_a == reduced_b { continue }
@@ -86,10 +94,10 @@ pub fn Table.respellings(self, word: [Char]) -> List<List<Char>> {
 
 // Pairs up the sequences that have the same key, even if they were declared on different lines.
 fn swaps_of(rules: [Rule], groups: [Group]) -> List<Pair> {
-  claim are_same(rules, result)
+  claim share_keys(rules, result)
 
-  declared = groups.flatten()
-  sequences = Set.of(declared + declared.map(each => rewriting.reduce(rules, each))).keys()
+  written = groups.flatten()
+  sequences = Set.of(written + written.map(each => rewriting.reduce(rules, each))).keys()
   keys = sequences.map(each => rewriting.reduce(rules, each))
   var swaps = List<Pair>()
   for i, from in sequences {
@@ -104,11 +112,13 @@ fn swaps_of(rules: [Rule], groups: [Group]) -> List<Pair> {
 // The declared pairs that the rules don't yet make the same.
 fn unmet(rules: [Rule], groups: [Group]) -> List<Pair> {
   claim if result.is_empty() { unites(rules, groups) }
+  claim every pair in result { declared.are_same(groups, pair.0, pair.1) }
 
   var pairs = List<Pair>()
   for group in groups {
     for sequence in group {
       if rewriting.reduce(rules, sequence) != rewriting.reduce(rules, group[0]) {
+        proof declared.on_one_line(groups, sequence, group[0])
         pairs.push((sequence, group[0]))
       }
     }
@@ -133,7 +143,7 @@ spec fn unites(rules: [Rule], groups: [Group]) -> Bool {
   }
 }
 
-spec fn are_same(rules: [Rule], pairs: [Pair]) -> Bool {
+spec fn share_keys(rules: [Rule], pairs: [Pair]) -> Bool {
   every pair in pairs {
     rewriting.normal(rules, pair.0) == rewriting.normal(rules, pair.1)
   }
@@ -161,4 +171,18 @@ pub proof fn declared_share_a_key(
   claim same.key_of(before + a + after) == same.key_of(before + b + after)
 
   same_in_any_word(same, before, a, b, after)
+}
+
+// Two words share a key exactly when swapping declared sequences turns one into the other.
+pub proof fn keys_are_exact(same: Table, a: [Char], b: [Char]) {
+  claim (same.key_of(a) == same.key_of(b)) == declared.are_same(same.groups, a, b)
+
+  if same.key_of(a) == same.key_of(b) {
+    rewriting.normal_is_same(same.groups, same.rules, a)
+    rewriting.normal_is_same(same.groups, same.rules, b)
+    declared.symmetric(same.groups, b, same.key_of(b))
+    declared.transitive(same.groups, a, same.key_of(a), b)
+  }
+
+  if declared.are_same(same.groups, a, b) { declared.keeps_key(same, a, b) }
 }

@@ -1,4 +1,4 @@
-import ./samples { Letter, Letters, chars }
+import ./samples { Letter, Lines, chars }
 
 fn table_of(lines: [Str]) -> Table {
   Table.of(lines.map(line => line.split('=').map(sequence => sequence.char_list())))
@@ -34,15 +34,13 @@ test "respellings swap one sequence at a time" {
 
 test "a table that never settles is refused" { expect table_of(["aba=bab"]) fails Unsettled {} }
 
-type Lines = List<(Letters, Letters)> where it.size <= 3
-
 test "declared sequences have one key, whatever is around them" (
   lines: Lines,
   before: List<Letter>,
   after: List<Letter>,
 ) {
   set_time_limit(120s)
-  same = Table.of(lines.map(((a, b)) => [chars(a), chars(b)])) catch _ { return }
+  same = Table.of(samples.groups(lines)) catch _ { return }
   for (a, b) in lines {
     expect same.key(chars(before + a + after)) == same.key(chars(before + b + after))
   }
@@ -61,5 +59,15 @@ test "nothing else has the same key" {
     for b in words {
       expect same.is_same(a, b) == (written_out == b.replace("x", "ab").replace("y", "ba"))
     }
+  }
+}
+
+test "in any table, words share a key just when swaps lead from one to the other" (lines: Lines) {
+  set_time_limit(120s)
+  same = Table.of(samples.groups(lines)) catch Unsettled(_) { return }
+  keys = Map.of(samples.words_up_to(3), word => (word, same.key(word)))
+  for word, key in keys {
+    spellings = samples.all_spellings(lines, word) else continue
+    for other, other_key in keys { expect (other_key == key) == spellings.has(other) }
   }
 }

@@ -1,6 +1,9 @@
 // Rules that replace one sequence of characters with a simpler one.
 part proofs/rewriting
 
+import ./declared
+import ./equivalence { Group }
+
 // Every rule makes a word simpler, so rewriting always comes to an end.
 pub data Rule { from: List<Char>, to: List<Char> } where is_simpler(to, from)
 
@@ -17,6 +20,9 @@ fn is_simpler(a: [Char], b: [Char]) -> Bool {
 // The rule that makes two different spellings the same.
 pub fn Rule.between(take a: List<Char>, take b: List<Char>) -> Rule {
   require a != b
+
+  claim (result.from == old a and result.to == old b)
+    or (result.from == old b and result.to == old a)
 
   if is_simpler(a, b) { Rule { from: b, to: a } } else { Rule { from: a, to: b } }
 }
@@ -46,6 +52,11 @@ pub fn reduce(rules: [Rule], word: [Char]) -> List<Char> {
 // for which that choice matters.
 pub fn conflicts(rules: [Rule]) -> List<Pair> {
   claim if result.is_empty() { is_settled(rules) }
+  claim every groups: List<Group> {
+    if follow_from(rules, groups) {
+      every pair in result { declared.are_same(groups, pair.0, pair.1) }
+    }
+  }
 
   var found = List<Pair>()
   for first in rules {
@@ -64,6 +75,16 @@ fn conflict(rules: [Rule], first: Rule, second: Rule, offset: Size) -> Pair? {
   require offset < first.from.size
 
   claim if result is none { overlap_agrees(rules, first, second, offset) }
+  claim every groups: List<Group> {
+    if follow_from(rules, groups)
+        and rules.has(first)
+        and rules.has(second)
+        and result is some(pair) {
+      declared.are_same(groups, pair.0, pair.1)
+    }
+  } by {
+    overlap_is_same(groups, rules, first, second, offset)
+  }
 
   overlap = min(first.from.size - offset, second.from.size)
   if first.from[offset..offset + overlap] != second.from[..overlap] { return none }
@@ -130,4 +151,26 @@ pub proof fn same_in_any_word(rules: [Rule], before: [Char], a: [Char], b: [Char
   // Reducing the middle first makes the two words equal.
   middle_first(rules, before, a, after)
   middle_first(rules, before, b, after)
+}
+
+pub spec fn follow_from(rules: [Rule], groups: [Group]) -> Bool {
+  every rule in rules { declared.are_same(groups, rule.from, rule.to) }
+}
+
+// Rules that follow from the table take a word only to another of its spellings.
+pub proof fn normal_is_same(groups: [Group], rules: [Rule], word: [Char]) {
+  require follow_from(rules, groups)
+  decreases rank(word)
+
+  claim declared.are_same(groups, word, normal(rules, word))
+
+  declared.reflexive(groups, word)
+  if first_match(rules, word) is some(found) {
+    rule = rules[found.rule]
+    next = rewritten(rule, word, found.at)
+    match_is_same(groups, rule, word, found.at)
+    match_lowers_rank(rule, word, found.at)
+    normal_is_same(groups, rules, next)
+    declared.transitive(groups, word, next, normal(rules, word))
+  }
 }

@@ -148,3 +148,58 @@ proof fn match_lowers_rank(rule: Rule, word: [Char], at: Int) {
 
   rule_lowers_rank(word[..at], rule, word[at + rule.from.size..])
 }
+
+// ## Rewriting makes nothing the same that the table doesn't
+
+proof fn match_is_same(groups: [Group], rule: Rule, word: [Char], at: Int) {
+  require declared.are_same(groups, rule.from, rule.to), applies(rule, word, at)
+
+  claim declared.are_same(groups, word, rewritten(rule, word, at))
+
+  prove word == word[..at] + rule.from + word[at + rule.from.size..]
+
+  declared.in_any_word(groups, word[..at], rule.from, rule.to, word[at + rule.from.size..])
+}
+
+pub proof fn normals_are_same(groups: [Group], rules: [Rule], a: [Char], b: [Char]) {
+  require follow_from(rules, groups), declared.are_same(groups, a, b)
+
+  claim declared.are_same(groups, normal(rules, a), normal(rules, b))
+  claim declared.are_same(groups, normal(rules, b), normal(rules, a))
+
+  normal_is_same(groups, rules, a)
+  normal_is_same(groups, rules, b)
+  declared.symmetric(groups, a, normal(rules, a))
+  declared.transitive(groups, a, b, normal(rules, b))
+  declared.transitive(groups, normal(rules, a), a, normal(rules, b))
+  declared.symmetric(groups, normal(rules, a), normal(rules, b))
+}
+
+// Both results come from one word.
+proof fn overlap_is_same(groups: [Group], rules: [Rule], first: Rule, second: Rule, offset: Int) {
+  require follow_from(rules, groups), rules.has(first), rules.has(second)
+  require 0 <= offset < first.from.size
+
+  spec overlap = min(first.from.size - offset, second.from.size)
+  spec a = first.to + second.from[overlap..]
+  spec b = first.from[..offset] + second.to + first.from[offset + overlap..]
+  claim if first.from[offset..offset + overlap] == second.from[..overlap] {
+    declared.are_same(groups, normal(rules, a), normal(rules, b))
+  }
+
+  if first.from[offset..offset + overlap] == second.from[..overlap] {
+    word = first.from + second.from[overlap..]
+    prove word == first.from[..offset] + second.from + first.from[offset + overlap..]
+    declared.in_any_word(groups, [], first.from, first.to, second.from[overlap..])
+    declared.in_any_word(
+      groups,
+      first.from[..offset],
+      second.from,
+      second.to,
+      first.from[offset + overlap..],
+    )
+    declared.symmetric(groups, word, a)
+    declared.transitive(groups, a, word, b)
+    normals_are_same(groups, rules, a, b)
+  }
+}

@@ -1,0 +1,29 @@
+// What the teacher's table means. This is only for claims, and knows nothing of rules or keys, so
+// it can't share a mistake with the code that works those out.
+part proofs/declared
+
+import ./equivalence { Group, Table }
+
+// Two spellings are the same if a chain of swaps, which may be empty, turns one into the other.
+pub spec fn are_same(groups: [Group], a: [Char], b: [Char]) -> Bool {
+  opaque
+
+  any chain: Chain { leads(groups, a, chain.swaps, b) }
+}
+
+spec data Chain { swaps: List<Swap> }
+
+spec data Swap { before: List<Char>, from: List<Char>, to: List<Char>, after: List<Char> }
+
+spec fn leads(groups: [Group], a: [Char], swaps: [Swap], b: [Char]) -> Bool {
+  swap = swaps.first() else return a == b
+  share_a_line(groups, swap.from, swap.to)
+    and a == swap.before + swap.from + swap.after
+    and leads(groups, swap.before + swap.to + swap.after, swaps[1..], b)
+}
+
+pub spec fn share_a_line(groups: [Group], a: [Char], b: [Char]) -> Bool {
+  any group in groups {
+    (any sequence in group { sequence == a }) and any sequence in group { sequence == b }
+  }
+}
