@@ -5,7 +5,7 @@
 // then so is ൻ്റ with its chillu spelled the old way. So the table adds rules until no overlap is
 // in conflict, which is known as Knuth-Bendix completion.
 import ./declared
-import ./rewriting { Pair, Rule }
+import ./rewriting { Pair, Rule, Undecided }
 
 // Sequences that are all the same spelling.
 pub type Group = List<List<Char>>
@@ -73,6 +73,14 @@ pub fn Table.key(self, word: [Char]) -> List<Char> {
   rewriting.reduce(@rules, word)
 }
 
+// What comes before `tail` in some spelling of the word, or none if no spelling ends in it.
+pub fn Table.strip(self, word: [Char], tail: [Char]) -> List<Char>? fails Undecided {
+  claim if succeeds and result is some(base) { @key_of(base + tail) == @key_of(word) }
+  claim if succeeds and result is none { not @can_end_in(word, tail) }
+
+  rewriting.strip(@rules, @key(word), tail)
+}
+
 pub fn Table.max_sequence_size(self) -> Size { longest_size(@groups) }
 
 // The word itself, and then each spelling of it that has one sequence swapped for another.
@@ -134,6 +142,10 @@ fn longest_size(groups: [Group]) -> Size {
 // ## What's proved
 
 pub spec fn Table.key_of(self, word: [Char]) -> [Char] { rewriting.normal(@rules, word) }
+
+pub spec fn Table.can_end_in(self, word: [Char], tail: [Char]) -> Bool {
+  any base: List<Char> { @key_of(base + tail) == @key_of(word) }
+}
 
 spec fn unites(rules: [Rule], groups: [Group]) -> Bool {
   every group in groups {

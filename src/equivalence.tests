@@ -71,3 +71,21 @@ test "in any table, words share a key just when swaps lead from one to the other
     for other, other_key in keys { expect (other_key == key) == spellings.has(other) }
   }
 }
+
+fn stripped(lines: Str, word: Str, tail: Str) -> Text? {
+  same = table_of(lines.words().list())
+  same.strip(word.char_list(), tail.char_list()).map(base => Text.from_chars(base))
+}
+
+test stripped {
+  "ac=d aa=c", "xd", "a" => "xc"
+  "ac=d aa=c", "dx", "a" => none
+  "ab=", "x", "b"        => "xa"
+  "ab=ba", "abbb", "a"   => "bbb"
+  "ab=ba", "acbb", "a"   => none
+  "z=", "", "z"          => ""
+}
+
+test "a tail that can be neither found nor ruled out" {
+  expect stripped("ab=ba ac=ca", "bc".repeat(8), "a") fails Undecided {}
+}

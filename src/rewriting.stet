@@ -1,5 +1,5 @@
 // Rules that replace one sequence of characters with a simpler one.
-part proofs/rewriting
+part stripping, proofs/rewriting, proofs/stripping
 
 import ./declared
 import ./equivalence { Group }

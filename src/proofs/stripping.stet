@@ -1,0 +1,80 @@
+part of rewriting
+
+proof fn normal_is_reduced(rules: [Rule], word: [Char]) {
+  decreases rank(word)
+
+  claim is_reduced(rules, normal(rules, word))
+
+  if first_match(rules, word) is some(found) {
+    match_lowers_rank(rules[found.rule], word, found.at)
+    normal_is_reduced(rules, rewritten(rules[found.rule], word, found.at))
+  } else {
+    prove every rule in rules {
+      every at in 0..word.size { not applies(rule, word, at) }
+    } by {
+      if applies(rule, word, at) { first_match_stays(rules, word, at + rule.from.size) }
+    }
+  }
+}
+
+proof fn suffix_is_reduced(rules: [Rule], word: [Char], start: Int) {
+  require is_reduced(rules, word), 0 <= start <= word.size
+
+  claim is_reduced(rules, word[start..])
+
+  prove every rule in rules {
+    every at in 0..word.size - start { not applies(rule, word[start..], at) }
+  } by {
+    prove not applies(rule, word, start + at)
+  }
+}
+
+// Rewriting never leads out of a closed set of ends.
+proof fn normal_keeps_an_end(rules: [Rule], ends: [KeyEnd], word: [Char]) {
+  require is_settled(rules), are_closed(rules, ends), has_end(word, ends)
+  decreases rank(word)
+
+  claim has_end(normal(rules, word), ends)
+
+  if first_match(rules, word) is some(found)
+      and ends.first_where(
+        each => each.letters.size <= word.size
+          and word[word.size - each.letters.size..] == each.letters
+      ) is some(end) {
+    rule = rules[found.rule]
+    cut = word.size - end.letters.size - found.at
+    if cut >= rule.from.size {
+      // The match is before the end, which stays.
+      match_lowers_rank(rule, word, found.at)
+      normal_keeps_an_end(rules, ends, rewritten(rule, word, found.at))
+    } else if cut >= 0 {
+      // It overlaps the end, in one of the ways that were followed up.
+      rest = rule.from[..cut] + end.letters
+      prove word == word[..found.at] + rest and rule.from[cut..].is_prefix_of(end.letters)
+      prove has_end(normal(rules, rest), ends)
+      prove applies(rule, rest, 0)
+      normal_is_reduced(rules, rest)
+      normal_lowers_rank(rules, word[..found.at], rest)
+      middle_first(rules, word[..found.at], rest, [])
+      normal_keeps_an_end(rules, ends, word[..found.at] + normal(rules, rest))
+    } else {
+      // It can't be inside the end.
+      prove applies(rule, end.letters, -cut)
+    }
+  }
+}
+
+proof fn normal_lowers_rank(rules: [Rule], before: [Char], word: [Char]) {
+  decreases rank(word)
+
+  claim normal(rules, word) == word or rank(before + normal(rules, word)) < rank(before + word)
+
+  if first_match(rules, word) is some(found) {
+    rule = rules[found.rule]
+    (left, right) = (word[..found.at], word[found.at + rule.from.size..])
+    prove word == left + rule.from + right
+    match_lowers_rank(rule, word, found.at)
+    rule_lowers_rank(before + left, rule, right)
+    normal_lowers_rank(rules, before, left + rule.to + right)
+  }
+}

@@ -1,0 +1,132 @@
+// Takes a tail off a word, even if none of the spellings at hand ends in it.
+//
+// A word can have endless spellings, so they can't be searched. Instead this works out how a key
+// can end, if its word ends in the tail. With `aa = c` and `ac = d`, the key of a word that ends in
+// a ends in a, c or d.
+part of rewriting
+
+// No method can tell this for every table, so the search has a limit.
+pub data Undecided {}
+
+// A way for a key to end: `before` followed by the tail is rewritten to end in `letters`.
+data KeyEnd { before: List<Char>, letters: List<Char> }
+
+// Finds letters that have this key once `tail` is put after them, or none if there aren't any.
+pub fn strip(rules: [Rule], key: [Char], tail: [Char]) -> List<Char>? fails Undecided {
+  proved require is_settled(rules)
+
+  claim if succeeds and result is some(base) { normal(rules, base + tail) == key }
+  claim every base: List<Char> {
+    if succeeds and result is none { normal(rules, base + tail) != key }
+  }
+
+  (ends, are_all) = key_ends(rules, tail, key.size + tail.size + 1)
+  for end in ends {
+    if key.strip_suffix(end.letters) is some(rest)
+        and reduce(rules, rest + end.before + tail) == key {
+      return rest + end.before
+    }
+  }
+
+  if not are_all or ends.any(end => key.ends_with(end.letters)) { fail Undecided {} }
+
+  prove every base: List<Char> { has_end(normal(rules, base + tail), ends) } by {
+    middle_first(rules, base, tail, [])
+    normal_keeps_an_end(rules, ends, base + normal(rules, tail))
+  }
+
+  none
+}
+
+// Also says whether it found them all. Only the last `max_size` letters of an end are kept, or a
+// line such as `ab = ba` would give ab, abb, abbb and so on forever.
+fn key_ends(rules: [Rule], tail: [Char], max_size: Size) -> (List<KeyEnd>, Bool) {
+  claim has_end(normal(rules, tail), result.0)
+  claim if result.1 { are_closed(rules, result.0) }
+
+  var ends: List<KeyEnd> = [KeyEnd { before: [], letters: reduce(rules, tail) }]
+  var done = 0, allowance = 5000  // In letters. A real table needs a few.
+  while done < ends.size {
+    invariant 0 <= done <= ends.size and has_end(normal(rules, tail), ends)
+    invariant every end in ends { is_reduced(rules, end.letters) }
+    invariant every i in 0..done { is_followed_up(rules, ends, ends[i].letters) }
+
+    if allowance < 0 { return (ends, false) }
+    spec known = ends
+    found = overlapped_ends(rules, ends[done])
+    for index, next in found {
+      invariant known.is_prefix_of(ends)
+      invariant every end in ends { is_reduced(rules, end.letters) }
+      invariant every i in 0..index { has_end(found[i].letters, ends) }
+
+      if ends.any(end => next.letters.ends_with(end.letters)) { continue }
+      allowance -= 1 + next.before.size
+      proof suffix_is_reduced(rules, next.letters, max(next.letters.size - max_size, 0))
+      ends.push(KeyEnd { before: next.before, letters: next.letters.last_items(max_size) })
+    }
+
+    done += 1
+  }
+
+  (ends, true)
+}
+
+// What an end becomes under each rule that begins before it and finishes inside it.
+fn overlapped_ends(rules: [Rule], end: KeyEnd) -> List<KeyEnd> {
+  claim every next in result { is_reduced(rules, next.letters) }
+  claim every rule in rules {
+    every cut in 0..rule.from.size {
+      if rule.from[cut..].is_prefix_of(end.letters) {
+        any next in result {
+          next.letters == normal(rules, rule.from[..cut] + end.letters)
+        }
+      }
+    }
+  }
+
+  var found = List<KeyEnd>()
+  for rule in rules {
+    for cut in 0..rule.from.size {
+      if not end.letters.starts_with(rule.from[cut..]) { continue }
+      start = rule.from[..cut]
+      proof normal_is_reduced(rules, start + end.letters)
+      found.push(KeyEnd {
+        before: start + end.before,
+        letters: reduce(rules, start + end.letters[..]),
+      })
+    }
+  }
+
+  found
+}
+
+// ## What's proved
+
+spec fn has_end(word: [Char], ends: [KeyEnd]) -> Bool {
+  any end in ends {
+    end.letters.size <= word.size and word[word.size - end.letters.size..] == end.letters
+  }
+}
+
+spec fn is_followed_up(rules: [Rule], ends: [KeyEnd], letters: [Char]) -> Bool {
+  every rule in rules {
+    every cut in 0..rule.from.size {
+      if rule.from[cut..].is_prefix_of(letters) {
+        has_end(normal(rules, rule.from[..cut] + letters), ends)
+      }
+    }
+  }
+}
+
+// No rule applies inside one of these ends, and each rule that overlaps one leads to another.
+spec fn are_closed(rules: [Rule], ends: [KeyEnd]) -> Bool {
+  every end in ends {
+    is_reduced(rules, end.letters) and is_followed_up(rules, ends, end.letters)
+  }
+}
+
+spec fn is_reduced(rules: [Rule], word: [Char]) -> Bool {
+  every rule in rules {
+    every at in 0..word.size { not applies(rule, word, at) }
+  }
+}
