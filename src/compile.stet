@@ -6,15 +6,17 @@
 import ./dictionary { Dictionary, Header, Note, marks_stem, marks_word }
 import ./equivalence { Table }
 import ./graph { Branch, Graph, Node, branch_has, has }
-import ./lexicon { Lexicon, Stem }
+import ./lexicon { Lexicon, Stem, UnsureFit }
 import ./packed
 
-pub fn to_file(lexicon: Lexicon) -> List<u8> {
+pub fn to_file(lexicon: Lexicon) -> List<u8> fails UnsureFit {
   // The file holds the table's lines, so the table has to be the one that they make.
   proved require Table.of(lexicon.same.groups) == lexicon.same
 
-  claim every word: List<Char> {
-    Dictionary.open(result).accepts(word) == lexicon.has_key(lexicon.same.key_of(word))
+  claim if succeeds {
+    every word: List<Char> {
+      Dictionary.open(result).accepts(word) == lexicon.has_key(lexicon.same.key_of(word))
+    }
   }
 
   (graph, root_id) = build_graph(lexicon)
@@ -31,7 +33,9 @@ pub fn to_file(lexicon: Lexicon) -> List<u8> {
 }
 
 fn build_graph(lexicon: Lexicon) -> (Graph, Size) {
-  claim result.1 < result.0.all().size and is_graph_of(result.0.all(), result.1, lexicon)
+  claim if succeeds {
+    result.1 < result.0.all().size and is_graph_of(result.0.all(), result.1, lexicon)
+  }
 
   var graph = Graph(), branches = List<Branch>()
   for done, word in lexicon.words {
@@ -79,8 +83,10 @@ fn word_branch(edit graph: Graph, lexicon: Lexicon, word: [Char]) -> Branch {
 fn stem_branch(edit graph: Graph, lexicon: Lexicon, stem: Stem) -> Branch {
   proved require lexicon.stems.has(stem)
 
-  claim (old graph).all().is_prefix_of(graph.all()), adds_nothing(graph.all(), result, lexicon)
-  claim has_forms(graph.all(), result, lexicon, stem)
+  claim (old graph).all().is_prefix_of(graph.all())
+  claim if succeeds {
+    adds_nothing(graph.all(), result, lexicon) and has_forms(graph.all(), result, lexicon, stem)
+  }
 
   stem_key = lexicon.same.key(stem.spelling)
   stem_note = Note.stem(stem.class, unless_key(stem.spelling, stem_key))
@@ -90,7 +96,7 @@ fn stem_branch(edit graph: Graph, lexicon: Lexicon, stem: Stem) -> Branch {
     invariant (old graph).all().is_prefix_of(graph.all())
     invariant every branch in branches { adds_nothing(graph.all(), branch, lexicon) }
     invariant every done in endings[..index] {
-      if done.attach(stem.spelling, lexicon.same) is some(made) {
+      if done.attach(stem.spelling, lexicon.same) returns some(made) {
         any branch in branches { has_word(graph.all(), branch, lexicon.same.key_of(made)) }
       }
     }

@@ -143,7 +143,8 @@ fn Dictionary.form_readings(
 
     // Two spellings of one stem make different forms if the change cuts into where they differ.
     stem = stem_spelling else stem_key
-    if ending.attach(stem, @same) is some(spelling) and @same.key(spelling) == key {
+    form = ending.attach(stem, @same) catch _ { fail Damaged {} }  // Packing would have failed too.
+    if form is some(spelling) and @same.key(spelling) == key {
       readings.push(Reading { spelling, origin: :made(stem, class.name, ending) })
     }
   }

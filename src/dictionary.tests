@@ -49,6 +49,16 @@ test "stems that end alike keep to their own classes" {
   expect accepted(text, "cats cated pats pated bats bated") == "cats pated bats bated"
 }
 
+test "every spelling of a stem makes the same words" {
+  text = "[same]\nac = d\naa = c\n[class n]\na > e + c\n[stems n]\n{each("aaa", "ca", "ac", "d")}"
+  expect accepted(text, "aaec cec dec aec ec d") == "aaec cec"
+}
+
+test "where a change could leave two different things, the stem as written decides" {
+  stem = each("a", "b")
+  expect accepted("[same]\nac = bc\n[class n]\nc > - + s\n[stems n]\n{stem}c", "as bs") == "{stem}s"
+}
+
 test "another stem adds no copy of its class's endings" {
   with_stem = concat([school, "[stems am-noun]\nപഴം"])
   expect file_of(with_stem).size - file_of(school).size < 10

@@ -78,14 +78,17 @@ fn stripped(lines: Str, word: Str, tail: Str) -> Text? {
 }
 
 test stripped {
-  "ac=d aa=c", "xd", "a" => "xc"
-  "ac=d aa=c", "dx", "a" => none
-  "ab=", "x", "b"        => "xa"
-  "ab=ba", "abbb", "a"   => "bbb"
-  "ab=ba", "acbb", "a"   => none
-  "z=", "", "z"          => ""
+  "ac=d aa=c", "xd", "a"              => "xc"
+  "ac=d aa=c", "dx", "a"              => none
+  "ab=", "x", "b"                     => "xa"
+  "ab=ba", "abbb", "a"                => "bbb"
+  "ab=ba", "acbb", "a"                => none
+  "aa=cb cc=ab", "aaa", "cc"          => none
+  "ab=ba ac=ca", "bc".repeat(8), "a"  => none
+  "ab=ba ac=ca", "abcbcbcbcbcbc", "a" => "bcbcbcbcbcbc"
+  "z=", "", "z"                       => ""
 }
 
 test "a tail that can be neither found nor ruled out" {
-  expect stripped("ab=ba ac=ca", "bc".repeat(8), "a") fails Undecided {}
+  expect stripped("ab=ba ac=ca z=", "bc".repeat(8), "a") fails Undecided {}
 }

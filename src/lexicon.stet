@@ -1,5 +1,6 @@
 // What teachers supply, and how a stem joins an ending.
 import ./equivalence { Table }
+import ./rewriting { Undecided }
 
 // The joining change replaces `drop`, at the end of the stem, with `link`. `suffix` comes after.
 pub data Ending { drop: List<Char>, link: List<Char>, suffix: List<Char>, label: Text }
@@ -11,16 +12,29 @@ pub data Stem { spelling: List<Char>, class: Size }
 
 pub data Lexicon { same: Table, classes: List<Class>, stems: List<Stem>, words: List<List<Char>> }
 
+// The table is too tangled to tell whether this stem has a spelling that ends in `drop`.
+pub data UnsureFit { stem: Text, drop: Text }
+
+UnsureFit is Shown {
+  fn text(self) -> Text {
+    "can't tell whether any spelling of {@stem} ends in {@drop}; simplify the [same] sequences"
+  }
+}
+
 // The word that a stem makes with this ending, or none if the joining change doesn't fit the stem.
-pub fn Ending.attach(self, stem: [Char], same: Table) -> List<Char>? {
-  claim if stem.strip_suffix(@drop) is some(base) { result == base + @link + @suffix }
-  claim if result is some(word) {
+pub fn Ending.attach(self, stem: [Char], same: Table) -> List<Char>? fails UnsureFit {
+  claim if stem.strip_suffix(@drop) is some(base) { succeeds and result == base + @link + @suffix }
+  claim if succeeds { (result is not none) == same.can_end_in(stem, @drop) }
+  claim if succeeds and result is some(word) {
     word.ends_with(@link + @suffix)
       and same.key_of(word[..word.size - @link.size - @suffix.size] + @drop) == same.key_of(stem)
   }
 
-  base = try without_tail(stem, @drop, same)
-  base + @link + @suffix
+  base = without_tail(stem, @drop, same) catch Undecided(_) {
+    fail UnsureFit { stem: Text.from_chars(stem), drop: Text.from_chars(@drop) }
+  }
+
+  (try base) + @link + @suffix
 }
 
 // A stem that fits none of its class's endings makes no word, and is probably in the wrong class.
@@ -50,10 +64,12 @@ pub fn Lexicon.max_word_size(self) -> Size {
 fn Lexicon.endings(self) -> List<Ending> { @classes.flat_map(class => class.endings) }
 
 // The stem and the ending may have been typed on different keyboards. So if the stem doesn't end in
-// `tail` as it's written, other spellings of both are tried.
-fn without_tail(stem: [Char], tail: [Char], same: Table) -> List<Char>? {
-  claim if stem.strip_suffix(tail) is some(base) { result == base }
-  claim if result is some(base) { same.key_of(base + tail) == same.key_of(stem) }
+// `tail` as it's written, other spellings of both are tried. The nearest come first, so that the
+// form keeps as much of the teacher's spelling as it can.
+fn without_tail(stem: [Char], tail: [Char], same: Table) -> List<Char>? fails Undecided {
+  claim if stem.strip_suffix(tail) is some(base) { succeeds and result == base }
+  claim if succeeds and result is some(base) { same.key_of(base + tail) == same.key_of(stem) }
+  claim if succeeds and result is none { not same.can_end_in(stem, tail) }
 
   if stem.strip_suffix(tail) is some(base) { return base }
 
@@ -67,7 +83,7 @@ fn without_tail(stem: [Char], tail: [Char], same: Table) -> List<Char>? {
     }
   }
 
-  none
+  same.strip(stem, tail)
 }
 
 // ## What's proved
@@ -79,6 +95,42 @@ pub spec fn Lexicon.has_key(self, key: [Char]) -> Bool {
 
 pub spec fn Lexicon.makes_key(self, stem: Stem, key: [Char]) -> Bool {
   stem.class < @classes.size and any ending in @classes[stem.class].endings {
-    ending.attach(stem.spelling, @same) is some(form) and @same.key_of(form) == key
+    ending.attach(stem.spelling, @same) returns some(form) and @same.key_of(form) == key
+  }
+}
+
+// Two spellings of a stem take the same endings. They make the same word too, unless the table
+// allows for two different things before what's dropped, as `ac = bc` does for c.
+pub proof fn spellings_join_alike(same: Table, ending: Ending, a: [Char], b: [Char]) {
+  require same.key_of(a) == same.key_of(b)
+
+  claim if ending.attach(a, same) returns from_a and ending.attach(b, same) returns from_b {
+    (from_a is none) == (from_b is none)
+      and if from_a is some(x) and from_b is some(y) and has_one_base(same, a, ending.drop) {
+        same.key_of(x) == same.key_of(y)
+      }
+  }
+
+  added = ending.link + ending.suffix
+  if has_one_base(same, a, ending.drop)
+      and ending.attach(a, same) returns some(x)
+      and ending.attach(b, same) returns some(y) {
+    equivalence.same_in_any_word(
+      same,
+      [],
+      x[..x.size - added.size],
+      y[..y.size - added.size],
+      added,
+    )
+  }
+}
+
+spec fn has_one_base(same: Table, stem: [Char], drop: [Char]) -> Bool {
+  every a: List<Char> {
+    every b: List<Char> {
+      if same.key_of(a + drop) == same.key_of(stem) and same.key_of(b + drop) == same.key_of(stem) {
+        same.key_of(a) == same.key_of(b)
+      }
+    }
   }
 }

@@ -1,3 +1,5 @@
+import ./samples { Letters, Lines, chars }
+
 const virama = "\u{d4d}"
 
 fn joined(stem: Str, drop: Str, link: Str, suffix: Str) -> Text? {
@@ -30,4 +32,20 @@ test "the stem and the change may be spelled differently" {
 
 test "a change may drop part of a sequence" {
   expect joined(each("മകൻ", "മകന്\u{200d}"), "{virama}\u{200d}", "", "\u{0d4b}ട്") == "മകനോട്"
+}
+
+test "in any table, a change fits just the stems that can be spelled to end in it" (
+  lines: Lines,
+  drop: Letters,
+) {
+  set_time_limit(120s)
+  same = Table.of(samples.groups(lines)) catch _ { return }
+  ending = Ending { drop: chars(drop), link: [], suffix: [], label: "" }
+  for stem in samples.words_up_to(3) {
+    spellings = samples.all_spellings(lines, stem) else continue
+    match ending.attach(stem, same) {
+      some(base) => expect spellings.has(base + chars(drop))
+      none => expect not spellings.any(spelling => spelling.ends_with(ending.drop))
+    }
+  }
 }

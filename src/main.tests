@@ -117,6 +117,11 @@ test "a pack that's refused changes no file" with scenarios {
     expect run_command("pack knot -o dict") == refused(
       "knot:2: this line makes the [same] sequences overlap without end; simplify or remove it"
     )
+    tangle = "[same]\nab = ba\nac = ca\nz = -\n"
+    write_file("maze", "{tangle}[class n]\na > - + s\n[stems n]\nbcbcbcbcbcbc")
+    expect run_command("pack maze -o dict") == refused(
+      "can't tell whether any spelling of bcbcbcbcbcbc ends in a; simplify the [same] sequences"
+    )
     expect run_command("pack gone -o dict") == refused(`"gone": no such file or folder`)
     expect run_command("pack more school -o ./school")
       == refused("the dictionary would replace its source, school")

@@ -1,11 +1,14 @@
 // Takes a tail off a word, even if none of the spellings at hand ends in it.
 //
-// A word can have endless spellings, so they can't be searched. Instead this works out how a key
-// can end, if its word ends in the tail. With `aa = c` and `ac = d`, the key of a word that ends in
-// a ends in a, c or d.
+// A word can have endless spellings, so listing them is the last resort. First this works out how a
+// key can end, if its word ends in the tail. With `aa = c` and `ac = d`, the key of a word that
+// ends in a ends in a, c or d.
 part of rewriting
 
-// No method can tell this for every table, so the search has a limit.
+// No method works for every table, so each search stops once it has added this many letters. A real
+// table needs a few.
+const search_allowance = 5000
+
 pub data Undecided {}
 
 // A way for a key to end: `before` followed by the tail is rewritten to end in `letters`.
@@ -28,7 +31,9 @@ pub fn strip(rules: [Rule], key: [Char], tail: [Char]) -> List<Char>? fails Unde
     }
   }
 
-  if not are_all or ends.any(end => key.ends_with(end.letters)) { fail Undecided {} }
+  if not are_all or ends.any(end => key.ends_with(end.letters)) {
+    return strip_by_listing(rules, key, tail)
+  }
 
   prove every base: List<Char> { has_end(normal(rules, base + tail), ends) } by {
     middle_first(rules, base, tail, [])
@@ -45,7 +50,7 @@ fn key_ends(rules: [Rule], tail: [Char], max_size: Size) -> (List<KeyEnd>, Bool)
   claim if result.1 { are_closed(rules, result.0) }
 
   var ends: List<KeyEnd> = [KeyEnd { before: [], letters: reduce(rules, tail) }]
-  var done = 0, allowance = 5000  // In letters. A real table needs a few.
+  var done = 0, allowance = search_allowance
   while done < ends.size {
     invariant 0 <= done <= ends.size and has_end(normal(rules, tail), ends)
     invariant every end in ends { is_reduced(rules, end.letters) }
@@ -100,7 +105,80 @@ fn overlapped_ends(rules: [Rule], end: KeyEnd) -> List<KeyEnd> {
   found
 }
 
+// Undoes the rules in every way, which comes to an end if the word has few spellings.
+fn strip_by_listing(rules: [Rule], key: [Char], tail: [Char]) -> List<Char>? fails Undecided {
+  claim if succeeds and result is some(base) { normal(rules, base + tail) == key }
+  claim every base: List<Char> {
+    if succeeds and result is none { normal(rules, base + tail) != key }
+  }
+
+  var spellings: List<List<Char>> = [key]
+  var done = 0, allowance = search_allowance
+  while done < spellings.size {
+    invariant 0 <= done <= spellings.size and is_among(key, spellings)
+    invariant every i in 0..done { has_sources(rules, spellings, spellings[i]) }
+    invariant every i in 0..done {
+      not spellings[i].ends_with(tail) or normal(rules, spellings[i]) != key
+    }
+
+    if spellings[done].strip_suffix(tail) is some(base) and reduce(rules, base + tail) == key {
+      return base
+    }
+
+    spec known = spellings
+    found = sources(rules, spellings[done])
+    for index, next in found {
+      invariant known.is_prefix_of(spellings)
+      invariant every i in 0..index { is_among(found[i], spellings) }
+
+      if spellings.has(next) { continue }
+      allowance -= next.size
+      if allowance < 0 { fail Undecided {} }
+      spellings.push(next)
+    }
+
+    done += 1
+  }
+
+  spec all = spellings
+  prove every base: List<Char> { normal(rules, base + tail) != key } by {
+    listing_is_complete(rules, all, base + tail)
+  }
+
+  none
+}
+
+// The words that one rule rewrites to this one.
+fn sources(rules: [Rule], word: [Char]) -> List<List<Char>> {
+  claim has_sources(rules, result, word)
+
+  var found = List<List<Char>>()
+  for rule in rules {
+    for at in 0..word.size + 1 {
+      if word[at..].strip_prefix(rule.to) is some(rest) {
+        found.push(word[..at] + rule.from[..] + rest)
+      }
+    }
+  }
+
+  found
+}
+
 // ## What's proved
+
+spec fn is_among(word: [Char], words: [List<Char>]) -> Bool {
+  any each in words { each == word }
+}
+
+spec fn has_sources(rules: [Rule], words: [List<Char>], word: [Char]) -> Bool {
+  every rule in rules {
+    every at in 0..word.size + 1 {
+      if rule.to.is_prefix_of(word[at..]) {
+        is_among(word[..at] + rule.from + word[at + rule.to.size..], words)
+      }
+    }
+  }
+}
 
 spec fn has_end(word: [Char], ends: [KeyEnd]) -> Bool {
   any end in ends {

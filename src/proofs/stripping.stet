@@ -78,3 +78,20 @@ proof fn normal_lowers_rank(rules: [Rule], before: [Char], word: [Char]) {
     normal_lowers_rank(rules, before, left + rule.to + right)
   }
 }
+
+// A list that has each of its words' sources has every word that's reduced to one of them.
+proof fn listing_is_complete(rules: [Rule], words: [List<Char>], word: [Char]) {
+  require every each in words { has_sources(rules, words, each) }
+  decreases rank(word)
+
+  claim if is_among(normal(rules, word), words) { is_among(word, words) }
+
+  if first_match(rules, word) is some(found) {
+    rule = rules[found.rule]
+    next = rewritten(rule, word, found.at)
+    match_lowers_rank(rule, word, found.at)
+    listing_is_complete(rules, words, next)
+    prove rule.to.is_prefix_of(next[found.at..])
+    prove word == next[..found.at] + rule.from + next[found.at + rule.to.size..]
+  }
+}
