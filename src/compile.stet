@@ -3,15 +3,20 @@
 // Every form is spelled out and goes into the graph whole, since equivalent sequences can straddle
 // the join between a stem and its ending. The graph then finds for itself that the stems of a class
 // end alike. Only one stem's forms are held at a time.
-import ./dictionary { Dictionary, Header, Note, marks_stem, marks_word }
+import ./dictionary { Dictionary, Fact, Header, Note, is_graph_of, is_justified, says }
 import ./equivalence { Table }
-import ./graph { Branch, Graph, Node, branch_has, has }
+import ./graph { Branch, Graph, Node, branch_has }
 import ./lexicon { Lexicon, Stem, UnsureFit }
 import ./packed
 
 pub fn to_file(lexicon: Lexicon) -> List<u8> fails UnsureFit {
   // The file holds the table's lines, so the table has to be the one that they make.
   proved require Table.of(lexicon.same.groups) == lexicon.same
+
+  claim if succeeds { Dictionary.open(result).holds(lexicon) }
+  claim if succeeds {
+    every stem in lexicon.stems { lexicon.misses_no_form(stem) }
+  }
 
   claim if succeeds {
     every word: List<Char> {
@@ -34,13 +39,17 @@ pub fn to_file(lexicon: Lexicon) -> List<u8> fails UnsureFit {
 
 fn build_graph(lexicon: Lexicon) -> (Graph, Size) {
   claim if succeeds {
+    every stem in lexicon.stems { lexicon.misses_no_form(stem) }
+  }
+
+  claim if succeeds {
     result.1 < result.0.all().size and is_graph_of(result.0.all(), result.1, lexicon)
   }
 
   var graph = Graph(), branches = List<Branch>()
   for done, word in lexicon.words {
     invariant every i in 0..done {
-      has_word(graph.all(), branches[i], lexicon.same.key_of(lexicon.words[i]))
+      has_word(graph.all(), branches[i], lexicon, lexicon.words[i])
     }
 
     branches.push(word_branch(edit graph, lexicon, word))
@@ -49,20 +58,34 @@ fn build_graph(lexicon: Lexicon) -> (Graph, Size) {
   for done, stem in lexicon.stems {
     invariant branches.size == lexicon.words.size + done
       and every branch in branches { adds_nothing(graph.all(), branch, lexicon) }
-    invariant every i, word in lexicon.words {
-      has_word(graph.all(), branches[i], lexicon.same.key_of(word))
-    }
+    invariant every i, word in lexicon.words { has_word(graph.all(), branches[i], lexicon, word) }
 
     invariant every i in 0..done {
       has_forms(graph.all(), branches[lexicon.words.size + i], lexicon, lexicon.stems[i])
     }
 
+    invariant every i in 0..done { lexicon.misses_no_form(lexicon.stems[i]) }
+
+    spec before = graph.all()
     branches.push(stem_branch(edit graph, lexicon, stem))
+    prove every i in 0..done {
+      has_forms(graph.all(), branches[lexicon.words.size + i], lexicon, lexicon.stems[i])
+    } by {
+      growth_keeps_forms(
+        before,
+        graph.all(),
+        branches[lexicon.words.size + i],
+        lexicon,
+        lexicon.stems[i],
+      )
+    }
   }
 
   all = graph.merge_all(branches)
   prove every key: List<Char> {
-    if lexicon.has_key(key) { has_word(graph.all(), all, key) }
+    every fact: Fact {
+      if fact.is_true(lexicon, key) { has_fact(graph.all(), all, key, fact) }
+    }
   }
 
   root = graph.root(all)
@@ -73,7 +96,7 @@ fn word_branch(edit graph: Graph, lexicon: Lexicon, word: [Char]) -> Branch {
   proved require any listed in lexicon.words { listed == word }
 
   claim (old graph).all().is_prefix_of(graph.all()), adds_nothing(graph.all(), result, lexicon)
-  claim has_word(graph.all(), result, lexicon.same.key_of(word))
+  claim has_word(graph.all(), result, lexicon, word)
 
   key = lexicon.same.key(word)
   note = Note.listed(unless_key(word, key))
@@ -84,6 +107,7 @@ fn stem_branch(edit graph: Graph, lexicon: Lexicon, stem: Stem) -> Branch {
   proved require lexicon.stems.has(stem)
 
   claim (old graph).all().is_prefix_of(graph.all())
+  claim if succeeds { lexicon.misses_no_form(stem) }
   claim if succeeds {
     adds_nothing(graph.all(), result, lexicon) and has_forms(graph.all(), result, lexicon, stem)
   }
@@ -95,9 +119,12 @@ fn stem_branch(edit graph: Graph, lexicon: Lexicon, stem: Stem) -> Branch {
   for index, ending in endings {
     invariant (old graph).all().is_prefix_of(graph.all())
     invariant every branch in branches { adds_nothing(graph.all(), branch, lexicon) }
-    invariant every done in endings[..index] {
-      if done.attach(stem.spelling, lexicon.same) returns some(made) {
-        any branch in branches { has_word(graph.all(), branch, lexicon.same.key_of(made)) }
+    invariant every key: List<Char> {
+      every fact: Fact {
+        if fact.is_of_stem(lexicon, stem, key)
+            and not (fact is :form(_, later, _) and later >= index) {
+          any branch in branches { has_fact(graph.all(), branch, key, fact) }
+        }
       }
     }
 
@@ -105,7 +132,11 @@ fn stem_branch(edit graph: Graph, lexicon: Lexicon, stem: Stem) -> Branch {
     key = lexicon.same.key(form)
     shared = key.common_prefix(stem_key).size
     note = Note.form(stem.class, index, key.size - shared, copy stem_key[shared..])
-    branches.push(graph.entry(key, note.encode()))
+    prove note.fact(key) == Fact.form(stem.class, index, stem_key)
+    prove note.fact(key).is_of_stem(lexicon, stem, key)
+    saved = note.encode()
+    prove is_justified(lexicon, key, saved)
+    branches.push(graph.entry(key, saved))
   }
 
   graph.merge_all(branches)
@@ -117,22 +148,6 @@ fn unless_key(spelling: [Char], key: [Char]) -> List<Char>? {
 
 // ## What's proved
 
-// The graph marks the lexicon's keys as words, and no others.
-spec fn is_graph_of(nodes: [Node], root: Int, lexicon: Lexicon) -> Bool {
-  every key: List<Char> {
-    (every note: List<u8> {
-      if has(nodes, root, key, note) { is_justified(lexicon, key, note) }
-    })
-      and if lexicon.has_key(key) {
-        any note: List<u8> { has(nodes, root, key, note) and marks_word(note) }
-      }
-  }
-}
-
-spec fn is_justified(lexicon: Lexicon, key: [Char], note: [u8]) -> Bool {
-  marks_stem(note) or (marks_word(note) and lexicon.has_key(key))
-}
-
 spec fn adds_nothing(nodes: [Node], branch: Branch, lexicon: Lexicon) -> Bool {
   branch.node < nodes.size and every key: List<Char> {
     every note: List<u8> {
@@ -141,12 +156,34 @@ spec fn adds_nothing(nodes: [Node], branch: Branch, lexicon: Lexicon) -> Bool {
   }
 }
 
-spec fn has_word(nodes: [Node], branch: Branch, key: [Char]) -> Bool {
-  any note: List<u8> { branch_has(nodes, branch, key, note) and marks_word(note) }
+spec fn has_fact(nodes: [Node], branch: Branch, key: [Char], fact: Fact) -> Bool {
+  any note: List<u8> {
+    branch_has(nodes, branch, key, note) and says(note, key, fact)
+  }
 }
 
+spec fn has_word(nodes: [Node], branch: Branch, lexicon: Lexicon, word: [Char]) -> Bool {
+  has_fact(nodes, branch, lexicon.same.key_of(word), :listed(word))
+}
+
+// The stem itself, and each of its forms.
 spec fn has_forms(nodes: [Node], branch: Branch, lexicon: Lexicon, stem: Stem) -> Bool {
   every key: List<Char> {
-    if lexicon.makes_key(stem, key) { has_word(nodes, branch, key) }
+    every fact: Fact {
+      if fact.is_of_stem(lexicon, stem, key) { has_fact(nodes, branch, key, fact) }
+    }
   }
+}
+
+proof fn growth_keeps_forms(
+  nodes: [Node],
+  grown: [Node],
+  branch: Branch,
+  lexicon: Lexicon,
+  stem: Stem,
+) {
+  require graph.is_sound(nodes), nodes.is_prefix_of(grown), branch.node < nodes.size
+  require has_forms(nodes, branch, lexicon, stem)
+
+  claim has_forms(grown, branch, lexicon, stem)
 }

@@ -1,11 +1,14 @@
 // A packed dictionary, and what it says about a word. Its file is:
 //
 //   magic, varint size of the header, header, the graph (see packed.stet), CRC-32 of all those
+part proofs/dictionary
+
 import bytes { Bytes }
 import crc
 import cursor
 import ./equivalence { Group, Table }
-import ./lexicon { Class, Ending }
+import ./graph { Node }
+import ./lexicon { Class, Ending, Lexicon, Stem }
 import ./packed { Damaged, Packed }
 
 const magic = "spellpack 1\n"
@@ -33,7 +36,7 @@ pub type Note =
 pub Note is Bytes { is_saved = true }
 
 pub fn Note.encode(self) -> List<u8> {
-  claim if self is :stem(_, _) { marks_stem(result) } else { marks_word(result) }
+  claim bytes.spells(result, self)
 
   bytes.encode(self)
 }
@@ -94,15 +97,10 @@ pub fn Dictionary.open(file: [u8]) -> Dictionary fails NotADictionary | Damaged 
 }
 
 pub fn Dictionary.accepts(self, word: [Char]) -> Bool fails Damaged {
-  claim if @graph.notes(@same.key(word)) returns found {
-    if every note in found { marks_word(note) or marks_stem(note) } {
-      succeeds
-        and if result {
-          any note in found { not marks_stem(note) }
-        } else {
-          every note in found { not marks_word(note) }
-        }
-    }
+  claim every lexicon: Lexicon {
+    if @holds(lexicon) { succeeds and result == lexicon.has_key(@same.key_of(word)) }
+  } by {
+    facts_cover_keys(lexicon, @same.key_of(word))
   }
 
   @notes(@same.key(word)).any(note => note is not :stem(_, _))
@@ -110,20 +108,66 @@ pub fn Dictionary.accepts(self, word: [Char]) -> Bool fails Damaged {
 
 // Every way in which the word is listed or made.
 pub fn Dictionary.readings(self, word: [Char]) -> List<Reading> fails Damaged {
-  key = @same.key(word)
-  var readings = List<Reading>()
-  for note in @notes(key) {
-    match note {
-      :listed(spelling) => readings.push(Reading { spelling: spelling else key, origin: :listed })
-      :form(class, ending, cut, rest) => {
-        shared = key.slice(0, key.size - cut) else fail Damaged {}
-        readings.append(@form_readings(key, shared + rest, class, ending))
+  // `explain` and `check` agree, whatever is in the file.
+  claim if succeeds { @accepts(word) == not result.is_empty() }
+  claim every lexicon: Lexicon {
+    if @holds(lexicon) {
+      succeeds and every reading: Reading {
+        result.has(reading) == reading.is_true(lexicon, @same.key_of(word))
       }
-      :stem(_, _) => {}
     }
   }
 
+  key = @same.key(word)
+  notes = @notes(key)
+  var readings = List<Reading>()
+  for done, note in notes {
+    invariant readings.is_empty() == every i in 0..done { notes[i] is :stem(_, _) }
+    invariant every lexicon: Lexicon {
+      every reading: Reading {
+        if @holds(lexicon) {
+          readings.has(reading)
+            == any i in 0..done { notes[i].fact(key).supports(reading, lexicon, key) }
+        }
+      }
+    }
+
+    readings.append(@note_readings(key, note))
+  }
+
+  prove every lexicon: Lexicon {
+    every reading: Reading {
+      if @holds(lexicon) { readings.has(reading) == reading.is_true(lexicon, key) }
+    }
+  } by {
+    prove every note in notes { note.fact(key).is_true(lexicon, key) }
+    prove readings.has(reading) == is_supported(lexicon, key, reading)
+    facts_cover_readings(lexicon, key, reading)
+  }
+
   readings
+}
+
+fn Dictionary.note_readings(self, key: [Char], note: Note) -> List<Reading> fails Damaged {
+  claim if succeeds { result.is_empty() == (note is :stem(_, _)) }
+  claim every lexicon: Lexicon {
+    if @holds(lexicon) and note.fact(key).is_true(lexicon, key) {
+      succeeds and every reading: Reading {
+        result.has(reading) == note.fact(key).supports(reading, lexicon, key)
+      }
+    }
+  }
+
+  match note {
+    :listed(spelling) => [Reading { spelling: spelling else key, origin: :listed }]
+    :form(class, ending, cut, rest) => {
+      shared = key.slice(0, key.size - cut) else fail Damaged {}
+      readings = @form_readings(key, shared + rest, class, ending)
+      if readings.is_empty() { fail Damaged {} }
+      readings
+    }
+    :stem(_, _) => []
+  }
 }
 
 // Makes the form again, from each spelling that the teacher gave for its stem.
@@ -134,36 +178,129 @@ fn Dictionary.form_readings(
   class_index: Size,
   ending_index: Size,
 ) -> List<Reading> fails Damaged {
+  spec fact = Fact.form(class_index, ending_index, stem_key)
+  claim every lexicon: Lexicon {
+    if @holds(lexicon) and fact.is_true(lexicon, key) {
+      succeeds
+        and not result.is_empty()
+        and every reading: Reading { result.has(reading) == fact.supports(reading, lexicon, key) }
+    }
+  }
+
   class = @classes.get(class_index) else fail Damaged {}
   ending = class.endings.get(ending_index) else fail Damaged {}
+  stems = @stems(stem_key, class_index)
   var readings = List<Reading>()
-  for note in @notes(stem_key) {
-    :stem(stem_class, stem_spelling) = note else continue
-    if stem_class != class_index { continue }
+  for done, stem in stems {
+    invariant every reading: Reading {
+      readings.has(reading)
+        == (@same.key_of(reading.spelling) == key
+          and any i in 0..done { reading.is_made(stems[i], class.name, ending, @same) })
+    }
+
+    invariant every i in 0..done {
+      if ending.form(stems[i], @same) is some(made) and @same.key_of(made) == key {
+        not readings.is_empty()
+      }
+    }
 
     // Two spellings of one stem make different forms if the change cuts into where they differ.
-    stem = stem_spelling else stem_key
-    form = ending.attach(stem, @same) catch _ { fail Damaged {} }  // Packing would have failed too.
-    if form is some(spelling) and @same.key(spelling) == key {
+    if ending.form(stem, @same) is some(spelling) and @same.key(spelling) == key {
       readings.push(Reading { spelling, origin: :made(stem, class.name, ending) })
+    }
+  }
+
+  prove every lexicon: Lexicon {
+    if @holds(lexicon) and fact.is_true(lexicon, key) {
+      not readings.is_empty() and every reading: Reading {
+        readings.has(reading) == fact.supports(reading, lexicon, key)
+      }
+    }
+  } by {
+    prove @same == lexicon.same and @classes == lexicon.classes
+    prove every stem in stems { Fact.stem(class_index, stem).is_true(lexicon, stem_key) }
+    prove every stem in lexicon.stems {
+      if fact.is_of_stem(lexicon, stem, key) { not readings.is_empty() }
+    } by {
+      prove Fact.stem(class_index, stem.spelling).is_true(lexicon, stem_key)
+      prove stems.has(stem.spelling)
     }
   }
 
   readings
 }
 
+// The stems of a class that have this key, as the teacher spelled them.
+fn Dictionary.stems(self, key: [Char], class: Size) -> List<List<Char>> fails Damaged {
+  claim every lexicon: Lexicon {
+    if @holds(lexicon) {
+      succeeds and every stem: List<Char> {
+        result.has(stem) == Fact.stem(class, stem).is_true(lexicon, key)
+      }
+    }
+  }
+
+  notes = @notes(key)
+  var stems = List<List<Char>>()
+  for done, note in notes {
+    invariant every stem: List<Char> {
+      stems.has(stem) == any i in 0..done { notes[i].fact(key) == Fact.stem(class, stem) }
+    }
+
+    if note is :stem(own_class, spelling) and own_class == class { stems.push(spelling else key) }
+  }
+
+  stems
+}
+
 fn Dictionary.notes(self, key: [Char]) -> List<Note> fails Damaged {
+  claim every lexicon: Lexicon {
+    if @holds(lexicon) {
+      succeeds and every fact: Fact {
+        fact.is_true(lexicon, key) == any note in result { note.fact(key) == fact }
+      }
+    }
+  }
+
   @graph.notes(key).map(note => bytes.try_decode<Note>(note) else fail Damaged {})
 }
 
 // ## What's proved
 
-pub spec fn marks_word(saved: [u8]) -> Bool {
-  any note: Note { bytes.spells(saved, note) and note is not :stem(_, _) }
+// The dictionary has all that's in the lexicon, and nothing else. `compile.to_file` claims this.
+pub spec fn Dictionary.holds(self, lexicon: Lexicon) -> Bool {
+  opaque
+
+  @same == lexicon.same and @classes == lexicon.classes and any nodes: List<Node> {
+    any root: Size {
+      packed.stores(@graph.bytes, @graph.root, nodes, root) and is_graph_of(nodes, root, lexicon)
+    }
+  }
 }
 
-pub spec fn marks_stem(saved: [u8]) -> Bool {
-  any note: Note { bytes.spells(saved, note) and note is :stem(_, _) }
+// The reading's spelling has this key, and it's listed, or made as it says from a stem and an
+// ending of that stem's own class.
+pub spec fn Reading.is_true(self, lexicon: Lexicon, key: [Char]) -> Bool {
+  opaque
+
+  lexicon.same.key_of(@spelling) == key and match @origin {
+    :listed => lexicon.words.has(@spelling)
+    :made(_, _, _) => any stem in lexicon.stems { @is_from(lexicon, stem) }
+  }
+}
+
+spec fn Reading.is_from(self, lexicon: Lexicon, stem: Stem) -> Bool {
+  class = lexicon.classes.get(stem.class) else return false
+  any ending in class.endings { @is_made(stem.spelling, class.name, ending, lexicon.same) }
+}
+
+spec fn Reading.is_made(self, stem: [Char], class: Str, ending: Ending, same: Table) -> Bool {
+  @origin is :made(own_stem, own_class, own_ending)
+    and own_stem == stem
+    and own_class == class
+    and own_ending == ending
+    and ending.form(own_stem, same) is some(form)
+    and form == @spelling
 }
 
 // Two words that differ only in which of a group's sequences they use get the same verdict.

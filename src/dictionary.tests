@@ -79,6 +79,16 @@ test "a file with any byte changed, or cut short anywhere, is refused" {
   }
 }
 
+test "a form whose stem is missing isn't explained as unknown" {
+  var forged = graph.Graph()
+  entry = forged.entry(['a'], Note.form(0, 0, 0, []).encode())
+  root_id = forged.root(entry)
+  (graph_bytes, root) = packed.pack(forged, root_id)
+  (header, _) = split_file(file_of("[class n]\n+ -"))
+  file = file_bytes(Header { ..header, root }, graph_bytes)
+  expect Dictionary.open(file).readings(['a']) fails Damaged {}
+}
+
 test "damage that comes with a matching checksum causes no panic" {
   set_time_limit(120s)
   file = file_of("za\n[same]\nz = -\n[class n]\na > b + c : d\n[stems n]\nca cza")
@@ -90,7 +100,7 @@ test "damage that comes with a matching checksum causes no panic" {
       dictionary = Dictionary.open(changed) catch Damaged(_) { continue }
       for word in ["a", "ca", "cbc"] {
         readings = dictionary.readings(word.char_list()) catch Damaged(_) { continue }
-        expect readings.is_empty() or dictionary.accepts(word.char_list())
+        expect readings.is_empty() == not dictionary.accepts(word.char_list())
       }
     }
   }

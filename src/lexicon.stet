@@ -37,6 +37,11 @@ pub fn Ending.attach(self, stem: [Char], same: Table) -> List<Char>? fails Unsur
   (try base) + @link + @suffix
 }
 
+// `attach`, for a lexicon that has been packed, and so has no unsure fit.
+pub fn Ending.form(self, stem: [Char], same: Table) -> List<Char>? {
+  @attach(stem, same) catch UnsureFit(_) { none }
+}
+
 // A stem that fits none of its class's endings makes no word, and is probably in the wrong class.
 pub fn Lexicon.unused_stems(self) -> List<Stem> {
   @stems.filter(stem => {
@@ -94,8 +99,21 @@ pub spec fn Lexicon.has_key(self, key: [Char]) -> Bool {
 }
 
 pub spec fn Lexicon.makes_key(self, stem: Stem, key: [Char]) -> Bool {
+  opaque
+
   stem.class < @classes.size and any ending in @classes[stem.class].endings {
-    ending.attach(stem.spelling, @same) returns some(form) and @same.key_of(form) == key
+    ending.form(stem.spelling, @same) is some(form) and @same.key_of(form) == key
+  }
+}
+
+// The stem has a form for each ending of its class whose change fits any of its spellings.
+pub spec fn Lexicon.misses_no_form(self, stem: Stem) -> Bool {
+  opaque
+
+  stem.class < @classes.size and every ending in @classes[stem.class].endings {
+    if @same.can_end_in(stem.spelling, ending.drop) {
+      ending.form(stem.spelling, @same) is not none
+    }
   }
 }
 
