@@ -30,7 +30,7 @@ pub fn to_file(lexicon: Lexicon) -> List<u8> fails UnsureFit {
     groups: lexicon.same.groups,
     classes: lexicon.classes,
     alphabet: lexicon.alphabet(),
-    max_word_size: lexicon.max_word_size(),
+    max_word_size: graph.max_word_size(root_id),
     root,
   }
 

@@ -27,3 +27,7 @@ pub spec fn share_a_line(groups: [Group], a: [Char], b: [Char]) -> Bool {
     (any sequence in group { sequence == a }) and any sequence in group { sequence == b }
   }
 }
+
+pub spec fn uses_only(word: [Char], alphabet: [Char]) -> Bool {
+  every letter in word { alphabet.has(letter) }
+}

@@ -271,11 +271,16 @@ fn Dictionary.notes(self, key: [Char]) -> List<Note> fails Damaged {
 pub spec fn Dictionary.holds(self, lexicon: Lexicon) -> Bool {
   opaque
 
-  @same == lexicon.same and @classes == lexicon.classes and any nodes: List<Node> {
-    any root: Size {
-      packed.stores(@graph.bytes, @graph.root, nodes, root) and is_graph_of(nodes, root, lexicon)
+  @same == lexicon.same
+    and @classes == lexicon.classes
+    and lexicon.is_spelled_with(@alphabet)
+    and any nodes: List<Node> {
+      any root: Size {
+        packed.stores(@graph.bytes, @graph.root, nodes, root)
+          and is_graph_of(nodes, root, lexicon)
+          and graph.is_within(nodes, root, @max_word_size)
+      }
     }
-  }
 }
 
 // The reading's spelling has this key, and it's listed, or made as it says from a stem and an
@@ -301,6 +306,16 @@ spec fn Reading.is_made(self, stem: [Char], class: Str, ending: Ending, same: Ta
     and own_ending == ending
     and ending.form(own_stem, same) is some(form)
     and form == @spelling
+}
+
+// The header's alphabet and size, which suggestions rely on, leave out no word.
+pub proof fn header_covers(dictionary: Dictionary, lexicon: Lexicon, word: List<Char>) {
+  require dictionary.holds(lexicon), lexicon.has_key(dictionary.same.key_of(word))
+
+  claim every letter in word { dictionary.alphabet.has(letter) }
+  claim dictionary.same.key_of(word).size <= dictionary.max_word_size
+
+  facts_cover_keys(lexicon, dictionary.same.key_of(word))
 }
 
 // Two words that differ only in which of a group's sequences they use get the same verdict.

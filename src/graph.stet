@@ -72,6 +72,30 @@ pub fn Graph.root(edit self, branch: Branch) -> Size {
   @path(branch.prefix, branch.node)
 }
 
+// The size of the longest word that's spelled from `root`.
+pub fn Graph.max_word_size(self, root: Size) -> Size {
+  proved require root < @all().size
+
+  claim is_within(@all(), root, result)
+
+  var sizes = List<Size>()
+  for id in 0..root + 1 {
+    invariant sizes.size == id and every done in 0..id { is_within(@all(), done, sizes[done]) }
+
+    var size: Size = 0
+    edges = @node(id).edges
+    for index, edge in edges {
+      invariant every done in edges[..index] { sizes[done.target] < size }
+
+      size = max(size, sizes[edge.target] + 1)
+    }
+
+    sizes.push(size)
+  }
+
+  sizes[root]
+}
+
 fn Graph.merge_halves(edit self, branches: [Branch]) -> Branch {
   require branches.size > 0
   proved require every branch in branches { branch.node < @all().size }
@@ -229,6 +253,14 @@ pub spec fn has(nodes: [Node], id: Int, word: [Char], note: Note) -> Bool {
   if word.is_empty() { return nodes[id].notes.has(note) }
   any edge in nodes[id].edges {
     edge.letter == word[0] and has(nodes, edge.target, word[1..], note)
+  }
+}
+
+pub spec fn is_within(nodes: [Node], id: Int, max_size: Int) -> Bool {
+  every w: List<Char> {
+    every n: Note {
+      if has(nodes, id, w, n) { w.size <= max_size }
+    }
   }
 }
 

@@ -40,6 +40,7 @@ test "a graph has just its entries, in the fewest nodes" (drawn: List<(Letters, 
   entries = drawn.map(((letters, note)) => (chars(letters), List.filled(1, u8(Int(note)))))
   (graph, root) = build(entries)
   expect graph.entries(root) == Set.of(entries).keys().sorted()
+  expect graph.max_word_size(root) == (entries.map(((word, _)) => word.size).max() else 0)
 
   nodes = graph.reachable(root)
   expect Set.of(nodes.map(id => graph.entries(id).sorted())).size == nodes.size

@@ -1,4 +1,7 @@
 // What teachers supply, and how a stem joins an ending.
+part proofs/lexicon
+
+import ./declared { uses_only }
 import ./equivalence { Table }
 import ./rewriting { Undecided }
 
@@ -51,22 +54,44 @@ pub fn Lexicon.unused_stems(self) -> List<Stem> {
 
 // Every character that any spelling of a word can have, in order.
 pub fn Lexicon.alphabet(self) -> List<Char> {
-  var letters = Set.of(@same.groups.flatten().flatten())
-  for word in @words { letters.extend(word) }
-  for stem in @stems { letters.extend(stem.spelling) }
-  for ending in @endings() { letters.extend(ending.link + ending.suffix) }
-  letters.keys().sorted()
+  claim @is_spelled_with(result)
+
+  var letters = Set<Char>()
+  for done, group in @same.groups {
+    invariant every i in 0..done { has_letters(letters, @same.groups[i]) }
+
+    add_letters(edit letters, group)
+  }
+
+  spec of_groups = letters
+  for done, class in @classes {
+    invariant every letter in of_groups { letters.has(letter) }
+    invariant every i in 0..done {
+      every ending in @classes[i].endings {
+        every letter in ending.link + ending.suffix { letters.has(letter) }
+      }
+    }
+
+    add_letters(edit letters, class.endings.map(ending => ending.link + ending.suffix))
+  }
+
+  add_letters(edit letters, @words)
+  add_letters(edit letters, @stems.map(stem => stem.spelling))
+  alphabet = letters.keys().sorted()
+  prove every letter: Char {
+    if letters.has(letter) { alphabet.has(letter) }
+  }
+
+  prove every group in @same.groups { has_letters(letters, group) }
+  proof parts_spell_every_word(self, alphabet)
+  alphabet
 }
 
-// No word is listed or made with more characters than this.
-pub fn Lexicon.max_word_size(self) -> Size {
-  word = @words.map(each => each.size).max() else 0
-  stem = @stems.map(each => each.spelling.size).max() else 0
-  ending = @endings().map(each => each.link.size + each.suffix.size).max() else 0
-  max(word, stem + @same.max_sequence_size() + ending)  // Joining may respell the stem.
-}
+fn add_letters(edit letters: Set<Char>, words: [List<Char>]) {
+  claim has_letters(letters, words), every letter in old letters { letters.has(letter) }
 
-fn Lexicon.endings(self) -> List<Ending> { @classes.flat_map(class => class.endings) }
+  for word in words { letters.extend(word) }
+}
 
 // The stem and the ending may have been typed on different keyboards. So if the stem doesn't end in
 // `tail` as it's written, other spellings of both are tried. The nearest come first, so that the
@@ -103,6 +128,15 @@ pub spec fn Lexicon.makes_key(self, stem: Stem, key: [Char]) -> Bool {
 
   stem.class < @classes.size and any ending in @classes[stem.class].endings {
     ending.form(stem.spelling, @same) is some(form) and @same.key_of(form) == key
+  }
+}
+
+// No spelling of any of its words has another letter.
+pub spec fn Lexicon.is_spelled_with(self, alphabet: [Char]) -> Bool {
+  opaque
+
+  every word: List<Char> {
+    if @has_key(@same.key_of(word)) { uses_only(word, alphabet) }
   }
 }
 

@@ -118,6 +118,8 @@ spec fn applies(rule: Rule, word: [Char], at: Int) -> Bool {
 pub spec fn normal(rules: [Rule], word: [Char]) -> [Char] {
   decreases rank(word)
 
+  claim result.size <= word.size
+
   found = first_match(rules, word) else return word
   rule = rules[found.rule]
   (before, after) = (word[..found.at], word[found.at + rule.from.size..])

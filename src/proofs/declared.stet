@@ -149,3 +149,39 @@ proof fn swaps_keep_key(same: Table, a: [Char], swaps: [Swap], b: [Char]) {
     equivalence.same_in_any_word(same, swap.before, swap.from, swap.to, swap.after)
   }
 }
+
+pub proof fn keeps_alphabet(groups: [Group], alphabet: [Char], a: [Char], b: [Char]) {
+  require every group in groups {
+    every sequence in group { uses_only(sequence, alphabet) }
+  }
+
+  require are_same(groups, a, b), uses_only(a, alphabet)
+
+  claim uses_only(b, alphabet)
+
+  prove every chain: Chain {
+    if leads(groups, a, chain.swaps, b) { uses_only(b, alphabet) }
+  } by {
+    swaps_keep_alphabet(groups, alphabet, a, chain.swaps, b)
+  }
+}
+
+proof fn swaps_keep_alphabet(
+  groups: [Group],
+  alphabet: [Char],
+  a: [Char],
+  swaps: [Swap],
+  b: [Char],
+) {
+  require every group in groups {
+    every sequence in group { uses_only(sequence, alphabet) }
+  }
+
+  require leads(groups, a, swaps, b), uses_only(a, alphabet)
+
+  claim uses_only(b, alphabet)
+
+  if swaps.first() is some(swap) {
+    swaps_keep_alphabet(groups, alphabet, swap.before + swap.to + swap.after, swaps[1..], b)
+  }
+}
