@@ -137,7 +137,7 @@ test "suggestions agree with the model" (model: Model, start: Word, end: Part) {
   set_time_limit(120s)
   file = model.file()
   word = start.spelling() + spell(end)
-  suggested = suggestions.find(Dictionary.open(file), word.char_list())
+  suggested = suggestions.find(Dictionary.open(file), word.char_list()).words
   found = Set.of(suggested.map(each => written_out(Text.from_chars(each))))
   forms = Set.of(model.forms().map(form => form.letters))
 

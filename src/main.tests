@@ -93,6 +93,16 @@ test "suggest mends each kind of slip, in the teacher's spelling" with scenarios
   })
 }
 
+test "suggest says when it may have missed some" with scenarios {
+  with_school(() => {
+    (padded, stuck) = ("രമം{"\u{200c}".repeat(300)}", "\u{d46}".repeat(300))
+    expect run_command("suggest dict {padded} {stuck}").stdout.lines() == [
+      "{padded}: try മരം (too long to search in full)",
+      "{stuck}: no suggestions (too long to search in full)",
+    ]
+  })
+}
+
 test "several sources make one dictionary" with scenarios {
   with_school(() => {
     expect run_command("pack school more -o dict") == CommandResult {}

@@ -2,6 +2,7 @@
 import printf
 import ./dictionary { Reading }
 import ./lexicon { Ending }
+import ./suggestions { Suggestions }
 
 pub fn explanation(word: Str, reading: Reading) -> Text {
   spelling = Text.from_chars(reading.spelling)
@@ -16,9 +17,10 @@ pub fn explanation(word: Str, reading: Reading) -> Text {
   )
 }
 
-pub fn advice(suggestions: [List<Char>]) -> Text {
-  if suggestions.is_empty() { return "no suggestions" }
-  "try {suggestions.map(word => Text.from_chars(word)).join(", ")}"
+pub fn advice(found: Suggestions) -> Text {
+  caveat = if found.is_complete { "" } else { " (too long to search in full)" }
+  if found.words.is_empty() { return "no suggestions{caveat}" }
+  "try {found.words.map(word => Text.from_chars(word)).join(", ")}{caveat}"
 }
 
 fn describe(ending: Ending) -> Text {

@@ -69,4 +69,7 @@ with open("long", "w", encoding="utf-8") as file:
     file.write(f"[class c]\n- > ക{part} + {part}ം\n- > ക{part} + {part}ൻ\n[stems c]\n{part} ക{part}")
 run("pack", "long", "-o", "long.dict")
 assert run("check", "long.dict", text="ക" * 2999 + "ം") == []
-assert len(run("check", "--suggest", "dict", text=old_style("ൻ" * 1_000_000), exit_code=1)) == 1
+for letter, caveat in [("ൻ", ""), ("\u0d4d", " (too long to search in full)")]:
+    word = old_style(letter * 1_000_000)
+    found = run("check", "--suggest", "dict", text=word, exit_code=1)
+    assert found == [f"stdin:1:1: {word}: no suggestions{caveat}"]

@@ -1,0 +1,26 @@
+// A way to measure a word that gives the same number for all its spellings.
+//
+// Its size won't do. By the sample's table, any number of U+0D46 before U+0D57 is the same as none.
+// So the count skips some characters: in the sample, the joiners, the virama and two vowel signs.
+import ./equivalence { Group }
+
+pub fn count(word: [Char], skipped: [Char]) -> Size {
+  word.count(letter => not skipped.has(letter))
+}
+
+// Characters to skip, so that the sequences on each line have equal counts. Skipping all of them
+// would be right too, but the fewer there are, the more the count says.
+pub fn skipped_by(groups: [Group]) -> List<Char> {
+  var skipped = List<Char>()
+  while groups.first_where(group => unevenness(group, skipped) > 0) is some(uneven) {
+    counted = uneven.flatten().filter(letter => not skipped.has(letter))
+    best = counted.min_by(letter => groups.sum(group => unevenness(group, skipped[..] + [letter])))
+    skipped.push(best else panic("counts that differ aren't all 0"))
+  }
+
+  skipped
+}
+
+fn unevenness(group: Group, skipped: [Char]) -> Int {
+  group.sum(sequence => (count(sequence, skipped) - count(group[0], skipped)).abs())
+}

@@ -1,0 +1,38 @@
+import ./compile
+import ./source
+
+const school: [u8] = embed "../sample/school.txt"
+
+fn suggested(text: [u8], word: Str) -> (Text, Bool) {
+  file = compile.to_file(source.parse([source.File { name: "in", bytes: text }]))
+  found = find(Dictionary.open(file), word.char_list())
+  (found.words.map(each => Text.from_chars(each)).join(" "), found.is_complete)
+}
+
+test "one edit can make a long word short" {
+  set_time_limit(120s)
+  expect suggested(school, "സ{"\u{d46}".repeat(30)}മ്യ") == ("സൗമ്യ", true)
+  expect suggested("b\n[same]\nab = b", "a".repeat(100)) == ("b", true)
+  expect suggested("c\n[same]\nab = -", "c{"a".repeat(50)}x{"b".repeat(50)}") == ("c", true)
+}
+
+test "characters that count for nothing don't keep a word from being edited as it's typed" {
+  expect suggested("acbd\n[same]\nx = ab\ny = cd\nz = -", "abcd{"z".repeat(100)}") == ("acbd", true)
+}
+
+test "a word may be one letter longer than any in the dictionary" {
+  expect suggested("abc", "abcd") == ("abc", true)
+  expect suggested("abc", "abcde") == ("", true)
+}
+
+test "a long run of letters is ruled out without a search" {
+  letters = each("ക", "x", "ന്\u{200d}", "ന്റ", "\u{d46}\u{d3e}", "\u{d57}")
+  expect suggested(school, letters.repeat(2000)) == ("", true)
+}
+
+test "a word that's too long to search, and can't be ruled out, says so" {
+  set_time_limit(120s)
+  expect suggested("b\n[same]\nab = b", "a".repeat(201)) == ("b", true)
+  expect suggested("b\n[same]\nab = b", "a".repeat(202)) == ("", false)
+  expect suggested("ab\n[same]\nz = -", "a{"z".repeat(2000)}") == ("ab", false)
+}
