@@ -2,15 +2,20 @@
 //
 // Its size won't do. By the sample's table, any number of U+0D46 before U+0D57 is the same as none.
 // So the count skips some characters: in the sample, the joiners, the virama and two vowel signs.
+import ./declared { tally }
 import ./equivalence { Group }
 
 pub fn count(word: [Char], skipped: [Char]) -> Size {
+  claim result == tally(word, skipped)
+
   word.count(letter => not skipped.has(letter))
 }
 
 // Characters to skip, so that the sequences on each line have equal counts. Skipping all of them
 // would be right too, but the fewer there are, the more the count says.
 pub fn skipped_by(groups: [Group]) -> List<Char> {
+  claim every group in groups { declared.is_even(group, result) }
+
   var skipped = List<Char>()
   while groups.first_where(group => unevenness(group, skipped) > 0) is some(uneven) {
     counted = uneven.flatten().filter(letter => not skipped.has(letter))
@@ -22,5 +27,7 @@ pub fn skipped_by(groups: [Group]) -> List<Char> {
 }
 
 fn unevenness(group: Group, skipped: [Char]) -> Int {
+  claim if result <= 0 { declared.is_even(group, skipped) }
+
   group.sum(sequence => (count(sequence, skipped) - count(group[0], skipped)).abs())
 }

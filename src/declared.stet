@@ -28,6 +28,29 @@ pub spec fn share_a_line(groups: [Group], a: [Char], b: [Char]) -> Bool {
   }
 }
 
+// `b` is `a` itself, or has another sequence in place of one that's in `a`.
+pub spec fn is_within_one_swap(groups: [Group], a: [Char], b: [Char]) -> Bool {
+  opaque
+
+  a == b or any group in groups {
+    any from in group {
+      any to in group {
+        any at in 0..a.size {
+          from.size > 0 and from.is_prefix_of(a[at..]) and b == a[..at] + to + a[at + from.size..]
+        }
+      }
+    }
+  }
+}
+
 pub spec fn uses_only(word: [Char], alphabet: [Char]) -> Bool {
   every letter in word { alphabet.has(letter) }
+}
+
+pub spec fn tally(word: [Char], skipped: [Char]) -> Int {
+  word.count(letter => not skipped.has(letter))
+}
+
+pub spec fn is_even(group: Group, skipped: [Char]) -> Bool {
+  every sequence in group { tally(sequence, skipped) == tally(group[0], skipped) }
 }

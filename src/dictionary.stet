@@ -108,6 +108,14 @@ pub fn Dictionary.accepts(self, word: [Char]) -> Bool fails Damaged {
 
 // Every way in which the word is listed or made.
 pub fn Dictionary.readings(self, word: [Char]) -> List<Reading> fails Damaged {
+  claim every lexicon: Lexicon {
+    if @holds(lexicon) {
+      succeeds and result.is_empty() != lexicon.has_key(@same.key_of(word))
+    }
+  } by {
+    facts_cover_keys(lexicon, @same.key_of(word))
+  }
+
   // `explain` and `check` agree, whatever is in the file.
   claim if succeeds { @accepts(word) == not result.is_empty() }
   claim every lexicon: Lexicon {
@@ -146,6 +154,21 @@ pub fn Dictionary.readings(self, word: [Char]) -> List<Reading> fails Damaged {
   }
 
   readings
+}
+
+// The word as the teacher's files give it, if it's accepted.
+pub fn Dictionary.spelling(self, word: [Char]) -> List<Char>? fails Damaged {
+  claim every lexicon: Lexicon {
+    if @holds(lexicon) {
+      succeeds
+        and (result is not none) == lexicon.has_key(@same.key_of(word))
+        and if result is some(found) {
+          lexicon.has_word(found) and @same.key_of(found) == @same.key_of(word)
+        }
+    }
+  }
+
+  @readings(word).first()?.spelling
 }
 
 fn Dictionary.note_readings(self, key: [Char], note: Note) -> List<Reading> fails Damaged {

@@ -13,7 +13,7 @@ pub type Group = List<List<Char>>
 pub type Table { pub readonly groups: List<Group>, rules: List<Rule>, swaps: List<Pair> }
   claim rewriting.is_settled(@rules) and unites(@rules, @groups)
   claim rewriting.follow_from(@rules, @groups)
-  claim share_keys(@rules, @swaps)
+  claim share_keys(@rules, @swaps) and pairs_up(@swaps, @groups)
 
 // Some tables, such as aba = bab, need new rules forever.
 pub data Unsettled {}
@@ -86,10 +86,19 @@ pub fn Table.max_sequence_size(self) -> Size { longest_size(@groups) }
 // The word itself, and then each spelling of it that has one sequence swapped for another.
 pub fn Table.respellings(self, word: [Char]) -> List<List<Char>> {
   claim every spelling in result { @key_of(spelling) == @key_of(word) }
+  claim every other: List<Char> {
+    if declared.is_within_one_swap(@groups, word, other) { result.has(other) }
+  }
 
   var found: List<List<Char>> = [word]
-  for (from, to) in @swaps {
+  for done, (from, to) in @swaps {
+    invariant found.size > 0 and found[0] == word
+    invariant every i in 0..done { has_swapped(found, word, @swaps[i], word.size) }
+
+    spec earlier = found
     for at in 0..word.size {
+      invariant earlier.is_prefix_of(found) and has_swapped(found, word, @swaps[done], at)
+
       if word[at..].strip_prefix(from) is some(rest) {
         proof same_in_any_word(self, word[..at], from, to, rest)
         found.push(word[..at] + to + rest)
@@ -103,13 +112,33 @@ pub fn Table.respellings(self, word: [Char]) -> List<List<Char>> {
 // Pairs up the sequences that have the same key, even if they were declared on different lines.
 fn swaps_of(rules: [Rule], groups: [Group]) -> List<Pair> {
   claim share_keys(rules, result)
+  claim if unites(rules, groups) { pairs_up(result, groups) }
 
   written = groups.flatten()
   sequences = Set.of(written + written.map(each => rewriting.reduce(rules, each))).keys()
   keys = sequences.map(each => rewriting.reduce(rules, each))
+  prove every group in groups {
+    every sequence in group { sequences.has(sequence) }
+  }
+
   var swaps = List<Pair>()
   for i, from in sequences {
+    invariant every a in 0..i {
+      every b in 0..sequences.size {
+        a == b
+          or keys[a] != keys[b]
+          or sequences[a].is_empty()
+          or swaps.has((sequences[a], sequences[b]))
+      }
+    }
+
+    spec earlier = swaps
     for j, to in sequences {
+      invariant earlier.is_prefix_of(swaps)
+      invariant every b in 0..j {
+        i == b or keys[i] != keys[b] or from.is_empty() or swaps.has((from, sequences[b]))
+      }
+
       if i != j and keys[i] == keys[j] and not from.is_empty() { swaps.push((from, to)) }
     }
   }
@@ -151,6 +180,22 @@ spec fn unites(rules: [Rule], groups: [Group]) -> Bool {
   every group in groups {
     every sequence in group {
       rewriting.normal(rules, sequence) == rewriting.normal(rules, group[0])
+    }
+  }
+}
+
+spec fn pairs_up(swaps: [Pair], groups: [Group]) -> Bool {
+  every group in groups {
+    every from in group {
+      every to in group { from == to or from.is_empty() or swaps.has((from, to)) }
+    }
+  }
+}
+
+spec fn has_swapped(found: [List<Char>], word: [Char], swap: Pair, end: Int) -> Bool {
+  every at in 0..min(end, word.size) {
+    if swap.0.is_prefix_of(word[at..]) {
+      any spelling in found { spelling == word[..at] + swap.1 + word[at + swap.0.size..] }
     }
   }
 }
@@ -197,4 +242,31 @@ pub proof fn keys_are_exact(same: Table, a: [Char], b: [Char]) {
   }
 
   if declared.are_same(same.groups, a, b) { declared.keeps_key(same, a, b) }
+}
+
+pub proof fn key_is_a_spelling(same: Table, word: [Char]) {
+  claim same.key_of(same.key_of(word)) == same.key_of(word), same.key_of(word).size <= word.size
+
+  rewriting.normal_is_same(same.groups, same.rules, word)
+  keys_are_exact(same, word, same.key_of(word))
+}
+
+pub proof fn one_swap_keeps_key(same: Table, a: [Char], b: [Char]) {
+  require declared.is_within_one_swap(same.groups, a, b)
+
+  claim same.key_of(a) == same.key_of(b)
+
+  prove every group in same.groups {
+    every from in group {
+      every to in group {
+        every at in 0..a.size {
+          if from.is_prefix_of(a[at..]) {
+            same.key_of(a[..at] + to + a[at + from.size..]) == same.key_of(a)
+          }
+        }
+      }
+    }
+  } by {
+    same_in_any_word(same, a[..at], from, to, a[at + from.size..])
+  }
 }

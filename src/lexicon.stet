@@ -120,6 +120,8 @@ fn without_tail(stem: [Char], tail: [Char], same: Table) -> List<Char>? fails Un
 
 // SPEC.md's rule: some word with this key is listed, or is made from a stem and a permitted ending.
 pub spec fn Lexicon.has_key(self, key: [Char]) -> Bool {
+  opaque
+
   (any word in @words { @same.key_of(word) == key }) or any stem in @stems { @makes_key(stem, key) }
 }
 
@@ -128,6 +130,17 @@ pub spec fn Lexicon.makes_key(self, stem: Stem, key: [Char]) -> Bool {
 
   stem.class < @classes.size and any ending in @classes[stem.class].endings {
     ending.form(stem.spelling, @same) is some(form) and @same.key_of(form) == key
+  }
+}
+
+// It's listed or made in just this spelling.
+pub spec fn Lexicon.has_word(self, word: [Char]) -> Bool {
+  opaque
+
+  (any listed in @words { listed == word }) or any stem in @stems {
+    stem.class < @classes.size and any ending in @classes[stem.class].endings {
+      ending.form(stem.spelling, @same) is some(form) and form == word
+    }
   }
 }
 

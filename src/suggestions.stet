@@ -2,9 +2,13 @@
 //
 // Each edit is made and then looked up, rather than matched along the graph's paths, because an
 // edit can make or break a declared sequence, and so change the key on both sides of it.
+part proofs/suggestions
+
 import ./counting
-import ./dictionary { Dictionary }
+import ./declared { tally }
+import ./dictionary { Dictionary, header_covers }
 import ./equivalence { Table }
+import ./lexicon { Lexicon }
 import ./words
 
 // A spelling isn't edited if it exceeds the dictionary's longest word by more than this. Time grows
@@ -16,46 +20,226 @@ const max_extra_size = 200
 pub data Suggestions { words: List<List<Char>>, is_complete: Bool }
 
 pub fn find(dictionary: Dictionary, word: [Char]) -> Suggestions {
+  // Each is accepted, is spelled as in the lexicon, and is one edit from a spelling of the word.
+  claim every lexicon: Lexicon {
+    if dictionary.holds(lexicon) { succeeds and are_fair(result.words, lexicon, word) }
+  }
+
+  // None is left out, unless the result says so.
+  claim every lexicon: Lexicon {
+    every spelling: List<Char> {
+      if succeeds
+          and result.is_complete
+          and dictionary.holds(lexicon)
+          and is_tried(lexicon.same, word, spelling) {
+        has_neighbours(result.words, lexicon, spelling)
+      }
+    }
+  }
+
+  claim if succeeds and word.size <= dictionary.max_word_size + 200 { result.is_complete }
+
   if is_out_of_reach(dictionary, word) { return Suggestions { words: [], is_complete: true } }
 
   max_size = dictionary.max_word_size + max_extra_size
-  var found = Set<List<Char>>()
-  for spelling in spellings_to_edit(dictionary.same, word, max_size) {
-    each_edit(spelling, dictionary.alphabet, edited => {
-      if dictionary.readings(edited).first() is some(reading) { found.add(reading.spelling) }
-    })
+  spellings = spellings_to_edit(dictionary.same, word, max_size)
+  var all = List<List<Char>>()
+  for done, spelling in spellings {
+    invariant every lexicon: Lexicon {
+      if dictionary.holds(lexicon) { are_fair(all, lexicon, word) }
+    }
+
+    invariant every lexicon: Lexicon {
+      if dictionary.holds(lexicon) {
+        every i in 0..done { has_neighbours(all, lexicon, spellings[i]) }
+      }
+    }
+
+    all.append(neighbours(dictionary, spelling))
   }
 
-  Suggestions {
-    words: found.keys().filter(spelling => not words.is_invisible(spelling)).sorted(),
-    is_complete: word.size <= max_size,
-  }
+  Suggestions { words: tidied(all), is_complete: word.size <= max_size }
 }
 
 // Respelling a word doesn't change its count, and an edit lowers it by one at most.
 fn is_out_of_reach(dictionary: Dictionary, word: [Char]) -> Bool {
+  claim every lexicon: Lexicon {
+    every spelling: List<Char> {
+      if result and dictionary.holds(lexicon) and is_tried(lexicon.same, word, spelling) {
+        has_neighbours([], lexicon, spelling)
+      }
+    }
+  } by {
+    long_word_has_no_neighbours(
+      dictionary,
+      lexicon,
+      counting.skipped_by(dictionary.same.groups),
+      word,
+      spelling,
+    )
+  }
+
   counting.count(word, counting.skipped_by(dictionary.same.groups)) > dictionary.max_word_size + 1
 }
 
 // A slip may be one edit in one spelling of a word and two in another, so its others are tried too.
 fn spellings_to_edit(same: Table, word: [Char], max_size: Int) -> List<List<Char>> {
+  claim every spelling in result { same.key_of(spelling) == same.key_of(word) }
+  claim every spelling: List<Char> {
+    if word.size <= max_size and is_tried(same, word, spelling) { result.has(spelling) }
+  }
+
   key = same.key(word)
   if key.size > max_size { return [] }
 
+  proof equivalence.key_is_a_spelling(same, word)
   var spellings = Set.of(same.respellings(key))
   if word.size <= max_size { spellings.add(word) }
   spellings.keys()
 }
 
-fn each_edit<E>(word: [Char], alphabet: [Char], visit: fn([Char]) fails E) {
-  for at in 0..=word.size {
-    (before, after) = (word[..at], word[at..])
-    for letter in alphabet { visit(before + [letter] + after) }
-    if after.size >= 1 {
-      visit(before + after[1..])
-      for letter in alphabet { visit(before + [letter] + after[1..]) }
+fn neighbours(dictionary: Dictionary, word: [Char]) -> List<List<Char>> {
+  claim every lexicon: Lexicon {
+    if dictionary.holds(lexicon) {
+      succeeds and are_fair(result, lexicon, word) and has_neighbours(result, lexicon, word)
+    }
+  }
+
+  var found = List<List<Char>>()
+  for at in 0..word.size + 1 {
+    invariant every lexicon: Lexicon {
+      if dictionary.holds(lexicon) { are_fair(found, lexicon, word) }
     }
 
-    if after.size >= 2 { visit(before + [after[1], after[0]] + after[2..]) }
+    invariant every lexicon: Lexicon {
+      every edited: List<Char> {
+        if dictionary.holds(lexicon) and any done in 0..at { is_edit_at(word, edited, done) } {
+          covers(found, lexicon, edited)
+        }
+      }
+    }
+
+    found.append(neighbours_at(dictionary, word, at))
+  }
+
+  found
+}
+
+fn neighbours_at(dictionary: Dictionary, word: [Char], at: Size) -> List<List<Char>> {
+  require at <= word.size
+
+  claim every lexicon: Lexicon {
+    if dictionary.holds(lexicon) { succeeds and are_fair(result, lexicon, word) }
+  }
+
+  claim every lexicon: Lexicon {
+    every edited: List<Char> {
+      if succeeds and dictionary.holds(lexicon) and is_edit_at(word, edited, at) {
+        covers(result, lexicon, edited)
+      }
+    }
+  } by {
+    if lexicon.has_key(lexicon.same.key_of(edited)) { header_covers(dictionary, lexicon, edited) }
+  }
+
+  edits = edits_at(word, at, dictionary.alphabet)
+  var found = List<List<Char>>()
+  for done, edited in edits {
+    invariant every lexicon: Lexicon {
+      if dictionary.holds(lexicon) { are_fair(found, lexicon, word) }
+    }
+
+    invariant every lexicon: Lexicon {
+      if dictionary.holds(lexicon) {
+        every i in 0..done { covers(found, lexicon, edits[i]) }
+      }
+    }
+
+    if dictionary.spelling(edited) is some(spelling) { found.push(spelling) }
+  }
+
+  found
+}
+
+fn edits_at(word: [Char], at: Size, alphabet: [Char]) -> List<List<Char>> {
+  require at <= word.size
+
+  claim every edited in result { is_edit_at(word, edited, at) }
+  claim every edited: List<Char> {
+    if is_edit_at(word, edited, at) and declared.uses_only(edited, alphabet) { result.has(edited) }
+  }
+
+  (before, after) = (word[..at], word[at..])
+  var edits = alphabet.map(letter => before + [letter] + after)
+  if after.size >= 1 {
+    edits.push(before + after[1..])
+    edits.append(alphabet.map(letter => before + [letter] + after[1..]))
+  }
+
+  if after.size >= 2 { edits.push(before + [after[1], after[0]] + after[2..]) }
+  edits
+}
+
+fn tidied(found: [List<Char>]) -> List<List<Char>> {
+  claim every word: List<Char> {
+    result.has(word) == (found.has(word) and not words.is_invisible(word))
+  }
+
+  Set.of(found).keys().filter(word => not words.is_invisible(word)).sorted()
+}
+
+// ## What's proved
+
+// A character is added, removed or replaced at this place, or two are swapped.
+spec fn is_edit_at(word: [Char], edited: [Char], at: Int) -> Bool {
+  opaque
+
+  if not (0 <= at <= min(word.size, edited.size) and word[..at] == edited[..at]) { return false }
+  (a, b) = (word[at..], edited[at..])
+  (b.size >= 1 and b[1..] == a)
+    or (a.size >= 1 and b == a[1..])
+    or (a.size >= 1 and b.size >= 1 and b[1..] == a[1..])
+    or (a.size >= 2 and b.size >= 2 and b[0] == a[1] and b[1] == a[0] and b[2..] == a[2..])
+}
+
+// The word as typed, its simplest spelling, or that with one sequence respelled.
+spec fn is_tried(same: Table, word: [Char], spelling: [Char]) -> Bool {
+  spelling == word or declared.is_within_one_swap(same.groups, same.key_of(word), spelling)
+}
+
+// One edit turns a spelling of `word` into a spelling of `other`.
+spec fn is_near(same: Table, word: [Char], other: [Char]) -> Bool {
+  any a: List<Char> {
+    any b: List<Char> {
+      same.key_of(a) == same.key_of(word)
+        and same.key_of(b) == same.key_of(other)
+        and any at in 0..a.size + 1 { is_edit_at(a, b, at) }
+    }
+  }
+}
+
+spec fn are_fair(found: [List<Char>], lexicon: Lexicon, word: [Char]) -> Bool {
+  every each in found {
+    lexicon.has_key(lexicon.same.key_of(each))
+      and lexicon.has_word(each)
+      and is_near(lexicon.same, word, each)
+  }
+}
+
+spec fn has_neighbours(found: [List<Char>], lexicon: Lexicon, word: [Char]) -> Bool {
+  every edited: List<Char> {
+    every at in 0..word.size + 1 {
+      if is_edit_at(word, edited, at) { covers(found, lexicon, edited) }
+    }
+  }
+}
+
+// If the word is accepted, the teacher's spelling of it has been found, or else can't be seen.
+spec fn covers(found: [List<Char>], lexicon: Lexicon, word: [Char]) -> Bool {
+  key = lexicon.same.key_of(word)
+  not lexicon.has_key(key) or any spelling: List<Char> {
+    lexicon.has_word(spelling)
+      and lexicon.same.key_of(spelling) == key
+      and (found.has(spelling) or words.is_invisible(spelling))
   }
 }

@@ -185,3 +185,27 @@ proof fn swaps_keep_alphabet(
     swaps_keep_alphabet(groups, alphabet, swap.before + swap.to + swap.after, swaps[1..], b)
   }
 }
+
+pub proof fn keeps_tally(groups: [Group], skipped: [Char], a: [Char], b: [Char]) {
+  require every group in groups { is_even(group, skipped) }
+  require are_same(groups, a, b)
+
+  claim tally(a, skipped) == tally(b, skipped)
+
+  prove every chain: Chain {
+    if leads(groups, a, chain.swaps, b) { tally(a, skipped) == tally(b, skipped) }
+  } by {
+    swaps_keep_tally(groups, skipped, a, chain.swaps, b)
+  }
+}
+
+proof fn swaps_keep_tally(groups: [Group], skipped: [Char], a: [Char], swaps: [Swap], b: [Char]) {
+  require every group in groups { is_even(group, skipped) }
+  require leads(groups, a, swaps, b)
+
+  claim tally(a, skipped) == tally(b, skipped)
+
+  if swaps.first() is some(swap) {
+    swaps_keep_tally(groups, skipped, swap.before + swap.to + swap.after, swaps[1..], b)
+  }
+}
