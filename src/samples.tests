@@ -45,3 +45,20 @@ pub fn all_spellings(lines: Lines, word: [Char]) -> Set<List<Char>>? {
 
   found
 }
+
+// What one edit can make of a word.
+pub fn edits(word: [Char], alphabet: [Char]) -> List<List<Char>> {
+  var found = List<List<Char>>()
+  for start in 0..=word.size {
+    for end in start..=min(start + 1, word.size) {
+      found.push(word[..start] + word[end..])
+      for letter in alphabet { found.push(word[..start] + [letter] + word[end..]) }
+    }
+
+    if word.slice(start, start + 2) is some(pair) {
+      found.push(word[..start] + pair.reversed() + word[start + 2..])
+    }
+  }
+
+  found
+}

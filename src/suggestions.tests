@@ -1,4 +1,5 @@
 import ./compile
+import ./samples { Letters, Lines, chars }
 import ./source
 
 const school: [u8] = embed "../sample/school.txt"
@@ -35,4 +36,15 @@ test "a word that's too long to search, and can't be ruled out, says so" {
   expect suggested("b\n[same]\nab = b", "a".repeat(201)) == ("b", true)
   expect suggested("b\n[same]\nab = b", "a".repeat(202)) == ("", false)
   expect suggested("ab\n[same]\nz = -", "a{"z".repeat(2000)}") == ("ab", false)
+}
+
+test "in any table, each slip leads back to its word" (lines: Lines, start: Letters, end: Letters) {
+  set_time_limit(120s)
+  same = Table.of(samples.groups(lines)) catch _ { return }
+  meant = chars(start + [:a] + end)
+  file = compile.to_file(Lexicon { same, classes: [], stems: [], words: [meant] })
+  dictionary = Dictionary.open(file)
+  for typed in samples.edits(meant, ['b', 'x']) {
+    expect find(dictionary, typed) == Suggestions { words: [copy meant], is_complete: true }
+  }
 }
