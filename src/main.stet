@@ -53,6 +53,9 @@ Refusal is Shown {
   }
 }
 
+// Only `pack` changes a file.
+claim never uses files except [files.read, pack]
+
 fn main() -> u8 {
   command = cli.read<Command>("spellpack") catch e { return cli.report(e) }
   outcome = run(command) catch e {
@@ -73,6 +76,16 @@ fn run(command: Command) -> Outcome {
 }
 
 fn pack(sources: [cli.File], out: Path) -> Outcome {
+  // All that it writes is the finished dictionary, and never over a source.
+  claim never uses files except [files.read, io.save]
+  claim before io.save(path, saved, _) {
+    path == out
+      and (any compile.to_file(_) returned packed { packed == saved })
+      and every file in sources {
+        any io.is_same_file(a, b) returned is_same { a == file.path() and b == out and not is_same }
+      }
+  }
+
   for file in sources {
     if io.is_same_file(file.path(), out) { fail Refusal.overwrites_source(file.text()) }
   }
@@ -139,6 +152,10 @@ fn check_text(
 }
 
 fn explain(dictionary: Dictionary, asked: [Text]) -> Outcome {
+  claim if succeeds {
+    (result is :fine) == every word in asked { dictionary.accepts(word.char_list()) }
+  }
+
   var outcome = Outcome.fine
   for word in asked {
     readings = dictionary.readings(word.char_list())
