@@ -241,7 +241,6 @@ fn Dictionary.form_readings(
     }
   } by {
     prove @same == lexicon.same and @classes == lexicon.classes
-    prove every stem in stems { Fact.stem(class_index, stem).is_true(lexicon, stem_key) }
     prove every stem in lexicon.stems {
       if fact.is_of_stem(lexicon, stem, key) { not readings.is_empty() }
     } by {

@@ -34,10 +34,7 @@ pub fn Table.of(groups: [Group]) -> Table fails Unsettled {
       return Table { groups, rules, swaps: swaps_of(rules, groups) }
     }
 
-    prove every pair in pairs { declared.are_same(groups, pair.0, pair.1) }
     for (a, b) in pairs {
-      invariant rewriting.follow_from(rules, groups)
-
       proof rewriting.normals_are_same(groups, rules, a, b)
       reduced_a = rewriting.reduce(rules, a)
       reduced_b = rewriting.reduce(rules, b)
@@ -236,7 +233,7 @@ pub proof fn keys_are_exact(same: Table, a: [Char], b: [Char]) {
 
   if same.key_of(a) == same.key_of(b) {
     rewriting.normal_is_same(same.groups, same.rules, a)
-    rewriting.normal_is_same(same.groups, same.rules, b)
+    rewriting.normal_is_same(same.groups, same.rules, b)  // So the two chains meet at the key.
     declared.symmetric(same.groups, b, same.key_of(b))
     declared.transitive(same.groups, a, same.key_of(a), b)
   }

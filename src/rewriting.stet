@@ -166,7 +166,6 @@ pub proof fn normal_is_same(groups: [Group], rules: [Rule], word: [Char]) {
 
   claim declared.are_same(groups, word, normal(rules, word))
 
-  declared.reflexive(groups, word)
   if first_match(rules, word) is some(found) {
     rule = rules[found.rule]
     next = rewritten(rule, word, found.at)

@@ -115,8 +115,6 @@ fn strip_by_listing(rules: [Rule], key: [Char], tail: [Char]) -> List<Char>? fai
   var spellings: List<List<Char>> = [key]
   var done = 0, allowance = search_allowance
   while done < spellings.size {
-    invariant 0 <= done <= spellings.size and is_among(key, spellings)
-    invariant every i in 0..done { has_sources(rules, spellings, spellings[i]) }
     invariant every i in 0..done {
       not spellings[i].ends_with(tail) or normal(rules, spellings[i]) != key
     }
@@ -125,10 +123,8 @@ fn strip_by_listing(rules: [Rule], key: [Char], tail: [Char]) -> List<Char>? fai
       return base
     }
 
-    spec known = spellings
     found = sources(rules, spellings[done])
     for index, next in found {
-      invariant known.is_prefix_of(spellings)
       invariant every i in 0..index { is_among(found[i], spellings) }
 
       if spellings.has(next) { continue }

@@ -108,10 +108,6 @@ fn neighbours(dictionary: Dictionary, word: [Char]) -> List<List<Char>> {
   var found = List<List<Char>>()
   for at in 0..word.size + 1 {
     invariant every lexicon: Lexicon {
-      if dictionary.holds(lexicon) { are_fair(found, lexicon, word) }
-    }
-
-    invariant every lexicon: Lexicon {
       every edited: List<Char> {
         if dictionary.holds(lexicon) and any done in 0..at { is_edit_at(word, edited, done) } {
           covers(found, lexicon, edited)
@@ -138,17 +134,11 @@ fn neighbours_at(dictionary: Dictionary, word: [Char], at: Size) -> List<List<Ch
         covers(result, lexicon, edited)
       }
     }
-  } by {
-    if lexicon.has_key(lexicon.same.key_of(edited)) { header_covers(dictionary, lexicon, edited) }
   }
 
   edits = edits_at(word, at, dictionary.alphabet)
   var found = List<List<Char>>()
   for done, edited in edits {
-    invariant every lexicon: Lexicon {
-      if dictionary.holds(lexicon) { are_fair(found, lexicon, word) }
-    }
-
     invariant every lexicon: Lexicon {
       if dictionary.holds(lexicon) {
         every i in 0..done { covers(found, lexicon, edits[i]) }

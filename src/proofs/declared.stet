@@ -2,12 +2,6 @@ part of declared
 
 // ## Being the same is an equivalence, and holds inside any word
 
-pub proof fn reflexive(groups: [Group], a: [Char]) {
-  claim are_same(groups, a, a)
-
-  by_chain(groups, a, Chain { swaps: [] }, a)
-}
-
 pub proof fn symmetric(groups: [Group], a: [Char], b: [Char]) {
   require are_same(groups, a, b)
 
@@ -33,7 +27,6 @@ pub proof fn transitive(groups: [Group], a: [Char], b: [Char], c: [Char]) {
     }
   } by {
     swaps_joined(groups, a, first.swaps, b, second.swaps, c)
-    by_chain(groups, a, Chain { swaps: first.swaps + second.swaps }, c)
   }
 }
 
@@ -95,7 +88,6 @@ proof fn swaps_undone(groups: [Group], a: [Char], swaps: [Swap], b: [Char]) {
 
   claim are_same(groups, b, a)
 
-  reflexive(groups, a)
   if swaps.first() is some(swap) {
     next = swap.before + swap.to + swap.after
     swaps_undone(groups, next, swaps[1..], b)
@@ -116,7 +108,6 @@ proof fn swaps_inside(
 
   claim are_same(groups, before + a + after, before + b + after)
 
-  reflexive(groups, before + a + after)
   if swaps.first() is some(swap) {
     next = swap.before + swap.to + swap.after
     swaps_inside(groups, before, next, swaps[1..], b, after)

@@ -41,8 +41,6 @@ proof fn parts_spell_every_word(lexicon: Lexicon, alphabet: [Char]) {
         if ending.form(stem.spelling, same) is some(made) {
           base = made[..made.size - ending.link.size - ending.suffix.size]
           key_keeps_alphabet(same, alphabet, stem.spelling, base + ending.drop)
-          prove uses_only(base, alphabet)
-          prove made == base + (ending.link + ending.suffix)
           key_keeps_alphabet(same, alphabet, made, word)
         }
       }

@@ -156,8 +156,6 @@ proof fn match_is_same(groups: [Group], rule: Rule, word: [Char], at: Int) {
 
   claim declared.are_same(groups, word, rewritten(rule, word, at))
 
-  prove word == word[..at] + rule.from + word[at + rule.from.size..]
-
   declared.in_any_word(groups, word[..at], rule.from, rule.to, word[at + rule.from.size..])
 }
 
@@ -168,11 +166,9 @@ pub proof fn normals_are_same(groups: [Group], rules: [Rule], a: [Char], b: [Cha
   claim declared.are_same(groups, normal(rules, b), normal(rules, a))
 
   normal_is_same(groups, rules, a)
-  normal_is_same(groups, rules, b)
+  normal_is_same(groups, rules, b)  // So a chain joins the normal forms, through a and b.
   declared.symmetric(groups, a, normal(rules, a))
   declared.transitive(groups, a, b, normal(rules, b))
-  declared.transitive(groups, normal(rules, a), a, normal(rules, b))
-  declared.symmetric(groups, normal(rules, a), normal(rules, b))
 }
 
 // Both results come from one word.
@@ -191,6 +187,8 @@ proof fn overlap_is_same(groups: [Group], rules: [Rule], first: Rule, second: Ru
     word = first.from + second.from[overlap..]
     prove word == first.from[..offset] + second.from + first.from[offset + overlap..]
     declared.in_any_word(groups, [], first.from, first.to, second.from[overlap..])
+
+    // And the second rule takes the same word to b.
     declared.in_any_word(
       groups,
       first.from[..offset],

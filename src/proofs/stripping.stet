@@ -24,8 +24,6 @@ proof fn suffix_is_reduced(rules: [Rule], word: [Char], start: Int) {
 
   prove every rule in rules {
     every at in 0..word.size - start { not applies(rule, word[start..], at) }
-  } by {
-    prove not applies(rule, word, start + at)
   }
 }
 
@@ -72,8 +70,6 @@ proof fn normal_lowers_rank(rules: [Rule], before: [Char], word: [Char]) {
   if first_match(rules, word) is some(found) {
     rule = rules[found.rule]
     (left, right) = (word[..found.at], word[found.at + rule.from.size..])
-    prove word == left + rule.from + right
-    match_lowers_rank(rule, word, found.at)
     rule_lowers_rank(before + left, rule, right)
     normal_lowers_rank(rules, before, left + rule.to + right)
   }
@@ -92,6 +88,5 @@ proof fn listing_is_complete(rules: [Rule], words: [List<Char>], word: [Char]) {
     match_lowers_rank(rule, word, found.at)
     listing_is_complete(rules, words, next)
     prove rule.to.is_prefix_of(next[found.at..])
-    prove word == next[..found.at] + rule.from + next[found.at + rule.to.size..]
   }
 }

@@ -27,7 +27,6 @@ proof fn long_word_has_no_neighbours(
     }
   } by {
     edit_removes_one_at_most(spelling, edited, at, skipped)
-    equivalence.key_is_a_spelling(same, edited)
     key_keeps_tally(same, skipped, edited, same.key_of(edited))
     if lexicon.has_key(same.key_of(edited)) { header_covers(dictionary, lexicon, edited) }
   }
