@@ -1,6 +1,9 @@
 # Notes
 
 ## Open questions
+- **Which form is meant when OLD cuts into a declared sequence?** By the sample's `ന്റ = ൻ്റ = ൻറ`, dropping `റ` can leave `ന്`, `ൻ്` or `ൻ`, which aren't the same. The stem as it's written decides, so there two spellings of a stem make different words. Making them all would accept misspellings, and endless ones with a line such as `ു് = ്`. Always taking the simplest would lose the form that the teacher wrote.
+- **May a very long word get only some of its suggestions?** One edit can shorten a word by any amount, since the sample's `ൗ` absorbs every `െ` before it. Searching a word of thousands of such characters would take minutes. So past the limit below, rule 5 isn't kept in full, and the answer says so.
+- **May a stem be refused?** No method can tell, for every table, whether a stem has a spelling that ends in OLD. When `pack` can't tell, it names the stem and refuses, rather than break rule 1. That has only been seen with tangled tables, such as `ab = ba`, `ac = ca` and `z = -` together.
 - **Is a bare stem a word?** SPEC.md accepts what is listed, or made from a stem and an ending, and many verb stems can't stand alone. So a stem is a word only if its class has the empty ending, or it's listed too.
 - **What is one edit?** Here it's adding, removing or replacing one Unicode character, or swapping two neighbours. A vowel sign or a virama is one character. Suggestions include forms made from stems, as well as listed words.
 - **How direct is "directly from the file"?** The packed file is read once and searched as it is, with nothing unpacked. So checking takes about as much memory as the file's size.
@@ -19,7 +22,8 @@
 - Nothing counts as the same unless it's declared: there is no case folding or Unicode normalization.
 - `check` passes over a run of invisible characters, and stops at a line that isn't UTF-8. Its columns count Unicode characters from 1.
 - A stem takes one ending. Endings don't stack.
-- A joining change is tried on the stem as it's written. Only if that fails is it tried on other spellings of OLD, and on the stem with one sequence respelled. So if OLD cuts into a declared sequence, the stem's spelling can decide which form is made.
+- A joining change is tried on the stem as it's written. Only if that fails is it tried on other spellings of OLD, then on the stem with one sequence respelled, and then on any spelling of the stem. The first that fits makes the form.
 - Suggestions are one edit from the word as typed, from its simplest spelling, or from that with one sequence respelled. They're in code point order, and an accepted word gets none.
+- A spelling isn't edited if it's over 200 characters longer than the dictionary's longest word, in its simplest spelling. The answer then ends with "(too long to search in full)", unless the word has too many letters for any suggestion.
 - A stem that fits none of its class's endings gets a warning, and the dictionary is still written.
 - A word, stem, ending or sequence in a source has at most 1,000 characters, which keeps the packer's recursion within its stack.
