@@ -6,6 +6,7 @@ part proofs/dictionary
 import bytes { Bytes }
 import crc
 import cursor
+import ./declared
 import ./equivalence { Group, Table }
 import ./graph { Node }
 import ./lexicon { Class, Ending, Lexicon, Stem }
@@ -336,6 +337,12 @@ pub proof fn header_covers(dictionary: Dictionary, lexicon: Lexicon, word: List<
 
   claim every letter in word { dictionary.alphabet.has(letter) }
   claim dictionary.same.key_of(word).size <= dictionary.max_word_size
+
+  // Without these two steps, the search for the first claim is long.
+  prove dictionary.same == lexicon.same and lexicon.is_spelled_with(dictionary.alphabet)
+  prove declared.uses_only(word, dictionary.alphabet) by {
+    unfold lexicon.is_spelled_with(dictionary.alphabet)
+  }
 
   facts_cover_keys(lexicon, dictionary.same.key_of(word))
 }
