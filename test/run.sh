@@ -28,5 +28,11 @@ echo 'essay:1:9: മരത്തൽ' | diff - out
 expect_exit 2 "$PROGRAM" check missing essay
 expect_text err 'no such file or folder'
 
+# A report that couldn't be written isn't a finished one, whatever it would have said.
+for command in 'check dict essay' 'explain dict മരത്തിൽ' 'suggest dict മരത്തൽ'; do
+  expect_exit 2 sh -c "\"\$PROGRAM\" $command > /dev/full"
+  expect_text err "couldn't be written"
+done
+
 expect_exit 0 "$PROGRAM" --help
 expect_text out usage
