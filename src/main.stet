@@ -1,7 +1,7 @@
 // The command line. This is the only module that reads or writes anything.
 import cli
 import io
-import system
+import system { Stdout }
 import ./compile
 import ./dictionary { Dictionary }
 import ./report
@@ -66,6 +66,10 @@ fn main() -> u8 {
 }
 
 fn run(command: Command) -> Outcome {
+  // A verdict stands only if all that was printed has been written.
+  claim if succeeds { last Stdout.flush returned :done }
+  claim after Console.print(_) returned _ { if succeeds { Stdout.flush called } }
+
   match command {
     :pack(sources, options) => pack(sources, options.out.path())
     :check(file, texts, options) =>
