@@ -42,13 +42,14 @@ table Outcome  | exit_code: u8 {
   failed       | 2
 }
 
-type Refusal = overwrites_source(name: Text) | not_utf8(name: Text, line: Int)
+type Refusal = overwrites_source(name: Text) | not_utf8(name: Text, line: Int) | lost_output
 
 Refusal is Shown {
   fn text(self) -> Text {
     match self {
       :overwrites_source(name) => "the dictionary would replace its source, {name}"
       :not_utf8(name, line) => "{name}:{line}: this line isn't UTF-8"
+      :lost_output => "some of the output couldn't be written"
     }
   }
 }
@@ -68,15 +69,20 @@ fn main() -> u8 {
 fn run(command: Command) -> Outcome {
   // A verdict stands only if all that was printed has been written.
   claim if succeeds { last Stdout.flush returned :done }
-  claim after Console.print(_) returned _ { if succeeds { Stdout.flush called } }
+  claim after Console.print(_) returned _ {
+    if succeeds { Stdout.flush called }
+  }
 
-  match command {
+  outcome = match command {
     :pack(sources, options) => pack(sources, options.out.path())
     :check(file, texts, options) =>
       with_dictionary(file, dictionary => check(dictionary, texts, options))
     :explain(file, asked) => with_dictionary(file, dictionary => explain(dictionary, asked))
     :suggest(file, asked) => with_dictionary(file, dictionary => suggest(dictionary, asked))
   }
+
+  if Stdout.flush() is :failed(_) { fail Refusal.lost_output }
+  outcome
 }
 
 fn pack(sources: [cli.File], out: Path) -> Outcome {
