@@ -64,6 +64,14 @@ test "explain gives every reading, each once" with scenarios {
   })
 }
 
+test "an ending that's written twice is explained once" with scenarios {
+  with_school(() => {
+    write_file("more", "[class n]\n+ b\n+ c\n- > - + b\n[stems n]\na")
+    expect run_command("pack more -o dict") == CommandResult {}
+    expect run_command("explain dict ab").stdout == "ab: stem a, class n, ending b\n"
+  })
+}
+
 test "explain keeps a joiner, but lets no label control the terminal" with scenarios {
   with_school(() => {
     write_file("more", "[class n]\n+ b : \u{1b}[2J\n[stems n]\na\u{200d}\u{200c}")
