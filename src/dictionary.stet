@@ -107,8 +107,9 @@ pub fn Dictionary.accepts(self, word: [Char]) -> Bool fails Damaged {
   @notes(@same.key(word)).any(note => note is not :stem(_, _))
 }
 
-// Every way in which the word is listed or made.
+// Every way in which the word is listed or made, each once.
 pub fn Dictionary.readings(self, word: [Char]) -> List<Reading> fails Damaged {
+  claim if succeeds { result.all_distinct(reading => reading) }
   claim every lexicon: Lexicon {
     if @holds(lexicon) {
       succeeds and result.is_empty() != lexicon.has_key(@same.key_of(word))
