@@ -155,7 +155,14 @@ pub fn Dictionary.readings(self, word: [Char]) -> List<Reading> fails Damaged {
     facts_cover_readings(lexicon, key, reading)
   }
 
-  readings
+  without_repeats(readings)  // A class may have the same ending twice.
+}
+
+fn without_repeats(readings: [Reading]) -> List<Reading> {
+  claim result.all_distinct(reading => reading), result.is_empty() == readings.is_empty()
+  claim every reading: Reading { result.has(reading) == readings.has(reading) }
+
+  Set.of(readings).keys()
 }
 
 // The word as the teacher's files give it, if it's accepted.
