@@ -111,6 +111,15 @@ test "suggest says when it may have missed some" with scenarios {
   })
 }
 
+test "files whose lines end in a carriage return" with scenarios {
+  with_school(() => {
+    write_file("more", "# Flowers\rപൂവ്\r")
+    expect run_command("pack more -o dict") == CommandResult {}
+    expect run_command("check dict", input: "പൂവ്\rഒരു\r")
+      == CommandResult { exit_code: 1, stdout: "stdin:2:1: ഒരു\n" }
+  })
+}
+
 test "several sources make one dictionary" with scenarios {
   with_school(() => {
     expect run_command("pack school more -o dict") == CommandResult {}
