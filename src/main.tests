@@ -2,6 +2,7 @@
 import server/scenarios {
   CommandResult, check_all_or_nothing, check_concurrent, read_file_bytes, run_command, write_file,
 }
+import ./samples { LineEnd }
 
 const school: [u8] = embed "../sample/school.txt"
 
@@ -117,6 +118,14 @@ test "files whose lines end in a carriage return" with scenarios {
     expect run_command("pack more -o dict") == CommandResult {}
     expect run_command("check dict", input: "പൂവ്\rഒരു\r")
       == CommandResult { exit_code: 1, stdout: "stdin:2:1: ഒരു\n" }
+  })
+}
+
+test "a word has the same place, however lines end" with scenarios {
+  end = each(LineEnd.all).text
+  with_school(() => {
+    expect run_command("check dict", input: "a{end}{end}ഈ b{end}c").stdout
+      == "stdin:1:1: a\nstdin:3:3: b\nstdin:4:1: c\n"
   })
 }
 

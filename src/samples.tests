@@ -62,3 +62,13 @@ pub fn edits(word: [Char], alphabet: [Char]) -> List<List<Char>> {
 
   found
 }
+
+// The ways in which Unicode says that a line may end.
+pub table LineEnd     | text: Str {
+  line_feed           | "\n"
+  carriage_return     | "\r"
+  windows             | "\r\n"
+  next_line           | "\u{85}"
+  line_separator      | "\u{2028}"
+  paragraph_separator | "\u{2029}"
+}

@@ -1,3 +1,7 @@
+import ./samples { LineEnd }
+
+const school: [u8] = embed "../sample/school.txt"
+
 fn parsed(text: [u8]) -> Lexicon { parse([File { name: "in", bytes: text }]) }
 
 fn mistake(text: [u8]) -> (Int, Problem)? {
@@ -34,6 +38,16 @@ test "every kind of line" {
 }
 
 test "a file from Notepad" { expect parsed("\u{feff}[words]\r\nആ\r\n").words == [['ആ']] }
+
+test "a source says the same, however its lines end" (first: LineEnd, others: List<LineEnd>) {
+  ends = [first] + others
+  lines = school.utf8_lossy().lines().filter(line => not line.is_empty())
+  var text = ""
+  for index, line in lines { text += line + ends[index % ends.size].text }
+
+  expect parsed(text) == parsed(school)
+  expect mistake(text + "[") == (lines.size + 1, :bad_heading)
+}
 
 test "each file begins with words, and can use another's classes" {
   lexicon = parse([
