@@ -19,6 +19,7 @@
 
 ## Other rules
 - A word is a run of letters and marks of any script, joiners and soft hyphens. Digits and punctuation end a word, and a source can't have them in one. So English words in a text are reported, unless they're listed.
+- A line, in a source or a text, ends at LF, CR LF, CR, U+0085, U+2028 or U+2029.
 - Nothing counts as the same unless it's declared: there is no case folding or Unicode normalization.
 - `check` passes over a run of invisible characters, and stops at a line that isn't UTF-8. Its columns count Unicode characters from 1.
 - A stem takes one ending. Endings don't stack.

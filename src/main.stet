@@ -4,6 +4,7 @@ import io
 import system { Stdout }
 import ./compile
 import ./dictionary { Dictionary }
+import ./lines
 import ./report
 import ./source
 import ./suggestions
@@ -142,7 +143,9 @@ fn check_text(
   options: CheckOptions,
 ) -> Int {
   var unknown_count = 0, line_number = 0
-  input.each_line(line => {
+
+  // The reader splits only at LF and CR LF.
+  input.each_line(piece => lines.each_line(piece, line => {
     line_number += 1
     text = line.utf8() else fail Refusal.not_utf8(name, line_number)
     words.each_word(text, (word, column) => {
@@ -156,7 +159,7 @@ fn check_text(
 
       Console.print("{name}:{line_number}:{column}: {Text.from_chars(word)}{advice}")
     })
-  })
+  }))
 
   unknown_count
 }

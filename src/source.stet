@@ -2,6 +2,7 @@
 import unicode
 import ./equivalence { Group, Table }
 import ./lexicon { Class, Ending, Lexicon, Stem }
+import ./lines
 import ./words
 
 // Far longer than any word. It bounds the depth of recursion when the graph is built.
@@ -51,11 +52,11 @@ pub fn parse(files: [File]) -> Lexicon fails Mistake {
   for file in files {
     draft.section = :words  // So a plain word list needs no heading.
     var line_number = 0
-    for line in (file.bytes.strip_prefix("\u{feff}") else file.bytes).split('\n') {
+    lines.each_line(file.bytes.strip_prefix("\u{feff}") else file.bytes, line => {
       line_number += 1
       place = Place { file: file.name, line: line_number }
       draft.add_line(line, place) catch problem { fail Mistake { place, problem } }
-    }
+    })
   }
 
   draft.finish()

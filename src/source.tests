@@ -41,12 +41,12 @@ test "a file from Notepad" { expect parsed("\u{feff}[words]\r\nആ\r\n").words =
 
 test "a source says the same, however its lines end" (first: LineEnd, others: List<LineEnd>) {
   ends = [first] + others
-  lines = school.utf8_lossy().lines().filter(line => not line.is_empty())
+  written = school.utf8_lossy().lines().filter(line => not line.is_empty())
   var text = ""
-  for index, line in lines { text += line + ends[index % ends.size].text }
+  for index, line in written { text += line + ends[index % ends.size].text }
 
   expect parsed(text) == parsed(school)
-  expect mistake(text + "[") == (lines.size + 1, :bad_heading)
+  expect mistake(text + "[") == (written.size + 1, :bad_heading)
 }
 
 test "each file begins with words, and can use another's classes" {
