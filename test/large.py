@@ -76,7 +76,8 @@ for letter, caveat in [("ൻ", ""), ("\u0d4d", " (too long to search in full)")]
     found = run("check", "--suggest", "dict", text=word, exit_code=1)
     assert found == [f"stdin:1:1: {word}: no suggestions{caveat}"]
 
-# A key that was held down, under a fuller table of old and new spellings.
+# Whatever is held down or pasted again and again, under a fuller table of old and new spellings.
+# Each word is nearly as long as any that's searched in full.
 same = [f"{new} = {letter}്\u200d" for new, letter in zip("ൺൻർൽൾൿ", "ണനരലളക")]
 same += [f"ർ{letter}്{letter} = ർ{letter}" for letter in "കഗചജടണതദനപബമയവ"]
 same += ["ന്റ = ൻ്റ = ൻറ", "ർ = ൎ", "ൽപ = ല്പ", "റ്റ = ററ", "മ്പ = ൻപ", "\u0d41\u0d4d = \u0d4d"]
@@ -85,5 +86,8 @@ same += ["\u0d4a = \u0d46\u0d3e", "\u0d4b = \u0d47\u0d3e", "\u0d4c = \u0d46\u0d5
 with open("fuller", "w", encoding="utf-8") as file:
     file.write("\n".join(["വാർത്ത", "[same]", *same]))
 run("pack", "fuller", "-o", "fuller.dict")
-word = "ർ" * 200
-assert run("suggest", "fuller.dict", word, exit_code=1, seconds=20) == [f"{word}: no suggestions"]
+sequences = {sequence for line in same for sequence in line.split(" = ")} - {"-"}
+for piece in sorted(sequences | set("".join(sequences))):
+    word = piece * (200 // len(piece))
+    found = run("suggest", "fuller.dict", word, exit_code=1, seconds=20)
+    assert found == [f"{word}: no suggestions"]
