@@ -43,19 +43,28 @@ pub fn find(dictionary: Dictionary, word: [Char]) -> Suggestions {
 
   max_size = dictionary.max_word_size + max_extra_size
   spellings = spellings_to_edit(dictionary.same, word, max_size)
+  sites = sites_of(dictionary.same, spellings)
   var all = List<List<Char>>()
-  for done, spelling in spellings {
+  for done, site in sites {
     invariant every lexicon: Lexicon {
       if dictionary.holds(lexicon) { are_fair(all, lexicon, word) }
     }
 
     invariant every lexicon: Lexicon {
       if dictionary.holds(lexicon) {
-        every i in 0..done { has_neighbours(all, lexicon, spellings[i]) }
+        every i in 0..done { has_neighbours_at(all, lexicon, sites[i].word, sites[i].at) }
       }
     }
 
-    all.append(neighbours(dictionary, spelling))
+    all.append(neighbours_at(dictionary, site.word, site.at))
+  }
+
+  prove every lexicon: Lexicon {
+    every spelling in spellings {
+      if dictionary.holds(lexicon) { has_neighbours(all, lexicon, spelling) }
+    }
+  } by {
+    sites_suffice(all, lexicon, sites, spelling)
   }
 
   Suggestions { words: tidied(all), is_complete: word.size <= max_size }
@@ -98,27 +107,44 @@ fn spellings_to_edit(same: Table, word: [Char], max_size: Int) -> List<List<Char
   spellings.keys()
 }
 
-fn neighbours(dictionary: Dictionary, word: [Char]) -> List<List<Char>> {
-  claim every lexicon: Lexicon {
-    if dictionary.holds(lexicon) {
-      succeeds and are_fair(result, lexicon, word) and has_neighbours(result, lexicon, word)
+// A place to edit. Spellings that differ only away from it share one site, so a long word with many
+// spellings isn't searched from end to end for each.
+data Site { word: List<Char>, at: Size } where at <= word.size
+
+// An edit touches at most two characters, so what's around them can be in its simplest spelling.
+fn Site.of(same: Table, word: [Char], at: Size) -> Site {
+  require at <= word.size
+
+  claim result.stands_for(same, word, at), same.key_of(result.word) == same.key_of(word)
+
+  end = min(at + 2, word.size)
+  before = same.key(word[..at])
+  proof simpler_surroundings(same, word[..at], word[at..end], word[end..])
+  Site { at: before.size, word: before + word[at..end] + same.key(word[end..]) }
+}
+
+fn sites_of(same: Table, spellings: [List<Char>]) -> List<Site> {
+  claim every site in result {
+    any spelling in spellings { same.key_of(site.word) == same.key_of(spelling) }
+  }
+
+  claim every spelling in spellings { has_sites(result, same, spelling, spelling.size + 1) }
+
+  var sites = Set<Site>()
+  for done, spelling in spellings {
+    invariant every i in 0..done {
+      has_sites(sites.keys(), same, spellings[i], spellings[i].size + 1)
+    }
+
+    spec earlier = sites.keys()
+    for at in 0..spelling.size + 1 {
+      invariant earlier.is_prefix_of(sites.keys()) and has_sites(sites.keys(), same, spelling, at)
+
+      sites.add(Site.of(same, spelling, at))
     }
   }
 
-  var found = List<List<Char>>()
-  for at in 0..word.size + 1 {
-    invariant every lexicon: Lexicon {
-      every edited: List<Char> {
-        if dictionary.holds(lexicon) and any done in 0..at { is_edit_at(word, edited, done) } {
-          covers(found, lexicon, edited)
-        }
-      }
-    }
-
-    found.append(neighbours_at(dictionary, word, at))
-  }
-
-  found
+  sites.keys()
 }
 
 fn neighbours_at(dictionary: Dictionary, word: [Char], at: Size) -> List<List<Char>> {
@@ -129,11 +155,7 @@ fn neighbours_at(dictionary: Dictionary, word: [Char], at: Size) -> List<List<Ch
   }
 
   claim every lexicon: Lexicon {
-    every edited: List<Char> {
-      if succeeds and dictionary.holds(lexicon) and is_edit_at(word, edited, at) {
-        covers(result, lexicon, edited)
-      }
-    }
+    if succeeds and dictionary.holds(lexicon) { has_neighbours_at(result, lexicon, word, at) }
   }
 
   edits = edits_at(word, at, dictionary.alphabet)
@@ -221,6 +243,25 @@ spec fn has_neighbours(found: [List<Char>], lexicon: Lexicon, word: [Char]) -> B
     every at in 0..word.size + 1 {
       if is_edit_at(word, edited, at) { covers(found, lexicon, edited) }
     }
+  }
+}
+
+spec fn has_neighbours_at(found: [List<Char>], lexicon: Lexicon, word: [Char], at: Int) -> Bool {
+  every edited: List<Char> {
+    if is_edit_at(word, edited, at) { covers(found, lexicon, edited) }
+  }
+}
+
+spec fn Site.stands_for(self, same: Table, word: [Char], at: Int) -> Bool {
+  end = min(at + 2, word.size)
+  0 <= at <= word.size
+    and @at == same.key_of(word[..at]).size
+    and @word == same.key_of(word[..at]) + word[at..end] + same.key_of(word[end..])
+}
+
+spec fn has_sites(sites: [Site], same: Table, word: [Char], end: Int) -> Bool {
+  every at in 0..end {
+    any site in sites { site.stands_for(same, word, at) }
   }
 }
 
