@@ -38,7 +38,10 @@ pub fn reduce(rules: [Rule], word: [Char]) -> List<Char> {
     invariant normal(rules, done + pending.reversed()) == normal(rules, word)
 
     done.push(next)
-    if rules.find_where(rule => done.ends_with(rule.from)) is some(found) {
+
+    // Most rules fail on their last letter, which is much quicker to test.
+    if rules.find_where(rule => rule.from.last() == next and done.ends_with(rule.from))
+        is some(found) {
       proof first_match_at_end(rules, done, found, pending.reversed())
       done.truncate(done.size - rules[found].from.size)
       pending.append(rules[found].to.reversed())  // The replacement may set off another rule.
