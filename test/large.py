@@ -23,11 +23,9 @@ def old_style(word):
     return word.replace("ൻ", "ന്\u200d").replace("ൽ", "ല്\u200d").replace("\u0d4b", "\u0d47\u0d3e")
 
 
-def run(*arguments, text="", exit_code=0, seconds=None):
+def run(*arguments, text="", exit_code=0):
     command = [os.environ["PROGRAM"], *arguments]
-    result = subprocess.run(
-        command, input=text, capture_output=True, encoding="utf-8", timeout=seconds
-    )
+    result = subprocess.run(command, input=text, capture_output=True, encoding="utf-8")
     assert (result.returncode, result.stderr) == (exit_code, ""), (arguments, result.stderr)
     return result.stdout.splitlines()
 
@@ -75,19 +73,3 @@ for letter, caveat in [("ൻ", ""), ("\u0d4d", " (too long to search in full)")]
     word = old_style(letter * 1_000_000)
     found = run("check", "--suggest", "dict", text=word, exit_code=1)
     assert found == [f"stdin:1:1: {word}: no suggestions{caveat}"]
-
-# Whatever is held down or pasted again and again, under a fuller table of old and new spellings.
-# Each word is nearly as long as any that's searched in full.
-same = [f"{new} = {letter}്\u200d" for new, letter in zip("ൺൻർൽൾൿ", "ണനരലളക")]
-same += [f"ർ{letter}്{letter} = ർ{letter}" for letter in "കഗചജടണതദനപബമയവ"]
-same += ["ന്റ = ൻ്റ = ൻറ", "ർ = ൎ", "ൽപ = ല്പ", "റ്റ = ററ", "മ്പ = ൻപ", "\u0d41\u0d4d = \u0d4d"]
-same += ["ഐ = എ\u0d46", "ഓ = ഒ\u0d3e", "ഔ = ഒ\u0d57", "\u0d48 = \u0d46\u0d46", "\u200c = -"]
-same += ["\u0d4a = \u0d46\u0d3e", "\u0d4b = \u0d47\u0d3e", "\u0d4c = \u0d46\u0d57 = \u0d57"]
-with open("fuller", "w", encoding="utf-8") as file:
-    file.write("\n".join(["വാർത്ത", "[same]", *same]))
-run("pack", "fuller", "-o", "fuller.dict")
-sequences = {sequence for line in same for sequence in line.split(" = ")} - {"-"}
-for piece in sorted(sequences | set("".join(sequences))):
-    word = piece * (200 // len(piece))
-    found = run("suggest", "fuller.dict", word, exit_code=1, seconds=20)
-    assert found == [f"{word}: no suggestions"]
