@@ -115,8 +115,8 @@ fn stem_branch(edit graph: Graph, lexicon: Lexicon, stem: Stem) -> Branch {
   stem_key = lexicon.same.key(stem.spelling)
   stem_note = Note.stem(stem.class, unless_key(stem.spelling, stem_key))
   var branches: List<Branch> = [graph.entry(stem_key, stem_note.encode())]
-  endings = lexicon.classes[stem.class].endings
-  for index, ending in endings {
+  forms = lexicon.classes[stem.class].forms(stem.spelling, lexicon.same)
+  for index, made in forms {
     invariant (old graph).all().is_prefix_of(graph.all())
     invariant every branch in branches { adds_nothing(graph.all(), branch, lexicon) }
     invariant every key: List<Char> {
@@ -128,7 +128,7 @@ fn stem_branch(edit graph: Graph, lexicon: Lexicon, stem: Stem) -> Branch {
       }
     }
 
-    form = ending.attach(stem.spelling, lexicon.same) else continue
+    form = made else continue
     key = lexicon.same.key(form)
     shared = key.common_prefix(stem_key).size
     note = Note.form(stem.class, index, key.size - shared, copy stem_key[shared..])

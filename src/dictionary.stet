@@ -231,7 +231,7 @@ fn Dictionary.form_readings(
     }
 
     invariant every i in 0..done {
-      if ending.form(stems[i], @same) is some(made) and @same.key_of(made) == key {
+      if ending.form_of(stems[i], @same) is some(made) and @same.key_of(made) == key {
         not readings.is_empty()
       }
     }
@@ -335,7 +335,7 @@ spec fn Reading.is_made(self, stem: [Char], class: Str, ending: Ending, same: Ta
     and own_stem == stem
     and own_class == class
     and own_ending == ending
-    and ending.form(own_stem, same) is some(form)
+    and ending.form_of(own_stem, same) is some(form)
     and form == @spelling
 }
 

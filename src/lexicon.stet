@@ -33,22 +33,31 @@ pub fn Ending.attach(self, stem: [Char], same: Table) -> List<Char>? fails Unsur
       and same.key_of(word[..word.size - @link.size - @suffix.size] + @drop) == same.key_of(stem)
   }
 
-  base = without_tail(stem, @drop, same) catch Undecided(_) {
-    fail UnsureFit { stem: Text.from_chars(stem), drop: Text.from_chars(@drop) }
+  @joined_to(without_tail(stem, @drop, same))
+}
+
+// What `attach` gives for each of the class's endings.
+pub fn Class.forms(self, stem: [Char], same: Table) -> List<List<Char>?> fails UnsureFit {
+  claim if succeeds {
+    result.size == @endings.size
+      and every i, ending in @endings { ending.makes(result[i], stem, same) }
   }
 
-  (try base) + @link + @suffix
+  bases = @bases(stem, same)
+  @endings.map(ending => ending.joined_to(bases[ending.drop]))
 }
 
 // `attach`, for a lexicon that has been packed, and so has no unsure fit.
 pub fn Ending.form(self, stem: [Char], same: Table) -> List<Char>? {
+  claim result == @form_of(stem, same)
+
   @attach(stem, same) catch UnsureFit(_) { none }
 }
 
 // A stem that fits none of its class's endings makes no word, and is probably in the wrong class.
 pub fn Lexicon.unused_stems(self) -> List<Stem> {
   @stems.filter(stem => {
-    @classes[stem.class].endings.all(ending => ending.attach(stem.spelling, @same) is none)
+    @classes[stem.class].bases(stem.spelling, @same).all((_, base) => base is none)
   })
 }
 
@@ -93,10 +102,31 @@ fn add_letters(edit letters: Set<Char>, words: [List<Char>]) {
   for word in words { letters.extend(word) }
 }
 
+fn Ending.joined_to(self, base: List<Char>?) -> List<Char>? { (try base) + @link + @suffix }
+
+// What's left of the stem under each of the class's joining changes, by what the change drops.
+// Finding that can be slow, and hundreds of endings may drop the same thing.
+fn Class.bases(self, stem: [Char], same: Table) -> Map<List<Char>, List<Char>?> fails UnsureFit {
+  claim if succeeds {
+    every ending in @endings { result.has(ending.drop) }
+  }
+
+  claim if succeeds {
+    every drop, base in result { is_base(base, stem, drop, same) }
+  }
+
+  var bases = Map<List<Char>, List<Char>?>()
+  for ending in @endings {
+    if not bases.has(ending.drop) { bases[ending.drop] = without_tail(stem, ending.drop, same) }
+  }
+
+  bases
+}
+
 // The stem and the ending may have been typed on different keyboards. So if the stem doesn't end in
 // `tail` as it's written, other spellings of both are tried. The nearest come first, so that the
 // form keeps as much of the teacher's spelling as it can.
-fn without_tail(stem: [Char], tail: [Char], same: Table) -> List<Char>? fails Undecided {
+fn without_tail(stem: [Char], tail: [Char], same: Table) -> List<Char>? fails UnsureFit {
   claim if stem.strip_suffix(tail) is some(base) { succeeds and result == base }
   claim if succeeds and result is some(base) { same.key_of(base + tail) == same.key_of(stem) }
   claim if succeeds and result is none { not same.can_end_in(stem, tail) }
@@ -113,10 +143,34 @@ fn without_tail(stem: [Char], tail: [Char], same: Table) -> List<Char>? fails Un
     }
   }
 
-  same.strip(stem, tail)
+  same.strip(stem, tail) catch Undecided(_) {
+    fail UnsureFit { stem: Text.from_chars(stem), drop: Text.from_chars(tail) }
+  }
 }
 
 // ## What's proved
+
+// The word that `attach` makes, as `form` claims. This way of putting it fits a base that was found
+// once and kept, too.
+pub spec fn Ending.form_of(self, stem: [Char], same: Table) -> [Char]? {
+  (try base_of(stem, @drop, same)) + @link + @suffix
+}
+
+fn base_of(stem: [Char], drop: [Char], same: Table) -> List<Char>? {
+  without_tail(stem, drop, same) catch UnsureFit(_) { none }
+}
+
+spec fn is_base(base: List<Char>?, stem: [Char], drop: [Char], same: Table) -> Bool {
+  base_of(stem, drop, same) returns _
+    and base == base_of(stem, drop, same)
+    and (base is not none) == same.can_end_in(stem, drop)
+}
+
+pub spec fn Ending.makes(self, made: List<Char>?, stem: [Char], same: Table) -> Bool {
+  base_of(stem, @drop, same) returns _
+    and made == @form_of(stem, same)
+    and (made is not none) == same.can_end_in(stem, @drop)
+}
 
 // SPEC.md's rule: some word with this key is listed, or is made from a stem and a permitted ending.
 pub spec fn Lexicon.has_key(self, key: [Char]) -> Bool {
@@ -129,7 +183,7 @@ pub spec fn Lexicon.makes_key(self, stem: Stem, key: [Char]) -> Bool {
   opaque
 
   stem.class < @classes.size and any ending in @classes[stem.class].endings {
-    ending.form(stem.spelling, @same) is some(form) and @same.key_of(form) == key
+    ending.form_of(stem.spelling, @same) is some(form) and @same.key_of(form) == key
   }
 }
 
@@ -139,7 +193,7 @@ pub spec fn Lexicon.has_word(self, word: [Char]) -> Bool {
 
   (any listed in @words { listed == word }) or any stem in @stems {
     stem.class < @classes.size and any ending in @classes[stem.class].endings {
-      ending.form(stem.spelling, @same) is some(form) and form == word
+      ending.form_of(stem.spelling, @same) is some(form) and form == word
     }
   }
 }
@@ -159,7 +213,7 @@ pub spec fn Lexicon.misses_no_form(self, stem: Stem) -> Bool {
 
   stem.class < @classes.size and every ending in @classes[stem.class].endings {
     if @same.can_end_in(stem.spelling, ending.drop) {
-      ending.form(stem.spelling, @same) is not none
+      ending.form_of(stem.spelling, @same) is not none
     }
   }
 }

@@ -45,7 +45,7 @@ pub spec fn Fact.is_of_stem(self, lexicon: Lexicon, stem: Stem, key: [Char]) -> 
       and stem_key == lexicon.same.key_of(stem.spelling)
       and class < lexicon.classes.size
       and 0 <= ending < lexicon.classes[class].endings.size
-      and lexicon.classes[class].endings[ending].form(stem.spelling, lexicon.same) is some(form)
+      and lexicon.classes[class].endings[ending].form_of(stem.spelling, lexicon.same) is some(form)
       and lexicon.same.key_of(form) == key
     :listed(_) | :nonsense => false
   }
@@ -117,7 +117,7 @@ proof fn facts_cover_keys(lexicon: Lexicon, key: [Char]) {
     if lexicon.makes_key(stem, key) { has_word_fact(lexicon, key) }
   } by {
     prove every index, ending in lexicon.classes[stem.class].endings {
-      if ending.form(stem.spelling, lexicon.same) is some(form)
+      if ending.form_of(stem.spelling, lexicon.same) is some(form)
           and lexicon.same.key_of(form) == key {
         has_word_fact(lexicon, key)
       }

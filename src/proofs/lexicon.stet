@@ -33,12 +33,12 @@ proof fn parts_spell_every_word(lexicon: Lexicon, alphabet: [Char]) {
       if lexicon.makes_key(stem, same.key_of(word)) { uses_only(word, alphabet) }
     } by {
       prove every ending in lexicon.classes[stem.class].endings {
-        if ending.form(stem.spelling, same) is some(form)
+        if ending.form_of(stem.spelling, same) is some(form)
             and same.key_of(form) == same.key_of(word) {
           uses_only(word, alphabet)
         }
       } by {
-        if ending.form(stem.spelling, same) is some(made) {
+        if ending.form_of(stem.spelling, same) is some(made) {
           base = made[..made.size - ending.link.size - ending.suffix.size]
           key_keeps_alphabet(same, alphabet, stem.spelling, base + ending.drop)
           key_keeps_alphabet(same, alphabet, made, word)
