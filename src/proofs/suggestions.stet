@@ -56,7 +56,6 @@ proof fn simpler_surroundings(same: Table, before: [Char], middle: [Char], after
     == same.key_of(before + middle + after)
 
   equivalence.key_is_a_spelling(same, before)
-  equivalence.key_is_a_spelling(same, after)
   equivalence.same_in_any_word(same, [], same.key_of(before), before, middle + same.key_of(after))
   equivalence.same_in_any_word(same, before + middle, same.key_of(after), after, [])
 }
@@ -100,7 +99,8 @@ proof fn site_suffices(
   edit_is_local(before, word[at..end], after, edited, same.key_of(before), same.key_of(after))
   changed = edited[at..edited.size - after.size]
   simpler_surroundings(same, before, changed, after)
-  equivalence.key_is_a_spelling(same, after)
+
+  // This is the word that the site's edit gives.
   prove covers(found, lexicon, same.key_of(before) + changed + same.key_of(after))
 }
 
