@@ -1,13 +1,15 @@
 # Notes
 
 ## Open questions
-- **Which form is meant when OLD cuts into a declared sequence?** By the sample's `ന്റ = ൻ്റ = ൻറ`, dropping `റ` can leave `ന്`, `ൻ്` or `ൻ`, which aren't the same. The stem as it's written decides, so there two spellings of a stem make different words. Making them all would accept misspellings, and endless ones with a line such as `ു് = ്`. Always taking the simplest would lose the form that the teacher wrote.
-- **May a very long word get only some of its suggestions?** One edit can shorten a word by any amount, since the sample's `ൗ` absorbs every `െ` before it. Searching a word of thousands of such characters would take minutes. So past the limit below, rule 5 isn't kept in full, and the answer says so.
+- **Which form is meant when OLD cuts into a declared sequence?** By the sample's `ന്റ = ൻ്റ = ൻറ`, dropping `റ` can leave `ന്`, `ൻ്` or `ൻ`, which aren't the same. The stem as it's written decides, so there two spellings of a stem make different words. Making them all would accept misspellings, and endless ones with a line such as `ു് = ്`. Always taking the simplest would lose the form that the teacher wrote. The likeliest harm is with that line, `ു് = ്`, and the sample's verbs: the stem തേട് makes തേടുക, but തേടു് makes തേടുുക instead, with no warning. Dropping the longest spelling of OLD would mend that, but would break a class that was written for such stems, as `് > - + ക` is. README.md says how to write the change so that both work.
+- **May a very long word get only some of its suggestions?** One edit can shorten a word by any amount, since the sample's `ൗ` absorbs every `െ` before it. A word of 200 such characters can take several seconds, and one of thousands would take many minutes. So past the limit below, rule 5 isn't kept in full, and the answer says so.
 - **May a stem be refused?** No method can tell, for every table, whether a stem has a spelling that ends in OLD. When `pack` can't tell, it names the stem and refuses, rather than break rule 1. That has only been seen with tangled tables, such as `ab = ba`, `ac = ca` and `z = -` together.
 - **Is a bare stem a word?** SPEC.md accepts what is listed, or made from a stem and an ending, and many verb stems can't stand alone. So a stem is a word only if its class has the empty ending, or it's listed too.
 - **What is one edit?** Here it's adding, removing or replacing one Unicode character, or swapping two neighbours. A vowel sign or a virama is one character. Suggestions include forms made from stems, as well as listed words.
-- **How direct is "directly from the file"?** The packed file is read once and searched as it is, with nothing unpacked. So checking takes about as much memory as the file's size.
+- **How direct is "directly from the file"?** The packed file is read once and searched as it is, with nothing unpacked. So checking takes about as much memory as the file's size. Packing takes more: 280 MB for a plain list of 500,000 made-up words.
 - **May a table of equivalent sequences be refused?** Some overlap so that no finite set of replacements is found that gives each word one spelling. `aba = bab` is one, and so is `ഐ = എെ = െഎ` beside `ൈ = െെ` (without `െഎ` it's fine). `pack` refuses such a table and names the line, rather than break rule 2. Ranking the letters in another order would settle some of them, and isn't tried.
+- **Should `pack` replace a file that isn't a dictionary?** It replaces whatever `-o` names, unless that's one of this run's sources. So `spellpack pack -o *.txt` destroys the first of a teacher's files. It could refuse instead, but then a dictionary whose start is damaged would have to be removed by hand.
+- **Should the invisible mark that ends an emoji be part of a word?** It is, like any mark. So a correct word straight after ❤️, with no space, is reported, unless the table has `{FE0F} = -`.
 
 ## Rules that must always hold
 1. A word is accepted exactly when I listed it, or it can be made from one of my stems and an ending of that stem's class.

@@ -36,16 +36,19 @@ On the machine it was written on, 100,000 made-up stems with 100 endings each pa
 
 `OLD > NEW` is a joining change at the end of the stem, and a stem that doesn't end in OLD doesn't take that ending. The change and the label may be left out. A dash stands for nothing. Write a character that can't be seen as `{ZWJ}`, `{ZWNJ}` or its code, such as `{0D4D}`.
 
+If one spelling of OLD ends in another, write the longer one. Under `ു് = ്`, the change `ു് > -` makes തേട of both തേട് and തേടു്, but `് > -` leaves തേടു of the second.
+
 ## What's proved, and what's tested
 The proofs begin once the sources have been read, go through the packed file's bytes, and stop before an answer is put into words. They cover runs that finish without a crash, on sources that `pack` doesn't refuse.
 - Two spellings count as the same exactly when swapping declared sequences turns one into the other. So a swap, anywhere in a word, never changes its verdict, and nothing else is merged.
 - The packed file accepts a word exactly when it's the same as a listed word, or as a stem joined to an ending of its own class. So no stem gets another class's endings.
 - A stem takes an ending exactly when some spelling of it ends in OLD, and the change removes only a spelling of OLD. If the stem ends in OLD as written, the rest stays as written.
 - Two spellings of a stem make the same words, unless the table allows two different things before OLD (see NOTES.md).
-- `explain` finds every way in which a word is listed or made, and no other. Its verdict is the one that `check` looks up.
+- `explain` finds every way in which a word is listed or made, each once, and no other. Its verdict is the one that `check` looks up.
 - Every suggestion is an accepted word, spelled as it's listed or made, and one edit from a spelling of what was typed.
 - No word is left out that's one edit from what was typed, from its simplest spelling, or from that with one sequence respelled. There are two exceptions. A word that can't be seen isn't suggested. And if what was typed is over 200 characters longer than the longest word, the answer may say "too long to search in full".
 - Only `pack` changes a file. It writes only the finished dictionary, after finding that the path is none of its sources.
+- A command fails if any of its answers couldn't be written out.
 
 Checked on every call, which the proofs above rely on:
 - That a table's overlaps are settled. If they can't be, `pack` refuses it.
@@ -54,7 +57,7 @@ Checked on every call, which the proofs above rely on:
 Only tested:
 - Ordinary tables and stems aren't refused.
 - Reading the sources, splitting a text into words, and which characters can't be seen.
-- What's printed, and that no explanation or suggestion is repeated. Suggestions are in order.
+- What's printed, and the exit codes. Suggestions are in order, and none is repeated.
 - The graph has no more nodes than it needs.
 - A pack that fails or loses power while it saves leaves the old dictionary.
 - A damaged dictionary is refused. Its checksum is checked each time it's opened.
