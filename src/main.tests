@@ -1,6 +1,7 @@
 // These tests run the real main on a simulated machine.
 import server/scenarios {
-  CommandResult, check_all_or_nothing, check_concurrent, read_file_bytes, run_command, write_file,
+  CommandResult, check_all_or_nothing, check_concurrent, read_file, read_file_bytes, run_command,
+  write_file,
 }
 import ./samples { LineEnd }
 
@@ -17,6 +18,10 @@ fn with_school(scene: fn()) {
 
 fn refused(message: Str) -> CommandResult {
   CommandResult { exit_code: 2, stderr: "spellpack: {message}\n" }
+}
+
+fn spared(name: Str) -> CommandResult {
+  refused("{name} isn't a dictionary, so it wasn't replaced; remove it or choose another name")
 }
 
 test "check gives the place of each unknown word" with scenarios {
@@ -162,6 +167,15 @@ test "a pack that's refused changes no file" with scenarios {
     expect run_command("pack more school -o ./school")
       == refused("the dictionary would replace its source, school")
     expect read_file_bytes("dict") == before and read_file_bytes("school") == school
+  })
+}
+
+test "pack -o *.txt spares the first word list" with scenarios {
+  with_school(() => {
+    write_file("nouns.txt", "കേരളം മരം ഒരു\n")
+    write_file("verbs.txt", "ഓടി\n")
+    expect run_command("pack -o nouns.txt verbs.txt") == spared("nouns.txt")
+    expect read_file("nouns.txt") == "കേരളം മരം ഒരു\n"
   })
 }
 
