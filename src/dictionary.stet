@@ -12,7 +12,7 @@ import ./graph { Node }
 import ./lexicon { Class, Ending, Lexicon, Stem }
 import ./packed { Damaged, Packed }
 
-const magic = "spellpack 1\n"
+pub const magic = "spellpack 1\n"
 const checksum_size = 4
 
 pub data Header {

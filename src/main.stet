@@ -97,6 +97,16 @@ fn pack(sources: [cli.File], out: Path) -> Outcome {
       }
   }
 
+  // Nor over any other ordinary file, unless that's empty or begins as a dictionary does.
+  claim before io.save(_, _, _) {
+    (last io.stat(path) returned found and path == out and found?.kind != :file)
+      or every contents: List<u8> {
+        if io.holds(out.display(), contents) {
+          contents.is_empty() or contents.starts_with(dictionary.magic)
+        }
+      }
+  }
+
   for file in sources {
     if io.is_same_file(file.path(), out) { fail Refusal.overwrites_source(file.text()) }
   }
