@@ -8,7 +8,6 @@
 - **What is one edit?** Here it's adding, removing or replacing one Unicode character, or swapping two neighbours. A vowel sign or a virama is one character. Suggestions include forms made from stems, as well as listed words.
 - **How direct is "directly from the file"?** The packed file is read once and searched as it is, with nothing unpacked. So checking takes about as much memory as the file's size. Packing takes more: 280 MB for a plain list of 500,000 made-up words.
 - **May a table of equivalent sequences be refused?** Some overlap so that no finite set of replacements is found that gives each word one spelling. `aba = bab` is one, and so is `ഐ = എെ = െഎ` beside `ൈ = െെ` (without `െഎ` it's fine). `pack` refuses such a table and names the line, rather than break rule 2. Ranking the letters in another order would settle some of them, and isn't tried.
-- **Should `pack` replace a file that isn't a dictionary?** It replaces whatever `-o` names, unless that's one of this run's sources. So `spellpack pack -o *.txt` destroys the first of a teacher's files. It could refuse instead, but then a dictionary whose start is damaged would have to be removed by hand.
 - **Should the invisible mark that ends an emoji be part of a word?** It is, like any mark. So a correct word straight after ❤️, with no space, is reported, unless the table has `{FE0F} = -`.
 
 ## Rules that must always hold
@@ -18,6 +17,7 @@
 4. An explanation names a stem and an ending that really make the word.
 5. Every suggestion is a word of my dictionary, spelled as I wrote it, and none that is one edit away is left out.
 6. A damaged dictionary is refused, and a failed pack leaves my old dictionary and my sources as they were.
+7. `pack` never destroys what's in a file that isn't a dictionary.
 
 ## Other rules
 - A word is a run of letters and marks of any script, joiners and soft hyphens. Digits and punctuation end a word, and a source can't have them in one. So English words in a text are reported, unless they're listed.

@@ -15,6 +15,8 @@ Packs a Malayalam word list and its ending rules into a small word graph, and ch
 
 `pack` takes any number of source files, and `check` any number of text files after the dictionary. All text is UTF-8. The exit code is 1 if a word isn't accepted, and 2 if the work couldn't be done.
 
+`pack` replaces an existing file only if it's empty or begins as a dictionary does, so a damaged dictionary can be packed again. It refuses to replace any other file, one that it can't read, or one of its sources.
+
 On the machine it was written on, 100,000 made-up stems with 100 endings each packed in 4 seconds and 61 MB of memory, into a file of 1 MB. Checking 100,000 words against it took a twentieth of a second.
 
 ## Writing a dictionary
@@ -47,7 +49,7 @@ The proofs begin once the sources have been read, go through the packed file's b
 - `explain` finds every way in which a word is listed or made, each once, and no other. Its verdict is the one that `check` looks up.
 - Every suggestion is an accepted word, spelled as it's listed or made, and one edit from a spelling of what was typed.
 - No word is left out that's one edit from what was typed, from its simplest spelling, or from that with one sequence respelled. There are two exceptions. A word that can't be seen isn't suggested. And if what was typed is over 200 characters longer than the longest word, the answer may say "too long to search in full".
-- Only `pack` changes a file. It writes only the finished dictionary, after finding that the path is none of its sources.
+- Only `pack` changes a file. It writes only the finished dictionary, after finding that the path is none of its sources, and that any ordinary file there is empty or begins as a dictionary does. That doesn't cover a file that another program saves there after `pack` has looked.
 - A command fails if any of its answers couldn't be written out.
 
 Checked on every call, which the proofs above rely on:
@@ -59,6 +61,7 @@ Only tested:
 - Reading the sources, splitting a text into words, and which characters can't be seen.
 - What's printed, and the exit codes. Suggestions are in order, and none is repeated.
 - The graph has no more nodes than it needs.
+- `pack` looks at its output again just before it saves, and spares a file that was put there meanwhile.
 - A pack that fails or loses power while it saves leaves the old dictionary.
 - A damaged dictionary is refused. Its checksum is checked each time it's opened.
 

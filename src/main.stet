@@ -43,12 +43,18 @@ table Outcome  | exit_code: u8 {
   failed       | 2
 }
 
-type Refusal = overwrites_source(name: Text) | not_utf8(name: Text, line: Int) | lost_output
+type Refusal =
+  | overwrites_source(name: Text)
+  | overwrites_other_file(name: Text)
+  | not_utf8(name: Text, line: Int)
+  | lost_output
 
 Refusal is Shown {
   fn text(self) -> Text {
     match self {
       :overwrites_source(name) => "the dictionary would replace its source, {name}"
+      :overwrites_other_file(name) =>
+        "{name} isn't a dictionary, so it wasn't replaced; remove it or choose another name"
       :not_utf8(name, line) => "{name}:{line}: this line isn't UTF-8"
       :lost_output => "some of the output couldn't be written"
     }
@@ -111,6 +117,7 @@ fn pack(sources: [cli.File], out: Path) -> Outcome {
     if io.is_same_file(file.path(), out) { fail Refusal.overwrites_source(file.text()) }
   }
 
+  ensure_replaceable(out)
   lexicon = source.parse(sources.map(file => source.File {
     name: file.text(),
     bytes: io.read(file.path()),
@@ -123,8 +130,21 @@ fn pack(sources: [cli.File], out: Path) -> Outcome {
     )
   }
 
-  io.save(out, compile.to_file(lexicon))
+  bytes = compile.to_file(lexicon)
+  ensure_replaceable(out)  // Again, since packing can take long enough for a file to be put there.
+  io.save(out, bytes)
   :fine
+}
+
+// A damaged dictionary may be replaced too. What isn't an ordinary file is left to `io.save`, since
+// reading a pipe or a device could wait forever.
+fn ensure_replaceable(out: Path) {
+  if io.stat(out)?.kind != :file { return }
+  var start = List.filled(dictionary.magic.size, u8(0))
+  size = io.open(out).read_at(0, edit start)
+  if size > 0 and start[..size] != dictionary.magic.bytes {
+    fail Refusal.overwrites_other_file(out.display())
+  }
 }
 
 fn with_dictionary<E>(file: cli.File, use: fn(Dictionary) -> Outcome fails E) -> Outcome {

@@ -1,4 +1,5 @@
 // These tests run the real main on a simulated machine.
+import file_details
 import server/scenarios {
   CommandResult, check_all_or_nothing, check_concurrent, read_file, read_file_bytes, run_command,
   write_file,
@@ -176,6 +177,34 @@ test "pack -o *.txt spares the first word list" with scenarios {
     write_file("verbs.txt", "ഓടി\n")
     expect run_command("pack -o nouns.txt verbs.txt") == spared("nouns.txt")
     expect read_file("nouns.txt") == "കേരളം മരം ഒരു\n"
+  })
+}
+
+test "a file that only resembles a dictionary is spared" with scenarios {
+  text = each("s", "\n", "spellpack 1", "spellpack 1\r\n", "spellpack 2\n", " spellpack 1\n")
+  with_school(() => {
+    write_file("dict", text)
+    expect run_command("pack more -o ./dict") == spared("./dict")
+    expect read_file("dict") == text
+  })
+}
+
+test "an empty file or a damaged dictionary is replaced" with scenarios {
+  text = each("", "spellpack 1\n", "spellpack 1\ncut short")
+  with_school(() => {
+    write_file("dict", text)
+    expect run_command("pack school more -o dict") == CommandResult {}
+    expect run_command("check dict essay") == CommandResult {}
+  })
+}
+
+test "a file that can be written but not read is spared" with scenarios {
+  text = each("", "ഒരു", "spellpack 1\n")
+  with_school(() => {
+    write_file("dict", text)
+    file_details.chmod("dict", 0o200)
+    expect run_command("pack more -o dict") == refused(`"dict": access is denied`)
+    expect read_file("dict") == text
   })
 }
 

@@ -34,5 +34,29 @@ for command in 'check dict essay' 'explain dict മരത്തിൽ' 'suggest 
   expect_text err "couldn't be written"
 done
 
+# A link is judged by the file that it leads to.
+ln -s essay essay-link
+expect_exit 2 "$PROGRAM" pack source -o essay-link
+expect_text err "spellpack: essay-link isn't a dictionary"
+echo 'മരത്തിൽ മരത്തൽ' | diff - essay-link
+ln -s dict dict-link
+expect_exit 0 "$PROGRAM" pack essay -o dict-link
+expect_exit 0 "$PROGRAM" check dict essay
+
+mkdir folder
+mkfifo pipe
+expect_exit 2 "$PROGRAM" pack source -o folder
+expect_text err "it's a folder"
+expect_exit 2 timeout 20 "$PROGRAM" pack source -o pipe
+expect_text err "it's a pipe"
+expect_exit 0 "$PROGRAM" pack source -o /dev/null
+
+# This file is saved after pack has begun, while it's reading its source.
+timeout 20 sh -c 'exec > pipe; echo ഒരു > late; cat source' &
+expect_exit 2 timeout 20 "$PROGRAM" pack pipe -o late
+wait
+expect_text err "late isn't a dictionary"
+echo ഒരു | diff - late
+
 expect_exit 0 "$PROGRAM" --help
 expect_text out usage
