@@ -42,6 +42,15 @@ test "a joiner belongs to its word, and isn't one by itself" with scenarios {
   })
 }
 
+test "a word after an emoji is checked by itself" with scenarios {
+  (heart, tick, keycap) = ("❤\u{fe0f}", "✔\u{fe0e}", "\u{fe0f}\u{20e3}")
+  essay = "{heart}കേരളം{heart}\n1{keycap}മരം {tick}ഒരു ഓടി\n2{keycap}മരo\n{heart}ിമരം\n"
+  with_school(() => {
+    expect run_command("check dict", input: essay)
+      == CommandResult { exit_code: 1, stdout: "stdin:3:4: മരo\nstdin:4:3: ിമരം\n" }
+  })
+}
+
 test "explain names the stem, the change and the ending" with scenarios {
   with_school(() => {
     result = run_command("explain dict ഒരു മരം മരത്തിൽ ആനയുടെ ഓടി സൌമ്യ എന്റെ അവൻ്റെ ഓട്")
