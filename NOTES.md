@@ -8,7 +8,7 @@
 - **What is one edit?** Here it's adding, removing or replacing one Unicode character, or swapping two neighbours. A vowel sign or a virama is one character. Suggestions include forms made from stems, as well as listed words.
 - **How direct is "directly from the file"?** The packed file is read once and searched as it is, with nothing unpacked. So checking takes about as much memory as the file's size. Packing takes more: 280 MB for a plain list of 500,000 made-up words.
 - **May a table of equivalent sequences be refused?** Some overlap so that no finite set of replacements is found that gives each word one spelling. `aba = bab` is one, and so is `ഐ = എെ = െഎ` beside `ൈ = െെ` (without `െഎ` it's fine). `pack` refuses such a table and names the line, rather than break rule 2. Ranking the letters in another order would settle some of them, and isn't tried.
-- **Should the invisible mark that ends an emoji be part of a word?** It is, like any mark. So a correct word straight after ❤️, with no space, is reported, unless the table has `{FE0F} = -`.
+- **Is ℹ (U+2139) punctuation too?** It's the only emoji that Unicode calls a letter, so it would join the word beside it and break rule 8. So it's treated like the three marks that you named: `check` passes over it, and a source can't have it in a word.
 
 ## Rules that must always hold
 1. A word is accepted exactly when I listed it, or it can be made from one of my stems and an ending of that stem's class.
@@ -18,9 +18,11 @@
 5. Every suggestion is a word of my dictionary, spelled as I wrote it, and none that is one edit away is left out.
 6. A damaged dictionary is refused, and a failed pack leaves my old dictionary and my sources as they were.
 7. `pack` never destroys what's in a file that isn't a dictionary.
+8. An emoji beside a word never changes that word's verdict.
 
 ## Other rules
 - A word is a run of letters and marks of any script, joiners and soft hyphens. Digits and punctuation end a word, and a source can't have them in one. So English words in a text are reported, unless they're listed.
+- U+FE0E, U+FE0F, U+20E3 and ℹ, which belong to emoji, count as punctuation. A dictionary that was packed with one still opens.
 - A line, in a source or a text, ends at LF, CR LF, CR, U+0085, U+2028 or U+2029.
 - Nothing counts as the same unless it's declared: there is no case folding or Unicode normalization.
 - `check` passes over a run of invisible characters, and stops at a line that isn't UTF-8. Its columns count Unicode characters from 1.

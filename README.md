@@ -59,6 +59,7 @@ Checked on every call, which the proofs above rely on:
 Only tested:
 - Ordinary tables and stems aren't refused.
 - Reading the sources, splitting a text into words, and which characters can't be seen.
+- No emoji joins a word. Each of Unicode's emoji characters is tried, in each kind of sequence.
 - What's printed, and the exit codes. Suggestions are in order, and none is repeated.
 - The graph has no more nodes than it needs.
 - `pack` looks at its output again just before it saves, and spares a file that was put there meanwhile.

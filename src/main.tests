@@ -1,4 +1,5 @@
 // These tests run the real main on a simulated machine.
+import codec
 import file_details
 import server/scenarios {
   CommandResult, check_all_or_nothing, check_concurrent, read_file, read_file_bytes, run_command,
@@ -48,6 +49,17 @@ test "a word after an emoji is checked by itself" with scenarios {
   with_school(() => {
     expect run_command("check dict", input: essay)
       == CommandResult { exit_code: 1, stdout: "stdin:3:4: മരo\nstdin:4:3: ിമരം\n" }
+  })
+}
+
+test "a dictionary from when sources could have an emoji's marks still opens" with scenarios {
+  // It lists മരം and ഈ{20E3}, under {FE0F} = -.
+  packed = "c3BlbGxwYWNrIDEKI4UWKLguBmSK1h7y6QYCDQgNLg0wDeMgD/"
+    + "4RYWLpAQ/+QGADAQUEwSPB4ALjWwcCAgsCMAMECAouAwZ+UYw="
+  with_school(() => {
+    write_file("dict", codec.from_base64(packed) else panic("it's base64"))
+    expect run_command("check dict", input: "❤\u{fe0f}മരം ആ")
+      == CommandResult { exit_code: 1, stdout: "stdin:1:7: ആ\n" }
   })
 }
 

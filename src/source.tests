@@ -57,6 +57,21 @@ test "each file begins with words, and can use another's classes" {
   expect lexicon.stems == [Stem { spelling: ['s'], class: 0 }] and lexicon.words == [['w']]
 }
 
+test "a part of an emoji is refused in any word or sequence" {
+  char = each('\u{fe0e}', '\u{fe0f}', '\u{20e3}', '\u{2139}')
+  written = each("{char}", "\{{Int(char).hex(4)}}")
+  text = each(
+    "[words]\na?",
+    "[stems n]\n?a",
+    "[same]\n? = -",
+    "[class n]\n? > a + b",
+    "[class n]\na > ? + b",
+    "[class n]\n+ ?",
+  )
+
+  expect mistake(text.replace("?", written)) == (2, :not_in_words(char))
+}
+
 test mistake {
   each("[words", "[]", "[class]", "[class a b]", "[stems]", "[word]") => (1, :bad_heading)
   "[same]\n" + each("a", "a =", "= a") => (2, :bad_group)

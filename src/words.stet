@@ -6,7 +6,12 @@ pub const zero_width_joiner = '\u{200d}'
 pub const zero_width_non_joiner = '\u{200c}'
 const soft_hyphen = '\u{ad}'
 
+// Unicode calls these marks or letters, but they belong to emoji: the two that choose how one is
+// drawn, the keycap, and the emoji for information.
+const emoji_parts = ['\u{fe0e}', '\u{fe0f}', '\u{20e3}', '\u{2139}']
+
 pub fn is_word_char(char: Char) -> Bool {
+  if emoji_parts.has(char) { return false }
   unicode.is_letter(char)
     or unicode.category(char) is :nonspacing_mark | :spacing_mark | :enclosing_mark
     or [zero_width_joiner, zero_width_non_joiner, soft_hyphen].has(char)
