@@ -8,6 +8,9 @@ import server/scenarios {
 import ./samples { LineEnd }
 
 const school: [u8] = embed "../sample/school.txt"
+const virama = "\u{d4d}"
+const half_u = "\u{d41}\u{d4d}"
+const infinitive = "\u{d41}ക"
 
 // Runs a test's commands on a machine where the sample has been packed as `dict`.
 fn with_school(scene: fn()) {
@@ -168,6 +171,29 @@ test "a stem that no ending fits gets a warning" with scenarios {
     write_file("more", "[stems verb]\nആന")
     expect run_command("pack school more -o dict")
       == CommandResult { stderr: "spellpack: warning: no ending of verb fits ആന\n" }
+  })
+}
+
+test "a half-dropped sequence gets a warning, and the forms stay as they are" with scenarios {
+  warning = "class verb drops only {virama} from തേട{half_u}, though {half_u} counts as the same"
+  with_school(() => {
+    write_file(
+      "verbs",
+      """
+        [same]
+        {half_u} = {virama}
+        [class verb]
+        {virama} > - + {infinitive}
+        {virama} > - + ി
+        [stems verb]
+        പാട് തേട{half_u} ഓട{half_u}
+        """,
+    )
+
+    expect run_command("pack verbs -o dict")
+      == CommandResult { stderr: "spellpack: warning: {warning}\n" }
+    expect run_command("check dict", input: "പാടുക\nതേടുക\nതേടു{infinitive}\n")
+      == CommandResult { exit_code: 1, stdout: "stdin:2:1: തേടുക\n" }
   })
 }
 
