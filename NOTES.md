@@ -19,6 +19,7 @@
 6. A damaged dictionary is refused, and a failed pack leaves my old dictionary and my sources as they were.
 7. `pack` never destroys what's in a file that isn't a dictionary.
 8. An emoji beside a word never changes that word's verdict.
+9. A warning never changes which words are accepted.
 
 ## Other rules
 - A word is a run of letters and marks of any script, joiners and soft hyphens. Digits and punctuation end a word, and a source can't have them in one. So English words in a text are reported, unless they're listed.
@@ -31,4 +32,5 @@
 - Suggestions are one edit from the word as typed, from its simplest spelling, or from that with one sequence respelled. They're in code point order, and an accepted word gets none.
 - A spelling isn't edited if it's over 200 characters longer than the dictionary's longest word, in its simplest spelling. The answer then ends with "(too long to search in full)", unless the word has too many letters for any suggestion.
 - A stem that fits none of its class's endings gets a warning, and the dictionary is still written.
+- So does a stem that ends in OLD as written, and also in a longer run that counts as the same but would leave something that doesn't. There is one line for each class and OLD, with the first such stem and its longest such run. These lines come last, in the order in which the changes are first written.
 - A word, stem, ending or sequence in a source has at most 1,000 characters, which keeps the packer's recursion within its stack.

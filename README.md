@@ -38,7 +38,9 @@ On the machine it was written on, 100,000 made-up stems with 100 endings each pa
 
 `OLD > NEW` is a joining change at the end of the stem, and a stem that doesn't end in OLD doesn't take that ending. The change and the label may be left out. A dash stands for nothing. Write a character that can't be seen as `{ZWJ}`, `{ZWNJ}` or its code, such as `{0D4D}`.
 
-If one spelling of OLD ends in another, write the longer one. Under `ു് = ്`, the change `ു് > -` makes തേട of both തേട് and തേടു്, but `് > -` leaves തേടു of the second.
+If one spelling of OLD ends in another, write the longer one. Under `ു് = ്`, the change `ു് > -` makes തേട of both തേട് and തേടു്, but `് > -` leaves തേടു of the second. `pack` warns of that, once for each class and OLD, and still writes the dictionary:
+
+    spellpack: warning: class verb drops only ് from തേടു്, though ു് counts as the same
 
 ## What's proved, and what's tested
 The proofs begin once the sources have been read, go through the packed file's bytes, and stop before an answer is put into words. They cover runs that finish without a crash, on sources that `pack` doesn't refuse.

@@ -4,6 +4,8 @@ import io
 import system { Stdout }
 import ./compile
 import ./dictionary { Dictionary }
+import ./half_drops
+import ./lexicon { Lexicon }
 import ./lines
 import ./report
 import ./source
@@ -123,13 +125,7 @@ fn pack(sources: [cli.File], out: Path) -> Outcome {
     bytes: io.read(file.path()),
   }))
 
-  for stem in lexicon.unused_stems() {
-    class = lexicon.classes[stem.class]
-    io.print_error(
-      "spellpack: warning: no ending of {class.name} fits {Text.from_chars(stem.spelling)}"
-    )
-  }
-
+  print_warnings(lexicon)
   bytes = compile.to_file(lexicon)
   ensure_replaceable(out)  // Again, since packing can take long enough for a file to be put there.
   io.save(out, bytes)
@@ -144,6 +140,20 @@ fn ensure_replaceable(out: Path) {
   size = io.open(out).read_at(0, edit start)
   if size > 0 and start[..size] != dictionary.magic.bytes {
     fail Refusal.overwrites_other_file(out.display())
+  }
+}
+
+fn print_warnings(lexicon: Lexicon) {
+  for stem in lexicon.unused_stems() {
+    class = lexicon.classes[stem.class]
+    io.print_error(
+      "spellpack: warning: no ending of {class.name} fits {Text.from_chars(stem.spelling)}"
+    )
+  }
+
+  for found in half_drops.find(lexicon) {
+    class = lexicon.classes[found.stem.class]
+    io.print_error("spellpack: warning: {report.half_drop(class.name, found)}")
   }
 }
 

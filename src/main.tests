@@ -198,6 +198,28 @@ test "a half-dropped sequence gets a warning, and the forms stay as they are" wi
   })
 }
 
+test "a change that drops the whole sequence gets no warning" with scenarios {
+  ending = "{half_u} > {each("-", "\u{d41}")} + ക"
+  with_school(() => {
+    write_file("more", "[same]\n{half_u} = {virama}\n[class v]\n{ending}\n[stems v]\nതേട{half_u}")
+    expect run_command("pack more -o dict") == CommandResult {}
+  })
+}
+
+test "half drops follow the other warnings, each with its longest run" with scenarios {
+  with_school(() => {
+    write_file("stems", "[stems n]\nsua x\n[stems v]\nta tuua tub tua")
+    write_file("rules", "[same]\nua = a\nub = b\n[class v]\nb > - + k\na > - + k")
+    write_file("more", "[class n]\na > - + k")
+    expect run_command("pack stems rules more -o dict").stderr.lines() == [
+      "spellpack: warning: no ending of n fits x",
+      "spellpack: warning: class v drops only b from tub, though ub counts as the same",
+      "spellpack: warning: class v drops only a from tuua, though uua counts as the same",
+      "spellpack: warning: class n drops only a from sua, though ua counts as the same",
+    ]
+  })
+}
+
 data DrawnClass { drops: List<Letters>, stems: List<(Letters, Letters)> }
   where drops.size <= 3, stems.size <= 3
 

@@ -1,6 +1,7 @@
 // The wording of answers.
 import printf
 import ./dictionary { Reading }
+import ./half_drops { HalfDrop }
 import ./lexicon { Ending }
 import ./suggestions { Suggestions }
 
@@ -21,6 +22,12 @@ pub fn advice(found: Suggestions) -> Text {
   caveat = if found.is_complete { "" } else { " (too long to search in full)" }
   if found.words.is_empty() { return "no suggestions{caveat}" }
   "try {found.words.map(word => Text.from_chars(word)).join(", ")}{caveat}"
+}
+
+pub fn half_drop(class: Str, found: HalfDrop) -> Text {
+  stem = Text.from_chars(found.stem.spelling)
+  (drop, run) = (Text.from_chars(found.drop), Text.from_chars(found.run))
+  "class {class} drops only {drop} from {stem}, though {run} counts as the same"
 }
 
 fn describe(ending: Ending) -> Text {
