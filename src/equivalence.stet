@@ -78,6 +78,16 @@ pub fn Table.strip(self, word: [Char], tail: [Char]) -> List<Char>? fails Undeci
   rewriting.strip(@rules, @key(word), tail)
 }
 
+// For each letter of the word, whether what's before it counts as the same as `head`.
+pub fn Table.heads_like(self, word: [Char], head: [Char]) -> List<Bool> {
+  rewriting.heads_like(@rules, word, @key(head))
+}
+
+// For each letter of the word, whether the tail that it begins counts as the same as `tail`.
+pub fn Table.tails_like(self, word: [Char], tail: [Char]) -> List<Bool> {
+  rewriting.tails_like(@rules, word, @key(tail))
+}
+
 pub fn Table.max_sequence_size(self) -> Size { longest_size(@groups) }
 
 // The word itself, and then each spelling of it that has one sequence swapped for another.

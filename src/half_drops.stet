@@ -32,10 +32,12 @@ fn first_among(stems: [Stem], drop: [Char], same: Table) -> HalfDrop? {
 // Where the longest run begins that counts as the same as `drop`, and would leave something else.
 fn rival_cut(stem: [Char], drop: [Char], same: Table) -> Size? {
   base = try stem.strip_suffix(drop)
+  is_like_drop = same.tails_like(stem, drop)
+  if not is_like_drop[..base.size].has(true) { return none }  // Most stems need no second pass.
+
+  leaves_same = same.heads_like(base, base)
   for cut in 0..base.size {
-    if same.key(stem[cut..]) == same.key(drop) and same.key(stem[..cut]) != same.key(base) {
-      return cut
-    }
+    if is_like_drop[cut] and not leaves_same[cut] { return cut }
   }
 
   none

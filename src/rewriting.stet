@@ -1,5 +1,5 @@
 // Rules that replace one sequence of characters with a simpler one.
-part stripping, proofs/rewriting, proofs/stripping
+part cutting, stripping, proofs/rewriting, proofs/stripping
 
 import ./declared
 import ./equivalence { Group }
@@ -31,11 +31,22 @@ pub fn Rule.between(take a: List<Char>, take b: List<Char>) -> Rule {
 pub fn reduce(rules: [Rule], word: [Char]) -> List<Char> {
   claim result == normal(rules, word)
 
-  var done = List<Char>(), pending = word.reversed()
+  var done = List<Char>()
   done.reserve(word.size)
+  append_reducing(rules, edit done, word)
+  done
+}
+
+// Puts letters after a word that's been reduced, without going over that again.
+fn append_reducing(rules: [Rule], edit done: List<Char>, letters: [Char]) {
+  proved require first_match(rules, done) is none
+
+  claim done == normal(rules, old done + letters), first_match(rules, done) is none
+
+  var pending = letters.reversed()
   while pending.pop() is some(next) {
     invariant first_match(rules, done) is none
-    invariant normal(rules, done + pending.reversed()) == normal(rules, word)
+    invariant normal(rules, done + pending.reversed()) == normal(rules, old done + letters)
 
     done.push(next)
 
@@ -47,8 +58,6 @@ pub fn reduce(rules: [Rule], word: [Char]) -> List<Char> {
       pending.append(rules[found].to.reversed())  // The replacement may set off another rule.
     }
   }
-
-  done
 }
 
 // Where two rules overlap in a word, either could be applied first. Returns the pairs of results
