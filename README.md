@@ -48,6 +48,8 @@ The proofs begin once the sources have been read, go through the packed file's b
 - The packed file accepts a word exactly when it's the same as a listed word, or as a stem joined to an ending of its own class. So no stem gets another class's endings.
 - A stem takes an ending exactly when some spelling of it ends in OLD, and the change removes only a spelling of OLD. If the stem ends in OLD as written, the rest stays as written.
 - Two spellings of a stem make the same words, unless the table allows two different things before OLD (see NOTES.md).
+- A class and OLD get the "drops only" warning exactly when one of the class's stems ends in OLD as written, and in a longer run that counts as the same but would leave something that doesn't. The warning has such a stem, and its longest such run.
+- What's saved is the dictionary of the sources as they were read, whether or not there are warnings.
 - `explain` finds every way in which a word is listed or made, each once, and no other. Its verdict is the one that `check` looks up.
 - Every suggestion is an accepted word, spelled as it's listed or made, and one edit from a spelling of what was typed.
 - No word is left out that's one edit from what was typed, from its simplest spelling, or from that with one sequence respelled. There are two exceptions. A word that can't be seen isn't suggested. And if what was typed is over 200 characters longer than the longest word, the answer may say "too long to search in full".
@@ -63,9 +65,10 @@ Only tested:
 - Reading the sources, splitting a text into words, and which characters can't be seen.
 - No emoji joins a word. Each of Unicode's emoji characters is tried, in each kind of sequence.
 - What's printed, and the exit codes. Suggestions are in order, and none is repeated.
+- Warnings are in order. There is one "drops only" for each class and OLD, and it names the first such stem.
 - The graph has no more nodes than it needs.
 - `pack` looks at its output again just before it saves, and spares a file that was put there meanwhile.
 - A pack that fails or loses power while it saves leaves the old dictionary.
 - A damaged dictionary is refused. Its checksum is checked each time it's opened.
 
-Verdicts, explanations and suggestions are also compared with two plain models, starting from the text of a source.
+Verdicts, explanations and suggestions are also compared with two plain models, starting from the text of a source. The "drops only" warnings are compared with a third.

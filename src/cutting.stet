@@ -4,9 +4,19 @@ part of rewriting
 
 // For each letter of the word, whether what's before it reduces to `key`.
 pub fn heads_like(rules: [Rule], word: [Char], key: [Char]) -> List<Bool> {
+  proved require is_settled(rules)
+
+  claim result.size == word.size
+  claim every cut in 0..word.size { result[cut] == (normal(rules, word[..cut]) == key) }
+
   var found = List<Bool>(), head = List<Char>()
-  for letter in word {
+  for cut, letter in word {
+    invariant found.size == cut and head == normal(rules, word[..cut])
+    invariant first_match(rules, head) is none
+    invariant every i in 0..cut { found[i] == (normal(rules, word[..i]) == key) }
+
     found.push(head == key)
+    proof middle_first(rules, [], word[..cut], [letter])
     append_reducing(rules, edit head, [letter])
   }
 
@@ -15,9 +25,19 @@ pub fn heads_like(rules: [Rule], word: [Char], key: [Char]) -> List<Bool> {
 
 // For each letter of the word, whether the tail that it begins reduces to `key`.
 pub fn tails_like(rules: [Rule], word: [Char], key: [Char]) -> List<Bool> {
+  proved require is_settled(rules)
+
+  claim result.size == word.size
+  claim every cut in 0..word.size { result[cut] == (normal(rules, word[cut..]) == key) }
+
   var found = List.filled(word.size, false), tail = List<Char>()
   tail.reserve(word.size)
   for cut in reverse 0..word.size {
+    invariant found.size == word.size and tail == normal(rules, word[cut..])
+    invariant every i in cut..word.size { found[i] == (normal(rules, word[i..]) == key) }
+
+    proof normal_is_reduced(rules, word[cut + 1..])
+    proof middle_first(rules, [word[cut]], word[cut + 1..], [])
     prepend_reducing(rules, edit tail, word[cut])
     found[cut] = tail == key
   }
@@ -27,13 +47,41 @@ pub fn tails_like(rules: [Rule], word: [Char], key: [Char]) -> List<Bool> {
 
 // This rewrites from the right, which comes to the same once the rules are settled.
 fn prepend_reducing(rules: [Rule], edit done: List<Char>, letter: Char) {
+  proved require is_settled(rules), is_reduced(rules, done)
+
+  claim done == normal(rules, [letter] + old done)
+
   var pending: List<Char> = [letter]
   while pending.pop() is some(next) {
+    invariant is_reduced(rules, done)
+    invariant normal(rules, pending + done) == normal(rules, [letter] + old done)
+
     done.insert(0, next)
+    proof only_a_match_at_start(rules, done)
     if rules.find_where(rule => rule.from.first() == next and done.starts_with(rule.from))
         is some(found) {
+      proof any_match_first(rules, pending, found, done[rules[found].from.size..])
+      proof suffix_is_reduced(rules, done[1..], rules[found].from.size - 1)
       done.remove_range(0, rules[found].from.size)
       pending.extend(rules[found].to)
     }
+  }
+
+  prove first_match(rules, done) is none
+}
+
+// ## What's proved
+
+// A letter that's put before a reduced word can only set off a rule that begins with it.
+proof fn only_a_match_at_start(rules: [Rule], word: [Char]) {
+  require word.size > 0, is_reduced(rules, word[1..])
+
+  claim is_reduced(rules, word)
+    or any rule in rules { rule.from.first() == word[0] and word.starts_with(rule.from) }
+
+  prove every rule in rules {
+    every at in 1..word.size { not applies(rule, word, at) }
+  } by {
+    prove not applies(rule, word[1..], at - 1)
   }
 }

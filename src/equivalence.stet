@@ -80,11 +80,17 @@ pub fn Table.strip(self, word: [Char], tail: [Char]) -> List<Char>? fails Undeci
 
 // For each letter of the word, whether what's before it counts as the same as `head`.
 pub fn Table.heads_like(self, word: [Char], head: [Char]) -> List<Bool> {
+  claim result.size == word.size
+  claim every cut in 0..word.size { result[cut] == (@key_of(word[..cut]) == @key_of(head)) }
+
   rewriting.heads_like(@rules, word, @key(head))
 }
 
 // For each letter of the word, whether the tail that it begins counts as the same as `tail`.
 pub fn Table.tails_like(self, word: [Char], tail: [Char]) -> List<Bool> {
+  claim result.size == word.size
+  claim every cut in 0..word.size { result[cut] == (@key_of(word[cut..]) == @key_of(tail)) }
+
   rewriting.tails_like(@rules, word, @key(tail))
 }
 

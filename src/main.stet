@@ -95,11 +95,13 @@ fn run(command: Command) -> Outcome {
 }
 
 fn pack(sources: [cli.File], out: Path) -> Outcome {
-  // All that it writes is the finished dictionary, and never over a source.
+  // All that it writes is the dictionary of what it read, warnings or not, and never over a source.
   claim never uses files except [files.read, io.save]
   claim before io.save(path, saved, _) {
     path == out
-      and (any compile.to_file(_) returned packed { packed == saved })
+      and (any compile.to_file(lexicon) returned packed {
+        packed == saved and last source.parse returned read and read == lexicon
+      })
       and every file in sources {
         any io.is_same_file(a, b) returned is_same { a == file.path() and b == out and not is_same }
       }
