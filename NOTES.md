@@ -28,7 +28,7 @@
 - Nothing counts as the same unless it's declared: there is no case folding or Unicode normalization.
 - `check` passes over a run of invisible characters, and stops at a line that isn't UTF-8. Its columns count Unicode characters from 1.
 - A stem takes one ending. Endings don't stack.
-- A joining change is tried on the stem as it's written. Only if that fails is it tried on other spellings of OLD, then on the stem with one sequence respelled, and then on any spelling of the stem. The first that fits makes the form.
+- A joining change is tried on the stem as it's written. Only if that fails is it tried on other spellings of OLD, longest first, then on the stem with one sequence respelled, and then on any spelling of the stem. The first that fits makes the form.
 - Suggestions are one edit from the word as typed, from its simplest spelling, or from that with one sequence respelled. They're in code point order, and an accepted word gets none.
 - A spelling isn't edited if it's over 200 characters longer than the dictionary's longest word, in its simplest spelling. The answer then ends with "(too long to search in full)", unless the word has too many letters for any suggestion.
 - A stem that fits none of its class's endings gets a warning, and the dictionary is still written.

@@ -46,7 +46,7 @@ If one spelling of OLD ends in another, write the longer one. Under `ു് = �
 The proofs begin once the sources have been read, go through the packed file's bytes, and stop before an answer is put into words. They cover runs that finish without a crash, on sources that `pack` doesn't refuse.
 - Two spellings count as the same exactly when swapping declared sequences turns one into the other. So a swap, anywhere in a word, never changes its verdict, and nothing else is merged.
 - The packed file accepts a word exactly when it's the same as a listed word, or as a stem joined to an ending of its own class. So no stem gets another class's endings.
-- A stem takes an ending exactly when some spelling of it ends in OLD, and the change removes only a spelling of OLD. If the stem ends in OLD as written, the rest stays as written.
+- A stem takes an ending exactly when some spelling of it ends in OLD, and the change removes only a spelling of OLD. If the stem ends in OLD as written, the rest stays as written. If not, but it ends in other spellings of OLD, the longest of those is dropped.
 - Two spellings of a stem make the same words, unless the table allows two different things before OLD (see NOTES.md).
 - A class and OLD get the "drops only" warning exactly when one of the class's stems ends in OLD as written, and in a longer run that counts as the same but would leave something that doesn't. The warning has such a stem, and its longest such run.
 - What's saved is the dictionary of the sources as they were read, whether or not there are warnings.
@@ -62,6 +62,7 @@ Checked on every call, which the proofs above rely on:
 
 Only tested:
 - Ordinary tables and stems aren't refused.
+- Which form is made when the stem itself has to be respelled to end in OLD.
 - Reading the sources, splitting a text into words, and which characters can't be seen.
 - No emoji joins a word. Each of Unicode's emoji characters is tried, in each kind of sequence.
 - What's printed, and the exit codes. Suggestions are in order, and none is repeated.

@@ -98,6 +98,7 @@ pub fn Table.max_sequence_size(self) -> Size { longest_size(@groups) }
 
 // The word itself, and then each spelling of it that has one sequence swapped for another.
 pub fn Table.respellings(self, word: [Char]) -> List<List<Char>> {
+  claim result.size > 0 and result[0] == word
   claim every spelling in result { @key_of(spelling) == @key_of(word) }
   claim every other: List<Char> {
     if declared.is_within_one_swap(@groups, word, other) { result.has(other) }

@@ -33,6 +33,12 @@ pub fn Ending.attach(self, stem: [Char], same: Table) -> List<Char>? fails Unsur
       and same.key_of(word[..word.size - @link.size - @suffix.size] + @drop) == same.key_of(stem)
   }
 
+  claim every cut in 0..stem.size + 1 {
+    if not stem.ends_with(@drop) and begins_longest_spelling(stem, cut, @drop, same) {
+      succeeds and result == stem[..cut] + @link + @suffix
+    }
+  }
+
   @joined_to(without_tail(stem, @drop, same))
 }
 
@@ -130,12 +136,23 @@ fn without_tail(stem: [Char], tail: [Char], same: Table) -> List<Char>? fails Un
   claim if stem.strip_suffix(tail) is some(base) { succeeds and result == base }
   claim if succeeds and result is some(base) { same.key_of(base + tail) == same.key_of(stem) }
   claim if succeeds and result is none { not same.can_end_in(stem, tail) }
+  claim every cut in 0..stem.size + 1 {
+    if not stem.ends_with(tail) and begins_longest_spelling(stem, cut, tail, same) {
+      succeeds and result == stem[..cut]
+    }
+  }
 
   if stem.strip_suffix(tail) is some(base) { return base }
 
   tail_key = same.key(tail)
-  for spelling in same.respellings(stem) {
+  for tried, spelling in same.respellings(stem) {
+    invariant if tried > 0 {
+      every i in 0..stem.size + 1 { same.key_of(stem[i..]) != tail_key }
+    }
+
     for cut in 0..spelling.size + 1 {
+      invariant every i in 0..cut { same.key_of(spelling[i..]) != tail_key }
+
       if same.key(spelling[cut..]) == tail_key {
         proof equivalence.same_in_any_word(same, spelling[..cut], spelling[cut..], tail, [])
         return spelling[..cut]
@@ -164,6 +181,13 @@ spec fn is_base(base: List<Char>?, stem: [Char], drop: [Char], same: Table) -> B
   base_of(stem, drop, same) returns _
     and base == base_of(stem, drop, same)
     and (base is not none) == same.can_end_in(stem, drop)
+}
+
+// Of the stem's tails, the one from `cut` is the longest that counts as the same as `drop`.
+spec fn begins_longest_spelling(stem: [Char], cut: Int, drop: [Char], same: Table) -> Bool {
+  0 <= cut <= stem.size
+    and same.key_of(stem[cut..]) == same.key_of(drop)
+    and every i in 0..cut { same.key_of(stem[i..]) != same.key_of(drop) }
 }
 
 pub spec fn Ending.makes(self, made: List<Char>?, stem: [Char], same: Table) -> Bool {

@@ -34,6 +34,12 @@ test "a change may drop part of a sequence" {
   expect joined(each("മകൻ", "മകന്\u{200d}"), "{virama}\u{200d}", "", "\u{0d4b}ട്") == "മകനോട്"
 }
 
+test "a respelled stem loses the longest spelling of what's dropped, too" {
+  same = Table.of([[['u', 'v'], ['v']], [['x'], ['k', 'u', 'v']]])
+  ending = Ending { drop: ['v'], link: [], suffix: [], label: "" }
+  expect ending.attach(['a', 'x'], same) == "ak".char_list()
+}
+
 test "in any table, a change fits just the stems that can be spelled to end in it" (
   lines: Lines,
   drop: Letters,

@@ -206,6 +206,27 @@ test "a change that drops the whole sequence gets no warning" with scenarios {
   })
 }
 
+test "a stem that doesn't end in OLD as written loses its longest spelling" with scenarios {
+  with_school(() => {
+    write_file(
+      "verbs",
+      """
+        [same]
+        {half_u} = {virama}
+        \{ZWNJ} = -
+        [class verb]
+        {half_u} > - + {infinitive}
+        [stems verb]
+        തേട{half_u}\{ZWNJ} പാട് ഓട{half_u}
+        """,
+    )
+
+    expect run_command("pack verbs -o dict") == CommandResult {}
+    expect run_command("check dict", input: "പാടുക\nതേടുക\nതേടു{infinitive}\nഓടുക\n")
+      == CommandResult { exit_code: 1, stdout: "stdin:3:1: തേടു{infinitive}\n" }
+  })
+}
+
 test "half drops follow the other warnings, each with its longest run" with scenarios {
   with_school(() => {
     write_file("stems", "[stems n]\nsua x\n[stems v]\nta tuua tub tua")
