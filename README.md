@@ -42,6 +42,12 @@ If one spelling of OLD ends in another, write the longer one. Under `ു് = �
 
     spellpack: warning: class verb drops only ് from തേടു്, though ു് counts as the same
 
+## Limits
+- **A table may be refused.** Some sequences overlap so that `pack` finds no way to give each word one simplest spelling, and then it names the line. `ഐ = എെ = െഎ` beside `ൈ = െെ` is refused, though without `െഎ` it's fine. `aba = bab` is refused too.
+- **A stem may be refused.** When `pack` can't tell whether any spelling of a stem ends in OLD, it names the stem and writes nothing. That has only been seen with tangled tables, such as `ab = ba`, `ac = ca` and `z = -` together.
+- **A very long word may get only some of its suggestions.** A spelling isn't edited if it's over 200 characters longer than the dictionary's longest word, in its simplest spelling. The answer then ends with "(too long to search in full)", unless the word has too many letters for any suggestion. A word just under that limit can take several seconds. Verdicts have no such limit.
+- **Packing a large plain list takes memory.** A list of 500,000 made-up words took 280 to 300 MB. Checking takes about as much as the packed file's size, so pack on a larger computer and copy the file to the old ones.
+
 ## What's proved, and what's tested
 The proofs begin once the sources have been read, go through the packed file's bytes, and stop before an answer is put into words. They cover runs that finish without a crash, on sources that `pack` doesn't refuse.
 - Two spellings count as the same exactly when swapping declared sequences turns one into the other. So a swap, anywhere in a word, never changes its verdict, and nothing else is merged.
