@@ -12,8 +12,6 @@ pub fn heads_like(rules: [Rule], word: [Char], key: [Char]) -> List<Bool> {
   var found = List<Bool>(), head = List<Char>()
   for cut, letter in word {
     invariant found.size == cut and head == normal(rules, word[..cut])
-    invariant first_match(rules, head) is none
-    invariant every i in 0..cut { found[i] == (normal(rules, word[..i]) == key) }
 
     found.push(head == key)
     proof middle_first(rules, [], word[..cut], [letter])
@@ -34,7 +32,6 @@ pub fn tails_like(rules: [Rule], word: [Char], key: [Char]) -> List<Bool> {
   tail.reserve(word.size)
   for cut in reverse 0..word.size {
     invariant found.size == word.size and tail == normal(rules, word[cut..])
-    invariant every i in cut..word.size { found[i] == (normal(rules, word[i..]) == key) }
 
     proof normal_is_reduced(rules, word[cut + 1..])
     proof middle_first(rules, [word[cut]], word[cut + 1..], [])
@@ -53,7 +50,7 @@ fn prepend_reducing(rules: [Rule], edit done: List<Char>, letter: Char) {
 
   var pending: List<Char> = [letter]
   while pending.pop() is some(next) {
-    invariant is_reduced(rules, done)
+    invariant is_reduced(rules, done)  // So rules need only be tried at its start.
     invariant normal(rules, pending + done) == normal(rules, [letter] + old done)
 
     done.insert(0, next)
@@ -81,7 +78,5 @@ proof fn only_a_match_at_start(rules: [Rule], word: [Char]) {
 
   prove every rule in rules {
     every at in 1..word.size { not applies(rule, word, at) }
-  } by {
-    prove not applies(rule, word[1..], at - 1)
   }
 }

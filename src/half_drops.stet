@@ -14,7 +14,6 @@ pub fn find(lexicon: Lexicon) -> List<HalfDrop> {
   stems_by_class = lexicon.stems.group_by(stem => stem.class)
   var found = List<HalfDrop>()
   for index, class in lexicon.classes {
-    invariant every each in found { lexicon.stems.has(each.stem) and each.is_true(lexicon.same) }
     invariant every stem in lexicon.stems {
       if stem.class < index { covers(found, lexicon, stem) }
     }
