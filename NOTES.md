@@ -1,33 +1,40 @@
 # Notes
 
 ## Open questions
-- **Is ℹ (U+2139) punctuation too?** It's the only emoji that Unicode calls a letter, so it would join the word beside it and break rule 8. So it's treated like the three marks that you named: `check` passes over it, and a source can't have it in a word.
+- **Does a line that's written twice count twice toward a stem's 100,000 forms?** It does, since each way counts, though `explain` shows the two as one. A class that's named twice after one `then` counts once.
+- **Which stem is the earliest, under a heading with several classes?** A warning about a passed-on form takes the one that's written first, whichever of those classes makes the form.
 
 ## Rules that must always hold
-1. A word is accepted exactly when I listed it, or it can be made from one of my stems and an ending of that stem's class.
+1. A word is accepted exactly when I listed it, or it's made from one of my stems by a finished run of endings: the first from the stem's class, and each later one from a class that the line before names.
 2. Sequences that I declared the same get the same verdict, wherever they stand in a word.
 3. Packing never gives a stem another class's endings.
-4. An explanation names a stem and an ending that really make the word.
+4. An explanation's steps, taken in order, really make the word, and no way is left out.
 5. Every suggestion is a word of my dictionary, spelled as I wrote it, and none that is one edit away is left out, unless the answer says that the word was too long to search in full.
 6. A damaged dictionary is refused, and a failed pack leaves my old dictionary and my sources as they were.
 7. `pack` never destroys what's in a file that isn't a dictionary.
 8. An emoji beside a word never changes that word's verdict.
 9. A warning never changes which words are accepted.
+10. Stacking accepts just the words that I'd get by listing each passed-on form as a stem of the named classes.
 
 ## Other rules
 - A word is a run of letters and marks of any script, joiners and soft hyphens. Digits and punctuation end a word, and a source can't have them in one. So English words in a text are reported, unless they're listed.
-- U+FE0E, U+FE0F, U+20E3 and ℹ, which belong to emoji, count as punctuation. A dictionary that was packed with one still opens.
+- U+FE0E, U+FE0F and U+20E3, which belong to emoji, count as punctuation. A dictionary that was packed with one still opens.
 - A line, in a source or a text, ends at LF, CR LF, CR, U+0085, U+2028 or U+2029.
 - Nothing counts as the same unless it's declared: there is no case folding or Unicode normalization.
 - `check` passes over a run of invisible characters, and stops at a line that isn't UTF-8. Its columns count Unicode characters from 1.
-- A stem takes one ending. Endings don't stack.
+- A colon begins a line's label, so `then` can't name a class that has one in its name.
+- Two ways of making a word are the same if their stem and their steps read the same, whichever other classes their lines name.
+- A passed-on form's characters are counted as it's spelled. It may have none.
 - A joining change is tried on the stem as it's written. Only if that fails is it tried on other spellings of OLD, longest first, then on the stem with one sequence respelled, and then on any spelling of the stem. The first that fits makes the form.
 - Suggestions are one edit from the word as typed, from its simplest spelling, or from that with one sequence respelled. They're in code point order, and an accepted word gets none.
 - A stem that fits none of its class's endings gets a warning, and the dictionary is still written.
 - So does a stem that ends in OLD as written, and also in a longer run that counts as the same but would leave something that doesn't. There is one line for each class and OLD, with the first such stem and its longest such run. These lines come last, in the order in which the changes are first written.
+- A passed-on form gets both warnings too. A line and a class that it names get "no ending" if any one of the line's forms fits nothing there. "Drops only" names a passed-on form only if no listed stem qualifies.
+- A source that's refused gets no warnings.
 - A word, stem, ending or sequence in a source has at most 1,000 characters, which keeps the packer's recursion within its stack.
 
 ### Settled by the owner
+- ℹ (U+2139) is punctuation, though Unicode calls it a letter.
 - When OLD cuts into a declared sequence, the stem as it's written decides the form, so there two spellings of a stem make different words. By the sample's `ന്റ = ൻ്റ = ൻറ`, dropping `റ` can leave `ന്`, `ൻ്` or `ൻ`.
 - A bare stem is a word only if its class has the empty ending, or it's listed too.
 - One edit is adding, removing or replacing one Unicode character, or swapping two neighbours. A vowel sign or a virama is one character. Suggestions include forms made from stems, as well as listed words.
