@@ -6,7 +6,7 @@
 import ./dictionary { Dictionary, Fact, Header, Note, is_graph_of, is_justified, says }
 import ./equivalence { Table }
 import ./graph { Branch, Graph, Node, branch_has }
-import ./lexicon { Lexicon, Stem, UnsureFit }
+import ./lexicon { Grammar, Lexicon, Stem, UnsureFit }
 import ./packed
 
 pub fn to_file(lexicon: Lexicon) -> List<u8> fails UnsureFit {
@@ -46,6 +46,7 @@ fn build_graph(lexicon: Lexicon) -> (Graph, Size) {
     result.1 < result.0.all().size and is_graph_of(result.0.all(), result.1, lexicon)
   }
 
+  grammar = lexicon.grammar()
   var graph = Graph(), branches = List<Branch>()
   for done, word in lexicon.words {
     invariant every i in 0..done {
@@ -67,7 +68,7 @@ fn build_graph(lexicon: Lexicon) -> (Graph, Size) {
     invariant every i in 0..done { lexicon.misses_no_form(lexicon.stems[i]) }
 
     spec before = graph.all()
-    branches.push(stem_branch(edit graph, lexicon, stem))
+    branches.push(stem_branch(edit graph, lexicon, grammar, stem))
     prove every i in 0..done {
       has_forms(graph.all(), branches[lexicon.words.size + i], lexicon, lexicon.stems[i])
     } by {
@@ -103,7 +104,7 @@ fn word_branch(edit graph: Graph, lexicon: Lexicon, word: [Char]) -> Branch {
   graph.entry(key, note.encode())
 }
 
-fn stem_branch(edit graph: Graph, lexicon: Lexicon, stem: Stem) -> Branch {
+fn stem_branch(edit graph: Graph, lexicon: Lexicon, grammar: Grammar, stem: Stem) -> Branch {
   proved require lexicon.stems.has(stem)
 
   claim (old graph).all().is_prefix_of(graph.all())
@@ -115,21 +116,22 @@ fn stem_branch(edit graph: Graph, lexicon: Lexicon, stem: Stem) -> Branch {
   stem_key = lexicon.same.key(stem.spelling)
   stem_note = Note.stem(stem.class, unless_key(stem.spelling, stem_key))
   var branches: List<Branch> = [graph.entry(stem_key, stem_note.encode())]
-  forms = lexicon.classes[stem.class].forms(stem.spelling, lexicon.same)
-  for index, made in forms {
+  forms = grammar.forms(stem.spelling, stem.class)
+  for done, form in forms {
     invariant (old graph).all().is_prefix_of(graph.all())
     invariant every branch in branches { adds_nothing(graph.all(), branch, lexicon) }
     invariant every key: List<Char> {
       every fact: Fact {
         if fact.is_of_stem(lexicon, stem, key)
-            and not (fact is :form(_, later, _) and later >= index) {
+            and not (fact is :form(_, later, _)
+              and any left in forms[done..] { left.line.ending == later }) {
           any branch in branches { has_fact(graph.all(), branch, key, fact) }
         }
       }
     }
 
-    form = made else continue
-    key = lexicon.same.key(form)
+    index = form.line.ending
+    key = lexicon.same.key(form.spelling)
     shared = key.common_prefix(stem_key).size
     note = Note.form(stem.class, index, key.size - shared, copy stem_key[shared..])
     prove note.fact(key) == Fact.form(stem.class, index, stem_key)

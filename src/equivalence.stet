@@ -78,6 +78,13 @@ pub fn Table.strip(self, word: [Char], tail: [Char]) -> List<Char>? fails Undeci
   rewriting.strip(@rules, @key(word), tail)
 }
 
+// The ways in which a word's key can end, if some spelling of the word ends in `tail`.
+pub fn Table.key_ends(self, tail: [Char]) -> List<List<Char>> {
+  claim @are_key_ends(result, tail)
+
+  rewriting.possible_ends(@rules, tail)
+}
+
 // For each letter of the word, whether what's before it counts as the same as `head`.
 pub fn Table.heads_like(self, word: [Char], head: [Char]) -> List<Bool> {
   claim result.size == word.size
@@ -188,6 +195,14 @@ pub spec fn Table.key_of(self, word: [Char]) -> [Char] { rewriting.normal(@rules
 
 pub spec fn Table.can_end_in(self, word: [Char], tail: [Char]) -> Bool {
   any base: List<Char> { @key_of(base + tail) == @key_of(word) }
+}
+
+pub spec fn Table.are_key_ends(self, ends: [List<Char>], tail: [Char]) -> Bool {
+  opaque
+
+  every base: List<Char> {
+    any end in ends { @key_of(base + tail).ends_with(end) }
+  }
 }
 
 spec fn unites(rules: [Rule], groups: [Group]) -> Bool {

@@ -1,5 +1,5 @@
 // What teachers supply, and how a stem joins an ending.
-part proofs/lexicon
+part grammar, proofs/lexicon
 
 import ./declared { uses_only }
 import ./equivalence { Table }
@@ -39,18 +39,7 @@ pub fn Ending.attach(self, stem: [Char], same: Table) -> List<Char>? fails Unsur
     }
   }
 
-  @joined_to(without_tail(stem, @drop, same))
-}
-
-// What `attach` gives for each of the class's endings.
-pub fn Class.forms(self, stem: [Char], same: Table) -> List<List<Char>?> fails UnsureFit {
-  claim if succeeds {
-    result.size == @endings.size
-      and every i, ending in @endings { ending.makes(result[i], stem, same) }
-  }
-
-  bases = @bases(stem, same)
-  @endings.map(ending => ending.joined_to(bases[ending.drop]))
+  @joined_to(try without_tail(stem, @drop, same))
 }
 
 // `attach`, for a lexicon that has been packed, and so has no unsure fit.
@@ -60,12 +49,7 @@ pub fn Ending.form(self, stem: [Char], same: Table) -> List<Char>? {
   @attach(stem, same) catch UnsureFit(_) { none }
 }
 
-// A stem that fits none of its class's endings makes no word, and is probably in the wrong class.
-pub fn Lexicon.unused_stems(self) -> List<Stem> {
-  @stems.filter(stem => {
-    @classes[stem.class].bases(stem.spelling, @same).all((_, base) => base is none)
-  })
-}
+pub fn Lexicon.grammar(self) -> Grammar { Grammar.of(@same, @classes) }
 
 // Every character that any spelling of a word can have, in order.
 pub fn Lexicon.alphabet(self) -> List<Char> {
@@ -108,26 +92,7 @@ fn add_letters(edit letters: Set<Char>, words: [List<Char>]) {
   for word in words { letters.extend(word) }
 }
 
-fn Ending.joined_to(self, base: List<Char>?) -> List<Char>? { (try base) + @link + @suffix }
-
-// What's left of the stem under each of the class's joining changes, by what the change drops.
-// Finding that can be slow, and hundreds of endings may drop the same thing.
-fn Class.bases(self, stem: [Char], same: Table) -> Map<List<Char>, List<Char>?> fails UnsureFit {
-  claim if succeeds {
-    every ending in @endings { result.has(ending.drop) }
-  }
-
-  claim if succeeds {
-    every drop, base in result { is_base(base, stem, drop, same) }
-  }
-
-  var bases = Map<List<Char>, List<Char>?>()
-  for ending in @endings {
-    if not bases.has(ending.drop) { bases[ending.drop] = without_tail(stem, ending.drop, same) }
-  }
-
-  bases
-}
+fn Ending.joined_to(self, base: [Char]) -> List<Char> { base + @link + @suffix }
 
 // The stem and the ending may have been typed on different keyboards. So if the stem doesn't end in
 // `tail` as it's written, other spellings of both are tried. The nearest come first, so that the
@@ -188,12 +153,6 @@ spec fn begins_longest_spelling(stem: [Char], cut: Int, drop: [Char], same: Tabl
   0 <= cut <= stem.size
     and same.key_of(stem[cut..]) == same.key_of(drop)
     and every i in 0..cut { same.key_of(stem[i..]) != same.key_of(drop) }
-}
-
-pub spec fn Ending.makes(self, made: List<Char>?, stem: [Char], same: Table) -> Bool {
-  base_of(stem, @drop, same) returns _
-    and made == @form_of(stem, same)
-    and (made is not none) == same.can_end_in(stem, @drop)
 }
 
 // SPEC.md's rule: some word with this key is listed, or is made from a stem and a permitted ending.

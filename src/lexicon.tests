@@ -55,3 +55,26 @@ test "in any table, a change fits just the stems that can be spelled to end in i
     }
   }
 }
+
+test "in any table, a class makes just what its endings make one by one" (
+  lines: Lines,
+  drops: (Letters, Letters),
+) {
+  set_time_limit(120s)
+  same = Table.of(samples.groups(lines)) catch _ { return }
+  endings = [drops.0, drops.1, drops.0].map(drop => Ending {
+    drop: chars(drop),
+    link: [],
+    suffix: ['s'],
+    label: "",
+  })
+
+  grammar = Grammar.of(same, [Class { name: "n", endings }])
+  for stem in samples.words_up_to(3) {
+    expected = endings.map(ending => ending.attach(stem, same)) catch UnsureFit(_) { continue }
+    var found: List<List<Char>?> = [none, none, none]
+    for form in grammar.forms(stem, 0) { found[form.line.ending] = form.spelling }
+
+    expect found == expected
+  }
+}

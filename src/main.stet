@@ -146,7 +146,8 @@ fn ensure_replaceable(out: Path) {
 }
 
 fn print_warnings(lexicon: Lexicon) {
-  for stem in lexicon.unused_stems() {
+  grammar = lexicon.grammar()
+  for stem in lexicon.stems.filter(each => grammar.is_unused(each)) {
     class = lexicon.classes[stem.class]
     io.print_error(
       "spellpack: warning: no ending of {class.name} fits {Text.from_chars(stem.spelling)}"

@@ -43,6 +43,26 @@ pub fn strip(rules: [Rule], key: [Char], tail: [Char]) -> List<Char>? fails Unde
   none
 }
 
+// The key of any word that ends in `tail` ends in one of these. If there are too many to list, the
+// empty end stands for them all.
+pub fn possible_ends(rules: [Rule], tail: [Char]) -> List<List<Char>> {
+  proved require is_settled(rules)
+
+  claim every base: List<Char> {
+    any end in result { normal(rules, base + tail).ends_with(end) }
+  }
+
+  (ends, are_all) = key_ends(rules, tail, tail.size + search_allowance)
+  if not are_all { return [[]] }
+
+  prove every base: List<Char> { has_end(normal(rules, base + tail), ends) } by {
+    middle_first(rules, base, tail, [])
+    normal_keeps_an_end(rules, ends, base + normal(rules, tail))
+  }
+
+  ends.map(end => end.letters)
+}
+
 // Also says whether it found them all. Only the last `max_size` letters of an end are kept, or a
 // line such as `ab = ba` would give ab, abb, abbb and so on forever.
 fn key_ends(rules: [Rule], tail: [Char], max_size: Size) -> (List<KeyEnd>, Bool) {
