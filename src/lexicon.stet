@@ -6,7 +6,14 @@ import ./equivalence { Table }
 import ./rewriting { Undecided }
 
 // The joining change replaces `drop`, at the end of the stem, with `link`. `suffix` comes after.
-pub data Ending { drop: List<Char>, link: List<Char>, suffix: List<Char>, label: Text }
+// The form is passed on to the classes at the positions in `then`, and is a word if there are none.
+pub data Ending {
+  drop: List<Char>,
+  link: List<Char>,
+  suffix: List<Char>,
+  label: Text,
+  then: List<Size> = [],
+}
 
 pub data Class { name: Text, endings: List<Ending> }
 

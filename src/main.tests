@@ -67,6 +67,25 @@ test "a dictionary from when sources could have an emoji's marks still opens" wi
   })
 }
 
+test "a dictionary from before endings stacked answers as it did" with scenarios {
+  packed = "c3BlbGxwYWNrIDEKb4UWKLguBmSK1h7y6Q9lAGgAbgB0AAINEg0kDS4NMA0yDT8NQQ1NDX0NDSAYV2Fi6QF9"
+    + "DekDMg1NDQ0goQLfMJNeQW6jBLILKSTCrGrhQEBAQOkDJA1NDSQN6QECDekCPw19DUJpbkBARHRoZW5ABwEF"
+    + "BMEjweABCwrEH4cAAQXpAQINAQgHxB+HAAIEQALuGgoC5RoEAugaBAJ9IwI/AwIkAwJNAwMOBcLcvwDgB8Qf"
+    + "hwAAAED0GhAEAhMkFgJBTgIwAwIwCwQSBi4DOavoxQ=="
+  with_school(() => {
+    write_file("dict", codec.from_base64(packed) else panic("it's base64"))
+    expect run_command("explain dict ഒരു മരം മരത്തില്\u{200d} മരംthen").stdout.lines() == [
+      "ഒരു: listed",
+      "മരം: stem മരം, class n, no ending",
+      "മരത്തില്\u{200d}: same as മരത്തിൽ, stem മരം, class n, ം becomes ത്ത, ending ിൽ (in)",
+      "മരംthen: stem മരം, class n, ending then",
+    ]
+    expect run_command("check -s dict", input: "മരം മരത്തൽ")
+      == CommandResult { exit_code: 1, stdout: "stdin:1:5: മരത്തൽ: try മരത്തിൽ\n" }
+    expect run_command("pack school -o dict") == CommandResult {}
+  })
+}
+
 test "explain names the stem, the change and the ending" with scenarios {
   with_school(() => {
     result = run_command("explain dict ഒരു മരം മരത്തിൽ ആനയുടെ ഓടി സൌമ്യ എന്റെ അവൻ്റെ ഓട്")
@@ -327,6 +346,23 @@ test "a pack that's refused changes no file" with scenarios {
     expect run_command("pack more school -o ./school")
       == refused("the dictionary would replace its source, school")
     expect read_file_bytes("dict") == before and read_file_bytes("school") == school
+  })
+}
+
+test "a class that can follow itself is refused, though no stem reaches it" with scenarios {
+  text = """
+    [class noun]
+    + കൾ then case
+    [class case]
+    ൾ > ള + ിൽ then clitic
+    [class clitic]
+    + -
+    ൽ > ല + \u{0d41}ം then case
+    """
+  with_school(() => {
+    write_file("s.txt", text)
+    expect run_command("pack s.txt -o d") == refused("s.txt:4: class case can follow itself")
+    expect read_file_bytes("d") is none
   })
 }
 

@@ -1,7 +1,8 @@
 // Reads the text files that teachers write. README.md describes them.
+import graph
 import unicode
 import ./equivalence { Group, Table }
-import ./lexicon { Class, Ending, Lexicon, Stem }
+import ./lexicon { Class, Ending, Lexicon, Line, Stem }
 import ./lines
 import ./words
 
@@ -19,11 +20,13 @@ pub type Problem =
   | bad_heading
   | bad_group
   | bad_ending
+  | bad_then
   | bad_escape
   | not_in_words(Char)
   | too_long
   | repeated_class(Text)
   | unknown_class(Text)
+  | follows_itself(Text)
   | unsettled
 
 Mistake is Shown {
@@ -36,11 +39,13 @@ fn Problem.message(self) -> Text {
     :bad_heading => "expected [words], [same], [class NAME] or [stems NAME]"
     :bad_group => "expected two or more sequences with = between them, and - for nothing"
     :bad_ending => "expected + ENDING or OLD > NEW + ENDING, with - for nothing"
+    :bad_then => "expected one or more classes after then"
     :bad_escape => `expected {ZWJ}, {ZWNJ} or a code such as {0D4D}`
     :not_in_words(char) => "'{char}' (U+{Int(char).hex(4).upper_ascii()}) can't be part of a word"
     :too_long => "a word can't have more than {max_word_chars} characters"
     :repeated_class(name) => "there is already a class {name}"
     :unknown_class(name) => "there is no class {name}"
+    :follows_itself(name) => "class {name} can follow itself"
     :unsettled => "this line makes the [same] sequences overlap without end; simplify or remove it"
   }
 }
@@ -67,11 +72,15 @@ type Section = words | same | class(name: Text) | stems(list: Size)
 // The stems under one heading. Their classes may not have been read yet.
 data StemList { heading: Place, classes: List<Text>, spellings: List<List<Char>> = [] }
 
+// The classes that a line names after `then`. They may not have been read yet either.
+data ThenList { place: Place, line: Line, classes: List<Text> }
+
 data Draft {
   section: Section = :words,
   groups: List<(Group, Place)> = [],
   classes: Map<Text, List<Ending>> = Map(),
   stem_lists: List<StemList> = [],
+  then_lists: List<ThenList> = [],
   words: List<List<Char>> = [],
 }
 
@@ -86,7 +95,7 @@ fn Draft.add_line(edit self, line: [u8], place: Place) fails Problem {
   match @section {
     :words => @words.append(unicode.words(text).map(parse_word))
     :same => @groups.push((parse_group(text), place))
-    :class(name) => @classes[name].push(parse_ending(text))
+    :class(name) => @add_ending(name, text, place)
     :stems(list) => @stem_lists[list].spellings.append(unicode.words(text).map(parse_word))
   }
 }
@@ -109,12 +118,22 @@ fn Draft.begin_section(edit self, heading: Str, place: Place) fails Problem {
   }
 }
 
+fn Draft.add_ending(edit self, name: Str, text: Str, place: Place) fails Problem {
+  (ending, classes) = parse_ending(text)
+  if not classes.is_empty() {
+    class = @classes.position(name) else panic("its heading has been read")
+    @then_lists.push(ThenList { place, line: Line { class, ending: @classes[name].size }, classes })
+  }
+
+  @classes[name].push(ending)
+}
+
 fn Draft.finish(take self) -> Lexicon {
+  classes = @linked_classes()
   var stems = List<Stem>()
   for list in @stem_lists {
     for name in list.classes {
-      class = @classes.position(name)
-        else fail Mistake { place: list.heading, problem: :unknown_class(name) }
+      class = @find_class(name, list.heading)
       for spelling in list.spellings { stems.push(Stem { spelling, class }) }
     }
   }
@@ -125,8 +144,35 @@ fn Draft.finish(take self) -> Lexicon {
     fail Mistake { place, problem: :unsettled }
   }
 
-  classes = @classes.map((name, endings) => Class { name, endings })
   Lexicon { same, classes, stems, words: @words }
+}
+
+fn Draft.linked_classes(self) -> List<Class> fails Mistake {
+  var classes = @classes.map((name, endings) => Class { name, endings })
+  for list in @then_lists {
+    named = list.classes.map(name => @find_class(name, list.place))
+    classes[list.line.class].endings[list.line.ending].then = Set.of(named).keys()
+  }
+
+  followers = graph.Graph.of(classes, (edges, class) => {
+    for next in class.endings.flat_map(ending => ending.then) { edges.add(next) }
+  })
+
+  // A line leads back to its own class just when a class that it names is in the same component.
+  component = followers.strongly_connected_components().labels
+  for list in @then_lists {
+    class = classes[list.line.class]
+    named = class.endings[list.line.ending].then
+    if named.any(next => component[next] == component[list.line.class]) {
+      fail Mistake { place: list.place, problem: :follows_itself(class.name) }
+    }
+  }
+
+  classes
+}
+
+fn Draft.find_class(self, name: Str, place: Place) -> Size fails Mistake {
+  @classes.position(name) else fail Mistake { place, problem: :unknown_class(name) }
 }
 
 // SEQUENCE = SEQUENCE ...
@@ -135,18 +181,31 @@ fn parse_group(text: Str) -> Group fails Problem {
   text.split('=').map(part => parse_sequence(part) else fail Problem.bad_group)
 }
 
-// [OLD > NEW] + ENDING [: LABEL]
-fn parse_ending(text: Str) -> Ending fails Problem {
+// [OLD > NEW] + ENDING [then CLASS...] [: LABEL]
+fn parse_ending(text: Str) -> (Ending, List<Text>) fails Problem {
   (rule, label) = text.cut(':')
-  (change, some(suffix)) = rule.cut('+') else fail Problem.bad_ending
+  (change, some(rest)) = rule.cut('+') else fail Problem.bad_ending
   (drop, some(link)) =
     (if change.is_empty() { "- > -" } else { change }).cut('>') else fail Problem.bad_ending
 
-  Ending {
+  (suffix, classes) = split_at_then(rest)
+  ending = Ending {
     drop: parse_sequence(drop) else fail Problem.bad_ending,
     link: parse_sequence(link) else fail Problem.bad_ending,
     suffix: parse_sequence(suffix) else fail Problem.bad_ending,
     label: unicode.trim(label else ""),
+  }
+
+  (ending, classes)
+}
+
+// Only the second word can be the keyword, so an ending or a class may be called "then".
+fn split_at_then(text: Str) -> (Str, List<Text>) fails Problem {
+  parts = unicode.words(text)
+  match parts {
+    [_, "then"] => fail Problem.bad_then
+    [suffix, "then", ..] => (suffix, parts[2..].map(name => copy name))
+    else => (text, [])
   }
 }
 

@@ -57,6 +57,43 @@ test "each file begins with words, and can use another's classes" {
   expect lexicon.stems == [Stem { spelling: ['s'], class: 0 }] and lexicon.words == [['w']]
 }
 
+test "then names classes from any file, each once" {
+  lexicon = parse([
+    File { name: "a", bytes: "[class n]\na > b + c  then\tv then v: then x\n[class then]".bytes },
+    File { name: "b", bytes: "[class v]\n+ then\n+ then then then".bytes },
+  ])
+
+  plain = Ending { drop: [], link: [], suffix: "then".char_list(), label: "" }
+  expect lexicon.classes.map(class => class.endings) == [
+    [Ending { drop: ['a'], link: ['b'], suffix: ['c'], label: "then x", then: [2, 1] }],
+    [],
+    [plain, Ending { ..plain, then: [1] }],
+  ]
+}
+
+type ClassNumber = Int where 0 <= it < 4
+type Links = List<(ClassNumber, ClassNumber)> where it.size <= 6
+
+test "the first line that leads back to its own class is refused" (links: Links) {
+  var written = List<Text>(), expected: (Int, Problem)? = none
+  for class in 0..4 {
+    written.push("[class c{class}]")
+    for (_, next) in links.filter(link => link.0 == class) {
+      written.push("+ a then end c{next}")
+      var reached: List<Int> = [next]
+      for (from, to) in links.repeat(4) {
+        if reached.has(from) { reached.push(to) }
+      }
+
+      if expected is none and reached.has(class) {
+        expected = (written.size, :follows_itself("c{class}"))
+      }
+    }
+  }
+
+  expect mistake("{written.join("\n")}\n[class end]") == expected
+}
+
 test "a part of an emoji is refused in any word or sequence" {
   char = each('\u{fe0e}', '\u{fe0f}', '\u{20e3}', '\u{2139}')
   written = each("{char}", "\{{Int(char).hex(4)}}")
@@ -83,6 +120,10 @@ test mistake {
   "a".repeat(1001)                     => (1, :too_long)
   "[class n]\n[class n]"               => (2, :repeated_class("n"))
   "\n[stems n]\ns"                     => (2, :unknown_class("n"))
+  "[class n]\n+ " + each("a then", "- then : n", "then then") => (2, :bad_then)
+  "[class n]\n+ " + each("then n", "a b then n") => (2, :not_in_words(' '))
+  "[class n]\n[class v]\n+ a then n x" => (3, :unknown_class("x"))
+  "[class n]\n+ a\n+ b then n"         => (3, :follows_itself("n"))
   "[same]\nx = y\naba = bab\nc = d"    => (3, :unsettled)
   ['a', '\n', 0xff]                    => (2, :not_utf8)
 }
