@@ -116,7 +116,7 @@ fn stem_branch(edit graph: Graph, lexicon: Lexicon, grammar: Grammar, stem: Stem
   stem_key = lexicon.same.key(stem.spelling)
   stem_note = Note.stem(stem.class, unless_key(stem.spelling, stem_key))
   var branches: List<Branch> = [graph.entry(stem_key, stem_note.encode())]
-  forms = grammar.forms(stem.spelling, stem.class)
+  forms = grammar.forms(stem.spelling, [stem.class])
   for done, form in forms {
     invariant (old graph).all().is_prefix_of(graph.all())
     invariant every branch in branches { adds_nothing(graph.all(), branch, lexicon) }

@@ -1,5 +1,11 @@
-// Makes all of a stem's forms.
+// Makes all of a stem's forms. Stacks may be of any depth, so nothing here recurses.
 part of lexicon
+
+// Far longer than any word. It bounds the depth of recursion when the graph is built.
+pub const max_word_chars = 1000
+
+// For one stem of one class, counting each way in which two or more endings make a form.
+const max_stacked_forms = 100_000
 
 // A table and its classes, arranged so that an OLD which doesn't fit is quickly ruled out.
 pub type Grammar {
@@ -17,7 +23,28 @@ data Change { drop: List<Char>, key_ends: List<List<Char>>, endings: List<Size> 
 // The position of a class, and of one of its endings.
 pub data Line { class: Size, ending: Size }
 
+// A form, and the last of the lines that made it.
 pub data Form { line: Line, spelling: List<Char> }
+
+// Each way in which a stem makes a form, finished or not, those with the fewest endings first. A
+// form's parent is the position of the one that it was made from, or none for the stem.
+pub type Family { pub readonly forms: List<Form>, parents: List<Size?> }
+  claim @parents.size == @forms.size and every at, parent in @parents {
+    if parent is some(earlier) { earlier < at }
+  }
+
+pub type Runaway = too_long(stem: Text, class: Text) | too_many(stem: Text, class: Text)
+
+Runaway is Shown {
+  fn text(self) -> Text {
+    match self {
+      :too_long(stem, class) => "stem {stem} of class {class} passes on a form of more than "
+        + "{max_word_chars.with_commas()} characters"
+      :too_many(stem, class) => "stem {stem} of class {class} makes more than "
+        + "{max_stacked_forms.with_commas()} forms by two or more endings"
+    }
+  }
+}
 
 pub fn Grammar.of(take same: Table, take classes: List<Class>) -> Grammar {
   claim result.same == old same and result.classes == old classes
@@ -26,15 +53,58 @@ pub fn Grammar.of(take same: Table, take classes: List<Class>) -> Grammar {
   Grammar { same, classes, changes }
 }
 
-// What `attach` gives for each of the class's endings that fits.
-pub fn Grammar.forms(self, stem: [Char], class: Size) -> List<Form> fails UnsureFit {
+pub fn Grammar.ending(self, line: Line) -> read Ending { @classes[line.class].endings[line.ending] }
+
+pub fn Grammar.is_finished(self, form: Form) -> Bool { @ending(form.line).then.is_empty() }
+
+pub fn Grammar.family(self, stem: Stem) -> Family fails UnsureFit | Runaway {
+  var forms = @forms(stem.spelling, [stem.class])
+  var parents: List<Size?> = List.filled(forms.size, none)
+  unstacked_count = forms.size
+  var done: Size = 0
+  while done < forms.size {
+    if not @is_finished(forms[done]) {
+      if forms[done].spelling.size > max_word_chars {
+        fail Runaway.too_long(Text.from_chars(stem.spelling), @classes[stem.class].name)
+      }
+
+      forms.append(@forms(forms[done].spelling, @ending(forms[done].line).then))
+      parents.grow_to(forms.size, done)
+      if forms.size - unstacked_count > max_stacked_forms {
+        fail Runaway.too_many(Text.from_chars(stem.spelling), @classes[stem.class].name)
+      }
+    }
+
+    done += 1
+  }
+
+  Family { forms, parents }
+}
+
+pub fn Family.is_stacked(self, at: Size) -> Bool { @parents[at] is not none }
+
+// The forms that lead from the stem to this one, which comes last.
+pub fn Family.run(self, at: Size) -> List<Form> {
+  var backward = List<Form>(), next: Size? = at
+  while next is some(here) {
+    backward.push(@forms[here])
+    next = @parents[here]
+  }
+
+  backward.reversed()
+}
+
+// What `attach` gives for each ending of these classes that fits.
+pub fn Grammar.forms(self, stem: [Char], classes: [Size]) -> List<Form> fails UnsureFit {
   key = @same.key(stem)
   var forms = List<Form>()
-  for change in @changes[class] {
-    base = change.base(stem, key, @same) else continue
-    for ending in change.endings {
-      spelling = @classes[class].endings[ending].joined_to(base)
-      forms.push(Form { line: Line { class, ending }, spelling })
+  for class in classes {
+    for change in @changes[class] {
+      base = change.base(stem, key, @same) else continue
+      for ending in change.endings {
+        line = Line { class, ending }
+        forms.push(Form { line, spelling: @ending(line).joined_to(base) })
+      }
     }
   }
 

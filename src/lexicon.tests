@@ -1,4 +1,5 @@
 import ./samples { Letters, Lines, chars }
+import ./source
 
 const virama = "\u{d4d}"
 
@@ -73,8 +74,39 @@ test "in any table, a class makes just what its endings make one by one" (
   for stem in samples.words_up_to(3) {
     expected = endings.map(ending => ending.attach(stem, same)) catch UnsureFit(_) { continue }
     var found: List<List<Char>?> = [none, none, none]
-    for form in grammar.forms(stem, 0) { found[form.line.ending] = form.spelling }
+    for form in grammar.forms(stem, [0]) { found[form.line.ending] = form.spelling }
 
     expect found == expected
   }
+}
+
+fn family_of(stem: Str, classes: Str) -> Family {
+  lexicon = source.parse([source.File { name: "in", bytes: "{classes}\n[stems n]\n{stem}".bytes }])
+  lexicon.grammar().family(lexicon.stems[0])
+}
+
+test "a form takes the endings of each class that its line names" {
+  family = family_of(
+    "a",
+    "[class n]\n+ b then x y\n+ c\n[class x]\nb > d + e then y\nc > - + f\n[class y]\n+ g",
+  )
+  runs = List.filled_by(family.forms.size, at => {
+    family.run(at).map(form => Text.from_chars(form.spelling)).join(" ")
+  })
+
+  expect runs == ["ab", "ac", "ab ade", "ab abg", "ab ade adeg"]
+}
+
+test "a form may have 1,000 characters if it's passed on, and more if it isn't" {
+  first = each("+ b then last", "+ - then middle")
+  classes = "[class n]\n{first}\n[class middle]\n+ b then last\n[class last]\n+ c"
+  expect family_of("ക".repeat(999), classes).forms.last()?.spelling.size == 1001
+  expect family_of("ക".repeat(1000), classes) fails Runaway.too_long(_, "n")
+}
+
+test "a stem may make 100,000 forms by two or more endings, finished or not" {
+  classes = "[class y]\n{"+ d\n".repeat(99)}[class x]\n{"+ c then y\n".repeat(100)}z > - + -\n"
+    + "[class one]\n+ e then empty\n[class empty]\n[class n]\n+ -\n{"+ b then x\n".repeat(10)}"
+  expect family_of("a", classes).forms.size == 11 + 100_000
+  expect family_of("a", classes + "+ - then one") fails Runaway.too_many("a", "n")
 }

@@ -2,12 +2,9 @@
 import graph
 import unicode
 import ./equivalence { Group, Table }
-import ./lexicon { Class, Ending, Lexicon, Line, Stem }
+import ./lexicon { Class, Ending, Lexicon, Line, Stem, max_word_chars }
 import ./lines
 import ./words
-
-// Far longer than any word. It bounds the depth of recursion when the graph is built.
-const max_word_chars = 1000
 
 pub data File { name: Text, bytes: List<u8> }
 
