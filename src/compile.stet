@@ -6,10 +6,10 @@
 import ./dictionary { Dictionary, Fact, Header, Note, is_graph_of, is_justified, says }
 import ./equivalence { Table }
 import ./graph { Branch, Graph, Node, branch_has }
-import ./lexicon { Grammar, Lexicon, Stem, UnsureFit }
+import ./lexicon { Grammar, Lexicon, Runaway, Stem, UnsureFit }
 import ./packed
 
-pub fn to_file(lexicon: Lexicon) -> List<u8> fails UnsureFit {
+pub fn to_file(lexicon: Lexicon) -> List<u8> fails UnsureFit | Runaway {
   // The file holds the table's lines, so the table has to be the one that they make.
   proved require Table.of(lexicon.same.groups) == lexicon.same
 
@@ -116,25 +116,20 @@ fn stem_branch(edit graph: Graph, lexicon: Lexicon, grammar: Grammar, stem: Stem
   stem_key = lexicon.same.key(stem.spelling)
   stem_note = Note.stem(stem.class, unless_key(stem.spelling, stem_key))
   var branches: List<Branch> = [graph.entry(stem_key, stem_note.encode())]
-  forms = grammar.forms(stem.spelling, [stem.class])
-  for done, form in forms {
+  family = grammar.family(stem)
+  for at, form in family.forms {
     invariant (old graph).all().is_prefix_of(graph.all())
     invariant every branch in branches { adds_nothing(graph.all(), branch, lexicon) }
-    invariant every key: List<Char> {
-      every fact: Fact {
-        if fact.is_of_stem(lexicon, stem, key)
-            and not (fact is :form(_, later, _)
-              and any left in forms[done..] { left.line.ending == later }) {
-          any branch in branches { has_fact(graph.all(), branch, key, fact) }
-        }
-      }
-    }
 
-    index = form.line.ending
+    if not grammar.is_finished(form) { continue }
     key = lexicon.same.key(form.spelling)
     shared = key.common_prefix(stem_key).size
-    note = Note.form(stem.class, index, key.size - shared, copy stem_key[shared..])
-    prove note.fact(key) == Fact.form(stem.class, index, stem_key)
+    note = if family.is_stacked(at) {
+      Note.stacked(stem.class, key.size - shared, copy stem_key[shared..])
+    } else {
+      Note.form(stem.class, form.line.ending, key.size - shared, copy stem_key[shared..])
+    }
+
     prove note.fact(key).is_of_stem(lexicon, stem, key)
     saved = note.encode()
     prove is_justified(lexicon, key, saved)

@@ -124,7 +124,8 @@ test "verdicts and explanations agree with the model" (model: Model, other: List
       letters: written_out(Text.from_chars(reading.spelling)),
       origin: match reading.origin {
         :listed => "listed {Text.from_chars(reading.spelling)}"
-        :made(stem, class, ending) => "{Text.from_chars(stem)} {class} {ending.label}"
+        :made(stem, steps) =>
+          Text.from_chars(stem) + steps.map(step => " {step.class} {step.label}").join("")
       },
     })
 

@@ -9,7 +9,7 @@ import cursor
 import ./declared
 import ./equivalence { Group, Table }
 import ./graph { Node }
-import ./lexicon { Class, Ending, Lexicon, Stem }
+import ./lexicon { Class, Ending, Family, Form, Grammar, Lexicon, Stem }
 import ./packed { Damaged, Packed }
 
 pub const magic = "spellpack 1\n"
@@ -33,6 +33,9 @@ pub type Note =
   // To get the stem's key, cut that many characters from this one, and add `rest`.
   | form(class: Size, ending: Size, cut: Size, rest: List<Char>)
   | stem(class: Size, spelling: List<Char>?)
+  // Like `form`, for two or more endings. A word may be made in thousands of ways, each of any
+  // length, so those are worked out again from the stem when they're asked for.
+  | stacked(class: Size, cut: Size, rest: List<Char>)
 
 pub Note is Bytes { is_saved = true }
 
@@ -46,14 +49,22 @@ pub type Dictionary {
   pub readonly same: Table,
   pub readonly alphabet: List<Char>,
   pub readonly max_word_size: Size,
-  classes: List<Class>,
+  grammar: Grammar,
   pub readonly graph: Packed,
 }
 
 // A reason why a word is accepted. `spelling` is the word as the teacher's files give it.
 pub data Reading { spelling: List<Char>, origin: Origin }
 
-pub type Origin = listed | made(stem: List<Char>, class: Text, ending: Ending)
+pub type Origin = listed | made(stem: List<Char>, steps: List<Step>)
+
+// A line of a class, without its `then`: lines that differ only in that make a word in the same
+// way.
+pub data Step { class: Text, drop: List<Char>, link: List<Char>, suffix: List<Char>, label: Text }
+
+fn Step.of(class: Str, ending: Ending) -> Step {
+  Step { class, drop: ending.drop, link: ending.link, suffix: ending.suffix, label: ending.label }
+}
 
 pub data NotADictionary {}
 
@@ -88,11 +99,12 @@ pub fn split_file(file: [u8]) -> (Header, [u8]) fails NotADictionary | Damaged {
 pub fn Dictionary.open(file: [u8]) -> Dictionary fails NotADictionary | Damaged {
   (header, graph_bytes) = split_file(file)
   same = Table.of(header.groups) catch _ { fail Damaged {} }
+  if not lexicon.are_linked(header.classes) { fail Damaged {} }
   Dictionary {
     same,
     alphabet: header.alphabet,
     max_word_size: header.max_word_size,
-    classes: header.classes,
+    grammar: Grammar.of(same, header.classes),
     graph: Packed { bytes: graph_bytes, root: header.root },
   }
 }
@@ -177,7 +189,11 @@ pub fn Dictionary.spelling(self, word: [Char]) -> List<Char>? fails Damaged {
     }
   }
 
-  @readings(word).first()?.spelling
+  key = @same.key(word)
+  notes = @notes(key)
+  note = try notes.first_where(each => each is not :stem(_, _))
+  :stacked(class, cut, rest) = note else return @note_readings(key, note).first()?.spelling
+  @stacked_spelling(key, stem_key_of(key, cut, rest), class)
 }
 
 fn Dictionary.note_readings(self, key: [Char], note: Note) -> List<Reading> fails Damaged {
@@ -193,13 +209,21 @@ fn Dictionary.note_readings(self, key: [Char], note: Note) -> List<Reading> fail
   match note {
     :listed(spelling) => [Reading { spelling: spelling else key, origin: :listed }]
     :form(class, ending, cut, rest) => {
-      shared = key.slice(0, key.size - cut) else fail Damaged {}
-      readings = @form_readings(key, shared + rest, class, ending)
+      readings = @form_readings(key, stem_key_of(key, cut, rest), class, ending)
+      if readings.is_empty() { fail Damaged {} }
+      readings
+    }
+    :stacked(class, cut, rest) => {
+      readings = @stacked_readings(key, stem_key_of(key, cut, rest), class)
       if readings.is_empty() { fail Damaged {} }
       readings
     }
     :stem(_, _) => []
   }
+}
+
+fn stem_key_of(key: [Char], cut: Size, rest: [Char]) -> List<Char> fails Damaged {
+  (key.slice(0, key.size - cut) else fail Damaged {}) + rest
 }
 
 // Makes the form again, from each spelling that the teacher gave for its stem.
@@ -219,7 +243,7 @@ fn Dictionary.form_readings(
     }
   }
 
-  class = @classes.get(class_index) else fail Damaged {}
+  class = @grammar.classes.get(class_index) else fail Damaged {}
   ending = class.endings.get(ending_index) else fail Damaged {}
   stems = @stems(stem_key, class_index)
   var readings = List<Reading>()
@@ -238,7 +262,7 @@ fn Dictionary.form_readings(
 
     // Two spellings of one stem make different forms if the change cuts into where they differ.
     if ending.form(stem, @same) is some(spelling) and @same.key(spelling) == key {
-      readings.push(Reading { spelling, origin: :made(stem, class.name, ending) })
+      readings.push(Reading { spelling, origin: :made(stem, [Step.of(class.name, ending)]) })
     }
   }
 
@@ -249,7 +273,7 @@ fn Dictionary.form_readings(
       }
     }
   } by {
-    prove @same == lexicon.same and @classes == lexicon.classes
+    prove @same == lexicon.same and @grammar.classes == lexicon.classes
     prove every stem in lexicon.stems {
       if fact.is_of_stem(lexicon, stem, key) { not readings.is_empty() }
     } by {
@@ -259,6 +283,54 @@ fn Dictionary.form_readings(
   }
 
   readings
+}
+
+// Makes all of the stem's forms again, in each of its spellings, and keeps the words with this key.
+fn Dictionary.stacked_readings(self, key: [Char], stem_key: [Char], class: Size) -> List<Reading>
+    fails Damaged {
+  @stems(stem_key, class).flat_map(spelling => @stem_readings(key, Stem { spelling, class }))
+}
+
+fn Dictionary.stem_readings(self, key: [Char], stem: Stem) -> List<Reading> fails Damaged {
+  family = @family(stem)
+  var readings = List<Reading>()
+  for at, form in family.forms {
+    if @is_word(form, key) {
+      readings.push(Reading.of(stem.spelling, family.run(at), @grammar.classes))
+    }
+  }
+
+  readings
+}
+
+fn Reading.of(stem: [Char], run: [Form], classes: [Class]) -> Reading {
+  steps = run.map(form => {
+    class = classes[form.line.class]
+    Step.of(class.name, class.endings[form.line.ending])
+  })
+
+  Reading { spelling: run[run.size - 1].spelling, origin: :made(stem, steps) }
+}
+
+// The spelling of the first of `stacked_readings`, without the work of listing every step of each.
+fn Dictionary.stacked_spelling(self, key: [Char], stem_key: [Char], class: Size) -> List<Char>
+    fails Damaged {
+  for spelling in @stems(stem_key, class) {
+    family = @family(Stem { spelling, class })
+    if family.forms.first_where(form => @is_word(form, key)) is some(word) { return word.spelling }
+  }
+
+  fail Damaged {}
+}
+
+fn Dictionary.is_word(self, form: Form, key: [Char]) -> Bool {
+  @grammar.is_finished(form) and @same.key(form.spelling) == key
+}
+
+// `pack` has made these once, so only damage can keep them from being made again.
+fn Dictionary.family(self, stem: Stem) -> Family fails Damaged {
+  if stem.class >= @grammar.classes.size { fail Damaged {} }
+  @grammar.family(stem) catch _ { fail Damaged {} }
 }
 
 // The stems of a class that have this key, as the teacher spelled them.
@@ -303,7 +375,8 @@ pub spec fn Dictionary.holds(self, lexicon: Lexicon) -> Bool {
   opaque
 
   @same == lexicon.same
-    and @classes == lexicon.classes
+    and @grammar.same == lexicon.same
+    and @grammar.classes == lexicon.classes
     and lexicon.is_spelled_with(@alphabet)
     and any nodes: List<Node> {
       any root: Size {
@@ -314,27 +387,56 @@ pub spec fn Dictionary.holds(self, lexicon: Lexicon) -> Bool {
     }
 }
 
-// The reading's spelling has this key, and it's listed, or made as it says from a stem and an
-// ending of that stem's own class.
+// The reading's spelling has this key, and it's listed, or made as it says from a stem by a
+// finished run.
 pub spec fn Reading.is_true(self, lexicon: Lexicon, key: [Char]) -> Bool {
   opaque
 
   lexicon.same.key_of(@spelling) == key and match @origin {
     :listed => lexicon.words.has(@spelling)
-    :made(_, _, _) => any stem in lexicon.stems { @is_from(lexicon, stem) }
+    :made(_, _) => any stem in lexicon.stems { @is_from(lexicon, stem, key) }
   }
 }
 
-spec fn Reading.is_from(self, lexicon: Lexicon, stem: Stem) -> Bool {
-  class = lexicon.classes.get(stem.class) else return false
-  any ending in class.endings { @is_made(stem.spelling, class.name, ending, lexicon.same) }
+spec fn Reading.is_from(self, lexicon: Lexicon, stem: Stem, key: [Char]) -> Bool {
+  opaque
+
+  any run: List<Form> {
+    lexicon.leads_to(run, stem, key) and @tells(stem.spelling, run, lexicon.classes)
+  }
+}
+
+// It has the stem, each of the run's lines in order, and the last form.
+spec fn Reading.tells(self, stem: [Char], run: [Form], classes: [Class]) -> Bool {
+  opaque
+
+  @origin is :made(own_stem, steps)
+    and own_stem == stem
+    and run.size > 0
+    and @spelling == run[run.size - 1].spelling
+    and steps.size == run.size
+    and every i, form in run {
+      form.line.is_in(classes)
+        and steps[i].tells(
+          classes[form.line.class].name,
+          classes[form.line.class].endings[form.line.ending],
+        )
+    }
+}
+
+spec fn Step.tells(self, class: Str, ending: Ending) -> Bool {
+  @class == class
+    and @drop == ending.drop
+    and @link == ending.link
+    and @suffix == ending.suffix
+    and @label == ending.label
 }
 
 spec fn Reading.is_made(self, stem: [Char], class: Str, ending: Ending, same: Table) -> Bool {
-  @origin is :made(own_stem, own_class, own_ending)
+  @origin is :made(own_stem, steps)
     and own_stem == stem
-    and own_class == class
-    and own_ending == ending
+    and steps.size == 1
+    and steps[0].tells(class, ending)
     and ending.form_of(own_stem, same) is some(form)
     and form == @spelling
 }

@@ -81,7 +81,7 @@ test "a file with any byte changed, or cut short anywhere, is refused" {
 
 test "a form whose stem is missing isn't explained as unknown" {
   var forged = graph.Graph()
-  entry = forged.entry(['a'], Note.form(0, 0, 0, []).encode())
+  entry = forged.entry(['a'], each(Note.form(0, 0, 0, []), Note.stacked(0, 0, [])).encode())
   root_id = forged.root(entry)
   (graph_bytes, root) = packed.pack(forged, root_id)
   (header, _) = split_file(file_of("[class n]\n+ -"))
@@ -91,7 +91,8 @@ test "a form whose stem is missing isn't explained as unknown" {
 
 test "damage that comes with a matching checksum causes no panic" {
   set_time_limit(120s)
-  file = file_of("za\n[same]\nz = -\n[class n]\na > b + c : d\n[stems n]\nca cza")
+  ending = each("c : d", "- then v\n[class v]\n+ c")
+  file = file_of("za\n[same]\nz = -\n[class n]\na > b + {ending}\n[stems n]\nca cza")
   for at in magic.size..file.size - checksum_size {
     for byte in [0, 0x7f, 0xff, file[at] +% 1, file[at] -% 1] {
       var changed = copy file[..file.size - checksum_size]

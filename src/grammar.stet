@@ -46,7 +46,14 @@ Runaway is Shown {
   }
 }
 
+// Whether every class that a line names is there.
+pub fn are_linked(classes: [Class]) -> Bool {
+  classes.all(class => class.endings.all(ending => ending.then.all(next => next < classes.size)))
+}
+
 pub fn Grammar.of(take same: Table, take classes: List<Class>) -> Grammar {
+  require are_linked(classes)
+
   claim result.same == old same and result.classes == old classes
 
   changes = classes.map(class => class.changes(same))
@@ -95,7 +102,7 @@ pub fn Family.run(self, at: Size) -> List<Form> {
 }
 
 // What `attach` gives for each ending of these classes that fits.
-pub fn Grammar.forms(self, stem: [Char], classes: [Size]) -> List<Form> fails UnsureFit {
+fn Grammar.forms(self, stem: [Char], classes: [Size]) -> List<Form> fails UnsureFit {
   key = @same.key(stem)
   var forms = List<Form>()
   for class in classes {

@@ -162,7 +162,53 @@ spec fn begins_longest_spelling(stem: [Char], cut: Int, drop: [Char], same: Tabl
     and every i in 0..cut { same.key_of(stem[i..]) != same.key_of(drop) }
 }
 
-// SPEC.md's rule: some word with this key is listed, or is made from a stem and a permitted ending.
+// The form's line is in one of the `allowed` classes, and makes it from `before` as from a stem.
+pub spec fn Form.follows(
+  self,
+  before: [Char],
+  allowed: [Size],
+  same: Table,
+  classes: [Class],
+) -> Bool {
+  opaque
+
+  allowed.has(@line.class)
+    and @line.is_in(classes)
+    and classes[@line.class].endings[@line.ending].form_of(before, same) is some(made)
+    and made == @spelling
+}
+
+pub spec fn Line.is_in(self, classes: [Class]) -> Bool {
+  @class < classes.size and @ending < classes[@class].endings.size
+}
+
+pub spec fn Line.then(self, classes: [Class]) -> [Size] {
+  if @is_in(classes) { classes[@class].endings[@ending].then } else { [] }
+}
+
+// The first ending is from the stem's class, and each later one from a class that the line before
+// names. Each is joined to the form before it.
+pub spec fn is_run(run: [Form], stem: Stem, same: Table, classes: [Class]) -> Bool {
+  opaque
+
+  run.size > 0
+    and run[0].follows(stem.spelling, [stem.class], same, classes)
+    and every i in 1..run.size {
+      run[i].follows(run[i - 1].spelling, run[i - 1].line.then(classes), same, classes)
+    }
+}
+
+pub spec fn Lexicon.is_finished_run(self, run: [Form], stem: Stem) -> Bool {
+  run.size > 0
+    and is_run(run, stem, @same, @classes)
+    and run[run.size - 1].line.then(@classes).is_empty()
+}
+
+pub spec fn Lexicon.leads_to(self, run: [Form], stem: Stem, key: [Char]) -> Bool {
+  @is_finished_run(run, stem) and @same.key_of(run[run.size - 1].spelling) == key
+}
+
+// The first rule in NOTES.md: some word with this key is listed, or is made by a finished run.
 pub spec fn Lexicon.has_key(self, key: [Char]) -> Bool {
   opaque
 
@@ -172,9 +218,7 @@ pub spec fn Lexicon.has_key(self, key: [Char]) -> Bool {
 pub spec fn Lexicon.makes_key(self, stem: Stem, key: [Char]) -> Bool {
   opaque
 
-  stem.class < @classes.size and any ending in @classes[stem.class].endings {
-    ending.form_of(stem.spelling, @same) is some(form) and @same.key_of(form) == key
-  }
+  any run: List<Form> { @leads_to(run, stem, key) }
 }
 
 // It's listed or made in just this spelling.
@@ -182,8 +226,8 @@ pub spec fn Lexicon.has_word(self, word: [Char]) -> Bool {
   opaque
 
   (any listed in @words { listed == word }) or any stem in @stems {
-    stem.class < @classes.size and any ending in @classes[stem.class].endings {
-      ending.form_of(stem.spelling, @same) is some(form) and form == word
+    any run: List<Form> {
+      @is_finished_run(run, stem) and run[run.size - 1].spelling == word
     }
   }
 }

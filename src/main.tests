@@ -123,6 +123,76 @@ test "an ending that's written twice is explained once" with scenarios {
   })
 }
 
+test "stacked words are checked, explained and suggested" with scenarios {
+  text = """
+    [same]
+    ൽ = ല്\{ZWJ}
+    ൾ = ള്\{ZWJ}
+    [class am-noun]
+    ം > ങ്ങ + ൾ then case : plural
+    [class case]
+    + - then clitic
+    ൾ > ള + ിൽ then clitic : locative
+    ള്\{ZWJ} > ള + \u{d41}ടെ : genitive
+    [class vowel-noun]
+    + കൾ then case clitic : plural
+    [stems am-noun]
+    മരം
+    [stems vowel-noun]
+    കുട്ടി
+    [stems case]
+    അവൾ
+    """
+  locative = "stem മരം, class am-noun, ം becomes ങ്ങ, ending ൾ (plural); "
+    + "then class case, ൾ becomes ള, ending ിൽ (locative); then class clitic"
+  genitive = "class case, ള്\u{200d} becomes ള, ending \u{d41}ടെ (genitive)"
+  with_school(() => {
+    write_file("s.txt", text)
+    write_file("clitics.txt", "[class clitic]\n+ -\nൽ > ല + \u{d41}ം : and\n")
+    expect run_command("pack s.txt clitics.txt -o d") == CommandResult {}
+
+    essay = "മരങ്ങൾ മരങ്ങളില്\u{200d} മരങ്ങളിലും കുട്ടികളുടെ അവളിലും\nമരം\nമരങ്ങളും\nഅവൾകൾ\nമരങ്ങളലും\n"
+    checked = run_command("check -s d", input: essay)
+    expect checked.exit_code == 1
+    expect checked.stdout.lines() == [
+      "stdin:2:1: മരം: no suggestions",
+      "stdin:3:1: മരങ്ങളും: no suggestions",
+      "stdin:4:1: അവൾകൾ: no suggestions",
+      "stdin:5:1: മരങ്ങളലും: try മരങ്ങളിലും",
+    ]
+
+    explained = run_command("explain d മരങ്ങളിലും മരങ്ങളില്\u{200d} കുട്ടികളുടെ അവളുടെ മരം")
+    expect explained.exit_code == 1
+    expect explained.stdout.lines() == [
+      "മരങ്ങളിലും: {locative}, ൽ becomes ല, ending \u{d41}ം (and)",
+      "മരങ്ങളില്\u{200d}: same as മരങ്ങളിൽ, {locative}, no ending",
+      "കുട്ടികളുടെ: stem കുട്ടി, class vowel-noun, ending കൾ (plural); then {genitive}",
+      "അവളുടെ: stem അവൾ, {genitive}",
+      "മരം: unknown",
+    ]
+
+    expect run_command("pack s.txt -o d") == refused("s.txt:7: there is no class clitic")
+    expect run_command("suggest d കുട്ടികളിലും കുട്ടികളുടേ")
+      == CommandResult { exit_code: 1, stdout: "കുട്ടികളിലും: accepted\nകുട്ടികളുടേ: try കുട്ടികളുടെ\n" }
+  })
+}
+
+test "ways that read the same are explained once, whichever other classes their lines name"
+    with scenarios {
+  with_school(() => {
+    write_file(
+      "more",
+      "[class n]\n+ bc\n+ b then x\n+ b then y x\n[class x]\n+ c\n[class y]\n+ c\n[stems n]\na",
+    )
+    expect run_command("pack more -o dict") == CommandResult {}
+    expect run_command("explain dict abc").stdout.lines() == [
+      "abc: stem a, class n, ending bc",
+      "abc: stem a, class n, ending b; then class x, ending c",
+      "abc: stem a, class n, ending b; then class y, ending c",
+    ]
+  })
+}
+
 test "explain keeps a joiner, but lets no label control the terminal" with scenarios {
   with_school(() => {
     write_file("more", "[class n]\n+ b : \u{1b}[2J\n[stems n]\na\u{200d}\u{200c}")
@@ -357,11 +427,24 @@ test "a class that can follow itself is refused, though no stem reaches it" with
     ൾ > ള + ിൽ then clitic
     [class clitic]
     + -
-    ൽ > ല + \u{0d41}ം then case
+    ൽ > ല + \u{d41}ം then case
     """
   with_school(() => {
     write_file("s.txt", text)
     expect run_command("pack s.txt -o d") == refused("s.txt:4: class case can follow itself")
+    expect read_file_bytes("d") is none
+  })
+}
+
+test "a runaway stem is refused by name" with scenarios {
+  doubling = List.filled_by(40, n => "[class c{n}]\n+ ക then c{n + 1}\n+ ട then c{n + 1}\n")
+  with_school(() => {
+    write_file("many", "{doubling.join("")}[class c40]\n+ -\n[stems c0]\nആന")
+    write_file("long", "[class n]\n+ {"ക".repeat(999)} then end\n[class end]\n[stems n]\nആ ആന")
+    expect run_command("pack many -o d")
+      == refused("stem ആന of class c0 makes more than 100,000 forms by two or more endings")
+    expect run_command("pack long -o d")
+      == refused("stem ആന of class n passes on a form of more than 1,000 characters")
     expect read_file_bytes("d") is none
   })
 }

@@ -1,15 +1,14 @@
 // The wording of answers.
 import printf
-import ./dictionary { Reading }
+import ./dictionary { Reading, Step }
 import ./half_drops { HalfDrop }
-import ./lexicon { Ending }
 import ./suggestions { Suggestions }
 
 pub fn explanation(word: Str, reading: Reading) -> Text {
   spelling = Text.from_chars(reading.spelling)
   origin = match reading.origin {
     :listed => "listed"
-    :made(stem, class, ending) => "stem {Text.from_chars(stem)}, class {class}, {describe(ending)}"
+    :made(stem, steps) => "stem {Text.from_chars(stem)}, {steps.map(describe).join("; then ")}"
   }
 
   // Class names and labels are free text, from a file that someone else may have made.
@@ -30,20 +29,20 @@ pub fn half_drop(class: Str, found: HalfDrop) -> Text {
   "class {class} drops only {drop} from {stem}, though {run} counts as the same"
 }
 
-fn describe(ending: Ending) -> Text {
-  change = match (Text.from_chars(ending.drop), Text.from_chars(ending.link)) {
+fn describe(step: Step) -> Text {
+  change = match (Text.from_chars(step.drop), Text.from_chars(step.link)) {
     ("", "") => ""
     ("", link) => "{link} is added, "
     (drop, "") => "{drop} is dropped, "
     (drop, link) => "{drop} becomes {link}, "
   }
 
-  suffix = if ending.suffix.is_empty() {
+  suffix = if step.suffix.is_empty() {
     "no ending"
   } else {
-    "ending {Text.from_chars(ending.suffix)}"
+    "ending {Text.from_chars(step.suffix)}"
   }
 
-  label = if ending.label.is_empty() { "" } else { " ({ending.label})" }
-  change + suffix + label
+  label = if step.label.is_empty() { "" } else { " ({step.label})" }
+  "class {step.class}, {change}{suffix}{label}"
 }

@@ -126,7 +126,7 @@ test "every spelling gets the model's verdict and explanations" (model: Model) {
       key: simplest(Text.from_chars(reading.spelling)),
       origin: match reading.origin {
         :listed => Text.from_chars(reading.spelling)
-        :made(stem, _, ending) => "{Text.from_chars(stem)} {ending.label}"
+        :made(stem, steps) => Text.from_chars(stem) + steps.map(step => " {step.label}").join("")
       },
     })
 

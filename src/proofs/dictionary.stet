@@ -5,6 +5,7 @@ pub spec type Fact =
   | listed(spelling: List<Char>)
   | form(class: Int, ending: Int, stem_key: List<Char>)
   | stem(class: Int, spelling: List<Char>)
+  | stacked(class: Int, stem_key: List<Char>)
   | nonsense
 
 pub spec fn Note.fact(self, key: [Char]) -> Fact {
@@ -16,6 +17,11 @@ pub spec fn Note.fact(self, key: [Char]) -> Fact {
       :nonsense
     }
     :stem(class, spelling) => :stem(class, spelling else key)
+    :stacked(class, cut, rest) => if cut <= key.size {
+      :stacked(class, key[..key.size - cut] + rest)
+    } else {
+      :nonsense
+    }
   }
 }
 
@@ -47,6 +53,10 @@ pub spec fn Fact.is_of_stem(self, lexicon: Lexicon, stem: Stem, key: [Char]) -> 
       and 0 <= ending < lexicon.classes[class].endings.size
       and lexicon.classes[class].endings[ending].form_of(stem.spelling, lexicon.same) is some(form)
       and lexicon.same.key_of(form) == key
+      and lexicon.classes[class].endings[ending].then.is_empty()
+    :stacked(class, stem_key) => class == stem.class
+      and stem_key == lexicon.same.key_of(stem.spelling)
+      and any run: List<Form> { run.size > 1 and lexicon.leads_to(run, stem, key) }
     :listed(_) | :nonsense => false
   }
 }
@@ -80,7 +90,7 @@ spec fn Fact.supports(self, reading: Reading, lexicon: Lexicon, key: [Char]) -> 
     :form(class, ending, stem_key) => 0 <= class < lexicon.classes.size
       and 0 <= ending < lexicon.classes[class].endings.size
       and lexicon.same.key_of(reading.spelling) == key
-      and reading.origin is :made(stem, _, _)
+      and reading.origin is :made(stem, _)
       and Fact.stem(class, stem).is_true(lexicon, stem_key)
       and reading.is_made(
         stem,
@@ -88,6 +98,11 @@ spec fn Fact.supports(self, reading: Reading, lexicon: Lexicon, key: [Char]) -> 
         lexicon.classes[class].endings[ending],
         lexicon.same,
       )
+    :stacked(class, stem_key) => any stem in lexicon.stems {
+      stem.class == class
+        and lexicon.same.key_of(stem.spelling) == stem_key
+        and reading.is_from(lexicon, stem, key)
+    }
     :stem(_, _) | :nonsense => false
   }
 }
@@ -134,7 +149,7 @@ proof fn facts_cover_readings(lexicon: Lexicon, key: [Char], reading: Reading) {
     prove Fact.listed(reading.spelling).is_true(lexicon, key)
   } else if reading.is_true(lexicon, key) {
     prove every stem in lexicon.stems {
-      if reading.is_from(lexicon, stem) { is_supported(lexicon, key, reading) }
+      if reading.is_from(lexicon, stem, key) { is_supported(lexicon, key, reading) }
     } by {
       class = lexicon.classes[stem.class]
       stem_key = lexicon.same.key_of(stem.spelling)
