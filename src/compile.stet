@@ -116,7 +116,7 @@ fn stem_branch(edit graph: Graph, lexicon: Lexicon, grammar: Grammar, stem: Stem
   stem_key = lexicon.same.key(stem.spelling)
   stem_note = Note.stem(stem.class, unless_key(stem.spelling, stem_key))
   var branches: List<Branch> = [graph.entry(stem_key, stem_note.encode())]
-  family = grammar.family(stem)
+  family = grammar.family(stem.spelling, stem.class)
   for at, form in family.forms {
     invariant (old graph).all().is_prefix_of(graph.all())
     invariant every branch in branches { adds_nothing(graph.all(), branch, lexicon) }

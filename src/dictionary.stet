@@ -288,15 +288,16 @@ fn Dictionary.form_readings(
 // Makes all of the stem's forms again, in each of its spellings, and keeps the words with this key.
 fn Dictionary.stacked_readings(self, key: [Char], stem_key: [Char], class: Size) -> List<Reading>
     fails Damaged {
-  @stems(stem_key, class).flat_map(spelling => @stem_readings(key, Stem { spelling, class }))
+  @stems(stem_key, class).flat_map(stem => @stem_readings(key, stem, class))
 }
 
-fn Dictionary.stem_readings(self, key: [Char], stem: Stem) -> List<Reading> fails Damaged {
-  family = @family(stem)
+fn Dictionary.stem_readings(self, key: [Char], stem: [Char], class: Size) -> List<Reading>
+    fails Damaged {
+  family = @family(stem, class)
   var readings = List<Reading>()
   for at, form in family.forms {
     if @is_word(form, key) {
-      readings.push(Reading.of(stem.spelling, family.run(at), @grammar.classes))
+      readings.push(Reading.of(stem, family.run(at), @grammar.classes))
     }
   }
 
@@ -315,8 +316,8 @@ fn Reading.of(stem: [Char], run: [Form], classes: [Class]) -> Reading {
 // The spelling of the first of `stacked_readings`, without the work of listing every step of each.
 fn Dictionary.stacked_spelling(self, key: [Char], stem_key: [Char], class: Size) -> List<Char>
     fails Damaged {
-  for spelling in @stems(stem_key, class) {
-    family = @family(Stem { spelling, class })
+  for stem in @stems(stem_key, class) {
+    family = @family(stem, class)
     if family.forms.first_where(form => @is_word(form, key)) is some(word) { return word.spelling }
   }
 
@@ -328,9 +329,9 @@ fn Dictionary.is_word(self, form: Form, key: [Char]) -> Bool {
 }
 
 // `pack` has made these once, so only damage can keep them from being made again.
-fn Dictionary.family(self, stem: Stem) -> Family fails Damaged {
-  if stem.class >= @grammar.classes.size { fail Damaged {} }
-  @grammar.family(stem) catch _ { fail Damaged {} }
+fn Dictionary.family(self, stem: [Char], class: Size) -> Family fails Damaged {
+  if class >= @grammar.classes.size { fail Damaged {} }
+  @grammar.family(stem, class) catch _ { fail Damaged {} }
 }
 
 // The stems of a class that have this key, as the teacher spelled them.

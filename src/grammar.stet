@@ -11,14 +11,14 @@ const max_stacked_forms = 100_000
 pub type Grammar {
   pub readonly same: Table,
   pub readonly classes: List<Class>,
-  changes: List<List<Change>>,
+  pub readonly changes: List<List<Change>>,
 }
   claim @changes.size == @classes.size
     and every i, class in @classes { are_changes_of(@changes[i], class, @same) }
 
 // The positions of a class's endings that drop the same thing. If a word can be spelled to end in
 // that, its key ends in one of `key_ends`.
-data Change { drop: List<Char>, key_ends: List<List<Char>>, endings: List<Size> }
+pub data Change { drop: List<Char>, key_ends: List<List<Char>>, endings: List<Size> }
 
 // The position of a class, and of one of its endings.
 pub data Line { class: Size, ending: Size }
@@ -64,21 +64,21 @@ pub fn Grammar.ending(self, line: Line) -> read Ending { @classes[line.class].en
 
 pub fn Grammar.is_finished(self, form: Form) -> Bool { @ending(form.line).then.is_empty() }
 
-pub fn Grammar.family(self, stem: Stem) -> Family fails UnsureFit | Runaway {
-  var forms = @forms(stem.spelling, [stem.class])
+pub fn Grammar.family(self, stem: [Char], class: Size) -> Family fails UnsureFit | Runaway {
+  var forms = @forms(stem, [class])
   var parents: List<Size?> = List.filled(forms.size, none)
   unstacked_count = forms.size
   var done: Size = 0
   while done < forms.size {
     if not @is_finished(forms[done]) {
       if forms[done].spelling.size > max_word_chars {
-        fail Runaway.too_long(Text.from_chars(stem.spelling), @classes[stem.class].name)
+        fail Runaway.too_long(Text.from_chars(stem), @classes[class].name)
       }
 
       forms.append(@forms(forms[done].spelling, @ending(forms[done].line).then))
       parents.grow_to(forms.size, done)
       if forms.size - unstacked_count > max_stacked_forms {
-        fail Runaway.too_many(Text.from_chars(stem.spelling), @classes[stem.class].name)
+        fail Runaway.too_many(Text.from_chars(stem), @classes[class].name)
       }
     }
 
@@ -89,6 +89,16 @@ pub fn Grammar.family(self, stem: Stem) -> Family fails UnsureFit | Runaway {
 }
 
 pub fn Family.is_stacked(self, at: Size) -> Bool { @parents[at] is not none }
+
+// The position of each passed-on form, paired with each class that has an ending to fit it.
+pub fn Family.fitted_classes(self) -> Set<(Size, Size)> {
+  var fitted = Set<(Size, Size)>()
+  for at, form in @forms {
+    if @parents[at] is some(parent) { fitted.add((parent, form.line.class)) }
+  }
+
+  fitted
+}
 
 // The forms that lead from the stem to this one, which comes last.
 pub fn Family.run(self, at: Size) -> List<Form> {

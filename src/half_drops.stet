@@ -1,47 +1,27 @@
 // Finds the joining changes that drop only part of a spelling of OLD. A source can't say whether
 // the teacher meant that, so this is only for warnings, and has no say in which forms are made.
 import ./equivalence { Table }
-import ./lexicon { Lexicon, Stem }
+import ./lexicon { Form, Grammar }
 
-// The stem loses `drop`, though it ends in `run`, which is longer and counts as the same.
-pub data HalfDrop { stem: Stem, drop: List<Char>, run: List<Char> }
+// A stem or a passed-on form loses `drop`, though it ends in `run`, which is longer and counts as
+// the same.
+pub data HalfDrop { class: Size, stem: List<Char>, drop: List<Char>, run: List<Char> }
 
-// The first stem for each class and OLD, in the order in which the changes are first written.
-pub fn find(lexicon: Lexicon) -> List<HalfDrop> {
-  claim every each in result { lexicon.stems.has(each.stem) and each.is_true(lexicon.same) }
-  claim every stem in lexicon.stems { covers(result, lexicon, stem) }
+// The first for each class and OLD, by the positions of the class and its change.
+pub type Found = Map<(Size, Size), HalfDrop>
 
-  stems_by_class = lexicon.stems.group_by(stem => stem.class)
-  var found = List<HalfDrop>()
-  for index, class in lexicon.classes {
-    invariant every stem in lexicon.stems {
-      if stem.class < index { covers(found, lexicon, stem) }
-    }
-
-    stems = stems_by_class.get(index) else continue
-    drops = Set.of(class.endings.map(ending => ending.drop)).keys()
-    found.append(drops.filter_map(drop => first_among(stems, drop, lexicon.same)))
+pub fn add(edit found: Found, grammar: Grammar, stem: [Char], class: Size) {
+  for at, change in grammar.changes[class] {
+    if not stem.ends_with(change.drop) or found.has((class, at)) { continue }
+    cut = rival_cut(stem, change.drop, grammar.same) else continue
+    found[(class, at)] = HalfDrop { class, stem, drop: change.drop, run: stem[cut..] }
   }
-
-  found
 }
 
-fn first_among(stems: [Stem], drop: [Char], same: Table) -> HalfDrop? {
-  claim if result is some(found) {
-    stems.has(found.stem) and found.drop == drop and found.is_true(same)
+pub fn add_passed_on(edit found: Found, grammar: Grammar, forms: [Form]) {
+  for form in forms {
+    for class in grammar.ending(form.line).then { add(edit found, grammar, form.spelling, class) }
   }
-
-  claim if result is none {
-    every stem in stems { not is_half_dropped(stem.spelling, drop, same) }
-  }
-
-  for stem in stems {
-    if rival_cut(stem.spelling, drop, same) is some(cut) {
-      return HalfDrop { stem, drop, run: stem.spelling[cut..] }
-    }
-  }
-
-  none
 }
 
 // Where the longest run begins that counts as the same as `drop`, and would leave something else.
@@ -80,17 +60,6 @@ spec fn is_half_dropped(stem: [Char], drop: [Char], same: Table) -> Bool {
   any cut in 0..stem.size { is_rival(stem, drop, cut, same) }
 }
 
-spec fn HalfDrop.is_true(self, same: Table) -> Bool {
-  stem = @stem.spelling
-  stem.ends_with(@run) and is_first_rival(stem, @drop, stem.size - @run.size, same)
-}
-
-// Each change that the stem loses only part of a run to has been found, for some stem of its class.
-spec fn covers(found: [HalfDrop], lexicon: Lexicon, stem: Stem) -> Bool {
-  class = lexicon.classes.get(stem.class) else return true
-  every ending in class.endings {
-    if is_half_dropped(stem.spelling, ending.drop, lexicon.same) {
-      any each in found { each.stem.class == stem.class and each.drop == ending.drop }
-    }
-  }
+pub spec fn HalfDrop.is_true(self, same: Table) -> Bool {
+  @stem.ends_with(@run) and is_first_rival(@stem, @drop, @stem.size - @run.size, same)
 }

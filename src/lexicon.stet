@@ -17,8 +17,8 @@ pub data Ending {
 
 pub data Class { name: Text, endings: List<Ending> }
 
-// A stem that's in two classes is two of these.
-pub data Stem { spelling: List<Char>, class: Size }
+// A stem that's in two classes is two of these. `position` counts the stems written before it.
+pub data Stem { spelling: List<Char>, class: Size, position: Size = 0 }
 
 pub data Lexicon { same: Table, classes: List<Class>, stems: List<Stem>, words: List<List<Char>> }
 
@@ -188,19 +188,17 @@ pub spec fn Line.then(self, classes: [Class]) -> [Size] {
 
 // The first ending is from the stem's class, and each later one from a class that the line before
 // names. Each is joined to the form before it.
-pub spec fn is_run(run: [Form], stem: Stem, same: Table, classes: [Class]) -> Bool {
+pub spec fn is_run(run: [Form], stem: [Char], class: Size, same: Table, classes: [Class]) -> Bool {
   opaque
 
-  run.size > 0
-    and run[0].follows(stem.spelling, [stem.class], same, classes)
-    and every i in 1..run.size {
-      run[i].follows(run[i - 1].spelling, run[i - 1].line.then(classes), same, classes)
-    }
+  run.size > 0 and run[0].follows(stem, [class], same, classes) and every i in 1..run.size {
+    run[i].follows(run[i - 1].spelling, run[i - 1].line.then(classes), same, classes)
+  }
 }
 
 pub spec fn Lexicon.is_finished_run(self, run: [Form], stem: Stem) -> Bool {
   run.size > 0
-    and is_run(run, stem, @same, @classes)
+    and is_run(run, stem.spelling, stem.class, @same, @classes)
     and run[run.size - 1].line.then(@classes).is_empty()
 }
 

@@ -82,7 +82,7 @@ test "in any table, a class makes just what its endings make one by one" (
 
 fn family_of(stem: Str, classes: Str) -> Family {
   lexicon = source.parse([source.File { name: "in", bytes: "{classes}\n[stems n]\n{stem}".bytes }])
-  lexicon.grammar().family(lexicon.stems[0])
+  lexicon.grammar().family(lexicon.stems[0].spelling, lexicon.stems[0].class)
 }
 
 test "a form takes the endings of each class that its line names" {

@@ -4,12 +4,12 @@ import io
 import system { Stdout }
 import ./compile
 import ./dictionary { Dictionary }
-import ./half_drops
 import ./lexicon { Lexicon }
 import ./lines
 import ./report
 import ./source
 import ./suggestions
+import ./warnings
 import ./words
 
 // Packs a Malayalam word list and its ending rules, and checks spellings from the packed file.
@@ -146,17 +146,8 @@ fn ensure_replaceable(out: Path) {
 }
 
 fn print_warnings(lexicon: Lexicon) {
-  grammar = lexicon.grammar()
-  for stem in lexicon.stems.filter(each => grammar.is_unused(each)) {
-    class = lexicon.classes[stem.class]
-    io.print_error(
-      "spellpack: warning: no ending of {class.name} fits {Text.from_chars(stem.spelling)}"
-    )
-  }
-
-  for found in half_drops.find(lexicon) {
-    class = lexicon.classes[found.stem.class]
-    io.print_error("spellpack: warning: {report.half_drop(class.name, found)}")
+  for line in report.warning_lines(warnings.find(lexicon), lexicon.classes) {
+    io.print_error("spellpack: warning: {line}")
   }
 }
 

@@ -330,6 +330,69 @@ test "half drops follow the other warnings, each with its longest run" with scen
   })
 }
 
+test "passed-on forms get both warnings" with scenarios {
+  text = """
+    [same]
+    {half_u} = {virama}
+    [class am-noun]
+    ം > ങ്ങ + ൾ then case
+    ം > ത്ത + ിന{half_u} then clitic
+    [class case]
+    ർ > ര + ിൽ
+    [class clitic]
+    {virama} > - + \u{d41}ം
+    [stems am-noun]
+    മരം പാഠം
+    """
+  with_school(() => {
+    write_file("s.txt", text)
+    result = run_command("pack s.txt -o d")
+    expect result.exit_code == 0 and result.stdout == ""
+    expect result.stderr.lines() == [
+      "spellpack: warning: no ending of case fits മരങ്ങൾ, made from മരം",
+      "spellpack: warning: class clitic drops only {virama} from മരത്തിന{half_u}, "
+        + "though {half_u} counts as the same",
+    ]
+  })
+}
+
+test "warnings follow the lines, and name a listed stem or else the earliest stem's form"
+    with scenarios {
+  text = """
+    [same]
+    ua = a
+    ub = b
+    [class n]
+    a > a + - then middle
+    [class v]
+    + - then middle
+    [class x]
+    b > - + k
+    a > - + k
+    [class empty]
+    [class middle]
+    + c then empty x
+    + ua then x
+    + ub then x
+    + c then x
+    [stems n v]
+    s ta
+    [stems x]
+    lub
+    """
+  with_school(() => {
+    write_file("more", text)
+    expect run_command("pack more -o dict").stderr.lines() == [
+      "spellpack: warning: no ending of n fits s",
+      "spellpack: warning: no ending of empty fits sc, made from s",
+      "spellpack: warning: no ending of x fits sc, made from s",
+      "spellpack: warning: no ending of x fits sc, made from s",
+      "spellpack: warning: class x drops only b from lub, though ub counts as the same",
+      "spellpack: warning: class x drops only a from sua, though ua counts as the same",
+    ]
+  })
+}
+
 data DrawnClass { drops: List<Letters>, stems: List<(Letters, Letters)> }
   where drops.size <= 3, stems.size <= 3
 

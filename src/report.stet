@@ -1,8 +1,9 @@
 // The wording of answers.
 import printf
 import ./dictionary { Reading, Step }
-import ./half_drops { HalfDrop }
+import ./lexicon { Class }
 import ./suggestions { Suggestions }
+import ./warnings { Warnings }
 
 pub fn explanation(word: Str, reading: Reading) -> Text {
   spelling = Text.from_chars(reading.spelling)
@@ -23,10 +24,25 @@ pub fn advice(found: Suggestions) -> Text {
   "try {found.words.map(word => Text.from_chars(word)).join(", ")}{caveat}"
 }
 
-pub fn half_drop(class: Str, found: HalfDrop) -> Text {
-  stem = Text.from_chars(found.stem.spelling)
-  (drop, run) = (Text.from_chars(found.drop), Text.from_chars(found.run))
-  "class {class} drops only {drop} from {stem}, though {run} counts as the same"
+pub fn warning_lines(found: Warnings, classes: [Class]) -> List<Text> {
+  var lines = found.unused_stems.map(stem => no_ending(classes[stem.class], stem.spelling))
+  for each in found.dead_ends {
+    lines.push(
+      "{no_ending(classes[each.class], each.form)}, made from {Text.from_chars(each.stem)}"
+    )
+  }
+
+  for each in found.half_drops {
+    (class, stem) = (classes[each.class].name, Text.from_chars(each.stem))
+    (drop, run) = (Text.from_chars(each.drop), Text.from_chars(each.run))
+    lines.push("class {class} drops only {drop} from {stem}, though {run} counts as the same")
+  }
+
+  lines
+}
+
+fn no_ending(class: Class, stem: [Char]) -> Text {
+  "no ending of {class.name} fits {Text.from_chars(stem)}"
 }
 
 fn describe(step: Step) -> Text {

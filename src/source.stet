@@ -127,12 +127,16 @@ fn Draft.add_ending(edit self, name: Str, text: Str, place: Place) fails Problem
 
 fn Draft.finish(take self) -> Lexicon {
   classes = @linked_classes()
-  var stems = List<Stem>()
+  var stems = List<Stem>(), written_count = 0
   for list in @stem_lists {
     for name in list.classes {
       class = @find_class(name, list.heading)
-      for spelling in list.spellings { stems.push(Stem { spelling, class }) }
+      for at, spelling in list.spellings {
+        stems.push(Stem { spelling, class, position: written_count + at })
+      }
     }
+
+    written_count += list.spellings.size
   }
 
   groups = @groups.map(((group, _)) => group)

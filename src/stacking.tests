@@ -3,8 +3,9 @@
 import ./compile
 import ./dictionary { Dictionary }
 import ./equivalence { Table }
-import ./lexicon { Class, Ending, Lexicon, Stem, UnsureFit }
+import ./lexicon { Class, Ending, Lexicon, Line, Stem, UnsureFit }
 import ./samples { Letter, Lines, chars }
+import ./warnings
 
 type Part = List<Letter> where it.size <= 2
 
@@ -13,7 +14,7 @@ data DrawnClass { endings: List<DrawnEnding>, stem: Part? } where endings.size <
 data Drawn { lines: Lines, first: DrawnClass, second: DrawnClass, third: DrawnClass }
 
 // `steps` has the stem, and each line's class and label.
-data Way { spelling: List<Char>, steps: Text, then: List<Size> }
+data Way { spelling: List<Char>, steps: Text, then: List<Size>, line: Line? = none }
 
 // Each class gets one more line, and the first one more stem, so that most stacks go deep.
 fn Drawn.lexicon(self) -> Lexicon? {
@@ -41,9 +42,15 @@ fn Drawn.lexicon(self) -> Lexicon? {
 fn ways_after(way: Way, lexicon: Lexicon) -> List<Way> fails UnsureFit {
   var ways = List<Way>()
   for class in way.then {
-    for ending in lexicon.classes[class].endings {
+    for number, ending in lexicon.classes[class].endings {
       spelling = ending.attach(way.spelling, lexicon.same) else continue
-      next = Way { spelling, steps: "{way.steps} c{class} {ending.label}", then: ending.then }
+      next = Way {
+        spelling,
+        steps: "{way.steps} c{class} {ending.label}",
+        then: ending.then,
+        line: Line { class, ending: number },
+      }
+
       ways += [next] + ways_after(next, lexicon)
     }
   }
@@ -91,4 +98,55 @@ test "stacking accepts what listing the passed-on forms would, and explains each
     expect found.sorted() == expected.map(way => (way.steps, way.spelling)).sorted()
     expect dictionary.spelling(word) == readings.first()?.spelling
   }
+}
+
+// The class and the stem that each "no ending" warning about a form should name.
+fn dead_ends(lexicon: Lexicon) -> List<(Size, List<Char>)> {
+  var first_stems = Map<(Line?, Size), List<Char>>()
+  for stem in lexicon.stems {
+    for way in ways_of(stem, lexicon) {
+      for class in way.then.filter(each => fits_none(way.spelling, each, lexicon)) {
+        if not first_stems.has((way.line, class)) { first_stems[(way.line, class)] = stem.spelling }
+      }
+    }
+  }
+
+  var found = List<(Size, List<Char>)>()
+  for class, written in lexicon.classes {
+    for number, ending in written.endings {
+      for next in ending.then {
+        stem = first_stems.get((Line { class, ending: number }, next)) else continue
+        found.push((next, stem))
+      }
+    }
+  }
+
+  found
+}
+
+fn fits_none(form: [Char], class: Size, lexicon: Lexicon) -> Bool {
+  lexicon.classes[class].endings.all(ending => ending.attach(form, lexicon.same) is none)
+}
+
+test "passed-on forms get the warnings that they would as stems" (drawn: Drawn) {
+  set_time_limit(120s)
+  lexicon = drawn.lexicon() else return
+  ways = lexicon.stems.flat_map(stem => ways_of(stem, lexicon)) catch UnsureFit(_) { return }
+  found = warnings.find(lexicon)
+  expect found.dead_ends.map(each => (each.class, each.stem)) == dead_ends(lexicon)
+  for each in found.dead_ends {
+    expect fits_none(each.form, each.class, lexicon)
+    expect ways.any(way => {
+      way.spelling == each.form and way.steps.starts_with("{Text.from_chars(each.stem)} ")
+    })
+  }
+
+  all_stems = unstacked(lexicon, ways).stems
+  var listed = Lexicon { ..lexicon, stems: all_stems }
+  for edit class in listed.classes {
+    for edit ending in class.endings { ending.then.clear() }
+  }
+
+  expect found.half_drops.map(each => (each.class, each.drop))
+    == warnings.find(listed).half_drops.map(each => (each.class, each.drop))
 }
