@@ -85,6 +85,22 @@ pub fn Table.key_ends(self, tail: [Char]) -> List<List<Char>> {
   rewriting.possible_ends(@rules, tail)
 }
 
+// No spelling of the word has any other letter.
+pub fn Table.letters_of(self, word: [Char]) -> List<Char> {
+  claim @spells_with(word, result)
+
+  var letters = copy word
+  while @groups.first_where(group => adds_letters(group, letters)) is some(group) {
+    for letter in group.flatten() { letters.push_unique(letter) }
+  }
+
+  letters
+}
+
+fn adds_letters(group: Group, letters: [Char]) -> Bool {
+  0 < group.count(sequence => sequence.all(letter => letters.has(letter))) < group.size
+}
+
 // For each letter of the word, whether what's before it counts as the same as `head`.
 pub fn Table.heads_like(self, word: [Char], head: [Char]) -> List<Bool> {
   claim result.size == word.size
@@ -186,7 +202,12 @@ fn unmet(rules: [Rule], groups: [Group]) -> List<Pair> {
 }
 
 fn longest_size(groups: [Group]) -> Size {
-  groups.flatten().map(sequence => sequence.size).max() else 0
+  var longest: Size = 0
+  for group in groups {
+    for sequence in group { longest = max(longest, sequence.size) }
+  }
+
+  longest
 }
 
 // ## What's proved
@@ -195,6 +216,14 @@ pub spec fn Table.key_of(self, word: [Char]) -> [Char] { rewriting.normal(@rules
 
 pub spec fn Table.can_end_in(self, word: [Char], tail: [Char]) -> Bool {
   any base: List<Char> { @key_of(base + tail) == @key_of(word) }
+}
+
+pub spec fn Table.spells_with(self, word: [Char], letters: [Char]) -> Bool {
+  opaque
+
+  every other: List<Char> {
+    if @key_of(other) == @key_of(word) { declared.uses_only(other, letters) }
+  }
 }
 
 pub spec fn Table.are_key_ends(self, ends: [List<Char>], tail: [Char]) -> Bool {

@@ -16,9 +16,13 @@ pub type Grammar {
   claim @changes.size == @classes.size
     and every i, class in @classes { are_changes_of(@changes[i], class, @same) }
 
-// The positions of a class's endings that drop the same thing. If a word can be spelled to end in
-// that, its key ends in one of `key_ends`.
-pub data Change { drop: List<Char>, key_ends: List<List<Char>>, endings: List<Size> }
+// The endings of a class that drop the same thing.
+pub data Change {
+  drop: List<Char>,
+  letters: List<Char>,         // All that a spelling of `drop` can have.
+  key_ends: List<List<Char>>,  // The key of any word that it fits ends in one of these.
+  endings: List<Size>,
+}
 
 // The position of a class, and of one of its endings.
 pub data Line { class: Size, ending: Size }
@@ -141,7 +145,12 @@ fn Class.changes(self, same: Table) -> List<Change> {
   var by_drop = Map<List<Char>, List<Size>>()
   for index, ending in @endings { by_drop.get_or_insert(ending.drop, []).push(index) }
 
-  by_drop.map((drop, endings) => Change { drop, key_ends: same.key_ends(drop), endings })
+  by_drop.map((drop, endings) => Change {
+    drop,
+    letters: same.letters_of(drop),
+    key_ends: same.key_ends(drop),
+    endings,
+  })
 }
 
 // What's left of the stem, whose key is `key`, or none if the change doesn't fit.
@@ -151,7 +160,7 @@ fn Change.base(self, stem: [Char], key: [Char], same: Table) -> List<Char>? fail
   claim if succeeds { is_base(result, stem, @drop, same) }
 
   if not @key_ends.any(end => key.ends_with(end)) { return none }
-  without_tail(stem, @drop, same)
+  without_tail(stem, @drop, @letters, same)
 }
 
 // ## What's proved

@@ -13,7 +13,7 @@ pub type Found = Map<(Size, Size), HalfDrop>
 pub fn add(edit found: Found, grammar: Grammar, stem: [Char], class: Size) {
   for at, change in grammar.changes[class] {
     if not stem.ends_with(change.drop) or found.has((class, at)) { continue }
-    cut = rival_cut(stem, change.drop, grammar.same) else continue
+    cut = rival_cut(stem, change.drop, change.letters, grammar.same) else continue
     found[(class, at)] = HalfDrop { class, stem, drop: change.drop, run: stem[cut..] }
   }
 }
@@ -25,14 +25,16 @@ pub fn add_passed_on(edit found: Found, grammar: Grammar, forms: [Form]) {
 }
 
 // Where the longest run begins that counts as the same as `drop`, and would leave something else.
-fn rival_cut(stem: [Char], drop: [Char], same: Table) -> Size? {
+fn rival_cut(stem: [Char], drop: [Char], letters: [Char], same: Table) -> Size? {
+  proved require same.spells_with(drop, letters)
+
   claim if result is some(cut) { is_first_rival(stem, drop, cut, same) }
   claim if result is none { not is_half_dropped(stem, drop, same) }
 
   base = try stem.strip_suffix(drop)
-  is_like_drop = same.tails_like(stem, drop)
-  if not is_like_drop[..base.size].has(true) { return none }  // Most stems need no second pass.
+  if not letters.has(try base.last()) { return none }  // Any longer run would have this letter.
 
+  is_like_drop = same.tails_like(stem, drop)
   leaves_same = same.heads_like(base, base)
   for cut in 0..base.size {
     if is_like_drop[cut] and not leaves_same[cut] { return cut }

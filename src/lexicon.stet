@@ -46,7 +46,7 @@ pub fn Ending.attach(self, stem: [Char], same: Table) -> List<Char>? fails Unsur
     }
   }
 
-  @joined_to(try without_tail(stem, @drop, same))
+  @joined_to(try without_tail(stem, @drop, same.letters_of(@drop), same))
 }
 
 // `attach`, for a lexicon that has been packed, and so has no unsure fit.
@@ -104,7 +104,10 @@ fn Ending.joined_to(self, base: [Char]) -> List<Char> { base + @link + @suffix }
 // The stem and the ending may have been typed on different keyboards. So if the stem doesn't end in
 // `tail` as it's written, other spellings of both are tried. The nearest come first, so that the
 // form keeps as much of the teacher's spelling as it can.
-fn without_tail(stem: [Char], tail: [Char], same: Table) -> List<Char>? fails UnsureFit {
+fn without_tail(stem: [Char], tail: [Char], letters: [Char], same: Table) -> List<Char>?
+    fails UnsureFit {
+  proved require same.spells_with(tail, letters)
+
   claim if stem.strip_suffix(tail) is some(base) { succeeds and result == base }
   claim if succeeds and result is some(base) { same.key_of(base + tail) == same.key_of(stem) }
   claim if succeeds and result is none { not same.can_end_in(stem, tail) }
@@ -115,26 +118,43 @@ fn without_tail(stem: [Char], tail: [Char], same: Table) -> List<Char>? fails Un
   }
 
   if stem.strip_suffix(tail) is some(base) { return base }
+  if find_tail(stem, tail, letters, same) is some(cut) {
+    proof equivalence.same_in_any_word(same, stem[..cut], stem[cut..], tail, [])
+    return stem[..cut]
+  }
 
-  tail_key = same.key(tail)
-  for tried, spelling in same.respellings(stem) {
-    invariant if tried > 0 {
-      every i in 0..stem.size + 1 { same.key_of(stem[i..]) != tail_key }
-    }
-
-    for cut in 0..spelling.size + 1 {
-      invariant every i in 0..cut { same.key_of(spelling[i..]) != tail_key }
-
-      if same.key(spelling[cut..]) == tail_key {
-        proof equivalence.same_in_any_word(same, spelling[..cut], spelling[cut..], tail, [])
-        return spelling[..cut]
-      }
-    }
+  // No spelling of the tail reaches past a letter that isn't one of its `letters`, so it's no use
+  // to respell a sequence that ends before one.
+  start = max(last_run_start(stem, letters) - same.max_sequence_size(), 0)
+  for end in same.respellings(stem[start..]) {
+    cut = find_tail(end, tail, letters, same) else continue
+    proof equivalence.same_in_any_word(same, stem[..start], end, stem[start..], [])
+    proof equivalence.same_in_any_word(same, stem[..start] + end[..cut], end[cut..], tail, [])
+    return stem[..start] + end[..cut]
   }
 
   same.strip(stem, tail) catch Undecided(_) {
     fail UnsureFit { stem: Text.from_chars(stem), drop: Text.from_chars(tail) }
   }
+}
+
+// Where the longest of the word's tails begins that counts as the same as `tail`.
+fn find_tail(word: [Char], tail: [Char], letters: [Char], same: Table) -> Size? {
+  proved require same.spells_with(tail, letters)
+
+  claim if result is some(cut) { begins_longest_spelling(word, cut, tail, same) }
+  claim if result is none {
+    every cut in 0..word.size + 1 { same.key_of(word[cut..]) != same.key_of(tail) }
+  }
+
+  start = last_run_start(word, letters)
+  if same.tails_like(word[start..], tail).find(true) is some(cut) { return start + cut }
+  if same.key(tail).is_empty() { word.size } else { none }
+}
+
+// From here to its end, the word has only these letters.
+fn last_run_start(word: [Char], letters: [Char]) -> Size {
+  (word.find_last_where(letter => not letters.has(letter)) else return 0) + 1
 }
 
 // ## What's proved
@@ -146,7 +166,7 @@ pub spec fn Ending.form_of(self, stem: [Char], same: Table) -> [Char]? {
 }
 
 fn base_of(stem: [Char], drop: [Char], same: Table) -> List<Char>? {
-  without_tail(stem, drop, same) catch UnsureFit(_) { none }
+  without_tail(stem, drop, same.letters_of(drop), same) catch UnsureFit(_) { none }
 }
 
 spec fn is_base(base: List<Char>?, stem: [Char], drop: [Char], same: Table) -> Bool {

@@ -57,6 +57,33 @@ test "in any table, a change fits just the stems that can be spelled to end in i
   }
 }
 
+// What's left by the first cut that fits, among all those of the stem and each of its respellings.
+fn first_base(stem: [Char], drop: [Char], same: Table) -> List<Char>? {
+  if stem.strip_suffix(drop) is some(base) { return base }
+  for spelling in same.respellings(stem) {
+    for cut in 0..=spelling.size {
+      if same.key(spelling[cut..]) == same.key(drop) { return spelling[..cut] }
+    }
+  }
+
+  none
+}
+
+test "in any table, searching the end of a stem finds what searching all of it would" (
+  lines: Lines,
+  start: Letters,
+  drop: Letters,
+) {
+  set_time_limit(120s)
+  same = Table.of(samples.groups(lines)) catch _ { return }
+  ending = Ending { drop: chars(drop), link: [], suffix: [], label: "" }
+  for end in samples.words_up_to(3) {
+    stem = chars(start) + end
+    base = first_base(stem, ending.drop, same) else continue
+    expect ending.attach(stem, same) == base
+  }
+}
+
 test "in any table, a class makes just what its endings make one by one" (
   lines: Lines,
   drops: (Letters, Letters),
