@@ -125,7 +125,7 @@ fn stem_branch(edit graph: Graph, lexicon: Lexicon, grammar: Grammar, stem: Stem
     key = lexicon.same.key(form.spelling)
     shared = key.common_prefix(stem_key).size
     note = if family.is_stacked(at) {
-      Note.stacked(stem.class, key.size - shared, copy stem_key[shared..])
+      Note.stacked(stem.class, key.size - shared, copy stem_key[shared..], form.spelling == key)
     } else {
       Note.form(stem.class, form.line.ending, key.size - shared, copy stem_key[shared..])
     }

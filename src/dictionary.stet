@@ -34,8 +34,9 @@ pub type Note =
   | form(class: Size, ending: Size, cut: Size, rest: List<Char>)
   | stem(class: Size, spelling: List<Char>?)
   // Like `form`, for two or more endings. A word may be made in thousands of ways, each of any
-  // length, so those are worked out again from the stem when they're asked for.
-  | stacked(class: Size, cut: Size, rest: List<Char>)
+  // length, so those are worked out again from the stem when they're asked for. A suggestion needs
+  // none of that if the teacher's spelling is the key itself.
+  | stacked(class: Size, cut: Size, rest: List<Char>, is_key: Bool)
 
 pub Note is Bytes { is_saved = true }
 
@@ -192,8 +193,8 @@ pub fn Dictionary.spelling(self, word: [Char]) -> List<Char>? fails Damaged {
   key = @same.key(word)
   notes = @notes(key)
   note = try notes.first_where(each => each is not :stem(_, _))
-  :stacked(class, cut, rest) = note else return @note_readings(key, note).first()?.spelling
-  @stacked_spelling(key, stem_key_of(key, cut, rest), class)
+  :stacked(class, cut, rest, is_key) = note else return @note_readings(key, note).first()?.spelling
+  if is_key { key } else { @stacked_spelling(key, stem_key_of(key, cut, rest), class) }
 }
 
 fn Dictionary.note_readings(self, key: [Char], note: Note) -> List<Reading> fails Damaged {
@@ -213,7 +214,7 @@ fn Dictionary.note_readings(self, key: [Char], note: Note) -> List<Reading> fail
       if readings.is_empty() { fail Damaged {} }
       readings
     }
-    :stacked(class, cut, rest) => {
+    :stacked(class, cut, rest, _) => {
       readings = @stacked_readings(key, stem_key_of(key, cut, rest), class)
       if readings.is_empty() { fail Damaged {} }
       readings

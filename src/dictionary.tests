@@ -81,7 +81,7 @@ test "a file with any byte changed, or cut short anywhere, is refused" {
 
 test "a form whose stem is missing isn't explained as unknown" {
   var forged = graph.Graph()
-  entry = forged.entry(['a'], each(Note.form(0, 0, 0, []), Note.stacked(0, 0, [])).encode())
+  entry = forged.entry(['a'], each(Note.form(0, 0, 0, []), Note.stacked(0, 0, [], true)).encode())
   root_id = forged.root(entry)
   (graph_bytes, root) = packed.pack(forged, root_id)
   (header, _) = split_file(file_of("[class n]\n+ -"))

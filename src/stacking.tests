@@ -96,7 +96,10 @@ test "stacking accepts what listing the passed-on forms would, and explains each
     })
 
     expect found.sorted() == expected.map(way => (way.steps, way.spelling)).sorted()
-    expect dictionary.spelling(word) == readings.first()?.spelling
+    match dictionary.spelling(word) {
+      some(spelling) => expect expected.any(way => way.spelling == spelling)
+      none => expect expected.is_empty()
+    }
   }
 }
 

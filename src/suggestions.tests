@@ -21,6 +21,12 @@ test "characters that count for nothing don't keep a word from being edited as i
   expect suggested("acbd\n[same]\nx = ab\ny = cd\nz = -", "abcd{"z".repeat(100)}") == ("acbd", true)
 }
 
+test "a stacked word is suggested as its lines spell it" {
+  ending = each("x", "ab")
+  text = "[same]\nx = ab\n[class n]\n+ t then v\n[class v]\n+ {ending}\n[stems n]\ns"
+  expect suggested(text, "sx") == ("st{ending}", true)
+}
+
 test "a word may be one letter longer than any in the dictionary" {
   expect suggested("abc", "abcd") == ("abc", true)
   expect suggested("abc", "abcde") == ("", true)

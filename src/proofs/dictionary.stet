@@ -5,7 +5,7 @@ pub spec type Fact =
   | listed(spelling: List<Char>)
   | form(class: Int, ending: Int, stem_key: List<Char>)
   | stem(class: Int, spelling: List<Char>)
-  | stacked(class: Int, stem_key: List<Char>)
+  | stacked(class: Int, stem_key: List<Char>, is_key: Bool)
   | nonsense
 
 pub spec fn Note.fact(self, key: [Char]) -> Fact {
@@ -17,8 +17,8 @@ pub spec fn Note.fact(self, key: [Char]) -> Fact {
       :nonsense
     }
     :stem(class, spelling) => :stem(class, spelling else key)
-    :stacked(class, cut, rest) => if cut <= key.size {
-      :stacked(class, key[..key.size - cut] + rest)
+    :stacked(class, cut, rest, is_key) => if cut <= key.size {
+      :stacked(class, key[..key.size - cut] + rest, is_key)
     } else {
       :nonsense
     }
@@ -54,9 +54,13 @@ pub spec fn Fact.is_of_stem(self, lexicon: Lexicon, stem: Stem, key: [Char]) -> 
       and lexicon.classes[class].endings[ending].form_of(stem.spelling, lexicon.same) is some(form)
       and lexicon.same.key_of(form) == key
       and lexicon.classes[class].endings[ending].then.is_empty()
-    :stacked(class, stem_key) => class == stem.class
+    :stacked(class, stem_key, is_key) => class == stem.class
       and stem_key == lexicon.same.key_of(stem.spelling)
-      and any run: List<Form> { run.size > 1 and lexicon.leads_to(run, stem, key) }
+      and any run: List<Form> {
+        run.size > 1
+          and lexicon.leads_to(run, stem, key)
+          and is_key == (run[run.size - 1].spelling == key)
+      }
     :listed(_) | :nonsense => false
   }
 }
@@ -98,7 +102,7 @@ spec fn Fact.supports(self, reading: Reading, lexicon: Lexicon, key: [Char]) -> 
         lexicon.classes[class].endings[ending],
         lexicon.same,
       )
-    :stacked(class, stem_key) => any stem in lexicon.stems {
+    :stacked(class, stem_key, _) => any stem in lexicon.stems {
       stem.class == class
         and lexicon.same.key_of(stem.spelling) == stem_key
         and reading.is_from(lexicon, stem, key)
