@@ -20,8 +20,7 @@
 + -                : singular
 ം > ത്ത + ിൽ        : locative
 ം > ത്ത + ിന്റെ      : genitive
-ം > ങ്ങ + ൾ         : plural
-ം > ങ്ങ + ളിൽ       : plural locative
+ം > ങ്ങ + ൾ then case : plural
 ം > വ + ും          : and
 
 [class an-noun]
@@ -32,9 +31,19 @@
 
 [class vowel-noun]
 + -                : singular
-+ കൾ               : plural
++ കൾ then case     : plural
 - > യ + ുടെ         : genitive
 - > യ + ോട്        : sociative
+
+# A plural is passed on to these. Only a line without "then" finishes a word.
+[class case]
++ -
+ൾ > ള + ിൽ then clitic : locative
+ൾ > ള + ുടെ         : genitive
+
+[class clitic]
++ -
+ൽ > ല + ും          : and
 
 # A verb's stem isn't a word by itself, so there is no "+ -" here.
 [class verb]

@@ -23,6 +23,11 @@ test "no other class's ending, skipped joining change, bare stem or part of a wo
   expect accepted(school, "മരംകൾ കുട്ടിത്തിൽ ആനങ്ങൾ ഓടയുടെ ഓട്ുക ഓട് മര മരത്തി ഒരുകൾ") == ""
 }
 
+test "stacked endings come in their order, and only where a line passes its form on" {
+  good = "മരങ്ങൾ മരങ്ങളിൽ മരങ്ങളിലും കുട്ടികൾ കുട്ടികളുടെ"
+  expect accepted(school, "{good} മരങ്ങളും മരത്തിലും മരങ്ങൾകൾ") == good
+}
+
 test "a fuller table of old and new spellings" {
   doubled = "കഗചജടണതദനപബമയവ".char_list().map(each => "ർ{each}\u{d4d}{each} = ർ{each}\n").join("")
   others = """
