@@ -6,7 +6,7 @@
 import ./dictionary { Dictionary, Fact, Header, Note, is_graph_of, is_justified, says }
 import ./equivalence { Table }
 import ./graph { Branch, Graph, Node, branch_has }
-import ./lexicon { Grammar, Lexicon, Runaway, Stem, UnsureFit }
+import ./lexicon { Form, Grammar, Lexicon, Runaway, Stem, UnsureFit }
 import ./packed
 
 pub fn to_file(lexicon: Lexicon) -> List<u8> fails UnsureFit | Runaway {
@@ -24,7 +24,7 @@ pub fn to_file(lexicon: Lexicon) -> List<u8> fails UnsureFit | Runaway {
     }
   }
 
-  (graph, root_id) = build_graph(lexicon)
+  (graph, root_id) = build_graph(lexicon, lexicon.grammar())
   (graph_bytes, root) = packed.pack(graph, root_id)
   header = Header {
     groups: lexicon.same.groups,
@@ -37,16 +37,19 @@ pub fn to_file(lexicon: Lexicon) -> List<u8> fails UnsureFit | Runaway {
   dictionary.file_bytes(header, graph_bytes)
 }
 
-fn build_graph(lexicon: Lexicon) -> (Graph, Size) {
+fn build_graph(lexicon: Lexicon, grammar: Grammar) -> (Graph, Size) {
+  proved require grammar.is_of(lexicon)
+
   claim if succeeds {
-    every stem in lexicon.stems { lexicon.misses_no_form(stem) }
+    every stem in lexicon.stems {
+      lexicon.misses_no_form(stem) and grammar.has_family(stem.spelling, stem.class)
+    }
   }
 
   claim if succeeds {
     result.1 < result.0.all().size and is_graph_of(result.0.all(), result.1, lexicon)
   }
 
-  grammar = lexicon.grammar()
   var graph = Graph(), branches = List<Branch>()
   for done, word in lexicon.words {
     invariant every i in 0..done {
@@ -66,6 +69,9 @@ fn build_graph(lexicon: Lexicon) -> (Graph, Size) {
     }
 
     invariant every i in 0..done { lexicon.misses_no_form(lexicon.stems[i]) }
+    invariant every i in 0..done {
+      grammar.has_family(lexicon.stems[i].spelling, lexicon.stems[i].class)
+    }
 
     spec before = graph.all()
     branches.push(stem_branch(edit graph, lexicon, grammar, stem))
@@ -105,10 +111,13 @@ fn word_branch(edit graph: Graph, lexicon: Lexicon, word: [Char]) -> Branch {
 }
 
 fn stem_branch(edit graph: Graph, lexicon: Lexicon, grammar: Grammar, stem: Stem) -> Branch {
-  proved require lexicon.stems.has(stem)
+  proved require lexicon.stems.has(stem), grammar.is_of(lexicon)
 
   claim (old graph).all().is_prefix_of(graph.all())
-  claim if succeeds { lexicon.misses_no_form(stem) }
+  claim if succeeds {
+    lexicon.misses_no_form(stem) and grammar.has_family(stem.spelling, stem.class)
+  }
+
   claim if succeeds {
     adds_nothing(graph.all(), result, lexicon) and has_forms(graph.all(), result, lexicon, stem)
   }
@@ -120,23 +129,48 @@ fn stem_branch(edit graph: Graph, lexicon: Lexicon, grammar: Grammar, stem: Stem
   for at, form in family.forms {
     invariant (old graph).all().is_prefix_of(graph.all())
     invariant every branch in branches { adds_nothing(graph.all(), branch, lexicon) }
+    invariant branches.size > 0
+      and has_fact(graph.all(), branches[0], stem_key, :stem(stem.class, stem.spelling))
+    invariant every i in 0..at {
+      if family.forms[i].line.then(lexicon.classes).is_empty() {
+        any branch in branches {
+          has_run(graph.all(), branch, lexicon, stem, family.run_to(i))
+        }
+      }
+    }
 
     if not grammar.is_finished(form) { continue }
     key = lexicon.same.key(form.spelling)
-    shared = key.common_prefix(stem_key).size
-    note = if family.is_stacked(at) {
-      Note.stacked(stem.class, key.size - shared, copy stem_key[shared..], form.spelling == key)
-    } else {
-      Note.form(stem.class, form.line.ending, key.size - shared, copy stem_key[shared..])
-    }
-
-    prove note.fact(key).is_of_stem(lexicon, stem, key)
+    note = form_note(form, key, stem.class, stem_key, family.is_stacked(at))
+    prove note.fact(key) == Fact.of_run(lexicon, stem, family.run_to(at), key)
+    proof dictionary.run_has_a_fact(lexicon, stem, family.run_to(at), key)
     saved = note.encode()
     prove is_justified(lexicon, key, saved)
     branches.push(graph.entry(key, saved))
+    prove has_run(graph.all(), branches[branches.size - 1], lexicon, stem, family.run_to(at))
+  }
+
+  prove every key: List<Char> {
+    every fact: Fact {
+      if fact.is_of_stem(lexicon, stem, key) {
+        any branch in branches { has_fact(graph.all(), branch, key, fact) }
+      }
+    }
+  } by {
+    dictionary.fact_has_a_run(lexicon, stem, fact, key)
   }
 
   graph.merge_all(branches)
+}
+
+fn form_note(form: Form, key: [Char], class: Size, stem_key: [Char], is_stacked: Bool) -> Note {
+  shared = key.common_prefix(stem_key).size
+  (cut, rest) = (key.size - shared, stem_key[shared..])
+  if is_stacked {
+    :stacked(class, cut, rest, form.spelling == key)
+  } else {
+    :form(class, form.line.ending, cut, rest)
+  }
 }
 
 fn unless_key(spelling: [Char], key: [Char]) -> List<Char>? {
@@ -161,6 +195,12 @@ spec fn has_fact(nodes: [Node], branch: Branch, key: [Char], fact: Fact) -> Bool
 
 spec fn has_word(nodes: [Node], branch: Branch, lexicon: Lexicon, word: [Char]) -> Bool {
   has_fact(nodes, branch, lexicon.same.key_of(word), :listed(word))
+}
+
+spec fn has_run(nodes: [Node], branch: Branch, lexicon: Lexicon, stem: Stem, run: [Form]) -> Bool {
+  last = run.last() else return false
+  key = lexicon.same.key_of(last.spelling)
+  has_fact(nodes, branch, key, Fact.of_run(lexicon, stem, run, key))
 }
 
 // The stem itself, and each of its forms.

@@ -20,7 +20,7 @@ data Model { words: List<Word>, stems: List<ModelStem>, endings: List<ModelEndin
   where words.size <= 4, stems.size <= 6, endings.size <= 6
 
 // `origin` has the spelling that was listed, or the stem, its class and the number of the ending.
-data Form { letters: Text, origin: Text }
+data ModelForm { letters: Text, origin: Text }
 
 fn spell(letters: [Letter]) -> Text { letters.map(letter => letter.name).join("") }
 
@@ -48,8 +48,8 @@ fn Model.file(self) -> List<u8> {
   to_file(source.parse([source.File { name: "model", bytes: text.bytes }]))
 }
 
-fn Model.forms(self) -> List<Form> {
-  var forms = @words.map(word => Form {
+fn Model.forms(self) -> List<ModelForm> {
+  var forms = @words.map(word => ModelForm {
     letters: written_out(word.spelling()),
     origin: "listed {word.spelling()}",
   })
@@ -59,7 +59,7 @@ fn Model.forms(self) -> List<Form> {
     for number, ending in @endings {
       if ending.class != stem.class { continue }
       base = letters.strip_suffix(written_out(spell(ending.drop))) else continue
-      forms.push(Form {
+      forms.push(ModelForm {
         letters: written_out("{base}{ending.link?.name else ""}{spell(ending.suffix)}"),
         origin: "{stem.word.spelling()} {stem.class.name} {number}",
       })
@@ -120,7 +120,7 @@ test "verdicts and explanations agree with the model" (model: Model, other: List
   forms = model.forms()
   for word in forms.map(form => form.letters) + model.near_misses() + [spell(other)] {
     expected = Set.of(forms.filter(form => form.letters == written_out(word)))
-    found = dictionary.readings(word.char_list()).map(reading => Form {
+    found = dictionary.readings(word.char_list()).map(reading => ModelForm {
       letters: written_out(Text.from_chars(reading.spelling)),
       origin: match reading.origin {
         :listed => "listed {Text.from_chars(reading.spelling)}"

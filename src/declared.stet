@@ -47,6 +47,17 @@ pub spec fn uses_only(word: [Char], alphabet: [Char]) -> Bool {
   every letter in word { alphabet.has(letter) }
 }
 
+// If one sequence on a line has only these letters, so do the others.
+pub spec fn is_closed(groups: [Group], letters: [Char]) -> Bool {
+  every group in groups {
+    every a in group {
+      every b in group {
+        if uses_only(a, letters) { uses_only(b, letters) }
+      }
+    }
+  }
+}
+
 pub spec fn tally(word: [Char], skipped: [Char]) -> Int {
   word.count(letter => not skipped.has(letter))
 }

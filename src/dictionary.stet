@@ -9,7 +9,7 @@ import cursor
 import ./declared
 import ./equivalence { Group, Table }
 import ./graph { Node }
-import ./lexicon { Class, Ending, Family, Form, Grammar, Lexicon, Stem }
+import ./lexicon { Class, Ending, Family, Form, Grammar, Lexicon, Line, Stem, is_word_run }
 import ./packed { Damaged, Packed }
 
 pub const magic = "spellpack 1\n"
@@ -188,12 +188,36 @@ pub fn Dictionary.spelling(self, word: [Char]) -> List<Char>? fails Damaged {
           lexicon.has_word(found) and @same.key_of(found) == @same.key_of(word)
         }
     }
+  } by {
+    facts_cover_keys(lexicon, @same.key_of(word))
   }
 
   key = @same.key(word)
   notes = @notes(key)
-  note = try notes.first_where(each => each is not :stem(_, _))
-  :stacked(class, cut, rest, is_key) = note else return @note_readings(key, note).first()?.spelling
+  @note_spelling(key, try notes.first_where(note => note is not :stem(_, _)))
+}
+
+fn Dictionary.note_spelling(self, key: [Char], note: Note) -> List<Char>? fails Damaged {
+  claim every lexicon: Lexicon {
+    if @holds(lexicon) and note.fact(key).is_true(lexicon, key) and note is not :stem(_, _) {
+      succeeds and result is some(found) and lexicon.has_word(found) and @same.key_of(found) == key
+    }
+  }
+
+  :stacked(class, cut, rest, is_key) = note else {
+    readings = @note_readings(key, note)
+    prove every lexicon: Lexicon {
+      if @holds(lexicon) and note.fact(key).is_true(lexicon, key) and readings.size > 0 {
+        lexicon.has_word(readings[0].spelling)
+      }
+    } by {
+      supported_is_true(lexicon, note.fact(key), key, readings[0])
+      true_reading_is_a_word(lexicon, key, readings[0])
+    }
+
+    return readings.first()?.spelling
+  }
+
   if is_key { key } else { @stacked_spelling(key, stem_key_of(key, cut, rest), class) }
 }
 
@@ -289,14 +313,63 @@ fn Dictionary.form_readings(
 // Makes all of the stem's forms again, in each of its spellings, and keeps the words with this key.
 fn Dictionary.stacked_readings(self, key: [Char], stem_key: [Char], class: Size) -> List<Reading>
     fails Damaged {
-  @stems(stem_key, class).flat_map(stem => @stem_readings(key, stem, class))
+  claim every lexicon: Lexicon {
+    if @holds(lexicon) {
+      succeeds and every reading: Reading {
+        result.has(reading) == reading.is_stacked_from(lexicon, stem_key, class, key)
+      }
+    }
+  }
+
+  claim every lexicon: Lexicon {
+    if succeeds and @holds(lexicon) and has_maker(lexicon, stem_key, class, key) {
+      not result.is_empty()
+    }
+  }
+
+  stems = @stems(stem_key, class)
+  var readings = List<Reading>()
+  for done, stem in stems {
+    invariant every reading: Reading {
+      readings.has(reading) == any i in 0..done {
+        reading.is_run_of(stems[i], class, key, @grammar.same, @grammar.classes)
+      }
+    }
+
+    invariant every i in 0..done {
+      if @makes(stems[i], class, key) { not readings.is_empty() }
+    }
+
+    readings.append(@stem_readings(key, stem, class))
+  }
+
+  readings
 }
 
 fn Dictionary.stem_readings(self, key: [Char], stem: [Char], class: Size) -> List<Reading>
     fails Damaged {
+  claim if @grammar.has_family(stem, class) { succeeds }
+  claim if succeeds and @makes(stem, class, key) { not result.is_empty() }
+  claim every reading: Reading {
+    if succeeds {
+      result.has(reading) == reading.is_run_of(stem, class, key, @grammar.same, @grammar.classes)
+    }
+  }
+
   family = @family(stem, class)
   var readings = List<Reading>()
   for at, form in family.forms {
+    invariant every reading: Reading {
+      readings.has(reading) == any i in 0..at {
+        @leads_to(family.run_to(i), stem, class, key)
+          and reading.tells(stem, family.run_to(i), @grammar.classes)
+      }
+    }
+
+    invariant every i in 0..at {
+      if @leads_to(family.run_to(i), stem, class, key) { not readings.is_empty() }
+    }
+
     if @is_word(form, key) {
       readings.push(Reading.of(stem, family.run(at), @grammar.classes))
     }
@@ -306,6 +379,11 @@ fn Dictionary.stem_readings(self, key: [Char], stem: [Char], class: Size) -> Lis
 }
 
 fn Reading.of(stem: [Char], run: [Form], classes: [Class]) -> Reading {
+  claim result.tells(stem, run, classes)
+  claim every other: Reading {
+    if other.tells(stem, run, classes) { other == result }
+  }
+
   steps = run.map(form => {
     class = classes[form.line.class]
     Step.of(class.name, class.endings[form.line.ending])
@@ -317,20 +395,47 @@ fn Reading.of(stem: [Char], run: [Form], classes: [Class]) -> Reading {
 // The spelling of the first of `stacked_readings`, without the work of listing every step of each.
 fn Dictionary.stacked_spelling(self, key: [Char], stem_key: [Char], class: Size) -> List<Char>
     fails Damaged {
-  for stem in @stems(stem_key, class) {
-    family = @family(stem, class)
-    if family.forms.first_where(form => @is_word(form, key)) is some(word) { return word.spelling }
+  claim every lexicon: Lexicon {
+    if @holds(lexicon) and has_maker(lexicon, stem_key, class, key) {
+      succeeds and lexicon.has_word(result) and @same.key_of(result) == key
+    }
+  }
+
+  stems = @stems(stem_key, class)
+  for done, stem in stems {
+    invariant every i in 0..done { not @makes(stems[i], class, key) }
+
+    if @stem_spelling(key, stem, class) is some(spelling) { return spelling }
   }
 
   fail Damaged {}
 }
 
+fn Dictionary.stem_spelling(self, key: [Char], stem: [Char], class: Size) -> List<Char>?
+    fails Damaged {
+  claim if @grammar.has_family(stem, class) { succeeds }
+  claim if succeeds and result is none { not @makes(stem, class, key) }
+  claim if succeeds and result is some(word) {
+    any run: List<Form> {
+      @leads_to(run, stem, class, key) and run[run.size - 1].spelling == word
+    }
+  }
+
+  family = @family(stem, class)
+  at = try family.forms.find_where(form => @is_word(form, key))
+  prove @leads_to(family.run_to(at), stem, class, key)
+  family.forms[at].spelling
+}
+
 fn Dictionary.is_word(self, form: Form, key: [Char]) -> Bool {
-  @grammar.is_finished(form) and @same.key(form.spelling) == key
+  @grammar.is_finished(form) and @grammar.same.key(form.spelling) == key
 }
 
 // `pack` has made these once, so only damage can keep them from being made again.
 fn Dictionary.family(self, stem: [Char], class: Size) -> Family fails Damaged {
+  claim if @grammar.has_family(stem, class) { succeeds }
+  claim if succeeds { result.is_of(stem, class, @grammar.same, @grammar.classes) }
+
   if class >= @grammar.classes.size { fail Damaged {} }
   @grammar.family(stem, class) catch _ { fail Damaged {} }
 }
@@ -343,6 +448,19 @@ fn Dictionary.stems(self, key: [Char], class: Size) -> List<List<Char>> fails Da
         result.has(stem) == Fact.stem(class, stem).is_true(lexicon, key)
       }
     }
+  }
+
+  claim every lexicon: Lexicon {
+    every stem in lexicon.stems {
+      if succeeds
+          and @holds(lexicon)
+          and stem.class == class
+          and lexicon.same.key_of(stem.spelling) == key {
+        result.has(stem.spelling)
+      }
+    }
+  } by {
+    prove Fact.stem(class, stem.spelling).is_true(lexicon, key)
   }
 
   notes = @notes(key)
@@ -377,8 +495,8 @@ pub spec fn Dictionary.holds(self, lexicon: Lexicon) -> Bool {
   opaque
 
   @same == lexicon.same
-    and @grammar.same == lexicon.same
-    and @grammar.classes == lexicon.classes
+    and @grammar.is_of(lexicon)
+    and (every stem in lexicon.stems { @grammar.has_family(stem.spelling, stem.class) })
     and lexicon.is_spelled_with(@alphabet)
     and any nodes: List<Node> {
       any root: Size {
@@ -401,10 +519,21 @@ pub spec fn Reading.is_true(self, lexicon: Lexicon, key: [Char]) -> Bool {
 }
 
 spec fn Reading.is_from(self, lexicon: Lexicon, stem: Stem, key: [Char]) -> Bool {
+  @is_run_of(stem.spelling, stem.class, key, lexicon.same, lexicon.classes)
+}
+
+spec fn Reading.is_run_of(
+  self,
+  stem: [Char],
+  class: Size,
+  key: [Char],
+  same: Table,
+  classes: [Class],
+) -> Bool {
   opaque
 
   any run: List<Form> {
-    lexicon.leads_to(run, stem, key) and @tells(stem.spelling, run, lexicon.classes)
+    is_word_run(run, stem, class, key, same, classes) and @tells(stem, run, classes)
   }
 }
 

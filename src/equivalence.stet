@@ -91,14 +91,33 @@ pub fn Table.letters_of(self, word: [Char]) -> List<Char> {
 
   var letters = copy word
   while @groups.first_where(group => adds_letters(group, letters)) is some(group) {
-    for letter in group.flatten() { letters.push_unique(letter) }
+    invariant declared.uses_only(word, letters)
+
+    letters = Set.of(letters + group.flatten()).keys()
+  }
+
+  prove declared.is_closed(@groups, letters)
+  prove every other: List<Char> {
+    if @key_of(other) == @key_of(word) { declared.uses_only(other, letters) }
+  } by {
+    keys_are_exact(self, word, other)
+    declared.keeps_alphabet(@groups, letters, word, other)
   }
 
   letters
 }
 
 fn adds_letters(group: Group, letters: [Char]) -> Bool {
-  0 < group.count(sequence => sequence.all(letter => letters.has(letter))) < group.size
+  claim if not result {
+    every a in group {
+      every b in group {
+        declared.uses_only(a, letters) == declared.uses_only(b, letters)
+      }
+    }
+  }
+
+  is_covered = group.map(sequence => sequence.all(letter => letters.has(letter)))
+  is_covered.has(true) and is_covered.has(false)
 }
 
 // For each letter of the word, whether what's before it counts as the same as `head`.
@@ -230,7 +249,7 @@ pub spec fn Table.are_key_ends(self, ends: [List<Char>], tail: [Char]) -> Bool {
   opaque
 
   every base: List<Char> {
-    any end in ends { @key_of(base + tail).ends_with(end) }
+    any end in ends { rewriting.ends_in(@key_of(base + tail), end) }
   }
 }
 
@@ -327,4 +346,16 @@ pub proof fn one_swap_keeps_key(same: Table, a: [Char], b: [Char]) {
   } by {
     same_in_any_word(same, a[..at], from, to, a[at + from.size..])
   }
+}
+
+pub proof fn other_letter_differs(
+  same: Table,
+  word: [Char],
+  letters: [Char],
+  other: List<Char>,
+  at: Int,
+) {
+  require same.spells_with(word, letters), 0 <= at < other.size, not letters.has(other[at])
+
+  claim same.key_of(other) != same.key_of(word)
 }

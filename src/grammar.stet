@@ -33,9 +33,7 @@ pub data Form { line: Line, spelling: List<Char> }
 // Each way in which a stem makes a form, finished or not, those with the fewest endings first. A
 // form's parent is the position of the one that it was made from, or none for the stem.
 pub type Family { pub readonly forms: List<Form>, parents: List<Size?> }
-  claim @parents.size == @forms.size and every at, parent in @parents {
-    if parent is some(earlier) { earlier < at }
-  }
+  claim are_earlier(@parents, @forms.size)
 
 pub type Runaway = too_long(stem: Text, class: Text) | too_many(stem: Text, class: Text)
 
@@ -69,11 +67,23 @@ pub fn Grammar.ending(self, line: Line) -> read Ending { @classes[line.class].en
 pub fn Grammar.is_finished(self, form: Form) -> Bool { @ending(form.line).then.is_empty() }
 
 pub fn Grammar.family(self, stem: [Char], class: Size) -> Family fails UnsureFit | Runaway {
+  claim if succeeds { result.is_of(stem, class, @same, @classes) }
+  claim if succeeds {
+    misses_no_fit(stem, class, @same, @classes)
+      and every form in result.forms { form.misses_no_fit(@same, @classes) }
+  }
+
   var forms = @forms(stem, [class])
   var parents: List<Size?> = List.filled(forms.size, none)
   unstacked_count = forms.size
   var done: Size = 0
   while done < forms.size {
+    invariant done <= forms.size and are_earlier(parents, forms.size)
+    invariant all_follow(forms, parents, stem, class, @same, @classes)
+    invariant has_children(forms, parents, none, stem, [class], @same, @classes)
+    invariant every at in 0..done { is_expanded(forms, parents, at, @same, @classes) }
+    invariant every at in 0..done { forms[at].misses_no_fit(@same, @classes) }
+
     if not @is_finished(forms[done]) {
       if forms[done].spelling.size > max_word_chars {
         fail Runaway.too_long(Text.from_chars(stem), @classes[class].name)
@@ -89,10 +99,16 @@ pub fn Grammar.family(self, stem: [Char], class: Size) -> Family fails UnsureFit
     done += 1
   }
 
-  Family { forms, parents }
+  family = Family { forms, parents }
+  proof tree_has_every_run(family, stem, class, @same, @classes)
+  family
 }
 
-pub fn Family.is_stacked(self, at: Size) -> Bool { @parents[at] is not none }
+pub fn Family.is_stacked(self, at: Size) -> Bool {
+  claim result == (@run_to(at).size > 1)
+
+  @parents[at] is not none
+}
 
 // The position of each passed-on form, paired with each class that has an ending to fit it.
 pub fn Family.fitted_classes(self) -> Set<(Size, Size)> {
@@ -106,8 +122,13 @@ pub fn Family.fitted_classes(self) -> Set<(Size, Size)> {
 
 // The forms that lead from the stem to this one, which comes last.
 pub fn Family.run(self, at: Size) -> List<Form> {
+  claim at < @forms.size and result == @run_to(at)
+
   var backward = List<Form>(), next: Size? = at
   while next is some(here) {
+    invariant @run_to(at)
+      == (if next is some(left) { @run_to(left) } else { [] }) + backward.reversed()
+
     backward.push(@forms[here])
     next = @parents[here]
   }
@@ -117,19 +138,79 @@ pub fn Family.run(self, at: Size) -> List<Form> {
 
 // What `attach` gives for each ending of these classes that fits.
 fn Grammar.forms(self, stem: [Char], classes: [Size]) -> List<Form> fails UnsureFit {
-  key = @same.key(stem)
-  var forms = List<Form>()
-  for class in classes {
-    for change in @changes[class] {
-      base = change.base(stem, key, @same) else continue
-      for ending in change.endings {
-        line = Line { class, ending }
-        forms.push(Form { line, spelling: @ending(line).joined_to(base) })
-      }
+  claim every form: Form {
+    if succeeds {
+      result.has(form) == form.follows(stem, classes, @same, @classes)
     }
   }
 
+  claim if succeeds {
+    every class in classes { misses_no_fit(stem, class, @same, @classes) }
+  }
+
+  key = @same.key(stem)
+  var forms = List<Form>()
+  for done, class in classes {
+    invariant every form: Form {
+      forms.has(form)
+        == (classes[..done].has(form.line.class) and form.is_made_from(stem, @same, @classes))
+    }
+
+    invariant every i in 0..done { misses_no_fit(stem, classes[i], @same, @classes) }
+
+    @add_forms(edit forms, stem, key, class)
+  }
+
   forms
+}
+
+fn Grammar.add_forms(self, edit forms: List<Form>, stem: [Char], key: [Char], class: Size)
+    fails UnsureFit {
+  proved require key == @same.key_of(stem)
+
+  claim if succeeds { misses_no_fit(stem, class, @same, @classes) }
+  claim every form: Form {
+    if succeeds {
+      forms.has(form)
+        == ((old forms).has(form)
+          or (form.line.class == class and form.is_made_from(stem, @same, @classes)))
+    }
+  }
+
+  changes = @changes[class]
+  for done, change in changes {
+    invariant every form: Form {
+      forms.has(form)
+        == ((old forms).has(form)
+          or (form.line.class == class
+            and form.is_made_from(stem, @same, @classes)
+            and any i in 0..done { changes[i].endings.has(form.line.ending) }))
+    }
+
+    invariant every i in 0..done {
+      if @same.can_end_in(stem, changes[i].drop) {
+        base_of(stem, changes[i].drop, @same) is not none
+      }
+    }
+
+    base = change.base(stem, key, @same) else continue
+    forms.append(@joined(base, class, change.endings))
+  }
+}
+
+fn Grammar.joined(self, base: [Char], class: Size, endings: [Size]) -> List<Form> {
+  claim every form: Form {
+    result.has(form)
+      == (form.line.class == class
+        and endings.has(form.line.ending)
+        and form.line.is_in(@classes)
+        and form.spelling == base + @ending(form.line).link + @ending(form.line).suffix)
+  }
+
+  endings.map(ending => {
+    line = Line { class, ending }
+    Form { line, spelling: @ending(line).joined_to(base) }
+  })
 }
 
 // A stem that fits none of its class's endings makes no word, and is probably in the wrong class.
@@ -143,7 +224,17 @@ fn Class.changes(self, same: Table) -> List<Change> {
   claim are_changes_of(result, self, same)
 
   var by_drop = Map<List<Char>, List<Size>>()
-  for index, ending in @endings { by_drop.get_or_insert(ending.drop, []).push(index) }
+  for index, ending in @endings {
+    invariant every drop, endings in by_drop {
+      every i in endings { i < index and @endings[i].drop == drop }
+    }
+
+    invariant every i in 0..index {
+      by_drop.get(@endings[i].drop) is some(endings) and endings.has(i)
+    }
+
+    by_drop.get_or_insert(ending.drop, []).push(index)
+  }
 
   by_drop.map((drop, endings) => Change {
     drop,
@@ -155,7 +246,7 @@ fn Class.changes(self, same: Table) -> List<Change> {
 
 // What's left of the stem, whose key is `key`, or none if the change doesn't fit.
 fn Change.base(self, stem: [Char], key: [Char], same: Table) -> List<Char>? fails UnsureFit {
-  proved require key == same.key_of(stem), same.are_key_ends(@key_ends, @drop)
+  proved require key == same.key_of(stem), @is_for(same)
 
   claim if succeeds { is_base(result, stem, @drop, same) }
 
@@ -165,9 +256,47 @@ fn Change.base(self, stem: [Char], key: [Char], same: Table) -> List<Char>? fail
 
 // ## What's proved
 
+pub spec fn Grammar.is_of(self, lexicon: Lexicon) -> Bool {
+  @same == lexicon.same and @classes == lexicon.classes
+}
+
+// The stem isn't refused.
+pub spec fn Grammar.has_family(self, stem: [Char], class: Size) -> Bool {
+  class < @classes.size and @family(stem, class) returns _
+}
+
+// It has each of the stem's runs, and nothing else.
+pub spec fn Family.is_of(self, stem: [Char], class: Size, same: Table, classes: [Class]) -> Bool {
+  (every at in 0..@forms.size { is_run(@run_to(at), stem, class, same, classes) })
+    and every run: List<Form> {
+      if is_run(run, stem, class, same, classes) {
+        any at in 0..@forms.size { @run_to(at) == run }
+      }
+    }
+}
+
+pub spec fn Family.run_to(self, at: Int) -> [Form] {
+  decreases at
+
+  claim if 0 <= at < @forms.size {
+    0 < result.size <= at + 1 and result[result.size - 1] == @forms[at]
+  }
+
+  if not 0 <= at < @forms.size { return [] }
+  parent = @parents[at] else return [@forms[at]]
+  @run_to(parent) + [@forms[at]]
+}
+
+spec fn Change.is_for(self, same: Table) -> Bool {
+  same.are_key_ends(@key_ends, @drop)
+    and same.spells_with(@drop, @letters)
+    and same.letters_of(@drop) returns _
+    and same.letters_of(@drop) == @letters
+}
+
 spec fn are_changes_of(changes: [Change], class: Class, same: Table) -> Bool {
   (every change in changes {
-    same.are_key_ends(change.key_ends, change.drop) and every index in change.endings {
+    change.is_for(same) and every index in change.endings {
       index < class.endings.size and class.endings[index].drop == change.drop
     }
   })

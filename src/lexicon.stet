@@ -1,5 +1,5 @@
 // What teachers supply, and how a stem joins an ending.
-part grammar, proofs/lexicon
+part grammar, proofs/grammar, proofs/lexicon
 
 import ./declared { uses_only }
 import ./equivalence { Table }
@@ -148,6 +148,10 @@ fn find_tail(word: [Char], tail: [Char], letters: [Char], same: Table) -> Size? 
   }
 
   start = last_run_start(word, letters)
+  prove every cut in 0..start { same.key_of(word[cut..]) != same.key_of(tail) } by {
+    equivalence.other_letter_differs(same, tail, letters, word[cut..], start - 1 - cut)
+  }
+
   if same.tails_like(word[start..], tail).find(true) is some(cut) { return start + cut }
   if same.key(tail).is_empty() { word.size } else { none }
 }
@@ -170,9 +174,7 @@ fn base_of(stem: [Char], drop: [Char], same: Table) -> List<Char>? {
 }
 
 spec fn is_base(base: List<Char>?, stem: [Char], drop: [Char], same: Table) -> Bool {
-  base_of(stem, drop, same) returns _
-    and base == base_of(stem, drop, same)
-    and (base is not none) == same.can_end_in(stem, drop)
+  base == base_of(stem, drop, same) and (base is not none) == same.can_end_in(stem, drop)
 }
 
 // Of the stem's tails, the one from `cut` is the longest that counts as the same as `drop`.
@@ -190,10 +192,13 @@ pub spec fn Form.follows(
   same: Table,
   classes: [Class],
 ) -> Bool {
+  allowed.has(@line.class) and @is_made_from(before, same, classes)
+}
+
+pub spec fn Form.is_made_from(self, before: [Char], same: Table, classes: [Class]) -> Bool {
   opaque
 
-  allowed.has(@line.class)
-    and @line.is_in(classes)
+  @line.is_in(classes)
     and classes[@line.class].endings[@line.ending].form_of(before, same) is some(made)
     and made == @spelling
 }
@@ -216,14 +221,23 @@ pub spec fn is_run(run: [Form], stem: [Char], class: Size, same: Table, classes:
   }
 }
 
-pub spec fn Lexicon.is_finished_run(self, run: [Form], stem: Stem) -> Bool {
+// The run is finished, and its word has this key.
+pub spec fn is_word_run(
+  run: [Form],
+  stem: [Char],
+  class: Size,
+  key: [Char],
+  same: Table,
+  classes: [Class],
+) -> Bool {
   run.size > 0
-    and is_run(run, stem.spelling, stem.class, @same, @classes)
-    and run[run.size - 1].line.then(@classes).is_empty()
+    and is_run(run, stem, class, same, classes)
+    and run[run.size - 1].line.then(classes).is_empty()
+    and same.key_of(run[run.size - 1].spelling) == key
 }
 
 pub spec fn Lexicon.leads_to(self, run: [Form], stem: Stem, key: [Char]) -> Bool {
-  @is_finished_run(run, stem) and @same.key_of(run[run.size - 1].spelling) == key
+  is_word_run(run, stem.spelling, stem.class, key, @same, @classes)
 }
 
 // The first rule in NOTES.md: some word with this key is listed, or is made by a finished run.
@@ -239,13 +253,33 @@ pub spec fn Lexicon.makes_key(self, stem: Stem, key: [Char]) -> Bool {
   any run: List<Form> { @leads_to(run, stem, key) }
 }
 
+// It's a listed stem of the class, or a form that some stem's run passes on to the class.
+pub spec fn Lexicon.offers(self, spelling: [Char], class: Size) -> Bool {
+  opaque
+
+  any stem in @stems {
+    (stem.spelling == spelling and stem.class == class) or @passes_on(stem, spelling, class)
+  }
+}
+
+pub spec fn Lexicon.passes_on(self, stem: Stem, spelling: [Char], class: Size) -> Bool {
+  opaque
+
+  any run: List<Form> {
+    run.size > 0
+      and is_run(run, stem.spelling, stem.class, @same, @classes)
+      and run[run.size - 1].spelling == spelling
+      and run[run.size - 1].line.then(@classes).has(class)
+  }
+}
+
 // It's listed or made in just this spelling.
 pub spec fn Lexicon.has_word(self, word: [Char]) -> Bool {
   opaque
 
   (any listed in @words { listed == word }) or any stem in @stems {
     any run: List<Form> {
-      @is_finished_run(run, stem) and run[run.size - 1].spelling == word
+      @leads_to(run, stem, @same.key_of(word)) and run[run.size - 1].spelling == word
     }
   }
 }
@@ -259,13 +293,26 @@ pub spec fn Lexicon.is_spelled_with(self, alphabet: [Char]) -> Bool {
   }
 }
 
-// The stem has a form for each ending of its class whose change fits any of its spellings.
+// The stem has a form for each ending of the class whose change fits any of its spellings.
+pub spec fn misses_no_fit(stem: [Char], class: Size, same: Table, classes: [Class]) -> Bool {
+  opaque
+
+  class < classes.size and every ending in classes[class].endings {
+    if same.can_end_in(stem, ending.drop) { ending.form_of(stem, same) is not none }
+  }
+}
+
+// Nor does the form miss any, in the classes that it's passed on to.
+pub spec fn Form.misses_no_fit(self, same: Table, classes: [Class]) -> Bool {
+  every class in @line.then(classes) { misses_no_fit(@spelling, class, same, classes) }
+}
+
 pub spec fn Lexicon.misses_no_form(self, stem: Stem) -> Bool {
   opaque
 
-  stem.class < @classes.size and every ending in @classes[stem.class].endings {
-    if @same.can_end_in(stem.spelling, ending.drop) {
-      ending.form_of(stem.spelling, @same) is not none
+  misses_no_fit(stem.spelling, stem.class, @same, @classes) and every run: List<Form> {
+    if run.size > 0 and is_run(run, stem.spelling, stem.class, @same, @classes) {
+      run[run.size - 1].misses_no_fit(@same, @classes)
     }
   }
 }

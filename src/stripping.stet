@@ -49,7 +49,7 @@ pub fn possible_ends(rules: [Rule], tail: [Char]) -> List<List<Char>> {
   proved require is_settled(rules)
 
   claim every base: List<Char> {
-    any end in result { normal(rules, base + tail).ends_with(end) }
+    any end in result { ends_in(normal(rules, base + tail), end) }
   }
 
   (ends, are_all) = key_ends(rules, tail, tail.size + search_allowance)
@@ -196,10 +196,12 @@ spec fn has_sources(rules: [Rule], words: [List<Char>], word: [Char]) -> Bool {
   }
 }
 
+pub spec fn ends_in(word: [Char], end: [Char]) -> Bool {
+  end.size <= word.size and word[word.size - end.size..] == end
+}
+
 spec fn has_end(word: [Char], ends: [KeyEnd]) -> Bool {
-  any end in ends {
-    end.letters.size <= word.size and word[word.size - end.letters.size..] == end.letters
-  }
+  any end in ends { ends_in(word, end.letters) }
 }
 
 spec fn is_followed_up(rules: [Rule], ends: [KeyEnd], letters: [Char]) -> Bool {

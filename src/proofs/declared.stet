@@ -142,10 +142,7 @@ proof fn swaps_keep_key(same: Table, a: [Char], swaps: [Swap], b: [Char]) {
 }
 
 pub proof fn keeps_alphabet(groups: [Group], alphabet: [Char], a: [Char], b: [Char]) {
-  require every group in groups {
-    every sequence in group { uses_only(sequence, alphabet) }
-  }
-
+  require is_closed(groups, alphabet)
   require are_same(groups, a, b), uses_only(a, alphabet)
 
   claim uses_only(b, alphabet)
@@ -164,10 +161,7 @@ proof fn swaps_keep_alphabet(
   swaps: [Swap],
   b: [Char],
 ) {
-  require every group in groups {
-    every sequence in group { uses_only(sequence, alphabet) }
-  }
-
+  require is_closed(groups, alphabet)
   require leads(groups, a, swaps, b), uses_only(a, alphabet)
 
   claim uses_only(b, alphabet)

@@ -52,6 +52,7 @@ pub spec fn Fact.is_of_stem(self, lexicon: Lexicon, stem: Stem, key: [Char]) -> 
       and class < lexicon.classes.size
       and 0 <= ending < lexicon.classes[class].endings.size
       and lexicon.classes[class].endings[ending].form_of(stem.spelling, lexicon.same) is some(form)
+      and form.size <= Size.max_items()
       and lexicon.same.key_of(form) == key
       and lexicon.classes[class].endings[ending].then.is_empty()
     :stacked(class, stem_key, is_key) => class == stem.class
@@ -62,6 +63,38 @@ pub spec fn Fact.is_of_stem(self, lexicon: Lexicon, stem: Stem, key: [Char]) -> 
           and is_key == (run[run.size - 1].spelling == key)
       }
     :listed(_) | :nonsense => false
+  }
+}
+
+// What's noted at the key that a finished run leads to.
+pub spec fn Fact.of_run(lexicon: Lexicon, stem: Stem, run: [Form], key: [Char]) -> Fact {
+  last = run.last() else return :nonsense
+  stem_key = lexicon.same.key_of(stem.spelling)
+  if run.size > 1 {
+    :stacked(stem.class, stem_key, last.spelling == key)
+  } else {
+    :form(stem.class, last.line.ending, stem_key)
+  }
+}
+
+pub proof fn run_has_a_fact(lexicon: Lexicon, stem: Stem, run: List<Form>, key: [Char]) {
+  require lexicon.leads_to(run, stem, key)
+
+  claim Fact.of_run(lexicon, stem, run, key).is_of_stem(lexicon, stem, key)
+}
+
+pub proof fn fact_has_a_run(lexicon: Lexicon, stem: Stem, fact: Fact, key: [Char]) {
+  require fact.is_of_stem(lexicon, stem, key)
+
+  claim fact is :stem(_, _) or any run: List<Form> {
+    lexicon.leads_to(run, stem, key) and fact == Fact.of_run(lexicon, stem, run, key)
+  }
+
+  if fact is :form(class, ending, _)
+      and lexicon.classes[class].endings[ending].form_of(stem.spelling, lexicon.same)
+        is some(spelling) {
+    single: List<Form> = [Form { line: Line { class, ending }, spelling }]
+    prove lexicon.leads_to(single, stem, key) and fact == Fact.of_run(lexicon, stem, single, key)
   }
 }
 
@@ -102,13 +135,41 @@ spec fn Fact.supports(self, reading: Reading, lexicon: Lexicon, key: [Char]) -> 
         lexicon.classes[class].endings[ending],
         lexicon.same,
       )
-    :stacked(class, stem_key, _) => any stem in lexicon.stems {
-      stem.class == class
-        and lexicon.same.key_of(stem.spelling) == stem_key
-        and reading.is_from(lexicon, stem, key)
-    }
+    :stacked(class, stem_key, _) => reading.is_stacked_from(lexicon, stem_key, class, key)
     :stem(_, _) | :nonsense => false
   }
+}
+
+spec fn Reading.is_stacked_from(
+  self,
+  lexicon: Lexicon,
+  stem_key: [Char],
+  class: Int,
+  key: [Char],
+) -> Bool {
+  any stem in lexicon.stems {
+    stem.class == class
+      and lexicon.same.key_of(stem.spelling) == stem_key
+      and @is_from(lexicon, stem, key)
+  }
+}
+
+spec fn has_maker(lexicon: Lexicon, stem_key: [Char], class: Int, key: [Char]) -> Bool {
+  any stem in lexicon.stems {
+    stem.class == class
+      and lexicon.same.key_of(stem.spelling) == stem_key
+      and lexicon.makes_key(stem, key)
+  }
+}
+
+spec fn Dictionary.leads_to(self, run: [Form], stem: [Char], class: Size, key: [Char]) -> Bool {
+  is_word_run(run, stem, class, key, @grammar.same, @grammar.classes)
+}
+
+spec fn Dictionary.makes(self, stem: [Char], class: Size, key: [Char]) -> Bool {
+  opaque
+
+  any run: List<Form> { @leads_to(run, stem, class, key) }
 }
 
 spec fn has_word_fact(lexicon: Lexicon, key: [Char]) -> Bool {
@@ -135,14 +196,22 @@ proof fn facts_cover_keys(lexicon: Lexicon, key: [Char]) {
   prove every stem in lexicon.stems {
     if lexicon.makes_key(stem, key) { has_word_fact(lexicon, key) }
   } by {
-    prove every index, ending in lexicon.classes[stem.class].endings {
-      if ending.form_of(stem.spelling, lexicon.same) is some(form)
-          and lexicon.same.key_of(form) == key {
-        has_word_fact(lexicon, key)
-      }
+    prove every run: List<Form> {
+      if lexicon.leads_to(run, stem, key) { has_word_fact(lexicon, key) }
     } by {
-      prove Fact.form(stem.class, index, lexicon.same.key_of(stem.spelling)).is_true(lexicon, key)
+      run_has_a_fact(lexicon, stem, run, key)
+      prove Fact.of_run(lexicon, stem, run, key).is_true(lexicon, key)
     }
+  }
+
+  prove every stem in lexicon.stems {
+    every fact: Fact {
+      if fact.is_of_stem(lexicon, stem, key) and fact is not :stem(_, _) {
+        lexicon.makes_key(stem, key)
+      }
+    }
+  } by {
+    fact_has_a_run(lexicon, stem, fact, key)
   }
 }
 
@@ -155,18 +224,60 @@ proof fn facts_cover_readings(lexicon: Lexicon, key: [Char], reading: Reading) {
     prove every stem in lexicon.stems {
       if reading.is_from(lexicon, stem, key) { is_supported(lexicon, key, reading) }
     } by {
-      class = lexicon.classes[stem.class]
-      stem_key = lexicon.same.key_of(stem.spelling)
-      prove Fact.stem(stem.class, stem.spelling).is_true(lexicon, stem_key)
-      prove every index, ending in class.endings {
-        if reading.is_made(stem.spelling, class.name, ending, lexicon.same) {
+      prove every run: List<Form> {
+        if lexicon.leads_to(run, stem, key) and reading.tells(stem.spelling, run, lexicon.classes) {
           is_supported(lexicon, key, reading)
         }
       } by {
-        fact = Fact.form(stem.class, index, stem_key)
-        prove fact.is_true(lexicon, key)
-        prove fact.supports(reading, lexicon, key)
+        run_is_supported(lexicon, stem, run, key, reading)
       }
     }
+  } else {
+    prove every fact: Fact {
+      if fact.is_true(lexicon, key) and fact.supports(reading, lexicon, key) {
+        reading.is_true(lexicon, key)
+      }
+    } by {
+      supported_is_true(lexicon, fact, key, reading)
+    }
   }
+}
+
+proof fn run_is_supported(
+  lexicon: Lexicon,
+  stem: Stem,
+  run: List<Form>,
+  key: [Char],
+  reading: Reading,
+) {
+  require lexicon.stems.has(stem), lexicon.leads_to(run, stem, key)
+  require reading.tells(stem.spelling, run, lexicon.classes)
+
+  claim is_supported(lexicon, key, reading)
+
+  run_has_a_fact(lexicon, stem, run, key)
+  fact = Fact.of_run(lexicon, stem, run, key)
+  prove Fact.stem(stem.class, stem.spelling).is_true(lexicon, lexicon.same.key_of(stem.spelling))
+  prove fact.is_true(lexicon, key)
+  prove fact.supports(reading, lexicon, key)
+}
+
+proof fn supported_is_true(lexicon: Lexicon, fact: Fact, key: [Char], reading: Reading) {
+  require fact.is_true(lexicon, key), fact.supports(reading, lexicon, key)
+
+  claim reading.is_true(lexicon, key)
+
+  if fact is :form(class, ending, _) and reading.origin is :made(spelling, _) {
+    run: List<Form> = [Form { line: Line { class, ending }, spelling: reading.spelling }]
+    prove lexicon.classes[class].endings[ending].then.is_empty()
+    prove is_word_run(run, spelling, class, key, lexicon.same, lexicon.classes)
+    prove reading.tells(spelling, run, lexicon.classes)
+    prove reading.is_run_of(spelling, class, key, lexicon.same, lexicon.classes)
+  }
+}
+
+proof fn true_reading_is_a_word(lexicon: Lexicon, key: [Char], reading: Reading) {
+  require reading.is_true(lexicon, key)
+
+  claim lexicon.has_word(reading.spelling)
 }

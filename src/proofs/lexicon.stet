@@ -32,20 +32,44 @@ proof fn parts_spell_every_word(lexicon: Lexicon, alphabet: [Char]) {
     prove every stem in lexicon.stems {
       if lexicon.makes_key(stem, same.key_of(word)) { uses_only(word, alphabet) }
     } by {
-      prove every ending in lexicon.classes[stem.class].endings {
-        if ending.form_of(stem.spelling, same) is some(form)
-            and same.key_of(form) == same.key_of(word) {
-          uses_only(word, alphabet)
-        }
+      prove every run: List<Form> {
+        if lexicon.leads_to(run, stem, same.key_of(word)) { uses_only(word, alphabet) }
       } by {
-        if ending.form_of(stem.spelling, same) is some(made) {
-          base = made[..made.size - ending.link.size - ending.suffix.size]
-          key_keeps_alphabet(same, alphabet, stem.spelling, base + ending.drop)
-          key_keeps_alphabet(same, alphabet, made, word)
-        }
+        run_keeps_alphabet(lexicon, alphabet, stem, run, run.size - 1)
+        key_keeps_alphabet(same, alphabet, run[run.size - 1].spelling, word)
       }
     }
   }
+}
+
+proof fn run_keeps_alphabet(
+  lexicon: Lexicon,
+  alphabet: [Char],
+  stem: Stem,
+  run: List<Form>,
+  at: Int,
+) {
+  require every group in lexicon.same.groups {
+    every sequence in group { uses_only(sequence, alphabet) }
+  }
+
+  require every class in lexicon.classes {
+    every ending in class.endings { uses_only(ending.link + ending.suffix, alphabet) }
+  }
+
+  require uses_only(stem.spelling, alphabet), 0 <= at < run.size
+  require is_run(run, stem.spelling, stem.class, lexicon.same, lexicon.classes)
+  decreases at
+
+  claim uses_only(run[at].spelling, alphabet)
+
+  if at > 0 { run_keeps_alphabet(lexicon, alphabet, stem, run, at - 1) }
+  before = if at > 0 { run[at - 1].spelling } else { stem.spelling }
+  (line, made) = (run[at].line, run[at].spelling)
+  prove run[at].is_made_from(before, lexicon.same, lexicon.classes)
+  ending = lexicon.classes[line.class].endings[line.ending]
+  base = made[..made.size - ending.link.size - ending.suffix.size]
+  key_keeps_alphabet(lexicon.same, alphabet, before, base + ending.drop)
 }
 
 proof fn key_keeps_alphabet(same: Table, alphabet: [Char], a: [Char], b: [Char]) {
