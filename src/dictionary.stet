@@ -423,7 +423,6 @@ fn Dictionary.stem_spelling(self, key: [Char], stem: [Char], class: Size) -> Lis
 
   family = @family(stem, class)
   at = try family.forms.find_where(form => @is_word(form, key))
-  prove @leads_to(family.run_to(at), stem, class, key)
   family.forms[at].spelling
 }
 

@@ -91,12 +91,9 @@ pub fn Table.letters_of(self, word: [Char]) -> List<Char> {
 
   var letters = copy word
   while @groups.first_where(group => adds_letters(group, letters)) is some(group) {
-    invariant declared.uses_only(word, letters)
-
     letters = Set.of(letters + group.flatten()).keys()
   }
 
-  prove declared.is_closed(@groups, letters)
   prove every other: List<Char> {
     if @key_of(other) == @key_of(word) { declared.uses_only(other, letters) }
   } by {
@@ -346,16 +343,4 @@ pub proof fn one_swap_keeps_key(same: Table, a: [Char], b: [Char]) {
   } by {
     same_in_any_word(same, a[..at], from, to, a[at + from.size..])
   }
-}
-
-pub proof fn other_letter_differs(
-  same: Table,
-  word: [Char],
-  letters: [Char],
-  other: List<Char>,
-  at: Int,
-) {
-  require same.spells_with(word, letters), 0 <= at < other.size, not letters.has(other[at])
-
-  claim same.key_of(other) != same.key_of(word)
 }

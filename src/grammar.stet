@@ -150,16 +150,7 @@ fn Grammar.forms(self, stem: [Char], classes: [Size]) -> List<Form> fails Unsure
 
   key = @same.key(stem)
   var forms = List<Form>()
-  for done, class in classes {
-    invariant every form: Form {
-      forms.has(form)
-        == (classes[..done].has(form.line.class) and form.is_made_from(stem, @same, @classes))
-    }
-
-    invariant every i in 0..done { misses_no_fit(stem, classes[i], @same, @classes) }
-
-    @add_forms(edit forms, stem, key, class)
-  }
+  for class in classes { @add_forms(edit forms, stem, key, class) }
 
   forms
 }

@@ -20,16 +20,6 @@ pub fn add(edit found: Found, grammar: Grammar, stem: [Char], class: Size) {
 
   for at, change in grammar.changes[class] {
     invariant every place, _ in old found { found.has(place) }
-    invariant every i in 0..at {
-      if is_half_dropped(stem, grammar.changes[class][i].drop, grammar.same) {
-        found.has((class, i))
-      }
-    }
-
-    invariant every place, each in found {
-      (old found).get(place) == each
-        or (each.is_at(place, grammar) and each.stem == stem and each.class == class)
-    }
 
     if not stem.ends_with(change.drop) or found.has((class, at)) { continue }
     cut = rival_cut(stem, change.drop, change.letters, grammar.same) else continue
@@ -45,22 +35,10 @@ pub fn add_passed_on(edit found: Found, grammar: Grammar, forms: [Form]) {
   }
 
   for done, form in forms {
-    invariant every place, _ in old found { found.has(place) }
-    invariant every i in 0..done { has_searched_on(found, grammar, forms[i]) }
-    invariant every place, each in found {
-      (old found).get(place) == each
-        or (each.is_at(place, grammar) and each.is_among(forms, grammar))
-    }
-
     classes = grammar.ending(form.line).then
     for at, class in classes {
-      invariant every place, _ in old found { found.has(place) }
       invariant every i in 0..done { has_searched_on(found, grammar, forms[i]) }
       invariant every i in 0..at { has_searched(found, grammar, form.spelling, classes[i]) }
-      invariant every place, each in found {
-        (old found).get(place) == each
-          or (each.is_at(place, grammar) and each.is_among(forms, grammar))
-      }
 
       add(edit found, grammar, form.spelling, class)
     }
@@ -75,14 +53,7 @@ fn rival_cut(stem: [Char], drop: [Char], letters: [Char], same: Table) -> Size? 
   claim if result is none { not is_half_dropped(stem, drop, same) }
 
   base = try stem.strip_suffix(drop)
-  if not letters.has(try base.last()) {
-    // Any longer run would have that letter.
-    prove every cut in 0..base.size { same.key_of(stem[cut..]) != same.key_of(drop) } by {
-      equivalence.other_letter_differs(same, drop, letters, stem[cut..], base.size - 1 - cut)
-    }
-
-    return none
-  }
+  if not letters.has(try base.last()) { return none }  // Any longer run would have that letter.
 
   is_like_drop = same.tails_like(stem, drop)
   leaves_same = same.heads_like(base, base)

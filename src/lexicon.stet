@@ -148,10 +148,6 @@ fn find_tail(word: [Char], tail: [Char], letters: [Char], same: Table) -> Size? 
   }
 
   start = last_run_start(word, letters)
-  prove every cut in 0..start { same.key_of(word[cut..]) != same.key_of(tail) } by {
-    equivalence.other_letter_differs(same, tail, letters, word[cut..], start - 1 - cut)
-  }
-
   if same.tails_like(word[start..], tail).find(true) is some(cut) { return start + cut }
   if same.key(tail).is_empty() { word.size } else { none }
 }

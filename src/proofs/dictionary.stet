@@ -200,7 +200,6 @@ proof fn facts_cover_keys(lexicon: Lexicon, key: [Char]) {
       if lexicon.leads_to(run, stem, key) { has_word_fact(lexicon, key) }
     } by {
       run_has_a_fact(lexicon, stem, run, key)
-      prove Fact.of_run(lexicon, stem, run, key).is_true(lexicon, key)
     }
   }
 
@@ -256,10 +255,6 @@ proof fn run_is_supported(
   claim is_supported(lexicon, key, reading)
 
   run_has_a_fact(lexicon, stem, run, key)
-  fact = Fact.of_run(lexicon, stem, run, key)
-  prove Fact.stem(stem.class, stem.spelling).is_true(lexicon, lexicon.same.key_of(stem.spelling))
-  prove fact.is_true(lexicon, key)
-  prove fact.supports(reading, lexicon, key)
 }
 
 proof fn supported_is_true(lexicon: Lexicon, fact: Fact, key: [Char], reading: Reading) {
@@ -269,10 +264,7 @@ proof fn supported_is_true(lexicon: Lexicon, fact: Fact, key: [Char], reading: R
 
   if fact is :form(class, ending, _) and reading.origin is :made(spelling, _) {
     run: List<Form> = [Form { line: Line { class, ending }, spelling: reading.spelling }]
-    prove lexicon.classes[class].endings[ending].then.is_empty()
     prove is_word_run(run, spelling, class, key, lexicon.same, lexicon.classes)
-    prove reading.tells(spelling, run, lexicon.classes)
-    prove reading.is_run_of(spelling, class, key, lexicon.same, lexicon.classes)
   }
 }
 

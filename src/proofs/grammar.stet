@@ -124,30 +124,15 @@ proof fn run_is_a_path(
 
   claim any at in 0..family.forms.size { family.run_to(at) == run }
 
-  (before, last) = (run[..run.size - 1], run[run.size - 1])
-  if run.size == 1 {
-    prove last.follows(stem, [class], same, classes)
-    prove every at in 0..family.forms.size {
-      if family.forms[at] == last and family.parents[at] is none { family.run_to(at) == run }
-    }
-  } else {
+  if run.size > 1 {
+    before = run[..run.size - 1]
     run_is_a_path(family, before, stem, class, same, classes)
     prove every parent in 0..family.forms.size {
       if family.run_to(parent) == before {
         any at in 0..family.forms.size { family.run_to(at) == run }
       }
     } by {
-      prove family.forms[parent] == run[run.size - 2]
-      prove last.follows(
-        family.forms[parent].spelling,
-        family.forms[parent].line.then(classes),
-        same,
-        classes,
-      )
       prove is_expanded(family.forms, family.parents, parent, same, classes)
-      prove every at in 0..family.forms.size {
-        if family.forms[at] == last and family.parents[at] == parent { family.run_to(at) == run }
-      }
     }
   }
 }

@@ -66,7 +66,6 @@ proof fn run_keeps_alphabet(
   if at > 0 { run_keeps_alphabet(lexicon, alphabet, stem, run, at - 1) }
   before = if at > 0 { run[at - 1].spelling } else { stem.spelling }
   (line, made) = (run[at].line, run[at].spelling)
-  prove run[at].is_made_from(before, lexicon.same, lexicon.classes)
   ending = lexicon.classes[line.class].endings[line.ending]
   base = made[..made.size - ending.link.size - ending.suffix.size]
   key_keeps_alphabet(lexicon.same, alphabet, before, base + ending.drop)

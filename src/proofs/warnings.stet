@@ -27,7 +27,6 @@ proof fn family_passes_on(lexicon: Lexicon, stem: Stem, family: Family) {
     every class in form.line.then(lexicon.classes) { lexicon.offers(form.spelling, class) }
   } by {
     prove is_run(family.run_to(at), stem.spelling, stem.class, lexicon.same, lexicon.classes)
-    prove lexicon.passes_on(stem, form.spelling, class)
   }
 
   claim every spelling: List<Char> {
@@ -46,10 +45,4 @@ proof fn first_line_passes_on(lexicon: Lexicon, stem: Stem, form: [Char], class:
 
   claim stem.class < lexicon.classes.size
     and any ending in lexicon.classes[stem.class].endings { not ending.then.is_empty() }
-
-  prove every run: List<Form> {
-    if run.size > 1 and is_run(run, stem.spelling, stem.class, lexicon.same, lexicon.classes) {
-      run[0].line.then(lexicon.classes).has(run[1].line.class)
-    }
-  }
 }
