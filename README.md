@@ -42,7 +42,31 @@ If one spelling of OLD ends in another, write the longer one. Under `ു് = �
 
     spellpack: warning: class verb drops only ് from തേടു്, though ു് counts as the same
 
+### Stacking endings
+After its ending and before its label, a line may have `then` and one or more classes, from any source:
+
+    [class am-noun]
+    ം > ങ്ങ + ൾ then case : plural
+    [class case]
+    + - then clitic
+    ൾ > ള + ിൽ then clitic : locative
+    [class clitic]
+    + -
+    ൽ > ല + ും : and
+
+Such a line passes its form on, and the form takes each named class's endings as a stem with that spelling would. Only a line without `then` finishes a word, so here മരം makes just മരങ്ങൾ, മരങ്ങളിൽ and മരങ്ങളിലും. Stacks may be of any depth, and a named class may have its own stems. `+ then` by itself is the ending "then". `explain` gives a line for each different way of making a word, with every step:
+
+    മരങ്ങളിൽ: stem മരം, class am-noun, ം becomes ങ്ങ, ending ൾ (plural); then class case, ൾ becomes ള, ending ിൽ (locative); then class clitic, no ending
+
+"Drops only" covers passed-on forms too. And if one fits none of a named class's endings, `pack` warns once for that line and class:
+
+    spellpack: warning: no ending of case fits മരങ്ങൾ, made from മരം
+
 ## Limits
+- **A class can't follow itself,** directly or through others, even if no stem reaches it. `pack` names the first line that leads back to its own class, and writes nothing.
+- **A runaway stem is refused.** A passed-on form may have 1,000 characters, and one stem of one class may make 100,000 forms by two or more endings. Each way of making a form counts, finished or not. Past either limit, `pack` names the stem and writes nothing.
+- **Explaining a stacked word makes all of its stem's forms again.** So does suggesting one that isn't written in its simplest spelling. That took under a millisecond for a stem of 435 words, and 20 ms for one of 100,000. With 3,000 characters in each of those, it took a second and 1.6 GB, and packing took 18 seconds and 2.8 GB. Verdicts need none of this.
+- **Update the program on each computer that gets a new dictionary.** Older dictionaries still open, but a program from before stacking calls any newer one damaged, even if nothing in it stacks.
 - **A table may be refused.** Some sequences overlap so that `pack` finds no way to give each word one simplest spelling, and then it names the line. `ഐ = എെ = െഎ` beside `ൈ = െെ` is refused, though without `െഎ` it's fine. `aba = bab` is refused too.
 - **A stem may be refused.** When `pack` can't tell whether any spelling of a stem ends in OLD, it names the stem and writes nothing. That has only been seen with tangled tables, such as `ab = ba`, `ac = ca` and `z = -` together.
 - **A very long word may get only some of its suggestions.** A spelling isn't edited if it's over 200 characters longer than the dictionary's longest word, in its simplest spelling. The answer then ends with "(too long to search in full)", unless the word has too many letters for any suggestion. A word just under that limit can take several seconds. Verdicts have no such limit.
@@ -51,12 +75,12 @@ If one spelling of OLD ends in another, write the longer one. Under `ു് = �
 ## What's proved, and what's tested
 The proofs begin once the sources have been read, go through the packed file's bytes, and stop before an answer is put into words. They cover runs that finish without a crash, on sources that `pack` doesn't refuse.
 - Two spellings count as the same exactly when swapping declared sequences turns one into the other. So a swap, anywhere in a word, never changes its verdict, and nothing else is merged.
-- The packed file accepts a word exactly when it's the same as a listed word, or as a stem joined to an ending of its own class. So no stem gets another class's endings.
-- A stem takes an ending exactly when some spelling of it ends in OLD, and the change removes only a spelling of OLD. If the stem ends in OLD as written, the rest stays as written. If not, but it ends in other spellings of OLD, the longest of those is dropped.
+- The packed file accepts a word exactly when it's the same as a listed word, or as one that a finished run of endings makes from a stem: the first from the stem's own class, and each later one from a class that the line before names. So no stem or form gets any other class's endings.
+- A stem or a passed-on form takes an ending exactly when some spelling of it ends in OLD, and the change removes only a spelling of OLD. If the stem ends in OLD as written, the rest stays as written. If not, but it ends in other spellings of OLD, the longest of those is dropped.
 - Two spellings of a stem make the same words, unless the table allows two different things before OLD (see NOTES.md).
-- A class and OLD get the "drops only" warning exactly when one of the class's stems ends in OLD as written, and in a longer run that counts as the same but would leave something that doesn't. The warning has such a stem, and its longest such run.
+- A class and OLD get the "drops only" warning exactly when one of the class's stems, or a form that's passed on to it, ends in OLD as written, and in a longer run that counts as the same but would leave something that doesn't. The warning has such a stem or form, and its longest such run.
 - What's saved is the dictionary of the sources as they were read, whether or not there are warnings.
-- `explain` finds every way in which a word is listed or made, each once, and no other. Its verdict is the one that `check` looks up.
+- `explain` finds every way in which a word is listed or made, each once, and no other. Each has all of its steps, in order. Its verdict is the one that `check` looks up.
 - Every suggestion is an accepted word, spelled as it's listed or made, and one edit from a spelling of what was typed.
 - No word is left out that's one edit from what was typed, from its simplest spelling, or from that with one sequence respelled. There are two exceptions. A word that can't be seen isn't suggested. And if what was typed is over 200 characters longer than the longest word, the answer may say "too long to search in full".
 - Only `pack` changes a file. It writes only the finished dictionary, after finding that the path is none of its sources, and that any ordinary file there is empty or begins as a dictionary does. That doesn't cover a file that another program saves there after `pack` has looked.
@@ -68,14 +92,17 @@ Checked on every call, which the proofs above rely on:
 
 Only tested:
 - Ordinary tables and stems aren't refused.
+- Unknown classes, loops and runaway stems are refused, at just the limits above.
+- Stacking accepts the same words as listing each passed-on form as a stem of the named classes.
+- Stacked endings pack in under three times as long as their combinations written out, into a file that's about as small and as quick to check.
 - Which form is made when the stem itself has to be respelled to end in OLD.
 - Reading the sources, splitting a text into words, and which characters can't be seen.
 - No emoji joins a word. Each of Unicode's emoji characters is tried, in each kind of sequence.
 - What's printed, and the exit codes. Suggestions are in order, and none is repeated.
-- Warnings are in order. There is one "drops only" for each class and OLD, and it names the first such stem.
+- Which stems and forms get "no ending", and that warnings are in order. There is one "drops only" for each class and OLD, and it names the first such stem, or else a form of the earliest stem that makes one.
 - The graph has no more nodes than it needs.
 - `pack` looks at its output again just before it saves, and spares a file that was put there meanwhile.
 - A pack that fails or loses power while it saves leaves the old dictionary.
 - A damaged dictionary is refused. Its checksum is checked each time it's opened.
 
-Verdicts, explanations and suggestions are also compared with two plain models, starting from the text of a source. The "drops only" warnings are compared with a third.
+Verdicts, explanations and suggestions are also compared with two plain models, starting from the text of a source. The "drops only" warnings are compared with a third, and stacking with a fourth.
