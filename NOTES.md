@@ -1,8 +1,7 @@
 # Notes
 
 ## Open questions
-- **Does a line that's written twice count twice toward a stem's 100,000 forms?** It does, since each way counts, though `explain` shows the two as one. A class that's named twice after one `then` counts once.
-- **Which stem is the earliest, under a heading with several classes?** A warning about a passed-on form takes the one that's written first, whichever of those classes makes the form.
+- **What does `check -e` do when `[same]` makes an English word the same as one that isn't?** The ticket passes over just the words of A to Z and a to z, but by rule 2 both spellings must fare alike. Rule 2 wins, and the simplest spelling decides: the shortest, and then the first in code point order. So under the sample's `{ZWNJ} = -`, "science" with a stray ZWNJ is passed over too. Under `é = e` so is "café", and under `ഞ = nj` "enjoy" is still checked.
 
 ## Rules that must always hold
 1. A word is accepted exactly when I listed it, or it's made from one of my stems by a finished run of endings: the first from the stem's class, and each later one from a class that the line before names.
@@ -15,9 +14,11 @@
 8. An emoji beside a word never changes that word's verdict.
 9. A warning never changes which words are accepted.
 10. Stacking accepts just the words that I'd get by listing each passed-on form as a stem of the named classes.
+11. `--skip-english` only takes lines away. Each line that's left reads just as it would without it.
 
 ## Other rules
-- A word is a run of letters and marks of any script, joiners and soft hyphens. Digits and punctuation end a word, and a source can't have them in one. So English words in a text are reported, unless they're listed.
+- A word is a run of letters and marks of any script, joiners and soft hyphens. Digits and punctuation end a word, and a source can't have them in one. So English words in a text are reported, unless they're listed or `check` has `--skip-english`.
+- With `-e` or `--skip-english`, `check` passes over a word made only of A to Z and a to z. It gets no line and doesn't count toward the exit code, but it isn't accepted: `explain` and `suggest` still call it unknown.
 - U+FE0E, U+FE0F and U+20E3, which belong to emoji, count as punctuation. A dictionary that was packed with one still opens.
 - A line, in a source or a text, ends at LF, CR LF, CR, U+0085, U+2028 or U+2029.
 - Nothing counts as the same unless it's declared: there is no case folding or Unicode normalization.
@@ -40,3 +41,5 @@
 - One edit is adding, removing or replacing one Unicode character, or swapping two neighbours. A vowel sign or a virama is one character. Suggestions include forms made from stems, as well as listed words.
 - "Directly from the file" means that the packed file is read once and searched as it is, with nothing unpacked.
 - The limits in README.md stand: a table or a stem may be refused, a very long word may get only some of its suggestions, and packing takes more memory than checking.
+- A line that's written twice counts twice toward a stem's 100,000 forms, though `explain` shows the two as one. A class that's named twice after one `then` counts once.
+- Under a heading with several classes, the earliest stem is the one that's written first, whichever of those classes makes the form that a warning names.
