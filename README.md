@@ -15,6 +15,13 @@ Packs a Malayalam word list and its ending rules into a small word graph, and ch
 
 `pack` takes any number of source files, and `check` any number of text files after the dictionary. All text is UTF-8. The exit code is 1 if a word isn't accepted, and 2 if the work couldn't be done.
 
+With `-e` or `--skip-english`, `check` passes over each word that's made only of A to Z and a to z. Such a word gets no line, and doesn't count toward the exit code. Any dictionary will do, without packing again.
+
+    $ echo 'ഒരു science project, മരo' | spellpack check --skip-english out/school.dict
+    stdin:1:22: മരo
+
+So "don't" and "e-mail" are passed over, while "schoolൽ", "café" and the ൽ of "bus-ൽ" are checked. Spellings that count as the same fare alike, since the simplest of them decides (see NOTES.md).
+
 `pack` replaces an existing file only if it's empty or begins as a dictionary does, so a damaged dictionary can be packed again. It refuses to replace any other file, one that it can't read, or one of its sources.
 
 On the machine it was written on, 100,000 made-up stems with 100 endings each packed in 4 seconds and 61 MB of memory, into a file of 1 MB. Checking 100,000 words against it took a twentieth of a second.

@@ -29,7 +29,8 @@ data PackOptions {
 }
 
 data CheckOptions {
-  suggest: Bool,  // suggest corrections too
+  suggest: Bool,       // suggest corrections too
+  skip_english: Bool,  // pass over words made only of A to Z and a to z
 }
 
 type Sources = List<cli.File> where it.size > 0
@@ -37,7 +38,10 @@ type Words = List<Text> where it.size > 0
 
 Command is cli.Cli
 PackOptions is cli.Cli { out as "-o --out FILE" }
-CheckOptions is cli.Cli { suggest as "-s --suggest" }
+
+CheckOptions is cli.Cli {
+  suggest as "-s --suggest", skip_english as "-e --skip-english"
+}
 
 table Outcome  | exit_code: u8 {
   fine         | 0
@@ -183,7 +187,7 @@ fn check_text(
     line_number += 1
     text = line.utf8() else fail Refusal.not_utf8(name, line_number)
     words.each_word(text, (word, column) => {
-      if dictionary.accepts(word) or words.is_invisible(dictionary.same.key(word)) { return }
+      if not is_reported(dictionary, word, options.skip_english) { return }
       unknown_count += 1
       advice = if options.suggest {
         ": {report.advice(suggestions.find(dictionary, word))}"
@@ -196,6 +200,14 @@ fn check_text(
   }))
 
   unknown_count
+}
+
+fn is_reported(dictionary: Dictionary, word: [Char], skip_english: Bool) -> Bool {
+  if dictionary.accepts(word) { return false }
+
+  // The key decides what's passed over, so that spellings that count as the same fare alike.
+  key = dictionary.same.key(word)
+  not (words.is_invisible(key) or (skip_english and words.is_english(key)))
 }
 
 fn explain(dictionary: Dictionary, asked: [Text]) -> Outcome {

@@ -22,6 +22,10 @@ fn with_school(scene: fn()) {
   })
 }
 
+fn reported(lines: [Str]) -> CommandResult {
+  CommandResult { exit_code: 1, stdout: lines.map(line => "{line}\n").join("") }
+}
+
 fn refused(message: Str) -> CommandResult {
   CommandResult { exit_code: 2, stderr: "spellpack: {message}\n" }
 }
@@ -56,6 +60,66 @@ test "a word after an emoji is checked by itself" with scenarios {
   })
 }
 
+test "check can pass over English words" with scenarios {
+  option = each("-e", "--skip-english")
+  essay = "ഒരു science Project മരത്തൽ\nഞാൻ TV മരത്തില്\u{200d}\n"
+  text = """
+    [same]
+    ൽ = ല്\{ZWJ}
+    [class am-noun]
+    + -
+    ം > ത്ത + ിൽ
+    [stems am-noun]
+    മരം
+    [words]
+    ഒരു ഞാൻ Kerala
+    """
+  with_school(() => {
+    write_file("s.txt", text)
+    expect run_command("pack s.txt -o d") == CommandResult {}
+    expect run_command("check d", input: essay) == reported([
+      "stdin:1:5: science",
+      "stdin:1:13: Project",
+      "stdin:1:21: മരത്തൽ",
+      "stdin:2:5: TV",
+    ])
+    expect run_command("check {option} d", input: essay) == reported(["stdin:1:21: മരത്തൽ"])
+    expect run_command("check {option} d", input: "I don't e-mail Kerala, AZaz.\nഒരു 2nd മരം\n")
+      == CommandResult {}
+    expect run_command("check {option} d", input: "മരo schoolൽ café\nbus-ൽ मैं\n") == reported([
+      "stdin:1:1: മരo", "stdin:1:5: schoolൽ", "stdin:1:13: café", "stdin:2:5: ൽ", "stdin:2:7: मैं",
+    ])
+
+    write_file("a.txt", "Keralo മരo\n")
+    write_file("b.txt", "only English\nKeralá\n")
+    expect run_command("check -s {option} d a.txt b.txt")
+      == reported(["a.txt:1:8: മരo: try മരം", "b.txt:2:1: Keralá: try Kerala"])
+
+    expect run_command("explain d Kerala science")
+      == reported(["Kerala: listed", "science: unknown"])
+    expect run_command("suggest d Keralo") == reported(["Keralo: try Kerala"])
+  })
+}
+
+test "only check takes the option to pass over English, and its help shows it" with scenarios {
+  (command, option) = (each("explain", "suggest"), each("-e", "--skip-english"))
+  with_school(() => {
+    expect run_command("{command} {option} dict Keralo")
+      == refused("unknown option {option} (see --help)")
+    expect run_command("check --help").stdout.contains("-e, --skip-english")
+  })
+}
+
+test "spellings that count as the same are passed over together, or not at all" with scenarios {
+  essay = "science science\u{200c} science\u{200d}\ncafe café\nenjoy eഞoy"
+  with_school(() => {
+    write_file("more", "[same]\né = e\nഞ = nj")
+    expect run_command("pack school more -o dict") == CommandResult {}
+    expect run_command("check -e dict", input: essay)
+      == reported(["stdin:1:18: science\u{200d}", "stdin:3:1: enjoy", "stdin:3:7: eഞoy"])
+  })
+}
+
 test "a dictionary from when sources could have an emoji's marks still opens" with scenarios {
   // It lists മരം and ഈ{20E3}, under {FE0F} = -.
   packed = "c3BlbGxwYWNrIDEKI4UWKLguBmSK1h7y6QYCDQgNLg0wDeMgD/"
@@ -82,6 +146,7 @@ test "a dictionary from before endings stacked answers as it did" with scenarios
     ]
     expect run_command("check -s dict", input: "മരം മരത്തൽ")
       == CommandResult { exit_code: 1, stdout: "stdin:1:5: മരത്തൽ: try മരത്തിൽ\n" }
+    expect run_command("check -e dict", input: "tree മരത്തൽ") == reported(["stdin:1:6: മരത്തൽ"])
     expect run_command("pack school -o dict") == CommandResult {}
   })
 }
