@@ -120,6 +120,38 @@ test "spellings that count as the same are passed over together, or not at all" 
   })
 }
 
+table Scrap | text: Str {
+  capital   | "Z"
+  small     | "a"
+  accented  | "é"
+  listed    | "ഈ"
+  unlisted  | "ൽ"
+  joiner    | "\u{200d}"
+  space     | " "
+  hyphen    | "-"
+  digit     | "2"
+  emoji     | "❤\u{fe0f}"
+  line_end  | "\n"
+}
+
+test "passing over English takes away just the lines of English words" (
+  scraps: List<Scrap>,
+  suggests: Bool,
+) with scenarios {
+  essay = scraps.map(scrap => scrap.text).join("")
+  command = if suggests { "check -s" } else { "check" }
+  with_school(() => {
+    all = run_command("{command} dict", input: essay).stdout
+    left = all.lines().filter(line => {
+      word = line.split_text(": ").get(1) else panic("each line names a word")
+      not word.bytes.all(byte => byte.is_letter())
+    })
+
+    expect run_command("{command} -e dict", input: essay)
+      == if left.is_empty() { CommandResult {} } else { reported(left) }
+  })
+}
+
 test "a dictionary from when sources could have an emoji's marks still opens" with scenarios {
   // It lists മരം and ഈ{20E3}, under {FE0F} = -.
   packed = "c3BlbGxwYWNrIDEKI4UWKLguBmSK1h7y6QYCDQgNLg0wDeMgD/"

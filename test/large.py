@@ -57,6 +57,10 @@ for respell in (str, old_style):
     numbered = enumerate(candidates, 1)
     assert found == [f"stdin:{n}:1: {respell(word)}" for n, word in numbered if word not in forms]
 
+mixed = "\n".join(f"{word} Science" for word in candidates)
+found = run("check", "--skip-english", "dict", text=mixed, exit_code=1)
+assert found == [f"stdin:{n}:1: {word}" for n, word in enumerate(candidates, 1) if word not in forms]
+
 meant = [word for word in candidates[:200] if word in forms]
 advice = run("suggest", "dict", *("അ" + word[1:] for word in meant), exit_code=1)
 assert len(advice) == len(meant)
@@ -73,3 +77,4 @@ for letter, caveat in [("ൻ", ""), ("\u0d4d", " (too long to search in full)")]
     word = old_style(letter * 1_000_000)
     found = run("check", "--suggest", "dict", text=word, exit_code=1)
     assert found == [f"stdin:1:1: {word}: no suggestions{caveat}"]
+assert run("check", "--suggest", "--skip-english", "dict", text="a" * 1_000_000) == []
