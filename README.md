@@ -88,6 +88,7 @@ The proofs begin once the sources have been read, go through the packed file's b
 - A class and OLD get the "drops only" warning exactly when one of the class's stems, or a form that's passed on to it, ends in OLD as written, and in a longer run that counts as the same but would leave something that doesn't. The warning has such a stem or form, and its longest such run.
 - What's saved is the dictionary of the sources as they were read, whether or not there are warnings.
 - `explain` finds every way in which a word is listed or made, each once, and no other. Each has all of its steps, in order. Its verdict is the one that `check` looks up.
+- `check` picks a word to report exactly when it isn't accepted, its simplest spelling can be seen and, with `--skip-english`, that spelling has a character other than A to Z and a to z. So the option adds no word, it hides only words that have a spelling in those letters, and spellings that count as the same fare alike.
 - Every suggestion is an accepted word, spelled as it's listed or made, and one edit from a spelling of what was typed.
 - No word is left out that's one edit from what was typed, from its simplest spelling, or from that with one sequence respelled. There are two exceptions. A word that can't be seen isn't suggested. And if what was typed is over 200 characters longer than the longest word, the answer may say "too long to search in full".
 - Only `pack` changes a file. It writes only the finished dictionary, after finding that the path is none of its sources, and that any ordinary file there is empty or begins as a dictionary does. That doesn't cover a file that another program saves there after `pack` has looked.
@@ -106,6 +107,7 @@ Only tested:
 - Reading the sources, splitting a text into words, and which characters can't be seen.
 - No emoji joins a word. Each of Unicode's emoji characters is tried, in each kind of sequence.
 - What's printed, and the exit codes. Suggestions are in order, and none is repeated.
+- With `--skip-english`, each line that's left reads as it would without it.
 - Which stems and forms get "no ending", and that warnings are in order. There is one "drops only" for each class and OLD, and it names the first such stem, or else a form of the earliest stem that makes one.
 - The graph has no more nodes than it needs.
 - `pack` looks at its output again just before it saves, and spares a file that was put there meanwhile.

@@ -3,7 +3,9 @@ import cli
 import io
 import system { Stdout }
 import ./compile
+import ./declared
 import ./dictionary { Dictionary }
+import ./equivalence
 import ./lexicon { Lexicon }
 import ./lines
 import ./report
@@ -203,6 +205,17 @@ fn check_text(
 }
 
 fn is_reported(dictionary: Dictionary, word: [Char], skip_english: Bool) -> Bool {
+  // This depends on the word only by its key, and the option can only turn it from true to false.
+  claim every lexicon: Lexicon {
+    if dictionary.holds(lexicon) {
+      succeeds
+        and result
+          == not (lexicon.has_key(dictionary.same.key_of(word))
+            or words.is_invisible(dictionary.same.key_of(word))
+            or (skip_english and words.is_english(dictionary.same.key_of(word))))
+    }
+  }
+
   if dictionary.accepts(word) { return false }
 
   // The key decides what's passed over, so that spellings that count as the same fare alike.
@@ -240,4 +253,31 @@ fn suggest(dictionary: Dictionary, asked: [Text]) -> Outcome {
   }
 
   outcome
+}
+
+// The option adds no word to the report, and hides only words that have an English spelling.
+pub proof fn skipping_hides_only_english(dictionary: Dictionary, lexicon: Lexicon, word: [Char]) {
+  require dictionary.holds(lexicon)
+
+  claim is_reported(dictionary, word, true) == is_reported(dictionary, word, false)
+    or (not is_reported(dictionary, word, true) and any other: List<Char> {
+      words.is_english(other) and declared.are_same(dictionary.same.groups, word, other)
+    })
+
+  equivalence.key_is_a_spelling(dictionary.same, word)
+}
+
+// Spellings that count as the same are reported alike, with the option or without.
+pub proof fn spellings_fare_alike(
+  dictionary: Dictionary,
+  lexicon: Lexicon,
+  a: [Char],
+  b: [Char],
+  skip_english: Bool,
+) {
+  require dictionary.holds(lexicon) and declared.are_same(dictionary.same.groups, a, b)
+
+  claim is_reported(dictionary, a, skip_english) == is_reported(dictionary, b, skip_english)
+
+  equivalence.keys_are_exact(dictionary.same, a, b)
 }

@@ -37,4 +37,8 @@ pub fn each_word<E>(line: Str, visit: fn([Char], Int) fails E) {
 // A stray joiner, as between the parts of an emoji, is nothing that a pupil could correct.
 pub fn is_invisible(word: [Char]) -> Bool { word.all(unicode.is_default_ignorable) }
 
-pub fn is_english(word: [Char]) -> Bool { word.all(char => char is 'A'..='Z' | 'a'..='z') }
+pub fn is_english(word: [Char]) -> Bool {
+  claim result == every char in word { 65 <= Int(char) <= 90 or 97 <= Int(char) <= 122 }
+
+  word.all(char => char is 'A'..='Z' | 'a'..='z')
+}
