@@ -80,18 +80,21 @@ Such a line passes its form on, and the form takes each named class's endings as
 - **Packing a large plain list takes memory.** A list of 500,000 made-up words took 280 to 300 MB. Checking takes about as much as the packed file's size, so pack on a larger computer and copy the file to the old ones.
 
 ## What's proved, and what's tested
-The proofs begin once the sources have been read, go through the packed file's bytes, and stop before an answer is put into words. They cover runs that finish without a crash, on sources that `pack` doesn't refuse.
+The proofs begin once the sources have been read, go through the packed file's bytes, and stop before an answer is put into words. They cover runs that finish without a crash, on sources that `pack` doesn't refuse, and dictionaries that this version packed. That a command looks up every word that it's given, heeds its options and prints all that's found is only tested.
+
+Below, a word's simplest spelling is the shortest one that counts as the same, with a tie going to the first in code point order.
 - Two spellings count as the same exactly when swapping declared sequences turns one into the other. So a swap, anywhere in a word, never changes its verdict, and nothing else is merged.
 - The packed file accepts a word exactly when it's the same as a listed word, or as one that a finished run of endings makes from a stem: the first from the stem's own class, and each later one from a class that the line before names. So no stem or form gets any other class's endings.
 - A stem or a passed-on form takes an ending exactly when some spelling of it ends in OLD, and the change removes only a spelling of OLD. If the stem ends in OLD as written, the rest stays as written. If not, but it ends in other spellings of OLD, the longest of those is dropped.
-- Two spellings of a stem make the same words, unless the table allows two different things before OLD (see NOTES.md).
-- A class and OLD get the "drops only" warning exactly when one of the class's stems, or a form that's passed on to it, ends in OLD as written, and in a longer run that counts as the same but would leave something that doesn't. The warning has such a stem or form, and its longest such run.
-- What's saved is the dictionary of the sources as they were read, whether or not there are warnings.
+- Two spellings of a stem take the same endings. Each ending makes the same word from both, unless dropping OLD can leave two different things, as dropping `്` can under `ു് = ്`.
+- A class and OLD get the "drops only" warning exactly when one of the class's stems, or a form that's passed on to it, could be cut in two ways that leave different things: at OLD as written, and at a longer spelling of OLD. The warning names such a stem or form, and the longest such spelling.
+- A warning never changes what's in the dictionary. That `pack` goes on to save it after a warning is only tested.
 - `explain` finds every way in which a word is listed or made, each once, and no other. Each has all of its steps, in order. Its verdict is the one that `check` looks up.
-- `check` picks a word to report exactly when it isn't accepted, its simplest spelling can be seen and, with `--skip-english`, that spelling has a character other than A to Z and a to z. So the option adds no word, it hides only words that have a spelling in those letters, and spellings that count as the same fare alike.
-- Every suggestion is an accepted word, spelled as it's listed or made, and one edit from a spelling of what was typed.
+- `check` picks a word to report exactly when it isn't accepted and its simplest spelling can be seen. Spellings that count as the same fare alike, with `--skip-english` or without.
+- `--skip-english` adds no word to those, and hides just the ones whose simplest spelling has only A to Z and a to z. That goes by the table and not by what was typed, so under `ക = k` it hides ക too.
+- Every suggestion is an accepted word, spelled as it's listed or made. One edit turns some spelling of what was typed into some spelling of it. So with the sample, ഞാന് gets ഞാൻ, since adding a joiner makes the older spelling of that word. A word that the sources spell in several ways may be suggested in just one of them.
 - No word is left out that's one edit from what was typed, from its simplest spelling, or from that with one sequence respelled. There are two exceptions. A word that can't be seen isn't suggested. And if what was typed is over 200 characters longer than the longest word, the answer may say "too long to search in full".
-- Only `pack` changes a file. It writes only the finished dictionary, after finding that the path is none of its sources, and that any ordinary file there is empty or begins as a dictionary does. That doesn't cover a file that another program saves there after `pack` has looked.
+- Only `pack` changes a file. It writes only the finished dictionary of the sources as they were read, after finding that the path is none of its sources, and that any ordinary file there is empty or begins as a dictionary does. That doesn't cover a file that another program saves there after `pack` has looked.
 - A command fails if any of its answers couldn't be written out.
 
 Checked on every call, which the proofs above rely on:
@@ -112,6 +115,7 @@ Only tested:
 - The graph has no more nodes than it needs.
 - `pack` looks at its output again just before it saves, and spares a file that was put there meanwhile.
 - A pack that fails or loses power while it saves leaves the old dictionary.
+- Dictionaries that earlier versions packed still open, and answer as they did.
 - A damaged dictionary is refused. Its checksum is checked each time it's opened.
 
 Verdicts, explanations and suggestions are also compared with two plain models, starting from the text of a source. The "drops only" warnings are compared with a third, and stacking with a fourth.
