@@ -44,3 +44,43 @@ It's about as slow when the slips all differ, and for the one-letter word "x".
 - The sample's dictionary cut short at every byte, with a bit changed in every byte, and joined to itself. All were refused.
 - Links, pipes, closed and full outputs, a save that fails, several packs and checks at once, and a report that's appended to its own text.
 - A line of 5 million words, a word of a million characters, a million repeats in a source, a stack and a loop of 100,000 classes, a runaway stem, and forms of 3,000 characters.
+
+## 2027-01-08, at 6b129e9
+A second look at the same code, where the review above didn't look. One more bug, also about speed. No wrong verdict or warning, no lost file and no panic was found.
+
+### Bug: with a long `[same]` table, even checking one word takes up to a minute and a half
+Unlike the bug above, this needs no `--suggest` and no slips, but it does need a longer table. Make variants.txt with the script above, but with 4,000 in place of 300. Then:
+
+    spellpack pack sample/school.txt variants.txt -o v.dict
+    echo മരം | spellpack check v.dict
+
+**Right answer:** no output and exit code 0, at once. SPEC.md asks for checking straight from the file on old computers, README.md gives no limit on a table's size, and the file is only 182 KB.
+
+**What it did:** it gave that answer after 94 seconds on a fast machine. Every run waits again, and `explain` and `pack` take about as long.
+
+| Lines added to the sample's table | Seconds to check one word |
+|-|-|
+| 300 | 0.1 |
+| 1,000 | 1.8 |
+| 2,000 | 9 to 14 |
+| 3,000 | 31 |
+| 4,000 | 94 |
+
+Refusing a table is slower still. With 1,000 lines, which pack in 2 seconds, add a third source that has `ാം = ംാ` under `[same]`. `pack` takes 37 to 54 seconds to name that line, which it does at once without the variants.
+
+### For the owner to decide
+- **A slip with a Malayalam digit can pass.** ൯, ൪ and ൦ look like ൻ, ർ and ം, but a digit ends a word, as NOTES.md says. So with the sample, `check` passes "ആന൦" and "കുട്ടി൯", and once അവ is listed it passes "അവ൯" and "അവ൪". A teacher can't declare `ൻ = ൯` either, since a source can't have a digit in a sequence.
+- **Two plain lines can get an ordinary stem refused.** README.md says that this takes a tangled table, but a sign typed on the wrong side of ം is enough. Add `ും = ംു` and `ിം = ംി` to the sample's table, and a class with `ം > ത്ത + ിൽ` and `ൻ > ന + ിൽ` for the stem അധ്യാപകൻ. `pack` says "can't tell whether any spelling of അധ്യാപകൻ ends in ം", and writes nothing. `ാം = ംാ` alone gets the sample's table refused. Both are within the settled limits.
+- **A word list from an older keyboard hardly packs.** With the sample's table, 500,000 made-up words (5,000 beginnings with 100 endings) pack into 68 KB. The same list with ൽ and ൾ typed with joiners, which half of its words have, packs into 12 MB. README.md doesn't mention this.
+- **Stacked endings from an older keyboard slow suggestions down,** as README.md warns, and it adds up. With 80,000 words to a stem, `check --suggest` on 2,000 slips takes 113 seconds if the source has ള്{ZWJ}, and 3 if it has ൾ. With 10,000 words to a stem, it's 15 seconds against 3.
+- **A `then` after the label is silently part of the label.** `+ കൾ : plural then case` packs with no warning, and none of the stacked words is accepted.
+- **A text whose lines end in CR alone takes three times its size in memory:** 243 MB for 83 MB of text, against 1 MB with LF. README.md says that checking takes about as much as the packed file's size.
+
+### What was tried
+- All three kinds of warning, with their order and their examples, against a new model on 3,000 generated sources with stacking, under `ു് = ്`. They agreed.
+- 6,000 copies of the sample with slips, moved lines and bad escapes, some cut short. Each was packed, or refused with a line number and the old dictionary intact.
+- The time to pack and to suggest under 470 tables drawn from about 70 plausible Malayalam lines. The slowest packed in 13 seconds, against 0.6 with the sample's table. Also 2,000 classes, and 20,000 stems that are each in 40 classes.
+- Outputs named with a trailing slash, with `..` after a missing or linked folder, by a dangling or looping link, by a hard link or a descriptor, and with a name of 254 bytes.
+- File names that aren't UTF-8 or begin with a dash, joined and repeated options, empty words, a byte-order mark in a text, a slow pipe, closed input and error streams, other locales, a 256 KB stack, and 3,000 files with 20 descriptors.
+
+The times for older keyboards and for the 470 tables, and the sizes, are from the `stet release` build. The bug shows in both builds.
