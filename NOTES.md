@@ -1,7 +1,7 @@
 # Notes
 
 ## Open questions
-- **What does `check -e` do when `[same]` makes an English word the same as one that isn't?** The ticket passes over just the words of A to Z and a to z, but by rule 2 both spellings must fare alike. Rule 2 wins, and the simplest spelling decides: the shortest, and then the first in code point order. So under the sample's `{ZWNJ} = -`, "science" with a stray ZWNJ is passed over too. Under `é = e` so is "café", and under `ഞ = nj` "enjoy" is still checked.
+None.
 
 ## Rules that must always hold
 1. A word is accepted exactly when I listed it, or it's made from one of my stems by a finished run of endings: the first from the stem's class, and each later one from a class that the line before names.
@@ -43,3 +43,4 @@
 - The limits in README.md stand: a table or a stem may be refused, a very long word may get only some of its suggestions, and packing takes more memory than checking.
 - A line that's written twice counts twice toward a stem's 100,000 forms, though `explain` shows the two as one. A class that's named twice after one `then` counts once.
 - Under a heading with several classes, the earliest stem is the one that's written first, whichever of those classes makes the form that a warning names.
+- With `-e`, a word's simplest spelling decides whether it's English: the shortest, and then the first in code point order. So under the sample's `{ZWNJ} = -`, "science" with a stray ZWNJ is passed over too. Under `é = e` so is "café", and under `ക = k` so is ക, while under `ഞ = nj` "enjoy" is still checked.
