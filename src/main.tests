@@ -60,6 +60,25 @@ test "a word after an emoji is checked by itself" with scenarios {
   })
 }
 
+test "a Malayalam digit in a word is a slip, and a number by itself isn't" with scenarios {
+  option = each("", "-e")
+  with_school(() => {
+    expect run_command("check {option} dict", input: "ആന൦ \u{200c}൧൦")
+      == reported(["stdin:1:1: ആന൦"])
+
+    write_file("s.txt", "[same]\nൻ = ന്\{ZWJ}\nർ = ര്\{ZWJ}\n[words]\nഅവ അവൻ അവര്\{ZWJ} മരം\n")
+    expect run_command("pack s.txt -o d") == CommandResult {}
+    expect run_command("check -s {option} d", input: "അവ൯ മര൦ മ൪രം\n൧൦ അവ5 ൪അവ അവർ ൧൦ൽ\n")
+      == reported([
+        "stdin:1:1: അവ൯: try അവ, അവര്\u{200d}, അവൻ",
+        "stdin:1:5: മര൦: try മരം",
+        "stdin:1:9: മ൪രം: try മരം",
+        "stdin:2:18: ൽ: no suggestions",
+      ])
+    expect run_command("suggest d അവ൯") == reported(["അവ൯: try അവ, അവര്\u{200d}, അവൻ"])
+  })
+}
+
 test "check can pass over English words" with scenarios {
   option = each("-e", "--skip-english")
   essay = "ഒരു science Project മരത്തൽ\nഞാൻ TV മരത്തില്\u{200d}\n"
