@@ -171,6 +171,52 @@ test "passing over English takes away just the lines of English words" (
   })
 }
 
+table Keystroke | text: Str  | is_seen: Bool | is_malayalam_digit: Bool {
+  listed        | "ഈ"        | true          | false
+  sign          | "ം"        | true          | false
+  english       | "a"        | true          | false
+  joiner        | "\u{200d}" | false         | false
+  non_joiner    | "\u{200c}" | false         | false
+  soft_hyphen   | "\u{ad}"   | false         | false
+  zero          | "൦"        | false         | true
+  four          | "൪"        | false         | true
+  nine          | "൯"        | false         | true
+}
+
+table Gap     | text: Str {
+  space       | " "
+  digit       | "5"
+  tamil_digit | "௯"
+  ten         | "൰"
+  emoji       | "❤\u{fe0f}"
+}
+
+test "a run with a Malayalam digit after a letter is reported to its end, and no number is" (
+  runs: List<(List<Keystroke>, Gap)>,
+  skips_english: Bool,
+) with scenarios {
+  var essay = "", expected = List<Text>()
+  for (run, gap) in runs {
+    // Whatever comes before the first letter, up to its last digit, is a number.
+    first_letter = run.find_where(key => key.is_seen) else run.size
+    start = (run[..first_letter].find_last_where(key => key.is_malayalam_digit) else -1) + 1
+    if run[start..].any(key => key.is_malayalam_digit) {
+      word = run[start..].map(key => key.text).join("")
+      expected.push("stdin:1:{essay.char_count() + start + 1}: {word}")
+    }
+
+    essay += run.map(key => key.text).join("") + gap.text
+  }
+
+  with_school(() => {
+    found = run_command(if skips_english { "check -e dict" } else { "check dict" }, input: essay)
+    with_digits =
+      found.stdout.lines().filter(line => line.char_list().any(char => char is '൦'..='൯'))
+    expect with_digits.join("\n") == expected.join("\n")
+    expect found.exit_code == Int(not found.stdout.is_empty())
+  })
+}
+
 test "a dictionary from when sources could have an emoji's marks still opens" with scenarios {
   // It lists മരം and ഈ{20E3}, under {FE0F} = -.
   packed = "c3BlbGxwYWNrIDEKI4UWKLguBmSK1h7y6QYCDQgNLg0wDeMgD/"

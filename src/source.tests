@@ -94,8 +94,8 @@ test "the first line that leads back to its own class is refused" (links: Links)
   expect mistake("{written.join("\n")}\n[class end]") == expected
 }
 
-test "a part of an emoji is refused in any word or sequence" {
-  char = each('\u{fe0e}', '\u{fe0f}', '\u{20e3}', '\u{2139}')
+test "a digit or a part of an emoji is refused in any word or sequence" {
+  char = each('\u{fe0e}', '\u{fe0f}', '\u{20e3}', '\u{2139}', '5', '൦', '൪', '൯')
   written = each("{char}", "\{{Int(char).hex(4)}}")
   text = each(
     "[words]\na?",
