@@ -1,7 +1,7 @@
 # Notes
 
 ## Open questions
-None.
+- **Is a Malayalam digit a number after a letter that `[same]` makes nothing?** Under `ഽ = -`, "ഽ൧" could be a word with a digit, or another spelling of the number ൧. I went by what was typed, so it's reported (rule 12). Only characters that can't be seen may stand before a number.
 
 ## Rules that must always hold
 1. A word is accepted exactly when I listed it, or it's made from one of my stems by a finished run of endings: the first from the stem's class, and each later one from a class that the line before names.
@@ -15,9 +15,11 @@ None.
 9. A warning never changes which words are accepted.
 10. Stacking accepts just the words that I'd get by listing each passed-on form as a stem of the named classes.
 11. `--skip-english` only takes lines away. Each line that's left reads just as it would without it.
+12. A word with a Malayalam digit in it or at its end never passes `check`.
 
 ## Other rules
-- A word is a run of letters and marks of any script, joiners and soft hyphens. Digits and punctuation end a word, and a source can't have them in one. So English words in a text are reported, unless they're listed or `check` has `--skip-english`.
+- A word is a run of letters and marks of any script, joiners and soft hyphens. Punctuation and digits end a word, except as the next line says, and a source can't have either in a word or a sequence. So English words in a text are reported, unless they're listed or `check` has `--skip-english`.
+- In a text, a Malayalam digit (൦ to ൯) never begins a word, and doesn't end one. After nothing but invisible characters, it's a number, which is passed over.
 - With `-e` or `--skip-english`, `check` passes over a word made only of A to Z and a to z. It gets no line and doesn't count toward the exit code, but it isn't accepted: `explain` and `suggest` still call it unknown.
 - U+FE0E, U+FE0F and U+20E3, which belong to emoji, count as punctuation. A dictionary that was packed with one still opens.
 - A line, in a source or a text, ends at LF, CR LF, CR, U+0085, U+2028 or U+2029.

@@ -15,6 +15,8 @@ Packs a Malayalam word list and its ending rules into a small word graph, and ch
 
 `pack` takes any number of source files, and `check` any number of text files after the dictionary. All text is UTF-8. The exit code is 1 if a word isn't accepted, and 2 if the work couldn't be done.
 
+A word with a Malayalam digit in it or at its end, such as അവ൯ for അവൻ, is reported whole. A number by itself is passed over.
+
 With `-e` or `--skip-english`, `check` passes over each word that's made only of A to Z and a to z. Such a word gets no line, and doesn't count toward the exit code. Any dictionary will do, without packing again.
 
     $ echo 'ഒരു science project, മരo' | spellpack check --skip-english out/school.dict
@@ -108,6 +110,7 @@ Only tested:
 - Stacked endings pack in under three times as long as their combinations written out, into a file that's about as small and as quick to check.
 - Which form is made when the stem itself has to be respelled to end in OLD.
 - Reading the sources, splitting a text into words, and which characters can't be seen.
+- A word with a Malayalam digit is always reported, and a number isn't.
 - No emoji joins a word. Each of Unicode's emoji characters is tried, in each kind of sequence.
 - What's printed, and the exit codes. Suggestions are in order, and none is repeated.
 - With `--skip-english`, each line that's left reads as it would without it.

@@ -78,3 +78,5 @@ for letter, caveat in [("ൻ", ""), ("\u0d4d", " (too long to search in full)")]
     found = run("check", "--suggest", "dict", text=word, exit_code=1)
     assert found == [f"stdin:1:1: {word}: no suggestions{caveat}"]
 assert run("check", "--suggest", "--skip-english", "dict", text="a" * 1_000_000) == []
+word = "\u200d" * 500_000 + "ക" + "൯" * 500_000
+assert run("check", "-s", "dict", text=word, exit_code=1) == [f"stdin:1:1: {word}: no suggestions"]
