@@ -555,6 +555,29 @@ test "warnings follow the lines, and name a listed stem or else the earliest ste
   })
 }
 
+fn late_then(place: Str, class: Str) -> Text {
+  "spellpack: warning: {place}: \"then {class}\" is part of the label; put it before the colon\n"
+}
+
+test "a then after the label gets a warning, and stays in the label" with scenarios {
+  text = """
+    [class noun]
+    + കൾ : plural then case
+    + - : now and then
+    [class case]
+    + -
+    ൾ > ള + ിൽ
+    [stems noun]
+    ആന
+    """
+  with_school(() => {
+    write_file("s.txt", text)
+    expect run_command("pack s.txt -o d") == CommandResult { stderr: late_then("s.txt:2", "case") }
+    expect run_command("explain d ആനകൾ ആനകളിൽ")
+      == reported(["ആനകൾ: stem ആന, class noun, ending കൾ (plural then case)", "ആനകളിൽ: unknown"])
+  })
+}
+
 data DrawnClass { drops: List<Letters>, stems: List<(Letters, Letters)> }
   where drops.size <= 3, stems.size <= 3
 
