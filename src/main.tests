@@ -578,6 +578,49 @@ test "a then after the label gets a warning, and stays in the label" with scenar
   })
 }
 
+table LabelWord | text: Str | is_class: Bool {
+  then          | "then"    | false
+  early         | "early"   | true
+  late          | "late"    | true
+  plural        | "plural"  | false
+  capital       | "Then"    | false
+  longer        | "athen"   | false
+  with_comma    | "late,"   | false
+}
+
+data DrawnLabel { is_in_second_file: Bool, stacks: Bool, is_tabbed: Bool, words: List<LabelWord> }
+
+test "each label that names a class after then gets one warning, in order and before the others" (
+  labels: List<DrawnLabel>,
+) with scenarios {
+  with_school(() => {
+    var expected = ""
+    for (file, class, is_second) in [("z", "early", false), ("a", "late", true)] {
+      var text = "[class {class}]\n"
+      for at, label in labels.filter(label => label.is_in_second_file == is_second) {
+        written = label.words.map(word => word.text).join(if label.is_tabbed { "\t " } else { " " })
+        text += "+ s {if label.stacks { "then end" } else { "" }}:{written} # then late\n"
+        for next in 1..label.words.size {
+          if label.words[next - 1] is not :then or not label.words[next].is_class { continue }
+          expected += late_then("{file}:{at + 2}", label.words[next].text)
+          break
+        }
+      }
+
+      write_file(file, text)
+    }
+
+    write_file("more", "[class end]\n[stems end]\nx")
+    expect run_command("pack z a more -o dict")
+      == CommandResult { stderr: "{expected}spellpack: warning: no ending of end fits x\n" }
+
+    // A source that's refused gets no warnings, even if that's found after it has been read.
+    write_file("long", "[class n]\n+ {"ക".repeat(1000)} then end\n[stems n]\nആ")
+    expect run_command("pack z a more long -o dict")
+      == refused("stem ആ of class n passes on a form of more than 1,000 characters")
+  })
+}
+
 data DrawnClass { drops: List<Letters>, stems: List<(Letters, Letters)> }
   where drops.size <= 3, stems.size <= 3
 
