@@ -33,6 +33,7 @@
 - A stem that fits none of its class's endings gets a warning, and the dictionary is still written.
 - So does a stem that ends in OLD as written, and also in a longer run that counts as the same but would leave something that doesn't. There is one line for each class and OLD, with the first such stem and its longest such run. These lines come last, in the order in which the changes are first written.
 - A passed-on form gets both warnings too. A line and a class that it names get "no ending" if any one of the line's forms fits nothing there. "Drops only" names a passed-on form only if no listed stem qualifies.
+- A line whose label has the word `then`, and next the name of a class from any source, gets one warning, for its first such pair. Only spaces part a label's words, so `then case,` names no class. These warnings come first, in the sources' order.
 - A source that's refused gets no warnings.
 - A word, stem, ending or sequence in a source has at most 1,000 characters, which keeps the packer's recursion within its stack.
 

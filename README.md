@@ -71,6 +71,10 @@ Such a line passes its form on, and the form takes each named class's endings as
 
     spellpack: warning: no ending of case fits മരങ്ങൾ, made from മരം
 
+All that follows the colon is the label, so `+ കൾ : plural then case` stacks nothing. `pack` warns of that too, and leaves the label as it is:
+
+    spellpack: warning: s.txt:2: "then case" is part of the label; put it before the colon
+
 ## Limits
 - **A class can't follow itself,** directly or through others, even if no stem reaches it. `pack` names the first line that leads back to its own class, and writes nothing.
 - **A runaway stem is refused.** A passed-on form may have 1,000 characters, and one stem of one class may make 100,000 forms by two or more endings. Each way of making a form counts, finished or not. Past either limit, `pack` names the stem and writes nothing.
@@ -114,7 +118,7 @@ Only tested:
 - No emoji joins a word. Each of Unicode's emoji characters is tried, in each kind of sequence.
 - What's printed, and the exit codes. Suggestions are in order, and none is repeated.
 - With `--skip-english`, each line that's left reads as it would without it.
-- Which stems and forms get "no ending", and that warnings are in order. There is one "drops only" for each class and OLD, and it names the first such stem, or else a form of the earliest stem that makes one.
+- Which stems and forms get "no ending", which labels get a warning, and that warnings are in order. There is one "drops only" for each class and OLD, and it names the first such stem, or else a form of the earliest stem that makes one.
 - The graph has no more nodes than it needs.
 - `pack` looks at its output again just before it saves, and spares a file that was put there meanwhile.
 - A pack that fails or loses power while it saves leaves the old dictionary.

@@ -20,7 +20,16 @@ pub data Class { name: Text, endings: List<Ending> }
 // A stem that's in two classes is two of these. `position` counts the stems written before it.
 pub data Stem { spelling: List<Char>, class: Size, position: Size = 0 }
 
-pub data Lexicon { same: Table, classes: List<Class>, stems: List<Stem>, words: List<List<Char>> }
+// This line's label has "then" and a class's name, which were probably meant to come before it.
+pub data LateThen { file: Text, line: Int, class: Text }
+
+pub data Lexicon {
+  same: Table,
+  classes: List<Class>,
+  stems: List<Stem>,
+  words: List<List<Char>>,
+  late_thens: List<LateThen> = [],
+}
 
 // The table is too tangled to tell whether this stem has a spelling that ends in `drop`.
 pub data UnsureFit { stem: Text, drop: Text }

@@ -1,7 +1,7 @@
 // The wording of answers.
 import printf
 import ./dictionary { Reading, Step }
-import ./lexicon { Class }
+import ./lexicon { Class, LateThen }
 import ./suggestions { Suggestions }
 import ./warnings { Warnings }
 
@@ -25,7 +25,8 @@ pub fn advice(found: Suggestions) -> Text {
 }
 
 pub fn warning_lines(found: Warnings, classes: [Class]) -> List<Text> {
-  var lines = found.unused_stems.map(stem => no_ending(classes[stem.class], stem.spelling))
+  var lines = found.late_thens.map(late_then)
+  lines.append(found.unused_stems.map(stem => no_ending(classes[stem.class], stem.spelling)))
   for each in found.dead_ends {
     lines.push(
       "{no_ending(classes[each.class], each.form)}, made from {Text.from_chars(each.stem)}"
@@ -39,6 +40,10 @@ pub fn warning_lines(found: Warnings, classes: [Class]) -> List<Text> {
   }
 
   lines
+}
+
+fn late_then(found: LateThen) -> Text {
+  "{found.file}:{found.line}: \"then {found.class}\" is part of the label; put it before the colon"
 }
 
 fn no_ending(class: Class, stem: [Char]) -> Text {

@@ -2,7 +2,7 @@
 import graph
 import unicode
 import ./equivalence { Group, Table }
-import ./lexicon { Class, Ending, Lexicon, Line, Stem, max_word_chars }
+import ./lexicon { Class, Ending, LateThen, Lexicon, Line, Stem, max_word_chars }
 import ./lines
 import ./words
 
@@ -78,6 +78,7 @@ data Draft {
   classes: Map<Text, List<Ending>> = Map(),
   stem_lists: List<StemList> = [],
   then_lists: List<ThenList> = [],
+  labels: List<(Text, Place)> = [],
   words: List<List<Char>> = [],
 }
 
@@ -122,6 +123,7 @@ fn Draft.add_ending(edit self, name: Str, text: Str, place: Place) fails Problem
     @then_lists.push(ThenList { place, line: Line { class, ending: @classes[name].size }, classes })
   }
 
+  @labels.push((ending.label, place))
   @classes[name].push(ending)
 }
 
@@ -145,7 +147,19 @@ fn Draft.finish(take self) -> Lexicon {
     fail Mistake { place, problem: :unsettled }
   }
 
-  Lexicon { same, classes, stems, words: @words }
+  late_thens = @labels.filter_map(((label, place)) => @late_then(label, place))
+  Lexicon { same, classes, stems, words: @words, late_thens }
+}
+
+fn Draft.late_then(self, label: Str, place: Place) -> LateThen? {
+  parts = unicode.words(label)
+  for at in 1..parts.size {
+    if parts[at - 1] == "then" and @classes.has(parts[at]) {
+      return LateThen { file: place.file, line: place.line, class: parts[at] }
+    }
+  }
+
+  none
 }
 
 fn Draft.linked_classes(self) -> List<Class> fails Mistake {
