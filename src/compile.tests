@@ -1,7 +1,7 @@
 // Compares a packed dictionary with a plain list of forms. The model calls none of the real code.
 import ./dictionary { Dictionary }
 import ./source
-import ./suggestions
+import ./suggestions { Finder }
 
 // These sequences overlap, but the model can still compare two words by writing them out.
 const same = "[same]\nx = ab\ny = ba\nz = -\n"
@@ -138,7 +138,7 @@ test "suggestions agree with the model" (model: Model, start: Word, end: Part) {
   set_time_limit(120s)
   file = model.file()
   word = start.spelling() + spell(end)
-  suggested = suggestions.find(Dictionary.open(file), word.char_list()).words
+  suggested = Finder.of(Dictionary.open(file)).find(word.char_list()).words
   found = Set.of(suggested.map(each => written_out(Text.from_chars(each))))
   forms = Set.of(model.forms().map(form => form.letters))
 

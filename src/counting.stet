@@ -16,14 +16,34 @@ pub fn count(word: [Char], skipped: [Char]) -> Size {
 pub fn skipped_by(groups: [Group]) -> List<Char> {
   claim every group in groups { declared.is_even(group, result) }
 
+  affected = groups_by_letter(groups)
   var skipped = List<Char>()
   while groups.first_where(group => unevenness(group, skipped) > 0) is some(uneven) {
     counted = uneven.flatten().filter(letter => not skipped.has(letter))
-    best = counted.min_by(letter => groups.sum(group => unevenness(group, skipped[..] + [letter])))
+    best = counted.min_by(letter => {
+      positions = affected.get(letter) else return 0
+      more = skipped[..] + [letter]
+      positions.sum(at => unevenness(groups[at], more) - unevenness(groups[at], skipped))
+    })
+
     skipped.push(best else panic("counts that differ aren't all 0"))
   }
 
   skipped
+}
+
+// The lines on which skipping a letter makes a difference: their sequences have unequal numbers of
+// it.
+fn groups_by_letter(groups: [Group]) -> Map<Char, List<Size>> {
+  var positions = Map<Char, List<Size>>()
+  for at, group in groups {
+    for letter in Set.of(group.flatten()) {
+      counts = group.map(sequence => sequence.count(each => each == letter))
+      if counts.min() != counts.max() { positions.get_or_insert(letter, []).push(at) }
+    }
+  }
+
+  positions
 }
 
 fn unevenness(group: Group, skipped: [Char]) -> Int {

@@ -10,7 +10,7 @@ import ./lexicon { Lexicon }
 import ./lines
 import ./report
 import ./source
-import ./suggestions
+import ./suggestions { Finder }
 import ./warnings
 import ./words
 
@@ -163,13 +163,14 @@ fn with_dictionary<E>(file: cli.File, use: fn(Dictionary) -> Outcome fails E) ->
 }
 
 fn check(dictionary: Dictionary, texts: [cli.File], options: CheckOptions) -> Outcome {
+  finder: Finder? = if options.suggest { Finder.of(dictionary) } else { none }
   var unknown_count = 0
   if texts.is_empty() {
-    unknown_count += check_text(dictionary, "stdin", io.stdin(), options)
+    unknown_count += check_text(dictionary, finder, "stdin", io.stdin(), options)
   }
 
   for text in texts {
-    unknown_count += check_text(dictionary, text.text(), io.reader(text.path()), options)
+    unknown_count += check_text(dictionary, finder, text.text(), io.reader(text.path()), options)
   }
 
   if unknown_count == 0 { :fine } else { :unknown_word }
@@ -178,6 +179,7 @@ fn check(dictionary: Dictionary, texts: [cli.File], options: CheckOptions) -> Ou
 // Prints each unknown word with its place, and returns how many there were.
 fn check_text(
   dictionary: Dictionary,
+  finder: Finder?,
   name: Str,
   take input: io.Reader,
   options: CheckOptions,
@@ -191,12 +193,7 @@ fn check_text(
     words.each_word(text, (word, column) => {
       if not is_reported(dictionary, word, options.skip_english) { return }
       unknown_count += 1
-      advice = if options.suggest {
-        ": {report.advice(suggestions.find(dictionary, word))}"
-      } else {
-        ""
-      }
-
+      advice = if finder is some(each) { ": {report.advice(each.find(word))}" } else { "" }
       Console.print("{name}:{line_number}:{column}: {Text.from_chars(word)}{advice}")
     })
   }))
@@ -242,12 +239,13 @@ fn explain(dictionary: Dictionary, asked: [Text]) -> Outcome {
 }
 
 fn suggest(dictionary: Dictionary, asked: [Text]) -> Outcome {
+  finder = Finder.of(dictionary)
   var outcome = Outcome.fine
   for word in asked {
     if dictionary.accepts(word.char_list()) {
       Console.print("{word}: accepted")
     } else {
-      Console.print("{word}: {report.advice(suggestions.find(dictionary, word.char_list()))}")
+      Console.print("{word}: {report.advice(finder.find(word.char_list()))}")
       outcome = :unknown_word
     }
   }

@@ -5,7 +5,7 @@ import ./compile
 import ./dictionary { Dictionary }
 import ./samples
 import ./source
-import ./suggestions
+import ./suggestions { Finder }
 
 // Words are made of these, so that sequences often meet, overlap and break.
 table Piece  | text: Str {
@@ -155,7 +155,7 @@ test "a slip in a respelled word gets just the model's suggestions" (
   expected = near.filter(key => keys.has(key) and key.replace(Piece.joiner.text, "") != "")
 
   file = model.file()
-  found = suggestions.find(Dictionary.open(file), typed.char_list())
+  found = Finder.of(Dictionary.open(file)).find(typed.char_list())
   found_keys = found.words.map(word => simplest(Text.from_chars(word)))
   expect found_keys.sorted() == Set.of(expected).keys().sorted()
   expect found.is_complete and found.words.is_sorted()

@@ -19,10 +19,20 @@ const max_extra_size = 200
 // if the word was too long to search.
 pub data Suggestions { words: List<List<Char>>, is_complete: Bool }
 
-pub fn find(dictionary: Dictionary, word: [Char]) -> Suggestions {
+// Choosing the characters to skip goes over the whole table, so it's done once for all the slips.
+pub type Finder { pub readonly dictionary: read Dictionary, skipped: List<Char> }
+  claim every group in @dictionary.same.groups { declared.is_even(group, @skipped) }
+
+pub fn Finder.of(dictionary: Dictionary) -> Finder {
+  claim result.dictionary == dictionary
+
+  Finder { dictionary, skipped: counting.skipped_by(dictionary.same.groups) }
+}
+
+pub fn Finder.find(self, word: [Char]) -> Suggestions {
   // Each is accepted, is spelled as in the lexicon, and is one edit from a spelling of the word.
   claim every lexicon: Lexicon {
-    if dictionary.holds(lexicon) { succeeds and are_fair(result.words, lexicon, word) }
+    if @dictionary.holds(lexicon) { succeeds and are_fair(result.words, lexicon, word) }
   }
 
   // None is left out, unless the result says so.
@@ -30,38 +40,38 @@ pub fn find(dictionary: Dictionary, word: [Char]) -> Suggestions {
     every spelling: List<Char> {
       if succeeds
           and result.is_complete
-          and dictionary.holds(lexicon)
+          and @dictionary.holds(lexicon)
           and is_tried(lexicon.same, word, spelling) {
         has_neighbours(result.words, lexicon, spelling)
       }
     }
   }
 
-  claim if succeeds and word.size <= dictionary.max_word_size + 200 { result.is_complete }
+  claim if succeeds and word.size <= @dictionary.max_word_size + 200 { result.is_complete }
 
-  if is_out_of_reach(dictionary, word) { return Suggestions { words: [], is_complete: true } }
+  if @is_out_of_reach(word) { return Suggestions { words: [], is_complete: true } }
 
-  max_size = dictionary.max_word_size + max_extra_size
-  spellings = spellings_to_edit(dictionary.same, word, max_size)
-  sites = sites_of(dictionary.same, spellings)
+  max_size = @dictionary.max_word_size + max_extra_size
+  spellings = spellings_to_edit(@dictionary.same, word, max_size)
+  sites = sites_of(@dictionary.same, spellings)
   var all = List<List<Char>>()
   for done, site in sites {
     invariant every lexicon: Lexicon {
-      if dictionary.holds(lexicon) { are_fair(all, lexicon, word) }
+      if @dictionary.holds(lexicon) { are_fair(all, lexicon, word) }
     }
 
     invariant every lexicon: Lexicon {
-      if dictionary.holds(lexicon) {
+      if @dictionary.holds(lexicon) {
         every i in 0..done { has_neighbours_at(all, lexicon, sites[i].word, sites[i].at) }
       }
     }
 
-    all.append(neighbours_at(dictionary, site.word, site.at))
+    all.append(neighbours_at(@dictionary, site.word, site.at))
   }
 
   prove every lexicon: Lexicon {
     every spelling in spellings {
-      if dictionary.holds(lexicon) { has_neighbours(all, lexicon, spelling) }
+      if @dictionary.holds(lexicon) { has_neighbours(all, lexicon, spelling) }
     }
   } by {
     sites_suffice(all, lexicon, sites, spelling)
@@ -71,24 +81,18 @@ pub fn find(dictionary: Dictionary, word: [Char]) -> Suggestions {
 }
 
 // Respelling a word doesn't change its count, and an edit lowers it by one at most.
-fn is_out_of_reach(dictionary: Dictionary, word: [Char]) -> Bool {
+fn Finder.is_out_of_reach(self, word: [Char]) -> Bool {
   claim every lexicon: Lexicon {
     every spelling: List<Char> {
-      if result and dictionary.holds(lexicon) and is_tried(lexicon.same, word, spelling) {
+      if result and @dictionary.holds(lexicon) and is_tried(lexicon.same, word, spelling) {
         has_neighbours([], lexicon, spelling)
       }
     }
   } by {
-    long_word_has_no_neighbours(
-      dictionary,
-      lexicon,
-      counting.skipped_by(dictionary.same.groups),
-      word,
-      spelling,
-    )
+    long_word_has_no_neighbours(@dictionary, lexicon, @skipped, word, spelling)
   }
 
-  counting.count(word, counting.skipped_by(dictionary.same.groups)) > dictionary.max_word_size + 1
+  counting.count(word, @skipped) > @dictionary.max_word_size + 1
 }
 
 // A slip may be one edit in one spelling of a word and two in another, so its others are tried too.

@@ -6,7 +6,7 @@ const school: [u8] = embed "../sample/school.txt"
 
 fn suggested(text: [u8], word: Str) -> (Text, Bool) {
   file = compile.to_file(source.parse([source.File { name: "in", bytes: text }]))
-  found = find(Dictionary.open(file), word.char_list())
+  found = Finder.of(Dictionary.open(file)).find(word.char_list())
   (found.words.map(each => Text.from_chars(each)).join(" "), found.is_complete)
 }
 
@@ -50,7 +50,8 @@ test "in any table, each slip leads back to its word" (lines: Lines, start: Lett
   meant = chars(start + [:a] + end)
   file = compile.to_file(Lexicon { same, classes: [], stems: [], words: [meant] })
   dictionary = Dictionary.open(file)
+  finder = Finder.of(dictionary)
   for typed in samples.edits(meant, ['b', 'x']) {
-    expect find(dictionary, typed) == Suggestions { words: [copy meant], is_complete: true }
+    expect finder.find(typed) == Suggestions { words: [copy meant], is_complete: true }
   }
 }
