@@ -5,15 +5,15 @@
 // then so is ൻ്റ with its chillu spelled the old way. So the table adds rules until no overlap is
 // in conflict, which is known as Knuth-Bendix completion.
 import ./declared
-import ./rewriting { Pair, Rule, Undecided }
+import ./rewriting { Pair, Rule, Rules, Undecided }
 
 // Sequences that are all the same spelling.
 pub type Group = List<List<Char>>
 
-pub type Table { pub readonly groups: List<Group>, rules: List<Rule>, swaps: List<Pair> }
-  claim rewriting.is_settled(@rules) and unites(@rules, @groups)
-  claim rewriting.follow_from(@rules, @groups)
-  claim share_keys(@rules, @swaps) and pairs_up(@swaps, @groups)
+pub type Table { pub readonly groups: List<Group>, rules: Rules, swaps: List<Pair> }
+  claim rewriting.is_settled(@rules.all) and unites(@rules.all, @groups)
+  claim rewriting.follow_from(@rules.all, @groups)
+  claim share_keys(@rules.all, @swaps) and pairs_up(@swaps, @groups)
 
 // Some tables, such as aba = bab, need new rules forever.
 pub data Unsettled {}
@@ -25,9 +25,9 @@ pub fn Table.of(groups: [Group]) -> Table fails Unsettled {
   // them together, are far longer than a real table needs.
   max_rule_size = 16 + 4 * longest_size(groups)
   var allowance = 2000 + 4 * groups.flatten().sum(sequence => sequence.size)
-  var rules = List<Rule>()
+  var rules = Rules()
   loop {
-    invariant rewriting.follow_from(rules, groups)
+    invariant rewriting.follow_from(rules.all, groups)
 
     pairs = unmet(rules, groups) + rewriting.conflicts(rules)
     if pairs.is_empty() {
@@ -35,7 +35,7 @@ pub fn Table.of(groups: [Group]) -> Table fails Unsettled {
     }
 
     for (a, b) in pairs {
-      proof rewriting.normals_are_same(groups, rules, a, b)
+      proof rewriting.normals_are_same(groups, rules.all, a, b)
       reduced_a = rewriting.reduce(rules, a)
       reduced_b = rewriting.reduce(rules, b)
       if reduced_a == reduced_b { continue }
@@ -43,7 +43,7 @@ pub fn Table.of(groups: [Group]) -> Table fails Unsettled {
       rule_size = reduced_a.size + reduced_b.size
       allowance -= rule_size
       if rule_size > max_rule_size or allowance < 0 { fail Unsettled {} }
-      rules.push(Rule.between(reduced_a, reduced_b))
+      rules.add(Rule.between(reduced_a, reduced_b))
     }
   }
 }
@@ -163,9 +163,9 @@ pub fn Table.respellings(self, word: [Char]) -> List<List<Char>> {
 }
 
 // Pairs up the sequences that have the same key, even if they were declared on different lines.
-fn swaps_of(rules: [Rule], groups: [Group]) -> List<Pair> {
-  claim share_keys(rules, result)
-  claim if unites(rules, groups) { pairs_up(result, groups) }
+fn swaps_of(rules: Rules, groups: [Group]) -> List<Pair> {
+  claim share_keys(rules.all, result)
+  claim if unites(rules.all, groups) { pairs_up(result, groups) }
 
   written = groups.flatten()
   sequences = Set.of(written + written.map(each => rewriting.reduce(rules, each))).keys()
@@ -200,8 +200,8 @@ fn swaps_of(rules: [Rule], groups: [Group]) -> List<Pair> {
 }
 
 // The declared pairs that the rules don't yet make the same.
-fn unmet(rules: [Rule], groups: [Group]) -> List<Pair> {
-  claim if result.is_empty() { unites(rules, groups) }
+fn unmet(rules: Rules, groups: [Group]) -> List<Pair> {
+  claim if result.is_empty() { unites(rules.all, groups) }
   claim every pair in result { declared.are_same(groups, pair.0, pair.1) }
 
   var pairs = List<Pair>()
@@ -228,7 +228,7 @@ fn longest_size(groups: [Group]) -> Size {
 
 // ## What's proved
 
-pub spec fn Table.key_of(self, word: [Char]) -> [Char] { rewriting.normal(@rules, word) }
+pub spec fn Table.key_of(self, word: [Char]) -> [Char] { rewriting.normal(@rules.all, word) }
 
 pub spec fn Table.can_end_in(self, word: [Char], tail: [Char]) -> Bool {
   any base: List<Char> { @key_of(base + tail) == @key_of(word) }
@@ -285,7 +285,7 @@ pub proof fn same_in_any_word(same: Table, before: [Char], a: [Char], b: [Char],
 
   claim same.key_of(before + a + after) == same.key_of(before + b + after)
 
-  rewriting.same_in_any_word(same.rules, before, a, b, after)
+  rewriting.same_in_any_word(same.rules.all, before, a, b, after)
 }
 
 // Swapping one declared sequence for another, anywhere in any word, doesn't change its key.
@@ -309,8 +309,8 @@ pub proof fn keys_are_exact(same: Table, a: [Char], b: [Char]) {
   claim (same.key_of(a) == same.key_of(b)) == declared.are_same(same.groups, a, b)
 
   if same.key_of(a) == same.key_of(b) {
-    rewriting.normal_is_same(same.groups, same.rules, a)
-    rewriting.normal_is_same(same.groups, same.rules, b)  // So the two chains meet at the key.
+    rewriting.normal_is_same(same.groups, same.rules.all, a)
+    rewriting.normal_is_same(same.groups, same.rules.all, b)  // So the two chains meet at the key.
     declared.symmetric(same.groups, b, same.key_of(b))
     declared.transitive(same.groups, a, same.key_of(a), b)
   }
@@ -321,7 +321,7 @@ pub proof fn keys_are_exact(same: Table, a: [Char], b: [Char]) {
 pub proof fn key_is_a_spelling(same: Table, word: [Char]) {
   claim same.key_of(same.key_of(word)) == same.key_of(word), same.key_of(word).size <= word.size
 
-  rewriting.normal_is_same(same.groups, same.rules, word)
+  rewriting.normal_is_same(same.groups, same.rules.all, word)
   keys_are_exact(same, word, same.key_of(word))
 }
 

@@ -3,9 +3,15 @@ part cutting, stripping, proofs/rewriting, proofs/stripping
 
 import ./declared
 import ./equivalence { Group }
+import ./trie { Trie }
 
 // Every rule makes a word simpler, so rewriting always comes to an end.
 pub data Rule { from: List<Char>, to: List<Char> } where is_simpler(to, from)
+
+// Rules in the order in which they're tried, which can be looked up by what they replace.
+pub type Rules { pub readonly all: List<Rule>, by_start: Trie, by_end: Trie }
+  claim @by_start.side is :start and lists(@by_start, @all)
+  claim @by_end.side is :end and lists(@by_end, @all)
 
 // Two spellings that ought to count as the same.
 pub type Pair = (List<Char>, List<Char>)
@@ -27,9 +33,23 @@ pub fn Rule.between(take a: List<Char>, take b: List<Char>) -> Rule {
   if is_simpler(a, b) { Rule { from: b, to: a } } else { Rule { from: a, to: b } }
 }
 
+pub fn Rules.new() -> Rules {
+  claim result.all.is_empty()
+
+  Rules { all: [], by_start: Trie(:start), by_end: Trie(:end) }
+}
+
+pub fn Rules.add(edit self, take rule: Rule) {
+  claim @all == old @all + [old rule]
+
+  @by_start.add(rule.from)
+  @by_end.add(rule.from)
+  @all.push(rule)
+}
+
 // Applies rules, from the left, until none applies.
-pub fn reduce(rules: [Rule], word: [Char]) -> List<Char> {
-  claim result == normal(rules, word)
+pub fn reduce(rules: Rules, word: [Char]) -> List<Char> {
+  claim result == normal(rules.all, word)
 
   var done = List<Char>()
   done.reserve(word.size)
@@ -38,41 +58,38 @@ pub fn reduce(rules: [Rule], word: [Char]) -> List<Char> {
 }
 
 // Puts letters after a word that's been reduced, without going over that again.
-fn append_reducing(rules: [Rule], edit done: List<Char>, letters: [Char]) {
-  proved require first_match(rules, done) is none
+fn append_reducing(rules: Rules, edit done: List<Char>, letters: [Char]) {
+  proved require first_match(rules.all, done) is none
 
-  claim done == normal(rules, old done + letters), first_match(rules, done) is none
+  claim done == normal(rules.all, old done + letters), first_match(rules.all, done) is none
 
   var pending = letters.reversed()
   while pending.pop() is some(next) {
-    invariant first_match(rules, done) is none
-    invariant normal(rules, done + pending.reversed()) == normal(rules, old done + letters)
+    invariant first_match(rules.all, done) is none
+    invariant normal(rules.all, done + pending.reversed()) == normal(rules.all, old done + letters)
 
     done.push(next)
-
-    // Most rules fail on their last letter, which is much quicker to test.
-    if rules.find_where(rule => rule.from.last() == next and done.ends_with(rule.from))
-        is some(found) {
-      proof first_match_at_end(rules, done, found, pending.reversed())
-      done.truncate(done.size - rules[found].from.size)
-      pending.append(rules[found].to.reversed())  // The replacement may set off another rule.
+    if rules.by_end.first_within(done) is some(found) {
+      proof first_match_at_end(rules.all, done, found, pending.reversed())
+      done.truncate(done.size - rules.all[found].from.size)
+      pending.append(rules.all[found].to.reversed())  // The replacement may set off another rule.
     }
   }
 }
 
 // Where two rules overlap in a word, either could be applied first. Returns the pairs of results
 // for which that choice matters.
-pub fn conflicts(rules: [Rule]) -> List<Pair> {
-  claim if result.is_empty() { is_settled(rules) }
+pub fn conflicts(rules: Rules) -> List<Pair> {
+  claim if result.is_empty() { is_settled(rules.all) }
   claim every groups: List<Group> {
-    if follow_from(rules, groups) {
+    if follow_from(rules.all, groups) {
       every pair in result { declared.are_same(groups, pair.0, pair.1) }
     }
   }
 
   var found = List<Pair>()
-  for first in rules {
-    for second in rules {
+  for first in rules.all {
+    for second in rules.all {
       for offset in 0..first.from.size {
         if conflict(rules, first, second, offset) is some(pair) { found.push(pair) }
       }
@@ -83,19 +100,19 @@ pub fn conflicts(rules: [Rule]) -> List<Pair> {
 }
 
 // Tries the shortest word that has `first`'s sequence at its start, and `second`'s at `offset`.
-fn conflict(rules: [Rule], first: Rule, second: Rule, offset: Size) -> Pair? {
+fn conflict(rules: Rules, first: Rule, second: Rule, offset: Size) -> Pair? {
   require offset < first.from.size
 
-  claim if result is none { overlap_agrees(rules, first, second, offset) }
+  claim if result is none { overlap_agrees(rules.all, first, second, offset) }
   claim every groups: List<Group> {
-    if follow_from(rules, groups)
-        and rules.has(first)
-        and rules.has(second)
+    if follow_from(rules.all, groups)
+        and rules.all.has(first)
+        and rules.all.has(second)
         and result is some(pair) {
       declared.are_same(groups, pair.0, pair.1)
     }
   } by {
-    overlap_is_same(groups, rules, first, second, offset)
+    overlap_is_same(groups, rules.all, first, second, offset)
   }
 
   overlap = min(first.from.size - offset, second.from.size)
@@ -107,6 +124,10 @@ fn conflict(rules: [Rule], first: Rule, second: Rule, offset: Size) -> Pair? {
 }
 
 // ## What's proved
+
+spec fn lists(trie: Trie, rules: [Rule]) -> Bool {
+  trie.sequences.size == rules.size and every id, rule in rules { trie.sequences[id] == rule.from }
+}
 
 spec data Match { rule: Int, at: Int }
 

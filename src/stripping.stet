@@ -15,12 +15,12 @@ pub data Undecided {}
 data KeyEnd { before: List<Char>, letters: List<Char> }
 
 // Finds letters that have this key once `tail` is put after them, or none if there aren't any.
-pub fn strip(rules: [Rule], key: [Char], tail: [Char]) -> List<Char>? fails Undecided {
-  proved require is_settled(rules)
+pub fn strip(rules: Rules, key: [Char], tail: [Char]) -> List<Char>? fails Undecided {
+  proved require is_settled(rules.all)
 
-  claim if succeeds and result is some(base) { normal(rules, base + tail) == key }
+  claim if succeeds and result is some(base) { normal(rules.all, base + tail) == key }
   claim every base: List<Char> {
-    if succeeds and result is none { normal(rules, base + tail) != key }
+    if succeeds and result is none { normal(rules.all, base + tail) != key }
   }
 
   (ends, are_all) = key_ends(rules, tail, key.size + tail.size + 1)
@@ -35,9 +35,9 @@ pub fn strip(rules: [Rule], key: [Char], tail: [Char]) -> List<Char>? fails Unde
     return strip_by_listing(rules, key, tail)
   }
 
-  prove every base: List<Char> { has_end(normal(rules, base + tail), ends) } by {
-    middle_first(rules, base, tail, [])
-    normal_keeps_an_end(rules, ends, base + normal(rules, tail))
+  prove every base: List<Char> { has_end(normal(rules.all, base + tail), ends) } by {
+    middle_first(rules.all, base, tail, [])
+    normal_keeps_an_end(rules.all, ends, base + normal(rules.all, tail))
   }
 
   none
@@ -45,19 +45,19 @@ pub fn strip(rules: [Rule], key: [Char], tail: [Char]) -> List<Char>? fails Unde
 
 // The key of any word that ends in `tail` ends in one of these. If there are too many to list, the
 // empty end stands for them all.
-pub fn possible_ends(rules: [Rule], tail: [Char]) -> List<List<Char>> {
-  proved require is_settled(rules)
+pub fn possible_ends(rules: Rules, tail: [Char]) -> List<List<Char>> {
+  proved require is_settled(rules.all)
 
   claim every base: List<Char> {
-    any end in result { ends_in(normal(rules, base + tail), end) }
+    any end in result { ends_in(normal(rules.all, base + tail), end) }
   }
 
   (ends, are_all) = key_ends(rules, tail, tail.size + search_allowance)
   if not are_all { return [[]] }
 
-  prove every base: List<Char> { has_end(normal(rules, base + tail), ends) } by {
-    middle_first(rules, base, tail, [])
-    normal_keeps_an_end(rules, ends, base + normal(rules, tail))
+  prove every base: List<Char> { has_end(normal(rules.all, base + tail), ends) } by {
+    middle_first(rules.all, base, tail, [])
+    normal_keeps_an_end(rules.all, ends, base + normal(rules.all, tail))
   }
 
   ends.map(end => end.letters)
@@ -65,28 +65,28 @@ pub fn possible_ends(rules: [Rule], tail: [Char]) -> List<List<Char>> {
 
 // Also says whether it found them all. Only the last `max_size` letters of an end are kept, or a
 // line such as `ab = ba` would give ab, abb, abbb and so on forever.
-fn key_ends(rules: [Rule], tail: [Char], max_size: Size) -> (List<KeyEnd>, Bool) {
-  claim has_end(normal(rules, tail), result.0)
-  claim if result.1 { are_closed(rules, result.0) }
+fn key_ends(rules: Rules, tail: [Char], max_size: Size) -> (List<KeyEnd>, Bool) {
+  claim has_end(normal(rules.all, tail), result.0)
+  claim if result.1 { are_closed(rules.all, result.0) }
 
   var ends: List<KeyEnd> = [KeyEnd { before: [], letters: reduce(rules, tail) }]
   var done = 0, allowance = search_allowance
   while done < ends.size {
-    invariant 0 <= done <= ends.size and has_end(normal(rules, tail), ends)
-    invariant every end in ends { is_reduced(rules, end.letters) }
-    invariant every i in 0..done { is_followed_up(rules, ends, ends[i].letters) }
+    invariant 0 <= done <= ends.size and has_end(normal(rules.all, tail), ends)
+    invariant every end in ends { is_reduced(rules.all, end.letters) }
+    invariant every i in 0..done { is_followed_up(rules.all, ends, ends[i].letters) }
 
     if allowance < 0 { return (ends, false) }
     spec known = ends
     found = overlapped_ends(rules, ends[done])
     for index, next in found {
       invariant known.is_prefix_of(ends)
-      invariant every end in ends { is_reduced(rules, end.letters) }
+      invariant every end in ends { is_reduced(rules.all, end.letters) }
       invariant every i in 0..index { has_end(found[i].letters, ends) }
 
       if ends.any(end => next.letters.ends_with(end.letters)) { continue }
       allowance -= 1 + next.before.size
-      proof suffix_is_reduced(rules, next.letters, max(next.letters.size - max_size, 0))
+      proof suffix_is_reduced(rules.all, next.letters, max(next.letters.size - max_size, 0))
       ends.push(KeyEnd { before: next.before, letters: next.letters.last_items(max_size) })
     }
 
@@ -97,24 +97,24 @@ fn key_ends(rules: [Rule], tail: [Char], max_size: Size) -> (List<KeyEnd>, Bool)
 }
 
 // What an end becomes under each rule that begins before it and finishes inside it.
-fn overlapped_ends(rules: [Rule], end: KeyEnd) -> List<KeyEnd> {
-  claim every next in result { is_reduced(rules, next.letters) }
-  claim every rule in rules {
+fn overlapped_ends(rules: Rules, end: KeyEnd) -> List<KeyEnd> {
+  claim every next in result { is_reduced(rules.all, next.letters) }
+  claim every rule in rules.all {
     every cut in 0..rule.from.size {
       if rule.from[cut..].is_prefix_of(end.letters) {
         any next in result {
-          next.letters == normal(rules, rule.from[..cut] + end.letters)
+          next.letters == normal(rules.all, rule.from[..cut] + end.letters)
         }
       }
     }
   }
 
   var found = List<KeyEnd>()
-  for rule in rules {
+  for rule in rules.all {
     for cut in 0..rule.from.size {
       if not end.letters.starts_with(rule.from[cut..]) { continue }
       start = rule.from[..cut]
-      proof normal_is_reduced(rules, start + end.letters)
+      proof normal_is_reduced(rules.all, start + end.letters)
       found.push(KeyEnd {
         before: start + end.before,
         letters: reduce(rules, start + end.letters[..]),
@@ -126,17 +126,17 @@ fn overlapped_ends(rules: [Rule], end: KeyEnd) -> List<KeyEnd> {
 }
 
 // Undoes the rules in every way, which comes to an end if the word has few spellings.
-fn strip_by_listing(rules: [Rule], key: [Char], tail: [Char]) -> List<Char>? fails Undecided {
-  claim if succeeds and result is some(base) { normal(rules, base + tail) == key }
+fn strip_by_listing(rules: Rules, key: [Char], tail: [Char]) -> List<Char>? fails Undecided {
+  claim if succeeds and result is some(base) { normal(rules.all, base + tail) == key }
   claim every base: List<Char> {
-    if succeeds and result is none { normal(rules, base + tail) != key }
+    if succeeds and result is none { normal(rules.all, base + tail) != key }
   }
 
   var spellings: List<List<Char>> = [key]
   var done = 0, allowance = search_allowance
   while done < spellings.size {
     invariant every i in 0..done {
-      not spellings[i].ends_with(tail) or normal(rules, spellings[i]) != key
+      not spellings[i].ends_with(tail) or normal(rules.all, spellings[i]) != key
     }
 
     if spellings[done].strip_suffix(tail) is some(base) and reduce(rules, base + tail) == key {
@@ -157,19 +157,19 @@ fn strip_by_listing(rules: [Rule], key: [Char], tail: [Char]) -> List<Char>? fai
   }
 
   spec all = spellings
-  prove every base: List<Char> { normal(rules, base + tail) != key } by {
-    listing_is_complete(rules, all, base + tail)
+  prove every base: List<Char> { normal(rules.all, base + tail) != key } by {
+    listing_is_complete(rules.all, all, base + tail)
   }
 
   none
 }
 
 // The words that one rule rewrites to this one.
-fn sources(rules: [Rule], word: [Char]) -> List<List<Char>> {
-  claim has_sources(rules, result, word)
+fn sources(rules: Rules, word: [Char]) -> List<List<Char>> {
+  claim has_sources(rules.all, result, word)
 
   var found = List<List<Char>>()
-  for rule in rules {
+  for rule in rules.all {
     for at in 0..word.size + 1 {
       if word[at..].strip_prefix(rule.to) is some(rest) {
         found.push(word[..at] + rule.from[..] + rest)
