@@ -6,14 +6,22 @@
 // in conflict, which is known as Knuth-Bendix completion.
 import ./declared
 import ./rewriting { Pair, Rule, Rules, Undecided }
+import ./trie { Trie }
 
 // Sequences that are all the same spelling.
 pub type Group = List<List<Char>>
 
-pub type Table { pub readonly groups: List<Group>, rules: Rules, swaps: List<Pair> }
+pub type Table {
+  pub readonly groups: List<Group>,
+  pub readonly max_sequence_size: Size,
+  rules: Rules,
+  swaps: List<Pair>,
+  swaps_by_start: Trie,
+}
   claim rewriting.is_settled(@rules.all) and unites(@rules.all, @groups)
   claim rewriting.follow_from(@rules.all, @groups)
   claim share_keys(@rules.all, @swaps) and pairs_up(@swaps, @groups)
+  claim @swaps_by_start.side is :start and @swaps_by_start.sequences == @swaps.map(swap => swap.0)
 
 // Some tables, such as aba = bab, need new rules forever.
 pub data Unsettled {}
@@ -31,7 +39,9 @@ pub fn Table.of(groups: [Group]) -> Table fails Unsettled {
 
     pairs = unmet(rules, groups) + rewriting.conflicts(rules)
     if pairs.is_empty() {
-      return Table { groups, rules, swaps: swaps_of(rules, groups) }
+      swaps = swaps_of(rules, groups)
+      swaps_by_start = Trie.of(:start, swaps.map(swap => swap.0))
+      return Table { groups, max_sequence_size: longest_size(groups), rules, swaps, swaps_by_start }
     }
 
     for (a, b) in pairs {
@@ -133,8 +143,6 @@ pub fn Table.tails_like(self, word: [Char], tail: [Char]) -> List<Bool> {
   rewriting.tails_like(@rules, word, @key(tail))
 }
 
-pub fn Table.max_sequence_size(self) -> Size { longest_size(@groups) }
-
 // The word itself, and then each spelling of it that has one sequence swapped for another.
 pub fn Table.respellings(self, word: [Char]) -> List<List<Char>> {
   claim result.size > 0 and result[0] == word
@@ -144,13 +152,15 @@ pub fn Table.respellings(self, word: [Char]) -> List<List<Char>> {
   }
 
   var found: List<List<Char>> = [word]
-  for done, (from, to) in @swaps {
+  present = @swaps_in(word)
+  for done, id in present {
     invariant found.size > 0 and found[0] == word
-    invariant every i in 0..done { has_swapped(found, word, @swaps[i], word.size) }
+    invariant every i in 0..done { has_swapped(found, word, @swaps[present[i]], word.size) }
 
+    (from, to) = @swaps[id]
     spec earlier = found
     for at in 0..word.size {
-      invariant earlier.is_prefix_of(found) and has_swapped(found, word, @swaps[done], at)
+      invariant earlier.is_prefix_of(found) and has_swapped(found, word, @swaps[id], at)
 
       if word[at..].strip_prefix(from) is some(rest) {
         proof same_in_any_word(self, word[..at], from, to, rest)
@@ -160,6 +170,23 @@ pub fn Table.respellings(self, word: [Char]) -> List<List<Char>> {
   }
 
   found
+}
+
+// The positions of the swaps whose first sequence is in the word, in order.
+fn Table.swaps_in(self, word: [Char]) -> List<Size> {
+  claim every id in result { id < @swaps.size }
+  claim every id, swap in @swaps {
+    every at in 0..word.size {
+      if swap.0.is_prefix_of(word[at..]) { result.has(id) }
+    }
+  }
+
+  var ids = List<Size>()
+  for at in 0..word.size {
+    for id in @swaps_by_start.within(word[at..]) { ids.push_unique(id) }
+  }
+
+  ids.sorted()
 }
 
 // Pairs up the sequences that have the same key, even if they were declared on different lines.

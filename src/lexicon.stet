@@ -134,7 +134,7 @@ fn without_tail(stem: [Char], tail: [Char], letters: [Char], same: Table) -> Lis
 
   // No spelling of the tail reaches past a letter that isn't one of its `letters`, so it's no use
   // to respell a sequence that ends before one.
-  start = max(last_run_start(stem, letters) - same.max_sequence_size(), 0)
+  start = max(last_run_start(stem, letters) - same.max_sequence_size, 0)
   for end in same.respellings(stem[start..]) {
     cut = find_tail(end, tail, letters, same) else continue
     proof equivalence.same_in_any_word(same, stem[..start], end, stem[start..], [])

@@ -28,6 +28,14 @@ pub fn Trie.new(side: Side) -> Trie {
   Trie { side, sequences: [], nodes: [Node {}] }
 }
 
+pub fn Trie.of(side: Side, sequences: [List<Char>]) -> Trie {
+  claim result.side == side and result.sequences == sequences
+
+  var trie = Trie(side)
+  for sequence in sequences { trie.add(sequence) }
+  trie
+}
+
 pub fn Trie.add(edit self, sequence: [Char]) {
   claim @side == old @side and @sequences == old @sequences + [sequence]
 
