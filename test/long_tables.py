@@ -3,7 +3,7 @@
 
 It runs in an empty folder.
 """
-from variants import doubled, pack, run
+from variants import KINDS, doubled, pack, run, syllables
 
 BAD_LINE = "ാം = ംാ"
 UNSETTLED = "this line makes the [same] sequences overlap without end; simplify or remove it"
@@ -11,17 +11,31 @@ UNSETTLED = "this line makes the [same] sequences overlap without end; simplify 
 
 def expect(outcome, printed, max_seconds):
     seconds, found = outcome
+    print(f"{seconds:.2f}", found[:40].strip())
     assert found == printed and seconds < max_seconds, outcome
 
 
 def expect_quick(lines):
     expect(pack(lines), "", 10)
-    expect(pack([*lines, BAD_LINE], exit_code=2), f"spellpack: more:{len(lines) + 2}: {UNSETTLED}\n", 20)
+    for at in [len(lines), len(lines) * 3 // 4, 0]:
+        refusal = f"spellpack: more:{at + 2}: {UNSETTLED}\n"
+        expect(pack([*lines[:at], BAD_LINE, *lines[at:]], exit_code=2), refusal, 20)
     expect(run("check", "dict", text="മരം"), "", 3)
     expect(run("check", "-s", "dict", text="മരത്തൽ", exit_code=1), "stdin:1:1: മരത്തൽ: try മരത്തിൽ\n", 3)
     reading = "same as മരത്തിൽ, stem മരം, class am-noun, ം becomes ത്ത, ending ിൽ (locative)"
     expect(run("explain", "dict", "മരത്തില്\u200d"), f"മരത്തില്\u200d: {reading}\n", 3)
 
 
-for count in [1000, 4000]:
-    expect_quick([doubled() for _ in range(count)])
+expect_quick([doubled() for _ in range(1000)])
+for kind in KINDS:
+    expect_quick([kind() for _ in range(4000)])
+
+# Nor may each stem or class go over the whole table, however the stems meet their joining changes.
+rest = []
+for number in range(100):
+    for name, (drop, end) in enumerate([("ൻ", "ന്{ZWJ}"), ("്{ZWJ}", "ൻ"), ("്", "ക്"), ("ി", "ി")]):
+        rest += [f"[class c{number}-{name}]", f"{drop} > - + ുക", "ം > ത്ത + ിൽ"]
+        rest += [f"[stems c{number}-{name}]"] + [syllables(4) + end for _ in range(200)]
+plain, _ = pack(rest)
+expect(pack([doubled() for _ in range(4000)] + rest), "", 5 * plain)
+expect(run("check", "dict", text="മരം"), "", 3)
