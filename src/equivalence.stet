@@ -29,6 +29,19 @@ pub data Unsettled {}
 pub fn Table.of(groups: [Group]) -> Table fails Unsettled {
   claim if succeeds { result.groups == groups }
 
+  rules = settled_rules(groups)
+  swaps = swaps_of(rules, groups)
+  swaps_by_start = Trie.of(:start, swaps.map(swap => swap.0))
+  Table { groups, max_sequence_size: longest_size(groups), rules, swaps, swaps_by_start }
+}
+
+fn settled_rules(groups: [Group]) -> Rules fails Unsettled {
+  claim if succeeds {
+    rewriting.is_settled(result.all)
+      and unites(result.all, groups)
+      and rewriting.follow_from(result.all, groups)
+  }
+
   // There's no way to tell whether completion will ever end. So it stops when one rule, or all of
   // them together, are far longer than a real table needs.
   max_rule_size = 16 + 4 * longest_size(groups)
@@ -38,11 +51,7 @@ pub fn Table.of(groups: [Group]) -> Table fails Unsettled {
     invariant rewriting.follow_from(rules.all, groups)
 
     pairs = unmet(rules, groups) + rewriting.conflicts(rules)
-    if pairs.is_empty() {
-      swaps = swaps_of(rules, groups)
-      swaps_by_start = Trie.of(:start, swaps.map(swap => swap.0))
-      return Table { groups, max_sequence_size: longest_size(groups), rules, swaps, swaps_by_start }
-    }
+    if pairs.is_empty() { return rules }
 
     for (a, b) in pairs {
       proof rewriting.normals_are_same(groups, rules.all, a, b)
@@ -70,7 +79,7 @@ pub fn unsettling_group(groups: [Group]) -> Size {
 }
 
 fn settles(groups: [Group]) -> Bool {
-  _ = Table.of(groups) catch Unsettled(_) { return false }
+  _ = settled_rules(groups) catch Unsettled(_) { return false }
   true
 }
 
@@ -196,30 +205,16 @@ fn swaps_of(rules: Rules, groups: [Group]) -> List<Pair> {
 
   written = groups.flatten()
   sequences = Set.of(written + written.map(each => rewriting.reduce(rules, each))).keys()
-  keys = sequences.map(each => rewriting.reduce(rules, each))
   prove every group in groups {
     every sequence in group { sequences.has(sequence) }
   }
 
+  by_key = sequences.group_by(each => rewriting.reduce(rules, each))
   var swaps = List<Pair>()
-  for i, from in sequences {
-    invariant every a in 0..i {
-      every b in 0..sequences.size {
-        a == b
-          or keys[a] != keys[b]
-          or sequences[a].is_empty()
-          or swaps.has((sequences[a], sequences[b]))
-      }
-    }
-
-    spec earlier = swaps
-    for j, to in sequences {
-      invariant earlier.is_prefix_of(swaps)
-      invariant every b in 0..j {
-        i == b or keys[i] != keys[b] or from.is_empty() or swaps.has((from, sequences[b]))
-      }
-
-      if i != j and keys[i] == keys[j] and not from.is_empty() { swaps.push((from, to)) }
+  for from in sequences {
+    if from.is_empty() { continue }
+    for to in by_key[rewriting.reduce(rules, from)] {
+      if from != to { swaps.push((from, to)) }
     }
   }
 

@@ -89,11 +89,21 @@ pub fn conflicts(rules: Rules) -> List<Pair> {
 
   var found = List<Pair>()
   for first in rules.all {
-    for second in rules.all {
-      for offset in 0..first.from.size {
-        if conflict(rules, first, second, offset) is some(pair) { found.push(pair) }
-      }
+    for (second, offset) in overlaps(rules, first).sorted() {
+      if conflict(rules, first, rules.all[second], offset) is some(pair) { found.push(pair) }
     }
+  }
+
+  found
+}
+
+// The position of each rule that overlaps this one, and the offset at which it does.
+fn overlaps(rules: Rules, first: Rule) -> List<(Size, Size)> {
+  var found = List<(Size, Size)>()
+  for offset in 0..first.from.size {
+    tail = first.from[offset..]
+    for second in rules.by_start.within(tail) { found.push((second, offset)) }
+    for second in rules.by_start.beyond(tail) { found.push((second, offset)) }
   }
 
   found
