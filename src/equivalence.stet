@@ -132,8 +132,7 @@ fn adds_letters(group: Group, letters: [Char]) -> Bool {
     }
   }
 
-  is_covered = group.map(sequence => sequence.all(letter => letters.has(letter)))
-  is_covered.has(true) and is_covered.has(false)
+  0 < group.count(sequence => sequence.all(letter => letters.has(letter))) < group.size
 }
 
 // For each letter of the word, whether what's before it counts as the same as `head`.
@@ -228,8 +227,9 @@ fn unmet(rules: Rules, groups: [Group]) -> List<Pair> {
 
   var pairs = List<Pair>()
   for group in groups {
-    for sequence in group {
-      if rewriting.reduce(rules, sequence) != rewriting.reduce(rules, group[0]) {
+    key = rewriting.reduce(rules, group.first() else continue)
+    for sequence in group[1..] {
+      if rewriting.reduce(rules, sequence) != key {
         proof declared.on_one_line(groups, sequence, group[0])
         pairs.push((sequence, group[0]))
       }

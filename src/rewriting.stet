@@ -1,5 +1,5 @@
 // Rules that replace one sequence of characters with a simpler one.
-part cutting, stripping, proofs/rewriting, proofs/stripping
+part cutting, margins, stripping, proofs/rewriting, proofs/stripping
 
 import ./declared
 import ./equivalence { Group }
@@ -87,9 +87,10 @@ pub fn conflicts(rules: Rules) -> List<Pair> {
     }
   }
 
+  margins = List.filled_by(rules.all.size, id => Margins.of(rules, id))
   var found = List<Pair>()
-  for first in rules.all {
-    for (second, offset) in overlaps(rules, first).sorted() {
+  for id, first in rules.all {
+    for (second, offset) in overlaps(rules, margins, id).sorted() {
       if conflict(rules, first, rules.all[second], offset) is some(pair) { found.push(pair) }
     }
   }
@@ -97,13 +98,19 @@ pub fn conflicts(rules: Rules) -> List<Pair> {
   found
 }
 
-// The position of each rule that overlaps this one, and the offset at which it does.
-fn overlaps(rules: Rules, first: Rule) -> List<(Size, Size)> {
+// The position of each rule that overlaps the first and may disagree with it, and at which offset.
+fn overlaps(rules: Rules, margins: [Margins], first: Size) -> List<(Size, Size)> {
+  from = rules.all[first].from
   var found = List<(Size, Size)>()
-  for offset in 0..first.from.size {
-    tail = first.from[offset..]
-    for second in rules.by_start.within(tail) { found.push((second, offset)) }
-    for second in rules.by_start.beyond(tail) { found.push((second, offset)) }
+  for offset in 0..from.size {
+    tail = from[offset..]
+    for second in rules.by_start.within(tail) {
+      if second != first { found.push((second, offset)) }
+    }
+
+    for second in rules.by_start.beyond(tail) {
+      if not margins[first].pass(margins[second], tail.size) { found.push((second, offset)) }
+    }
   }
 
   found

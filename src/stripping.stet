@@ -110,7 +110,8 @@ fn overlapped_ends(rules: Rules, end: KeyEnd) -> List<KeyEnd> {
   }
 
   var found = List<KeyEnd>()
-  for rule in rules.all {
+  for id in rules_ending_in(rules, end.letters) {
+    rule = rules.all[id]
     for cut in 0..rule.from.size {
       if not end.letters.starts_with(rule.from[cut..]) { continue }
       start = rule.from[..cut]
@@ -123,6 +124,24 @@ fn overlapped_ends(rules: Rules, end: KeyEnd) -> List<KeyEnd> {
   }
 
   found
+}
+
+// The positions of the rules that may finish inside these letters, in order.
+fn rules_ending_in(rules: Rules, letters: [Char]) -> List<Size> {
+  claim every id in result { id < rules.all.size }
+  claim every id, rule in rules.all {
+    every cut in 0..rule.from.size {
+      if rule.from[cut..].is_prefix_of(letters) { result.has(id) }
+    }
+  }
+
+  var ids = Set<Size>()
+  for size in 1..letters.size + 1 {
+    ids.extend(rules.by_end.within(letters[..size]))
+    ids.extend(rules.by_end.beyond(letters[..size]))
+  }
+
+  ids.keys().sorted()
 }
 
 // Undoes the rules in every way, which comes to an end if the word has few spellings.

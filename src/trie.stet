@@ -15,12 +15,9 @@ pub type Trie {
 
 // It's reached by reading some letters. `whole` has the sequences that are just those letters, and
 // `longer` the ones that go on.
-data Node {
-  letters: List<Char> = [],
-  children: List<Size> = [],
-  whole: List<Size> = [],
-  longer: List<Size> = [],
-}
+data Node { edges: List<Edge> = [], whole: List<Size> = [], longer: List<Size> = [] }
+
+data Edge { letter: Char, target: Size }
 
 pub fn Trie.new(side: Side) -> Trie {
   claim result.side == side and result.sequences.is_empty()
@@ -103,12 +100,13 @@ fn Side.letter(self, word: [Char], done: Size) -> Char {
   }
 }
 
-fn Node.child(self, letter: Char) -> Size? { @children[try @letters.find(letter)] }
+fn Node.child(self, letter: Char) -> Size? {
+  @edges.first_where(edge => edge.letter == letter)?.target
+}
 
 fn find_or_add_child(edit nodes: List<Node>, parent: Size, letter: Char) -> Size {
   if nodes[parent].child(letter) is some(child) { return child }
-  nodes[parent].letters.push(letter)
-  nodes[parent].children.push(nodes.size)
+  nodes[parent].edges.push(Edge { letter, target: nodes.size })
   nodes.push(Node {})
   nodes.size - 1
 }
@@ -124,7 +122,7 @@ spec fn Side.read(self, word: [Char]) -> [Char] {
 
 spec fn are_linked(nodes: [Node]) -> Bool {
   nodes.size > 0 and every node in nodes {
-    node.children.size == node.letters.size and every child in node.children { child < nodes.size }
+    every edge in node.edges { edge.target < nodes.size }
   }
 }
 
@@ -132,7 +130,7 @@ spec fn are_linked(nodes: [Node]) -> Bool {
 spec fn node_of(nodes: [Node], letters: [Char]) -> Int? {
   last = letters.last() else return 0
   parent = try nodes.get(try node_of(nodes, letters[..letters.size - 1]))
-  try parent.children.get(try parent.letters.find(last))
+  try parent.child(last)
 }
 
 spec fn holds(nodes: [Node], letters: [Char], id: Int) -> Bool {

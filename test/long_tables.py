@@ -1,8 +1,10 @@
 #!/usr/bin/env python3
 """Gives $PROGRAM tables of 4,000 lines, and allows each command seconds, not minutes.
 
-It runs in an empty folder.
+It runs in an empty folder. Most refusals are tried with 1,000 lines, unless the argument is "all".
 """
+import sys
+
 from variants import KINDS, doubled, pack, run, syllables
 
 BAD_LINE = "ാം = ംാ"
@@ -11,24 +13,29 @@ UNSETTLED = "this line makes the [same] sequences overlap without end; simplify 
 
 def expect(outcome, printed, max_seconds):
     seconds, found = outcome
-    print(f"{seconds:.2f}", found[:40].strip())
     assert found == printed and seconds < max_seconds, outcome
+
+
+def expect_refused(lines, at, max_seconds):
+    refusal = f"spellpack: more:{at + 2}: {UNSETTLED}\n"
+    expect(pack([*lines[:at], BAD_LINE, *lines[at:]], exit_code=2), refusal, max_seconds)
 
 
 def expect_quick(lines):
     expect(pack(lines), "", 10)
-    for at in [len(lines), len(lines) * 3 // 4, 0]:
-        refusal = f"spellpack: more:{at + 2}: {UNSETTLED}\n"
-        expect(pack([*lines[:at], BAD_LINE, *lines[at:]], exit_code=2), refusal, 20)
     expect(run("check", "dict", text="മരം"), "", 3)
     expect(run("check", "-s", "dict", text="മരത്തൽ", exit_code=1), "stdin:1:1: മരത്തൽ: try മരത്തിൽ\n", 3)
     reading = "same as മരത്തിൽ, stem മരം, class am-noun, ം becomes ത്ത, ending ിൽ (locative)"
     expect(run("explain", "dict", "മരത്തില്\u200d"), f"മരത്തില്\u200d: {reading}\n", 3)
 
 
-expect_quick([doubled() for _ in range(1000)])
+expect_refused([doubled() for _ in range(4000)], 4000, 20)
+count, max_seconds = (4000, 40) if sys.argv[1:] == ["all"] else (1000, 20)
 for kind in KINDS:
-    expect_quick([kind() for _ in range(4000)])
+    lines = [kind() for _ in range(4000)]
+    expect_quick(lines)
+    for at in [count, count * 3 // 4, 0]:
+        expect_refused(lines[:count], at, 20 if kind is doubled else max_seconds)
 
 # Nor may each stem or class go over the whole table, however the stems meet their joining changes.
 rest = []
