@@ -1,4 +1,4 @@
-"""What the scripts about long [same] tables share."""
+"""What the scripts that add to the sample share."""
 import os
 import pathlib
 import random
