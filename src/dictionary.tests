@@ -69,6 +69,52 @@ test "another stem adds no copy of its class's endings" {
   expect file_of(with_stem).size - file_of(school).size < 10
 }
 
+type Keyboard = List<Bool> where it.size <= 8
+
+// Types each sequence that has a choice in one of its two ways, as the keyboard says.
+fn typed(word: Str, keyboard: Keyboard) -> List<Char> {
+  var spelling = ""
+  for at, letter in word.char_list() {
+    other = match letter {
+      'x' => "ab"
+      'y' => "cd"
+      'e' => "ez"
+      else => "{letter}"
+    }
+
+    spelling += if keyboard.get(at) == true { other } else { "{letter}" }
+  }
+
+  spelling.char_list()
+}
+
+// `explain` gives them in this order, and the first is the one that's suggested.
+test "a word's spellings come back as they were typed, in the order that they always had" (
+  keyboards: List<Keyboard>,
+) {
+  words = ["xyxe", "exyyx", "x"]
+  written =
+    words.flat_map(word => keyboards.map(keyboard => Text.from_chars(typed(word, keyboard))))
+  file = file_of(
+    "{written.join(" ")}\n[same]\nx = ab\ny = cd\nz = -\n[class n]\n+ s\n[stems n]\n{written.join(" ")}"
+  )
+
+  dictionary = Dictionary.open(file)
+  for word in words {
+    key = word.char_list()
+    expected = Set.of(keyboards.map(keyboard => typed(word, keyboard)))
+      .keys()
+      .sorted_by(spelling => {
+        Note.listed(if spelling == key { none } else { spelling }).encode()
+      })
+
+    expect dictionary.readings(key).map(reading => reading.spelling) == expected
+    expect dictionary.readings(key + ['s']).map(reading => reading.spelling)
+      == expected.map(spelling => spelling + ['s'])
+    expect dictionary.spelling(key) == expected.first()
+  }
+}
+
 test "a file with any byte changed, or cut short anywhere, is refused" {
   file = file_of(school)
   for at in 0..file.size {

@@ -248,6 +248,24 @@ test "a dictionary from before endings stacked answers as it did" with scenarios
   })
 }
 
+test "a dictionary from when every other spelling was kept whole answers as it did" with scenarios {
+  packed =
+    "c3BlbGxwYWNrIDEKdIUWKLguBmSK1h7y6QoVDR8NKg0yDT4NPw1NDX0Nfg0NIBhaYWLpAX0N6QMyDU0NDSCiAt8w"
+      + "k15BbqIFsgtUDCkkwqxq4ekBMg1A6QF9DekCPw19DUBAQQFA6QIVDX4NQEFjoQWyC1QMKSTCrGrhQEBAQEAFAQsK"
+      + "xB+HAAAD6QF9DQEIB8Sy/AACQAACfgoDERDC3L8A6QUVDR8NMg1NDQ0gFQMCfS8CPwMEMgN9GwEVBMEjweAPwSPB"
+      + "6QUqDT4NMg1NDQ0gAh8cAn0aAj4DBBUJKgMDzVpa"
+  with_school(() => {
+    write_file("dict", codec.from_base64(packed) else panic("it's base64"))
+    expect run_command("explain dict പാൽ കടലിൽ").stdout.lines() == [
+      "പാൽ: listed",
+      "പാൽ: same as പാല്\u{200d}, listed",
+      "കടലിൽ: stem കടല്\u{200d}, class n, ൽ becomes ല, ending ിൽ",
+    ]
+    expect run_command("suggest dict പൽ കടൽകള")
+      == reported(["പൽ: try പാൽ", "കടൽകള: try കടല്\u{200d}കൾ"])
+  })
+}
+
 test "explain names the stem, the change and the ending" with scenarios {
   with_school(() => {
     result = run_command("explain dict ഒരു മരം മരത്തിൽ ആനയുടെ ഓടി സൌമ്യ എന്റെ അവൻ്റെ ഓട്")
