@@ -79,7 +79,7 @@ All that follows the colon is the label, so `+ കൾ : plural then case` stacks
 - **A class can't follow itself,** directly or through others, even if no stem reaches it. `pack` names the first line that leads back to its own class, and writes nothing.
 - **A runaway stem is refused.** A passed-on form may have 1,000 characters, and one stem of one class may make 100,000 forms by two or more endings. Each way of making a form counts, finished or not. Past either limit, `pack` names the stem and writes nothing.
 - **Explaining a stacked word makes all of its stem's forms again.** So does suggesting one that isn't written in its simplest spelling. That took under a millisecond for a stem of 435 words, and 20 ms for one of 100,000. With 3,000 characters in each of those, it took a second and 1.6 GB, and packing took 18 seconds and 2.8 GB. Verdicts need none of this.
-- **Update the program on each computer that gets a new dictionary.** Older dictionaries still open, but a program from before stacking calls any newer one damaged, even if nothing in it stacks.
+- **Update the program on each computer that gets a new dictionary.** Older dictionaries still open, but an older program calls a newer dictionary damaged.
 - **A table may be refused.** Some sequences overlap so that `pack` finds no way to give each word one simplest spelling, and then it names the line. `ഐ = എെ = െഎ` beside `ൈ = െെ` is refused, though without `െഎ` it's fine. `aba = bab` is refused too.
 - **A stem may be refused.** When `pack` can't tell whether any spelling of a stem ends in OLD, it names the stem and writes nothing. That has only been seen with tangled tables, such as `ab = ba`, `ac = ca` and `z = -` together.
 - **A very long word may get only some of its suggestions.** A spelling isn't edited if it's over 200 characters longer than the dictionary's longest word, in its simplest spelling. The answer then ends with "(too long to search in full)", unless the word has too many letters for any suggestion. A word just under that limit can take several seconds. Verdicts have no such limit.

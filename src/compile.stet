@@ -6,6 +6,7 @@
 import ./dictionary { Dictionary, Fact, Header, Note, is_graph_of, is_justified, says }
 import ./equivalence { Table }
 import ./graph { Branch, Graph, Node, branch_has }
+import ./habits { Habit }
 import ./lexicon { Form, Grammar, Lexicon, Runaway, Stem, UnsureFit }
 import ./packed
 
@@ -24,7 +25,8 @@ pub fn to_file(lexicon: Lexicon) -> List<u8> fails UnsureFit | Runaway {
     }
   }
 
-  (graph, root_id) = build_graph(lexicon, lexicon.grammar())
+  usual = habits.learn(respelled(lexicon), lexicon.same)
+  (graph, root_id) = build_graph(lexicon, lexicon.grammar(), usual)
   (graph_bytes, root) = packed.pack(graph, root_id)
   header = Header {
     groups: lexicon.same.groups,
@@ -32,12 +34,20 @@ pub fn to_file(lexicon: Lexicon) -> List<u8> fails UnsureFit | Runaway {
     alphabet: lexicon.alphabet(),
     max_word_size: graph.max_word_size(root_id),
     root,
+    habits: usual,
   }
 
   dictionary.file_bytes(header, graph_bytes)
 }
 
-fn build_graph(lexicon: Lexicon, grammar: Grammar) -> (Graph, Size) {
+// The words and stems that aren't written as their keys.
+fn respelled(lexicon: Lexicon) -> List<List<Char>> {
+  same = lexicon.same
+  lexicon.words.filter(word => same.key(word) != word)
+    + lexicon.stems.map(stem => stem.spelling).filter(stem => same.key(stem) != stem)
+}
+
+fn build_graph(lexicon: Lexicon, grammar: Grammar, usual: [Habit]) -> (Graph, Size) {
   proved require grammar.is_of(lexicon)
 
   claim if succeeds {
@@ -47,25 +57,27 @@ fn build_graph(lexicon: Lexicon, grammar: Grammar) -> (Graph, Size) {
   }
 
   claim if succeeds {
-    result.1 < result.0.all().size and is_graph_of(result.0.all(), result.1, lexicon)
+    result.1 < result.0.all().size and is_graph_of(result.0.all(), result.1, lexicon, usual)
   }
 
   var graph = Graph(), branches = List<Branch>()
   for done, word in lexicon.words {
     invariant every i in 0..done {
-      has_word(graph.all(), branches[i], lexicon, lexicon.words[i])
+      has_word(graph.all(), branches[i], lexicon, lexicon.words[i], usual)
     }
 
-    branches.push(word_branch(edit graph, lexicon, word))
+    branches.push(word_branch(edit graph, lexicon, word, usual))
   }
 
   for done, stem in lexicon.stems {
     invariant branches.size == lexicon.words.size + done
-      and every branch in branches { adds_nothing(graph.all(), branch, lexicon) }
-    invariant every i, word in lexicon.words { has_word(graph.all(), branches[i], lexicon, word) }
+      and every branch in branches { adds_nothing(graph.all(), branch, lexicon, usual) }
+    invariant every i, word in lexicon.words {
+      has_word(graph.all(), branches[i], lexicon, word, usual)
+    }
 
     invariant every i in 0..done {
-      has_forms(graph.all(), branches[lexicon.words.size + i], lexicon, lexicon.stems[i])
+      has_forms(graph.all(), branches[lexicon.words.size + i], lexicon, lexicon.stems[i], usual)
     }
 
     invariant every i in 0..done { lexicon.misses_no_form(lexicon.stems[i]) }
@@ -74,9 +86,9 @@ fn build_graph(lexicon: Lexicon, grammar: Grammar) -> (Graph, Size) {
     }
 
     spec before = graph.all()
-    branches.push(stem_branch(edit graph, lexicon, grammar, stem))
+    branches.push(stem_branch(edit graph, lexicon, grammar, stem, usual))
     prove every i in 0..done {
-      has_forms(graph.all(), branches[lexicon.words.size + i], lexicon, lexicon.stems[i])
+      has_forms(graph.all(), branches[lexicon.words.size + i], lexicon, lexicon.stems[i], usual)
     } by {
       growth_keeps_forms(
         before,
@@ -84,6 +96,7 @@ fn build_graph(lexicon: Lexicon, grammar: Grammar) -> (Graph, Size) {
         branches[lexicon.words.size + i],
         lexicon,
         lexicon.stems[i],
+        usual,
       )
     }
   }
@@ -91,7 +104,7 @@ fn build_graph(lexicon: Lexicon, grammar: Grammar) -> (Graph, Size) {
   all = graph.merge_all(branches)
   prove every key: List<Char> {
     every fact: Fact {
-      if fact.is_true(lexicon, key) { has_fact(graph.all(), all, key, fact) }
+      if fact.is_true(lexicon, key) { has_fact(graph.all(), all, key, fact, usual) }
     }
   }
 
@@ -99,18 +112,25 @@ fn build_graph(lexicon: Lexicon, grammar: Grammar) -> (Graph, Size) {
   (graph, root)
 }
 
-fn word_branch(edit graph: Graph, lexicon: Lexicon, word: [Char]) -> Branch {
+fn word_branch(edit graph: Graph, lexicon: Lexicon, word: [Char], usual: [Habit]) -> Branch {
   proved require any listed in lexicon.words { listed == word }
 
-  claim (old graph).all().is_prefix_of(graph.all()), adds_nothing(graph.all(), result, lexicon)
-  claim has_word(graph.all(), result, lexicon, word)
+  claim (old graph).all().is_prefix_of(graph.all()),
+    adds_nothing(graph.all(), result, lexicon, usual)
+  claim has_word(graph.all(), result, lexicon, word, usual)
 
   key = lexicon.same.key(word)
-  note = Note.listed(unless_key(word, key))
+  note = listed_note(word, key, lexicon.same, usual)
   graph.entry(key, note.encode())
 }
 
-fn stem_branch(edit graph: Graph, lexicon: Lexicon, grammar: Grammar, stem: Stem) -> Branch {
+fn stem_branch(
+  edit graph: Graph,
+  lexicon: Lexicon,
+  grammar: Grammar,
+  stem: Stem,
+  usual: [Habit],
+) -> Branch {
   proved require lexicon.stems.has(stem), grammar.is_of(lexicon)
 
   claim (old graph).all().is_prefix_of(graph.all())
@@ -119,22 +139,23 @@ fn stem_branch(edit graph: Graph, lexicon: Lexicon, grammar: Grammar, stem: Stem
   }
 
   claim if succeeds {
-    adds_nothing(graph.all(), result, lexicon) and has_forms(graph.all(), result, lexicon, stem)
+    adds_nothing(graph.all(), result, lexicon, usual)
+      and has_forms(graph.all(), result, lexicon, stem, usual)
   }
 
   stem_key = lexicon.same.key(stem.spelling)
-  stem_note = Note.stem(stem.class, unless_key(stem.spelling, stem_key))
-  var branches: List<Branch> = [graph.entry(stem_key, stem_note.encode())]
+  own_note = stem_note(stem, stem_key, lexicon.same, usual)
+  var branches: List<Branch> = [graph.entry(stem_key, own_note.encode())]
   family = grammar.family(stem.spelling, stem.class)
   for at, form in family.forms {
     invariant (old graph).all().is_prefix_of(graph.all())
-    invariant every branch in branches { adds_nothing(graph.all(), branch, lexicon) }
+    invariant every branch in branches { adds_nothing(graph.all(), branch, lexicon, usual) }
     invariant branches.size > 0
-      and has_fact(graph.all(), branches[0], stem_key, :stem(stem.class, stem.spelling))
+      and has_fact(graph.all(), branches[0], stem_key, :stem(stem.class, stem.spelling), usual)
     invariant every i in 0..at {
       if family.forms[i].line.then(lexicon.classes).is_empty() {
         any branch in branches {
-          has_run(graph.all(), branch, lexicon, stem, family.run_to(i))
+          has_run(graph.all(), branch, lexicon, stem, family.run_to(i), usual)
         }
       }
     }
@@ -142,18 +163,18 @@ fn stem_branch(edit graph: Graph, lexicon: Lexicon, grammar: Grammar, stem: Stem
     if not grammar.is_finished(form) { continue }
     key = lexicon.same.key(form.spelling)
     note = form_note(form, key, stem.class, stem_key, family.is_stacked(at))
-    prove note.fact(key) == Fact.of_run(lexicon, stem, family.run_to(at), key)
+    prove note.in_full(key, usual).fact(key) == Fact.of_run(lexicon, stem, family.run_to(at), key)
     proof dictionary.run_has_a_fact(lexicon, stem, family.run_to(at), key)
     saved = note.encode()
-    prove is_justified(lexicon, key, saved)
+    prove is_justified(lexicon, key, saved, usual)
     branches.push(graph.entry(key, saved))
-    prove has_run(graph.all(), branches[branches.size - 1], lexicon, stem, family.run_to(at))
+    prove has_run(graph.all(), branches[branches.size - 1], lexicon, stem, family.run_to(at), usual)
   }
 
   prove every key: List<Char> {
     every fact: Fact {
       if fact.is_of_stem(lexicon, stem, key) {
-        any branch in branches { has_fact(graph.all(), branch, key, fact) }
+        any branch in branches { has_fact(graph.all(), branch, key, fact, usual) }
       }
     }
   } by {
@@ -173,41 +194,73 @@ fn form_note(form: Form, key: [Char], class: Size, stem_key: [Char], is_stacked:
   }
 }
 
-fn unless_key(spelling: [Char], key: [Char]) -> List<Char>? {
-  if spelling == key { none } else { spelling }
+fn listed_note(word: [Char], key: [Char], same: Table, usual: [Habit]) -> Note {
+  claim result.in_full(key, usual).fact(key) == Fact.listed(word)
+
+  if word == key { return :listed(none) }
+  :listed_by_habit(habits.choices_for(usual, word, key, same) else return :listed(word))
+}
+
+fn stem_note(stem: Stem, key: [Char], same: Table, usual: [Habit]) -> Note {
+  claim result.in_full(key, usual).fact(key) == Fact.stem(stem.class, stem.spelling)
+
+  if stem.spelling == key { return :stem(stem.class, none) }
+  match habits.choices_for(usual, stem.spelling, key, same) {
+    some(choices) => :stem_by_habit(stem.class, choices)
+    none => :stem(stem.class, stem.spelling)
+  }
 }
 
 // ## What's proved
 
-spec fn adds_nothing(nodes: [Node], branch: Branch, lexicon: Lexicon) -> Bool {
+spec fn adds_nothing(nodes: [Node], branch: Branch, lexicon: Lexicon, usual: [Habit]) -> Bool {
   branch.node < nodes.size and every key: List<Char> {
     every note: List<u8> {
-      if branch_has(nodes, branch, key, note) { is_justified(lexicon, key, note) }
+      if branch_has(nodes, branch, key, note) { is_justified(lexicon, key, note, usual) }
     }
   }
 }
 
-spec fn has_fact(nodes: [Node], branch: Branch, key: [Char], fact: Fact) -> Bool {
+spec fn has_fact(nodes: [Node], branch: Branch, key: [Char], fact: Fact, usual: [Habit]) -> Bool {
   any note: List<u8> {
-    branch_has(nodes, branch, key, note) and says(note, key, fact)
+    branch_has(nodes, branch, key, note) and says(note, key, fact, usual)
   }
 }
 
-spec fn has_word(nodes: [Node], branch: Branch, lexicon: Lexicon, word: [Char]) -> Bool {
-  has_fact(nodes, branch, lexicon.same.key_of(word), :listed(word))
+spec fn has_word(
+  nodes: [Node],
+  branch: Branch,
+  lexicon: Lexicon,
+  word: [Char],
+  usual: [Habit],
+) -> Bool {
+  has_fact(nodes, branch, lexicon.same.key_of(word), :listed(word), usual)
 }
 
-spec fn has_run(nodes: [Node], branch: Branch, lexicon: Lexicon, stem: Stem, run: [Form]) -> Bool {
+spec fn has_run(
+  nodes: [Node],
+  branch: Branch,
+  lexicon: Lexicon,
+  stem: Stem,
+  run: [Form],
+  usual: [Habit],
+) -> Bool {
   last = run.last() else return false
   key = lexicon.same.key_of(last.spelling)
-  has_fact(nodes, branch, key, Fact.of_run(lexicon, stem, run, key))
+  has_fact(nodes, branch, key, Fact.of_run(lexicon, stem, run, key), usual)
 }
 
 // The stem itself, and each of its forms.
-spec fn has_forms(nodes: [Node], branch: Branch, lexicon: Lexicon, stem: Stem) -> Bool {
+spec fn has_forms(
+  nodes: [Node],
+  branch: Branch,
+  lexicon: Lexicon,
+  stem: Stem,
+  usual: [Habit],
+) -> Bool {
   every key: List<Char> {
     every fact: Fact {
-      if fact.is_of_stem(lexicon, stem, key) { has_fact(nodes, branch, key, fact) }
+      if fact.is_of_stem(lexicon, stem, key) { has_fact(nodes, branch, key, fact, usual) }
     }
   }
 }
@@ -218,9 +271,10 @@ proof fn growth_keeps_forms(
   branch: Branch,
   lexicon: Lexicon,
   stem: Stem,
+  usual: [Habit],
 ) {
   require graph.is_sound(nodes), nodes.is_prefix_of(grown), branch.node < nodes.size
-  require has_forms(nodes, branch, lexicon, stem)
+  require has_forms(nodes, branch, lexicon, stem, usual)
 
-  claim has_forms(grown, branch, lexicon, stem)
+  claim has_forms(grown, branch, lexicon, stem, usual)
 }

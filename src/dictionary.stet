@@ -9,6 +9,7 @@ import cursor
 import ./declared
 import ./equivalence { Group, Table }
 import ./graph { Node }
+import ./habits { Choices, Habit }
 import ./lexicon { Class, Ending, Family, Form, Grammar, Lexicon, Line, Stem, is_word_run }
 import ./packed { Damaged, Packed }
 
@@ -21,6 +22,7 @@ pub data Header {
   alphabet: List<Char>,
   max_word_size: Size,
   root: Size,
+  habits: List<Habit> = [],
 }
 
 Header is Bytes { is_saved = true }
@@ -37,6 +39,9 @@ pub type Note =
   // length, so those are worked out again from the stem when they're asked for. A suggestion needs
   // none of that if the teacher's spelling is the key itself.
   | stacked(class: Size, cut: Size, rest: List<Char>, is_key: Bool)
+  // These stand for `listed` and `stem`, with the spelling that the header's habits give.
+  | listed_by_habit(choices: Choices)
+  | stem_by_habit(class: Size, choices: Choices)
 
 pub Note is Bytes { is_saved = true }
 
@@ -46,11 +51,26 @@ pub fn Note.encode(self) -> List<u8> {
   bytes.encode(self)
 }
 
+// The note with its spelling written out. It stays as it is if its choices are damaged.
+pub fn Note.in_full(self, key: [Char], usual: [Habit]) -> Note {
+  claim result.is_of_word() == @is_of_word()
+
+  match self {
+    :listed_by_habit(choices) => :listed(habits.spell(usual, key, choices) else return self)
+    :stem_by_habit(class, choices) =>
+      :stem(class, habits.spell(usual, key, choices) else return self)
+    :listed(_) | :form(_, _, _, _) | :stem(_, _) | :stacked(_, _, _, _) => self
+  }
+}
+
+fn Note.is_of_word(self) -> Bool { self is not :stem(_, _) | :stem_by_habit(_, _) }
+
 pub type Dictionary {
   pub readonly same: Table,
   pub readonly alphabet: List<Char>,
   pub readonly max_word_size: Size,
   grammar: Grammar,
+  habits: List<Habit>,
   pub readonly graph: Packed,
 }
 
@@ -106,6 +126,7 @@ pub fn Dictionary.open(file: [u8]) -> Dictionary fails NotADictionary | Damaged 
     alphabet: header.alphabet,
     max_word_size: header.max_word_size,
     grammar: Grammar.of(same, header.classes),
+    habits: header.habits,
     graph: Packed { bytes: graph_bytes, root: header.root },
   }
 }
@@ -117,7 +138,7 @@ pub fn Dictionary.accepts(self, word: [Char]) -> Bool fails Damaged {
     facts_cover_keys(lexicon, @same.key_of(word))
   }
 
-  @notes(@same.key(word)).any(note => note is not :stem(_, _))
+  @saved_notes(@same.key(word)).any(note => note.is_of_word())
 }
 
 // Every way in which the word is listed or made, each once.
@@ -244,6 +265,7 @@ fn Dictionary.note_readings(self, key: [Char], note: Note) -> List<Reading> fail
       readings
     }
     :stem(_, _) => []
+    :listed_by_habit(_) | :stem_by_habit(_, _) => fail Damaged {}
   }
 }
 
@@ -475,11 +497,26 @@ fn Dictionary.stems(self, key: [Char], class: Size) -> List<List<Char>> fails Da
   stems
 }
 
+// In the order of their bytes once they're in full, so that habits make no difference to the order
+// of explanations, or to which spelling is suggested.
 fn Dictionary.notes(self, key: [Char]) -> List<Note> fails Damaged {
   claim every lexicon: Lexicon {
     if @holds(lexicon) {
       succeeds and every fact: Fact {
         fact.is_true(lexicon, key) == any note in result { note.fact(key) == fact }
+      }
+    }
+  }
+
+  @saved_notes(key).map(note => note.in_full(key, @habits)).sorted_by(note => note.encode())
+}
+
+fn Dictionary.saved_notes(self, key: [Char]) -> List<Note> fails Damaged {
+  claim every lexicon: Lexicon {
+    if @holds(lexicon) {
+      succeeds and every fact: Fact {
+        fact.is_true(lexicon, key)
+          == any note in result { note.in_full(key, @habits).fact(key) == fact }
       }
     }
   }
@@ -500,7 +537,7 @@ pub spec fn Dictionary.holds(self, lexicon: Lexicon) -> Bool {
     and any nodes: List<Node> {
       any root: Size {
         packed.stores(@graph.bytes, @graph.root, nodes, root)
-          and is_graph_of(nodes, root, lexicon)
+          and is_graph_of(nodes, root, lexicon, @habits)
           and graph.is_within(nodes, root, @max_word_size)
       }
     }

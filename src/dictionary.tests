@@ -143,7 +143,7 @@ test "a form whose stem is missing isn't explained as unknown" {
 test "damage that comes with a matching checksum causes no panic" {
   set_time_limit(120s)
   ending = each("c : d", "- then v\n[class v]\n+ c")
-  file = file_of("za\n[same]\nz = -\n[class n]\na > b + {ending}\n[stems n]\nca cza")
+  file = file_of("za az\n[same]\nz = -\n[class n]\na > b + {ending}\n[stems n]\nca cza")
   for at in magic.size..file.size - checksum_size {
     for byte in [0, 0x7f, 0xff, file[at] +% 1, file[at] -% 1] {
       var changed = copy file[..file.size - checksum_size]

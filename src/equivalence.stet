@@ -151,6 +151,9 @@ pub fn Table.tails_like(self, word: [Char], tail: [Char]) -> List<Bool> {
   rewriting.tails_like(@rules, word, @key(tail))
 }
 
+// Each letter of the word's key, with the part of the word that it stands for.
+pub fn Table.pieces(self, word: [Char]) -> List<(Char, [Char])> { rewriting.pieces(@rules, word) }
+
 // The word itself, and then each spelling of it that has one sequence swapped for another.
 pub fn Table.respellings(self, word: [Char]) -> List<List<Char>> {
   claim result.size > 0 and result[0] == word

@@ -57,5 +57,4 @@ for heading in ["[words]", "[stems case]"]:
     for respell in [old_chillus, old_signs, non_joiners, sometimes]:
         for first, last in [(respell, respell), (respell, str), (str, respell)]:
             old = packed_size(heading, list(map(first, beginnings)), list(map(last, endings)))
-            print(heading, first.__name__, last.__name__, old, new)
             assert old < 3 * new, (heading, first.__name__, last.__name__, old, new)

@@ -22,11 +22,14 @@ pub spec fn Note.fact(self, key: [Char]) -> Fact {
     } else {
       :nonsense
     }
+    :listed_by_habit(_) | :stem_by_habit(_, _) => :nonsense
   }
 }
 
-pub spec fn says(saved: [u8], key: [Char], fact: Fact) -> Bool {
-  any note: Note { bytes.spells(saved, note) and note.fact(key) == fact }
+pub spec fn says(saved: [u8], key: [Char], fact: Fact, usual: [Habit]) -> Bool {
+  any note: Note {
+    bytes.spells(saved, note) and note.in_full(key, usual).fact(key) == fact
+  }
 }
 
 pub spec fn Fact.is_true(self, lexicon: Lexicon, key: [Char]) -> Bool {
@@ -99,22 +102,24 @@ pub proof fn fact_has_a_run(lexicon: Lexicon, stem: Stem, fact: Fact, key: [Char
 }
 
 // The graph's notes are true, and they say all that's true.
-pub spec fn is_graph_of(nodes: [Node], root: Int, lexicon: Lexicon) -> Bool {
+pub spec fn is_graph_of(nodes: [Node], root: Int, lexicon: Lexicon, usual: [Habit]) -> Bool {
   every key: List<Char> {
     (every note: List<u8> {
-      if graph.has(nodes, root, key, note) { is_justified(lexicon, key, note) }
+      if graph.has(nodes, root, key, note) { is_justified(lexicon, key, note, usual) }
     })
       and every fact: Fact {
         if fact.is_true(lexicon, key) {
-          any note: List<u8> { graph.has(nodes, root, key, note) and says(note, key, fact) }
+          any note: List<u8> {
+            graph.has(nodes, root, key, note) and says(note, key, fact, usual)
+          }
         }
       }
   }
 }
 
-pub spec fn is_justified(lexicon: Lexicon, key: [Char], saved: [u8]) -> Bool {
+pub spec fn is_justified(lexicon: Lexicon, key: [Char], saved: [u8], usual: [Habit]) -> Bool {
   any note: Note {
-    bytes.spells(saved, note) and note.fact(key).is_true(lexicon, key)
+    bytes.spells(saved, note) and note.in_full(key, usual).fact(key).is_true(lexicon, key)
   }
 }
 

@@ -1,0 +1,55 @@
+// How the teacher usually writes each letter of a key, such as ല്{ZWJ} for ൽ on an older keyboard.
+//
+// Words share an ending in the graph only if their notes are equal, so a note that had its word's
+// spelling would keep it from sharing anything. In place of that, it says where the word departs
+// from these habits, which for most words is nowhere.
+import ./equivalence { Table }
+
+// The commonest way is first. A letter that's only ever written as itself has no habit.
+pub data Habit { letter: Char, ways: List<List<Char>> }
+
+// A position in `ways` for each letter that has a habit, from the word's last to its first. The
+// zeros at the end of the list are left out, so that it says nothing of a beginning that keeps to
+// habit.
+pub type Choices = List<Size>
+
+// `words` are those that aren't written as their keys.
+pub fn learn(words: [List<Char>], same: Table) -> List<Habit> {
+  var counts = Map<Char, Map<List<Char>, Int>>()
+  for word in words {
+    for (letter, way) in same.pieces(word) { counts.get_or_insert(letter, Map()).increment(way) }
+  }
+
+  counts
+    .map((letter, by_way) => Habit { letter, ways: by_way.keys().sorted_by(way => -by_way[way]) })
+    .filter(habit => habit.ways != [[habit.letter]])
+}
+
+// This is none if no choices give the word, as when its key has no letters.
+pub fn choices_for(habits: [Habit], word: [Char], key: [Char], same: Table) -> Choices? {
+  claim if result is some(choices) { spell(habits, key, choices) == word }
+
+  var choices = Choices()
+  for (letter, way) in reverse same.pieces(word) {
+    habit = habits.first_where(habit => habit.letter == letter) else continue
+    choices.push(try habit.ways.find(way))
+  }
+
+  while choices.last() == 0 { _ = choices.pop() }
+  if spell(habits, key, choices) == word { choices } else { none }
+}
+
+// This is none if a choice isn't one of its letter's ways.
+pub fn spell(habits: [Habit], key: [Char], choices: [Size]) -> List<Char>? {
+  var backward = List<Char>(), done = 0
+  for letter in reverse key {
+    if habits.first_where(habit => habit.letter == letter) is some(habit) {
+      backward.append((try habit.ways.get(choices.get(done) else 0)).reversed())
+      done += 1
+    } else {
+      backward.push(letter)
+    }
+  }
+
+  backward.reversed()
+}
