@@ -37,7 +37,11 @@ pub fn to_file(lexicon: Lexicon) -> List<u8> fails UnsureFit | Runaway {
     habits: usual,
   }
 
-  dictionary.file_bytes(header, graph_bytes)
+  file = dictionary.file_bytes(header, graph_bytes)
+  prove dictionary.split_file(file) == (header, graph_bytes[..])
+  prove Table.of(header.groups) == lexicon.same
+  prove Dictionary.open(file).same == lexicon.same
+  file
 }
 
 // The words and stems that aren't written as their keys.
@@ -163,7 +167,7 @@ fn stem_branch(
     if not grammar.is_finished(form) { continue }
     key = lexicon.same.key(form.spelling)
     note = form_note(form, key, stem.class, stem_key, family.is_stacked(at))
-    prove note.in_full(key, usual).fact(key) == Fact.of_run(lexicon, stem, family.run_to(at), key)
+    prove note.saved_fact(key, usual) == Fact.of_run(lexicon, stem, family.run_to(at), key)
     proof dictionary.run_has_a_fact(lexicon, stem, family.run_to(at), key)
     saved = note.encode()
     prove is_justified(lexicon, key, saved, usual)
@@ -195,14 +199,14 @@ fn form_note(form: Form, key: [Char], class: Size, stem_key: [Char], is_stacked:
 }
 
 fn listed_note(word: [Char], key: [Char], same: Table, usual: [Habit]) -> Note {
-  claim result.in_full(key, usual).fact(key) == Fact.listed(word)
+  claim result.saved_fact(key, usual) == Fact.listed(word)
 
   if word == key { return :listed(none) }
   :listed_by_habit(habits.choices_for(usual, word, key, same) else return :listed(word))
 }
 
 fn stem_note(stem: Stem, key: [Char], same: Table, usual: [Habit]) -> Note {
-  claim result.in_full(key, usual).fact(key) == Fact.stem(stem.class, stem.spelling)
+  claim result.saved_fact(key, usual) == Fact.stem(stem.class, stem.spelling)
 
   if stem.spelling == key { return :stem(stem.class, none) }
   match habits.choices_for(usual, stem.spelling, key, same) {

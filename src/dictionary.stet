@@ -52,8 +52,8 @@ pub fn Note.encode(self) -> List<u8> {
 }
 
 // The note with its spelling written out. It stays as it is if its choices are damaged.
-pub fn Note.in_full(self, key: [Char], usual: [Habit]) -> Note {
-  claim result.is_of_word() == @is_of_word()
+fn Note.in_full(self, key: [Char], usual: [Habit]) -> Note {
+  claim result.fact(key) == @saved_fact(key, usual), result.is_of_word() == @is_of_word()
 
   match self {
     :listed_by_habit(choices) => :listed(habits.spell(usual, key, choices) else return self)
@@ -515,8 +515,7 @@ fn Dictionary.saved_notes(self, key: [Char]) -> List<Note> fails Damaged {
   claim every lexicon: Lexicon {
     if @holds(lexicon) {
       succeeds and every fact: Fact {
-        fact.is_true(lexicon, key)
-          == any note in result { note.in_full(key, @habits).fact(key) == fact }
+        fact.is_true(lexicon, key) == any note in result { note.saved_fact(key, @habits) == fact }
       }
     }
   }

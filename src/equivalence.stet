@@ -31,7 +31,7 @@ pub fn Table.of(groups: [Group]) -> Table fails Unsettled {
 
   rules = settled_rules(groups)
   swaps = swaps_of(rules, groups)
-  swaps_by_start = Trie.of(:start, swaps.map(swap => swap.0))
+  swaps_by_start = trie_of(swaps)
   Table { groups, max_sequence_size: longest_size(groups), rules, swaps, swaps_by_start }
 }
 
@@ -192,12 +192,19 @@ fn Table.swaps_in(self, word: [Char]) -> List<Size> {
     }
   }
 
-  var ids = List<Size>()
+  var ids = Set<Size>()
   for at in 0..word.size {
-    for id in @swaps_by_start.within(word[at..]) { ids.push_unique(id) }
+    invariant every id in ids { id < @swaps.size }
+    invariant every id, swap in @swaps {
+      every i in 0..at {
+        if swap.0.is_prefix_of(word[i..]) { ids.has(id) }
+      }
+    }
+
+    ids.extend(@swaps_by_start.within(word[at..]))
   }
 
-  ids.sorted()
+  ids.keys().sorted()
 }
 
 // Pairs up the sequences that have the same key, even if they were declared on different lines.
@@ -211,16 +218,70 @@ fn swaps_of(rules: Rules, groups: [Group]) -> List<Pair> {
     every sequence in group { sequences.has(sequence) }
   }
 
-  by_key = sequences.group_by(each => rewriting.reduce(rules, each))
+  by_key = grouped_by_key(rules, sequences)
   var swaps = List<Pair>()
-  for from in sequences {
+  for done, from in sequences {
+    invariant share_keys(rules.all, swaps)
+    invariant every i in 0..done {
+      every to in sequences {
+        sequences[i] == to
+          or sequences[i].is_empty()
+          or rewriting.normal(rules.all, sequences[i]) != rewriting.normal(rules.all, to)
+          or swaps.has((sequences[i], to))
+      }
+    }
+
     if from.is_empty() { continue }
-    for to in by_key[rewriting.reduce(rules, from)] {
+    alike = by_key[rewriting.reduce(rules, from)]
+    spec earlier = swaps
+    for at, to in alike {
+      invariant earlier.is_prefix_of(swaps) and share_keys(rules.all, swaps)
+      invariant every i in 0..at { from == alike[i] or swaps.has((from, alike[i])) }
+
       if from != to { swaps.push((from, to)) }
     }
   }
 
   swaps
+}
+
+fn grouped_by_key(rules: Rules, sequences: [List<Char>]) -> Map<List<Char>, List<List<Char>>> {
+  claim every key, alike in result {
+    every each in alike { rewriting.normal(rules.all, each) == key }
+  }
+
+  claim every each in sequences {
+    result.get(rewriting.normal(rules.all, each)) is some(alike) and alike.has(each)
+  }
+
+  var by_key = Map<List<Char>, List<List<Char>>>()
+  for done, sequence in sequences {
+    invariant every key, alike in by_key {
+      every each in alike { rewriting.normal(rules.all, each) == key }
+    }
+
+    invariant every i in 0..done {
+      by_key.get(rewriting.normal(rules.all, sequences[i])) is some(alike)
+        and alike.has(sequences[i])
+    }
+
+    by_key.get_or_insert(rewriting.reduce(rules, sequence), []).push(sequence)
+  }
+
+  by_key
+}
+
+fn trie_of(swaps: [Pair]) -> Trie {
+  claim result.side is :start and result.sequences == swaps.map(swap => swap.0)
+
+  var trie = Trie(:start)
+  for done, (from, _) in swaps {
+    invariant trie.side is :start and trie.sequences == swaps[..done].map(swap => swap.0)
+
+    trie.add(from)
+  }
+
+  trie
 }
 
 // The declared pairs that the rules don't yet make the same.

@@ -27,11 +27,11 @@ pub fn learn(words: [List<Char>], same: Table) -> List<Habit> {
 
 // This is none if no choices give the word, as when its key has no letters.
 pub fn choices_for(habits: [Habit], word: [Char], key: [Char], same: Table) -> Choices? {
-  claim if result is some(choices) { spell(habits, key, choices) == word }
+  claim if result is some(choices) { spelled(habits, key, choices) == word }
 
   var choices = Choices()
   for (letter, way) in reverse same.pieces(word) {
-    habit = habits.first_where(habit => habit.letter == letter) else continue
+    habit = habit_of(habits, letter) else continue
     choices.push(try habit.ways.find(way))
   }
 
@@ -41,15 +41,40 @@ pub fn choices_for(habits: [Habit], word: [Char], key: [Char], same: Table) -> C
 
 // This is none if a choice isn't one of its letter's ways.
 pub fn spell(habits: [Habit], key: [Char], choices: [Size]) -> List<Char>? {
-  var backward = List<Char>(), done = 0
-  for letter in reverse key {
-    if habits.first_where(habit => habit.letter == letter) is some(habit) {
-      backward.append((try habit.ways.get(choices.get(done) else 0)).reversed())
-      done += 1
+  claim result == spelled(habits, key, choices)
+
+  var backward = List<Char>(), left = choices
+  for at, letter in reverse key {
+    invariant spelled(habits, key, choices)
+      == if spelled(habits, key[..at], left) is some(start) {
+        start + backward.reversed()
+      } else {
+        none
+      }
+
+    if habit_of(habits, letter) is some(habit) {
+      backward.append((try habit.ways.get(left.first() else 0)).reversed())
+      left = left[min(1, left.size)..]
     } else {
       backward.push(letter)
     }
   }
 
   backward.reversed()
+}
+
+fn habit_of(habits: [Habit], letter: Char) -> read Habit? {
+  habits.first_where(habit => habit.letter == letter)
+}
+
+// ## What's proved
+
+// The claims about a dictionary's notes need this to have a value for any key, however long.
+pub spec fn spelled(habits: [Habit], key: [Char], choices: [Size]) -> [Char]? {
+  letter = key.last() else return []
+  start = key[..key.size - 1]
+  habit = habits.first_where(each => each.letter == letter)
+    else return (try spelled(habits, start, choices)) + [letter]
+  way = try habit.ways.get(choices.first() else 0)
+  (try spelled(habits, start, choices[min(1, choices.size)..])) + way
 }

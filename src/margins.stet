@@ -74,3 +74,72 @@ spec fn can_begin(rules: [Rule], letters: [Char]) -> Bool {
     rule.from.is_prefix_of(letters) or letters.is_prefix_of(rule.from)
   }
 }
+
+spec fn are_margins_of(margins: [Margins], rules: [Rule]) -> Bool {
+  margins.size == rules.size and every id, each in margins { each.are_of(rules, id) }
+}
+
+// Whichever rule is applied first, the other is the very next to be, and they give the same word.
+proof fn passing_rules_agree(
+  rules: [Rule],
+  margins: [Margins],
+  first: Int,
+  second: Int,
+  offset: Int,
+) {
+  require are_margins_of(margins, rules), 0 <= first < rules.size, 0 <= second < rules.size
+  require 0 <= offset < rules[first].from.size
+
+  spec (a, b) = (rules[first], rules[second])
+  spec size = a.from.size - offset
+  claim if margins[first].pass(margins[second], size) { overlap_agrees(rules, a, b, offset) }
+
+  if margins[first].pass(margins[second], size) and a.from[offset..] == b.from[..size] {
+    (before, after) = (a.to[..a.to.size - size], b.to[size..])
+    prove a.to[before.size..] == a.from[offset..] and b.to[..size] == b.from[..size]
+    prove a.to + b.from[size..] == before + b.from
+    prove a.from[..offset] + b.to == a.from + after
+    prove before + b.to == a.to + after
+
+    first_match_stays(rules, a.from + after, a.from.size)
+    prove normal(rules, a.from + after) == normal(rules, a.to + after)
+
+    prove every rule in rules {
+      every at in 0..before.size { not applies(rule, before + b.from, at) }
+    } by {
+      prove not can_begin(rules, a.to[at..])
+      prove a.to[at..].is_prefix_of((before + b.from)[at..])
+    }
+
+    first_match_moves(rules, before, b.from)
+    prove normal(rules, before + b.from) == normal(rules, before + b.to)
+  }
+}
+
+proof fn first_match_moves(rules: [Rule], before: [Char], word: [Char]) {
+  require every rule in rules {
+    every at in 0..before.size { not applies(rule, before + word, at) }
+  }
+
+  claim if first_match(rules, word) is some(found) {
+    first_match(rules, before + word) == Match { rule: found.rule, at: before.size + found.at }
+  } else {
+    first_match(rules, before + word) is none
+  }
+
+  if word.size > 0 {
+    shorter = word[..word.size - 1]
+    prove (before + word)[..before.size + shorter.size] == before + shorter
+    prove every rule in rules {
+      every at in 0..before.size { not applies(rule, before + shorter, at) }
+    } by {
+      prove not applies(rule, before + word, at)
+    }
+
+    first_match_moves(rules, before, shorter)
+    prove every rule in rules {
+      applies(rule, before + word, before.size + word.size - rule.from.size)
+        == applies(rule, word, word.size - rule.from.size)
+    }
+  }
+}

@@ -90,7 +90,19 @@ pub fn conflicts(rules: Rules) -> List<Pair> {
   margins = List.filled_by(rules.all.size, id => Margins.of(rules, id))
   var found = List<Pair>()
   for id, first in rules.all {
-    for (second, offset) in overlaps(rules, margins, id).sorted() {
+    invariant if found.is_empty() {
+      every i in 0..id { agrees_with_all(rules.all, rules.all[i]) }
+    }
+
+    tried = overlaps(rules, margins, id).sorted()
+    spec was_empty = found.is_empty()
+    for done, (second, offset) in tried {
+      invariant if found.is_empty() {
+        was_empty and every i in 0..done {
+          overlap_agrees(rules.all, first, rules.all[tried[i].0], tried[i].1)
+        }
+      }
+
       if conflict(rules, first, rules.all[second], offset) is some(pair) { found.push(pair) }
     }
   }
@@ -100,20 +112,48 @@ pub fn conflicts(rules: Rules) -> List<Pair> {
 
 // The position of each rule that overlaps the first and may disagree with it, and at which offset.
 fn overlaps(rules: Rules, margins: [Margins], first: Size) -> List<(Size, Size)> {
-  from = rules.all[first].from
-  var found = List<(Size, Size)>()
-  for offset in 0..from.size {
-    tail = from[offset..]
-    for second in rules.by_start.within(tail) {
-      if second != first { found.push((second, offset)) }
-    }
+  proved require first < rules.all.size, are_margins_of(margins, rules.all)
 
-    for second in rules.by_start.beyond(tail) {
-      if not margins[first].pass(margins[second], tail.size) { found.push((second, offset)) }
+  claim every (second, offset) in result {
+    second < rules.all.size and offset < rules.all[first].from.size
+  }
+
+  claim every second, rule in rules.all {
+    every offset in 0..rules.all[first].from.size {
+      result.has((second, offset)) or overlap_agrees(rules.all, rules.all[first], rule, offset)
     }
   }
 
+  var found = List<(Size, Size)>()
+  for offset in 0..rules.all[first].from.size {
+    invariant every pair in found { pair.0 < rules.all.size and pair.1 < offset }
+    invariant every second, rule in rules.all {
+      every done in 0..offset {
+        found.has((second, done)) or overlap_agrees(rules.all, rules.all[first], rule, done)
+      }
+    }
+
+    found.append(overlaps_at(rules, margins, first, offset).map(second => (second, offset)))
+  }
+
   found
+}
+
+fn overlaps_at(rules: Rules, margins: [Margins], first: Size, offset: Size) -> List<Size> {
+  proved require first < rules.all.size, are_margins_of(margins, rules.all)
+  proved require offset < rules.all[first].from.size
+
+  claim every second in result { second < rules.all.size }
+  claim every second, rule in rules.all {
+    result.has(second) or overlap_agrees(rules.all, rules.all[first], rule, offset)
+  } by {
+    passing_rules_agree(rules.all, margins, first, second, offset)
+  }
+
+  tail = rules.all[first].from[offset..]
+  rules.by_start.within(tail).filter(second => second != first)
+    + rules.by_start.beyond(tail)
+      .filter(second => not margins[first].pass(margins[second], tail.size))
 }
 
 // Tries the shortest word that has `first`'s sequence at its start, and `second`'s at `offset`.
@@ -187,10 +227,12 @@ spec fn overlap_agrees(rules: [Rule], first: Rule, second: Rule, offset: Int) ->
 }
 
 pub spec fn is_settled(rules: [Rule]) -> Bool {
-  every first in rules {
-    every second in rules {
-      every offset in 0..first.from.size { overlap_agrees(rules, first, second, offset) }
-    }
+  every first in rules { agrees_with_all(rules, first) }
+}
+
+spec fn agrees_with_all(rules: [Rule], first: Rule) -> Bool {
+  every second in rules {
+    every offset in 0..first.from.size { overlap_agrees(rules, first, second, offset) }
   }
 }
 

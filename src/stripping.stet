@@ -99,20 +99,22 @@ fn key_ends(rules: Rules, tail: [Char], max_size: Size) -> (List<KeyEnd>, Bool) 
 // What an end becomes under each rule that begins before it and finishes inside it.
 fn overlapped_ends(rules: Rules, end: KeyEnd) -> List<KeyEnd> {
   claim every next in result { is_reduced(rules.all, next.letters) }
-  claim every rule in rules.all {
-    every cut in 0..rule.from.size {
-      if rule.from[cut..].is_prefix_of(end.letters) {
-        any next in result {
-          next.letters == normal(rules.all, rule.from[..cut] + end.letters)
-        }
-      }
-    }
-  }
+  claim every rule in rules.all { has_overlaps(rules.all, result, rule, end, rule.from.size) }
 
   var found = List<KeyEnd>()
-  for id in rules_ending_in(rules, end.letters) {
+  ids = rules_ending_in(rules, end.letters)
+  for done, id in ids {
+    invariant every next in found { is_reduced(rules.all, next.letters) }
+    invariant every i in 0..done {
+      has_overlaps(rules.all, found, rules.all[ids[i]], end, rules.all[ids[i]].from.size)
+    }
+
     rule = rules.all[id]
+    spec earlier = found
     for cut in 0..rule.from.size {
+      invariant earlier.is_prefix_of(found) and has_overlaps(rules.all, found, rule, end, cut)
+      invariant every next in found { is_reduced(rules.all, next.letters) }
+
       if not end.letters.starts_with(rule.from[cut..]) { continue }
       start = rule.from[..cut]
       proof normal_is_reduced(rules.all, start + end.letters)
@@ -137,6 +139,13 @@ fn rules_ending_in(rules: Rules, letters: [Char]) -> List<Size> {
 
   var ids = Set<Size>()
   for size in 1..letters.size + 1 {
+    invariant every id in ids { id < rules.all.size }
+    invariant every id, rule in rules.all {
+      every cut in 0..rule.from.size {
+        if rule.from.size - cut < size and rule.from[cut..].is_prefix_of(letters) { ids.has(id) }
+      }
+    }
+
     ids.extend(rules.by_end.within(letters[..size]))
     ids.extend(rules.by_end.beyond(letters[..size]))
   }
@@ -221,6 +230,16 @@ pub spec fn ends_in(word: [Char], end: [Char]) -> Bool {
 
 spec fn has_end(word: [Char], ends: [KeyEnd]) -> Bool {
   any end in ends { ends_in(word, end.letters) }
+}
+
+spec fn has_overlaps(rules: [Rule], found: [KeyEnd], rule: Rule, end: KeyEnd, count: Int) -> Bool {
+  every cut in 0..min(count, rule.from.size) {
+    if rule.from[cut..].is_prefix_of(end.letters) {
+      any next in found {
+        next.letters == normal(rules, rule.from[..cut] + end.letters)
+      }
+    }
+  }
 }
 
 spec fn is_followed_up(rules: [Rule], ends: [KeyEnd], letters: [Char]) -> Bool {

@@ -1,5 +1,6 @@
 // Finds which of many sequences a word begins or ends with, in a time that doesn't grow with their
 // number. A table may have thousands, and they're looked for at every letter.
+part proofs/trie
 
 // The side of a word from which it's read.
 pub type Side = start | end
@@ -10,7 +11,7 @@ pub type Trie {
   pub readonly sequences: List<List<Char>>,
   nodes: List<Node>,
 }
-  claim are_linked(@nodes)
+  claim are_sound(@nodes, @sequences.size)
   claim every id, sequence in @sequences { holds(@nodes, @side.read(sequence), id) }
 
 // It's reached by reading some letters. `whole` has the sequences that are just those letters, and
@@ -25,24 +26,14 @@ pub fn Trie.new(side: Side) -> Trie {
   Trie { side, sequences: [], nodes: [Node {}] }
 }
 
-pub fn Trie.of(side: Side, sequences: [List<Char>]) -> Trie {
-  claim result.side == side and result.sequences == sequences
-
-  var trie = Trie(side)
-  for sequence in sequences { trie.add(sequence) }
-  trie
-}
-
 pub fn Trie.add(edit self, sequence: [Char]) {
   claim @side == old @side and @sequences == old @sequences + [sequence]
 
-  var here: Size = 0
-  for done in 0..sequence.size {
-    @nodes[here].longer.push(@sequences.size)
-    here = find_or_add_child(edit @nodes, here, @side.letter(sequence, done))
+  add_path(edit @nodes, @side, sequence, @sequences.size)
+  prove every id, each in @sequences { holds(@nodes, @side.read(each), id) } by {
+    growth_keeps_sequence(old @nodes, @nodes, @side.read(each), id)
   }
 
-  @nodes[here].whole.push(@sequences.size)
   @sequences.push(sequence)
 }
 
@@ -54,11 +45,40 @@ pub fn Trie.within(self, word: [Char]) -> List<Size> {
 
   var found = List<Size>(), here: Size = 0
   for done in 0..word.size + 1 {
-    for id in @nodes[here].whole {
+    invariant here < @nodes.size
+    invariant if done <= word.size { node_of(@nodes, @side.read(word)[..done]) == here }
+    invariant every id in found { id < @sequences.size and @side.has(word, @sequences[id]) }
+    invariant every id, sequence in @sequences {
+      if sequence.size < done and @side.has(word, sequence) { found.has(id) }
+    }
+
+    prove every id, sequence in @sequences {
+      if @side.has(word, sequence) and sequence.size >= done {
+        if sequence.size == done {
+          @nodes[here].whole.has(id)
+        } else {
+          done < word.size and @nodes[here].child(@side.read(word)[done]) is not none
+        }
+      }
+    } by {
+      reads_alike(@side, word, sequence)
+      follows_along(@nodes, @side.read(sequence), id, @side.read(word), done)
+    }
+
+    spec earlier = found
+    whole = @nodes[here].whole
+    for at, id in whole {
+      invariant earlier.is_prefix_of(found)
+      invariant every each in found { each < @sequences.size and @side.has(word, @sequences[each]) }
+      invariant every i in 0..at {
+        if @side.has(word, @sequences[whole[i]]) { found.has(whole[i]) }
+      }
+
       if @side.has(word, @sequences[id]) { found.push(id) }
     }
 
     if done == word.size { break }
+    proof one_more(@nodes, @side.read(word), done)
     here = @nodes[here].child(@side.letter(word, done)) else break
   }
 
@@ -74,12 +94,26 @@ pub fn Trie.first_within(self, word: [Char]) -> Size? {
 
 // The longer sequences that have the word at that side.
 pub fn Trie.beyond(self, word: [Char]) -> [Size] {
+  claim every id in result { id < @sequences.size }
   claim every id, sequence in @sequences {
     if sequence.size > word.size and @side.has(sequence, word) { result.has(id) }
   }
 
+  spec letters = @side.read(word)
+  prove every id, sequence in @sequences {
+    if sequence.size > word.size and @side.has(sequence, word) {
+      passes(@nodes, letters, id, word.size + 1)
+    }
+  } by {
+    reads_alike(@side, sequence, word)
+    passes_start(@nodes, @side.read(sequence), id, letters)
+  }
+
   var here: Size = 0
   for done in 0..word.size {
+    invariant here < @nodes.size and node_of(@nodes, letters[..done]) == here
+
+    proof one_more(@nodes, letters, done)
     here = @nodes[here].child(@side.letter(word, done)) else return []
   }
 
@@ -94,6 +128,10 @@ pub fn Side.has(self, word: [Char], sequence: [Char]) -> Bool {
 }
 
 fn Side.letter(self, word: [Char], done: Size) -> Char {
+  require done < word.size
+
+  claim result == @read(word)[done]
+
   match self {
     :start => word[done]
     :end => word[word.size - 1 - done]
@@ -104,39 +142,42 @@ fn Node.child(self, letter: Char) -> Size? {
   @edges.first_where(edge => edge.letter == letter)?.target
 }
 
+fn add_path(edit nodes: List<Node>, side: Side, sequence: [Char], id: Size) {
+  proved require are_sound(nodes, id)
+
+  claim are_sound(nodes, id + 1), grows(old nodes, nodes), holds(nodes, side.read(sequence), id)
+
+  spec letters = side.read(sequence)
+  var here: Size = 0
+  for done in 0..sequence.size {
+    invariant are_sound(nodes, id + 1) and grows(old nodes, nodes) and here < nodes.size
+    invariant node_of(nodes, letters[..done]) == here and passes(nodes, letters, id, done)
+
+    spec before = nodes
+    spec parent = here
+    nodes[here].longer.push(id)
+    here = find_or_add_child(edit nodes, here, side.letter(sequence, done))
+    prove grows(before, nodes)
+    proof growth_keeps_path(before, nodes, letters, id, done)
+    prove nodes[parent].longer.has(id) and nodes[parent].child(letters[done]) == here
+    proof one_more(nodes, letters, done)
+  }
+
+  spec before = nodes
+  nodes[here].whole.push(id)
+  proof growth_keeps_path(before, nodes, letters, id, letters.size)
+}
+
 fn find_or_add_child(edit nodes: List<Node>, parent: Size, letter: Char) -> Size {
+  require parent < nodes.size
+
+  claim grows(old nodes, nodes), nodes[parent].child(letter) == result
+  claim every count: Int {
+    if are_sound(old nodes, count) { are_sound(nodes, count) and result < nodes.size }
+  }
+
   if nodes[parent].child(letter) is some(child) { return child }
   nodes[parent].edges.push(Edge { letter, target: nodes.size })
   nodes.push(Node {})
   nodes.size - 1
-}
-
-// ## What's proved
-
-spec fn Side.read(self, word: [Char]) -> [Char] {
-  match self {
-    :start => word
-    :end => word.reversed()
-  }
-}
-
-spec fn are_linked(nodes: [Node]) -> Bool {
-  nodes.size > 0 and every node in nodes {
-    every edge in node.edges { edge.target < nodes.size }
-  }
-}
-
-// The node that these letters lead to.
-spec fn node_of(nodes: [Node], letters: [Char]) -> Int? {
-  last = letters.last() else return 0
-  parent = try nodes.get(try node_of(nodes, letters[..letters.size - 1]))
-  try parent.child(last)
-}
-
-spec fn holds(nodes: [Node], letters: [Char], id: Int) -> Bool {
-  every done in 0..letters.size + 1 {
-    node_of(nodes, letters[..done]) is some(here)
-      and 0 <= here < nodes.size
-      and if done == letters.size { nodes[here].whole.has(id) } else { nodes[here].longer.has(id) }
-  }
 }

@@ -2,7 +2,9 @@ import ./samples { Letters, chars }
 
 test "a trie finds just what trying each sequence would" (drawn: List<Letters>, side: Side) {
   sequences = drawn.map(chars)
-  trie = Trie.of(side, sequences)
+  var trie = Trie(side)
+  for sequence in sequences { trie.add(sequence) }
+
   for word in samples.words_up_to(4) {
     var within = List<Size>(), beyond = List<Size>()
     for id, sequence in sequences {

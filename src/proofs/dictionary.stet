@@ -26,9 +26,26 @@ pub spec fn Note.fact(self, key: [Char]) -> Fact {
   }
 }
 
+// The same, for a note as it's saved, whose spelling may go by habit.
+pub spec fn Note.saved_fact(self, key: [Char], usual: [Habit]) -> Fact {
+  match self {
+    :listed_by_habit(choices) => if habits.spelled(usual, key, choices) is some(word) {
+      :listed(word)
+    } else {
+      :nonsense
+    }
+    :stem_by_habit(class, choices) => if habits.spelled(usual, key, choices) is some(stem) {
+      :stem(class, stem)
+    } else {
+      :nonsense
+    }
+    else => @fact(key)
+  }
+}
+
 pub spec fn says(saved: [u8], key: [Char], fact: Fact, usual: [Habit]) -> Bool {
   any note: Note {
-    bytes.spells(saved, note) and note.in_full(key, usual).fact(key) == fact
+    bytes.spells(saved, note) and note.saved_fact(key, usual) == fact
   }
 }
 
@@ -119,7 +136,7 @@ pub spec fn is_graph_of(nodes: [Node], root: Int, lexicon: Lexicon, usual: [Habi
 
 pub spec fn is_justified(lexicon: Lexicon, key: [Char], saved: [u8], usual: [Habit]) -> Bool {
   any note: Note {
-    bytes.spells(saved, note) and note.in_full(key, usual).fact(key).is_true(lexicon, key)
+    bytes.spells(saved, note) and note.saved_fact(key, usual).is_true(lexicon, key)
   }
 }
 
