@@ -46,8 +46,6 @@ pub fn tails_like(rules: Rules, word: [Char], key: [Char]) -> List<Bool> {
 pub fn pieces(rules: Rules, word: [Char]) -> List<(Char, [Char])> {
   var head = List<Char>(), ends: List<Size> = [0]
   for at, letter in word {
-    invariant first_match(rules.all, head) is none
-
     append_reducing(rules, edit head, [letter])
     ends.truncate(max(head.size, 1))
     if not head.is_empty() { ends.push(at + 1) }

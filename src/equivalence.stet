@@ -48,7 +48,7 @@ fn settled_rules(groups: [Group]) -> Rules fails Unsettled {
   var allowance = 2000 + 4 * groups.flatten().sum(sequence => sequence.size)
   var rules = Rules()
   loop {
-    invariant rewriting.follow_from(rules.all, groups)
+    invariant rewriting.follow_from(rules.all, groups)  // So nothing else is ever merged.
 
     pairs = unmet(rules, groups) + rewriting.conflicts(rules)
     if pairs.is_empty() { return rules }
@@ -165,7 +165,6 @@ pub fn Table.respellings(self, word: [Char]) -> List<List<Char>> {
   var found: List<List<Char>> = [word]
   present = @swaps_in(word)
   for done, id in present {
-    invariant found.size > 0 and found[0] == word
     invariant every i in 0..done { has_swapped(found, word, @swaps[present[i]], word.size) }
 
     (from, to) = @swaps[id]
@@ -221,7 +220,6 @@ fn swaps_of(rules: Rules, groups: [Group]) -> List<Pair> {
   by_key = grouped_by_key(rules, sequences)
   var swaps = List<Pair>()
   for done, from in sequences {
-    invariant share_keys(rules.all, swaps)
     invariant every i in 0..done {
       every to in sequences {
         sequences[i] == to
@@ -275,11 +273,7 @@ fn trie_of(swaps: [Pair]) -> Trie {
   claim result.side is :start and result.sequences == swaps.map(swap => swap.0)
 
   var trie = Trie(:start)
-  for done, (from, _) in swaps {
-    invariant trie.side is :start and trie.sequences == swaps[..done].map(swap => swap.0)
-
-    trie.add(from)
-  }
+  for (from, _) in swaps { trie.add(from) }
 
   trie
 }

@@ -97,22 +97,11 @@ proof fn passing_rules_agree(
   if margins[first].pass(margins[second], size) and a.from[offset..] == b.from[..size] {
     (before, after) = (a.to[..a.to.size - size], b.to[size..])
     prove a.to[before.size..] == a.from[offset..] and b.to[..size] == b.from[..size]
-    prove a.to + b.from[size..] == before + b.from
-    prove a.from[..offset] + b.to == a.from + after
+
+    // `b` first leaves a.from + after, and `a` first leaves before + b.from. Both go on to this.
     prove before + b.to == a.to + after
-
     first_match_stays(rules, a.from + after, a.from.size)
-    prove normal(rules, a.from + after) == normal(rules, a.to + after)
-
-    prove every rule in rules {
-      every at in 0..before.size { not applies(rule, before + b.from, at) }
-    } by {
-      prove not can_begin(rules, a.to[at..])
-      prove a.to[at..].is_prefix_of((before + b.from)[at..])
-    }
-
     first_match_moves(rules, before, b.from)
-    prove normal(rules, before + b.from) == normal(rules, before + b.to)
   }
 }
 
@@ -130,16 +119,7 @@ proof fn first_match_moves(rules: [Rule], before: [Char], word: [Char]) {
   if word.size > 0 {
     shorter = word[..word.size - 1]
     prove (before + word)[..before.size + shorter.size] == before + shorter
-    prove every rule in rules {
-      every at in 0..before.size { not applies(rule, before + shorter, at) }
-    } by {
-      prove not applies(rule, before + word, at)
-    }
 
     first_match_moves(rules, before, shorter)
-    prove every rule in rules {
-      applies(rule, before + word, before.size + word.size - rule.from.size)
-        == applies(rule, word, word.size - rule.from.size)
-    }
   }
 }

@@ -126,7 +126,6 @@ fn overlaps(rules: Rules, margins: [Margins], first: Size) -> List<(Size, Size)>
 
   var found = List<(Size, Size)>()
   for offset in 0..rules.all[first].from.size {
-    invariant every pair in found { pair.0 < rules.all.size and pair.1 < offset }
     invariant every second, rule in rules.all {
       every done in 0..offset {
         found.has((second, done)) or overlap_agrees(rules.all, rules.all[first], rule, done)

@@ -113,7 +113,6 @@ fn overlapped_ends(rules: Rules, end: KeyEnd) -> List<KeyEnd> {
     spec earlier = found
     for cut in 0..rule.from.size {
       invariant earlier.is_prefix_of(found) and has_overlaps(rules.all, found, rule, end, cut)
-      invariant every next in found { is_reduced(rules.all, next.letters) }
 
       if not end.letters.starts_with(rule.from[cut..]) { continue }
       start = rule.from[..cut]

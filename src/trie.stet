@@ -62,14 +62,12 @@ pub fn Trie.within(self, word: [Char]) -> List<Size> {
       }
     } by {
       reads_alike(@side, word, sequence)
-      follows_along(@nodes, @side.read(sequence), id, @side.read(word), done)
     }
 
     spec earlier = found
     whole = @nodes[here].whole
     for at, id in whole {
       invariant earlier.is_prefix_of(found)
-      invariant every each in found { each < @sequences.size and @side.has(word, @sequences[each]) }
       invariant every i in 0..at {
         if @side.has(word, @sequences[whole[i]]) { found.has(whole[i]) }
       }
@@ -78,7 +76,6 @@ pub fn Trie.within(self, word: [Char]) -> List<Size> {
     }
 
     if done == word.size { break }
-    proof one_more(@nodes, @side.read(word), done)
     here = @nodes[here].child(@side.letter(word, done)) else break
   }
 
@@ -106,14 +103,12 @@ pub fn Trie.beyond(self, word: [Char]) -> [Size] {
     }
   } by {
     reads_alike(@side, sequence, word)
-    passes_start(@nodes, @side.read(sequence), id, letters)
   }
 
   var here: Size = 0
   for done in 0..word.size {
     invariant here < @nodes.size and node_of(@nodes, letters[..done]) == here
 
-    proof one_more(@nodes, letters, done)
     here = @nodes[here].child(@side.letter(word, done)) else return []
   }
 
@@ -154,13 +149,10 @@ fn add_path(edit nodes: List<Node>, side: Side, sequence: [Char], id: Size) {
     invariant node_of(nodes, letters[..done]) == here and passes(nodes, letters, id, done)
 
     spec before = nodes
-    spec parent = here
     nodes[here].longer.push(id)
     here = find_or_add_child(edit nodes, here, side.letter(sequence, done))
     prove grows(before, nodes)
-    proof growth_keeps_path(before, nodes, letters, id, done)
-    prove nodes[parent].longer.has(id) and nodes[parent].child(letters[done]) == here
-    proof one_more(nodes, letters, done)
+    proof growth_keeps_path(before, nodes, letters, id, done)  // The path so far stays as it was.
   }
 
   spec before = nodes

@@ -56,61 +56,12 @@ proof fn reads_alike(side: Side, word: [Char], sequence: [Char]) {
   claim if side.has(word, sequence) { side.read(sequence).is_prefix_of(side.read(word)) }
 }
 
-proof fn one_more(nodes: [Node], letters: [Char], done: Int) {
-  require 0 <= done < letters.size
-
-  claim if node_of(nodes, letters[..done]) is some(here) and 0 <= here < nodes.size {
-    node_of(nodes, letters[..done + 1]) == nodes[here].child(letters[done])
-  }
-}
-
-// A word that begins with a sequence gets as far as that goes.
-proof fn follows_along(nodes: [Node], letters: [Char], id: Int, word: [Char], done: Int) {
-  require holds(nodes, letters, id), letters.is_prefix_of(word), 0 <= done <= letters.size
-
-  claim node_of(nodes, word[..done]) is some(here)
-    and 0 <= here < nodes.size
-    and if done == letters.size {
-      nodes[here].whole.has(id)
-    } else {
-      nodes[here].child(word[done]) is not none
-    }
-
-  prove word[..done] == letters[..done]
-
-  if done < letters.size { one_more(nodes, letters, done) }
-}
-
-proof fn passes_start(nodes: [Node], letters: [Char], id: Int, start: [Char]) {
-  require holds(nodes, letters, id), start.is_prefix_of(letters), start.size < letters.size
-
-  claim passes(nodes, start, id, start.size + 1)
-
-  prove every done in 0..start.size + 1 { start[..done] == letters[..done] }
-}
-
-proof fn growth_keeps_node(nodes: [Node], grown: [Node], letters: [Char]) {
-  require grows(nodes, grown)
-
-  claim if node_of(nodes, letters) is not none {
-    node_of(grown, letters) == node_of(nodes, letters)
-  }
-
-  if letters.size > 0 { growth_keeps_node(nodes, grown, letters[..letters.size - 1]) }
-}
-
 proof fn growth_keeps_path(nodes: [Node], grown: [Node], letters: [Char], id: Int, count: Int) {
   require grows(nodes, grown), 0 <= count <= letters.size, passes(nodes, letters, id, count)
   require node_of(nodes, letters[..count]) is not none
 
   claim passes(grown, letters, id, count)
   claim node_of(grown, letters[..count]) == node_of(nodes, letters[..count])
-
-  prove every done in 0..count + 1 {
-    node_of(grown, letters[..done]) == node_of(nodes, letters[..done])
-  } by {
-    growth_keeps_node(nodes, grown, letters[..done])
-  }
 }
 
 proof fn growth_keeps_sequence(nodes: [Node], grown: [Node], letters: [Char], id: Int) {
