@@ -63,14 +63,21 @@ fn append_reducing(rules: Rules, edit done: List<Char>, letters: [Char]) {
 
   claim done == normal(rules.all, old done + letters), first_match(rules.all, done) is none
 
-  var pending = letters.reversed()
-  while pending.pop() is some(next) {
+  var pending = List<Char>(), rest = letters
+  while pending.size > 0 or rest.size > 0 {
     invariant first_match(rules.all, done) is none
-    invariant normal(rules.all, done + pending.reversed()) == normal(rules.all, old done + letters)
+    invariant normal(rules.all, done + pending.reversed() + rest)
+      == normal(rules.all, old done + letters)
 
-    done.push(next)
+    if pending.pop() is some(next) {
+      done.push(next)
+    } else {
+      done.push(rest[0])
+      rest = rest[1..]
+    }
+
     if rules.by_end.first_within(done) is some(found) {
-      proof first_match_at_end(rules.all, done, found, pending.reversed())
+      proof first_match_at_end(rules.all, done, found, pending.reversed() + rest)
       done.truncate(done.size - rules.all[found].from.size)
       pending.append(rules.all[found].to.reversed())  // The replacement may set off another rule.
     }

@@ -83,8 +83,20 @@ pub fn Trie.within(self, word: [Char]) -> List<Size> {
 }
 
 // The earliest of those.
-pub fn Trie.first_within(self, word: [Char]) -> Size? {
+pub inline fn Trie.first_within(self, word: [Char]) -> Size? {
   claim result == @sequences.find_where(sequence => @side.has(word, sequence))
+
+  // Most words fail on the first letter that's read, which is much quicker to test.
+  root = @nodes[0]
+  if word.size > 0 and root.whole.is_empty() and root.child(@side.letter(word, 0)) is none {
+    prove every id, sequence in @sequences { not @side.has(word, sequence) } by {
+      reads_alike(@side, word, sequence)
+      prove holds(@nodes, @side.read(sequence), id)
+      if sequence.size > 0 { prove node_of(@nodes, @side.read(sequence)[..1]) is not none }
+    }
+
+    return none
+  }
 
   @within(word).min()
 }
