@@ -28,6 +28,8 @@ So "don't" and "e-mail" are passed over, while "schoolൽ", "café" and the ൽ 
 
 On the machine it was written on, 100,000 made-up stems with 100 endings each packed in 4 seconds and 61 MB of memory, into a file of 1 MB. Checking 100,000 words against it took a twentieth of a second.
 
+A list from an older keyboard packs about as small as from a newer one, and its words stay as they were typed. Which keyboard typed a word only takes room where it follows no pattern: 500,000 words packed into 81 KB from either keyboard, and into 700 KB with one picked at random for each word.
+
 ## Writing a dictionary
 [sample/school.txt](sample/school.txt) is one to start from, and its `[same]` table has the usual keyboard differences. A plain word list is a source too.
 
@@ -81,9 +83,10 @@ All that follows the colon is the label, so `+ കൾ : plural then case` stacks
 - **Explaining a stacked word makes all of its stem's forms again.** So does suggesting one that isn't written in its simplest spelling. That took under a millisecond for a stem of 435 words, and 20 ms for one of 100,000. With 3,000 characters in each of those, it took a second and 1.6 GB, and packing took 18 seconds and 2.8 GB. Verdicts need none of this.
 - **Update the program on each computer that gets a new dictionary.** Older dictionaries still open, but an older program calls a newer dictionary damaged.
 - **A table may be refused.** Some sequences overlap so that `pack` finds no way to give each word one simplest spelling, and then it names the line. `ഐ = എെ = െഎ` beside `ൈ = െെ` is refused, though without `െഎ` it's fine. `aba = bab` is refused too.
+- **A long table costs a little on every run.** With 4,000 lines of word variants, packing or checking a word took a tenth of a second and 43 MB, and suggestions for 2,000 slips under half a second. Refusing a line after those took about a second, and one among them four. With longer words, that took up to 20.
 - **A stem may be refused.** When `pack` can't tell whether any spelling of a stem ends in OLD, it names the stem and writes nothing. That has only been seen with tangled tables, such as `ab = ba`, `ac = ca` and `z = -` together.
 - **A very long word may get only some of its suggestions.** A spelling isn't edited if it's over 200 characters longer than the dictionary's longest word, in its simplest spelling. The answer then ends with "(too long to search in full)", unless the word has too many letters for any suggestion. A word just under that limit can take several seconds. Verdicts have no such limit.
-- **Packing a large plain list takes memory.** A list of 500,000 made-up words took 280 to 300 MB. Checking takes about as much as the packed file's size, so pack on a larger computer and copy the file to the old ones.
+- **Packing a large plain list takes memory.** A list of 500,000 made-up words took 280 to 300 MB. With an ordinary table, checking takes about as much as the packed file's size, so pack on a larger computer and copy the file to the old ones.
 
 ## What's proved, and what's tested
 The proofs begin once the sources have been read, go through the packed file's bytes, and stop before an answer is put into words. They cover runs that finish without a crash, on sources that `pack` doesn't refuse, and dictionaries that this version packed. That a command looks up every word that it's given, heeds its options and prints all that's found is only tested.
@@ -112,6 +115,7 @@ Only tested:
 - Unknown classes, loops and runaway stems are refused, at just the limits above.
 - Stacking accepts the same words as listing each passed-on form as a stem of the named classes.
 - Stacked endings pack in under three times as long as their combinations written out, into a file that's about as small and as quick to check.
+- A long table leaves every command quick, and older spellings leave a dictionary small.
 - Which form is made when the stem itself has to be respelled to end in OLD.
 - Reading the sources, splitting a text into words, and which characters can't be seen.
 - A word with a Malayalam digit is always reported, and a number isn't.

@@ -1,4 +1,5 @@
 # Reviews
+Both bugs below have since been mended, and so have the Malayalam digits, the size of a list from an older keyboard and the silent `then` after a label.
 
 ## 2027-01-08, at f321105
 One bug, which is about speed. No wrong verdict, explanation or suggestion, no lost file and no panic was found.
