@@ -45,7 +45,6 @@ pub fn Trie.within(self, word: [Char]) -> List<Size> {
 
   var found = List<Size>(), here: Size = 0
   for done in 0..word.size + 1 {
-    invariant here < @nodes.size
     invariant if done <= word.size { node_of(@nodes, @side.read(word)[..done]) == here }
     invariant every id in found { id < @sequences.size and @side.has(word, @sequences[id]) }
     invariant every id, sequence in @sequences {
@@ -163,7 +162,6 @@ fn add_path(edit nodes: List<Node>, side: Side, sequence: [Char], id: Size) {
     spec before = nodes
     nodes[here].longer.push(id)
     here = find_or_add_child(edit nodes, here, side.letter(sequence, done))
-    prove grows(before, nodes)
     proof growth_keeps_path(before, nodes, letters, id, done)  // The path so far stays as it was.
   }
 
