@@ -4,28 +4,22 @@
 It runs in an empty folder. It compares processor times, so that the machine's speed doesn't matter.
 """
 import itertools
-import os
-import subprocess
 
-CONSONANTS = "കഗങചജഞടഡണതദധനപബഭമയരലവശഷസഹളഴറ"
+from helpers import CONSONANTS, pack
+
 SAME = ["ൻ = ന്{ZWJ}", "ർ = ര്{ZWJ}", "ൽ = ല്{ZWJ}", "ന്റ = ൻ്റ = ൻറ", "{0D4B} = {0D47}{0D3E}"]
 pairs = ["\u0d4b".join(pair) for pair in itertools.product(CONSONANTS, repeat=2)]
 
 
-def seconds_to_pack(drops, stem_end):
-    source = ["[same]", *SAME, "[class c]"]
-    source += [f"{drops[n % len(drops)]} > ന + {suffix}" for n, suffix in enumerate(pairs[:200])]
-    source += ["[stems c]"] + [pair * 6 + stem_end for pair in pairs]
-    with open("source", "w", encoding="utf-8") as file:
-        file.write("\n".join(source))
-
-    before = os.times().children_user
-    command = [os.environ["PROGRAM"], "pack", "source", "-o", "dict"]
-    subprocess.run(command, check=True, capture_output=True)
-    return os.times().children_user - before
+def pack_class(drops, stem_end):
+    stems = [pair * 6 + stem_end for pair in pairs]
+    endings = [f"{drops[n % len(drops)]} > ന + {suffix}" for n, suffix in enumerate(pairs[:200])]
+    warnings = "".join(f"spellpack: warning: no ending of c fits {stem}\n" for stem in stems)
+    source = ["[same]", *SAME, "[class c]", *endings, "[stems c]", *stems]
+    return pack(source, errors=warnings if drops == ["ം"] else "")
 
 
-plain = seconds_to_pack(["ൻ"], "ൻ")
+plain = pack_class(["ൻ"], "ൻ")
 for drops, stem_end in [
     (["ം", "ർ", "ൽ", "ൻ"], "ൻ"),  # Most endings don't fit.
     (["ം"], "ൻ"),  # None does.
@@ -33,5 +27,5 @@ for drops, stem_end in [
     (["ന്{ZWJ}"], "ൻ"),  # The change is.
     (["{ZWJ}"], "ൻ"),  # The change cuts into another spelling of the stem.
 ]:
-    seconds = seconds_to_pack(drops, stem_end)
+    seconds = pack_class(drops, stem_end)
     assert seconds < 3 * plain, (drops, stem_end, seconds, plain)

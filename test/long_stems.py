@@ -3,22 +3,15 @@
 
 It runs in an empty folder. No stem gets a warning, so every one is searched to its end.
 """
-import os
-import subprocess
+from helpers import pack
 
 
-def seconds_to_pack(filler, stem_size):
+def pack_stems(filler, stem_size):
     source = ["[same]", "ു് = ്", "ൿ = ക്{ZWJ}", "{ZWNJ} = -", "[class c]", "+ -", "് > - + ുക"]
     source += ["[stems c]"] + ["ട" + filler * (stem_size - 2) + "്"] * (3_000_000 // stem_size)
-    with open("source", "w", encoding="utf-8") as file:
-        file.write("\n".join(source))
-
-    before = os.times().children_user
-    command = [os.environ["PROGRAM"], "pack", "source", "-o", "dict"]
-    assert subprocess.run(command, check=True, capture_output=True).stderr == b""
-    return os.times().children_user - before
+    return pack(source)
 
 
 for filler in ["ക", "\u200c"]:  # With the second, nearly every tail counts as the same as OLD.
-    short, long = seconds_to_pack(filler, 25), seconds_to_pack(filler, 1000)
+    short, long = pack_stems(filler, 25), pack_stems(filler, 1000)
     assert long < 3 * short, (filler, long, short)

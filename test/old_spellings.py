@@ -5,22 +5,22 @@ It runs in an empty folder.
 """
 import os
 
-from variants import pack, rng, run, syllables
+from helpers import CHILLUS, pack_with_sample, rng, run, syllables
 
 
 def old_chillus(text):
-    for new, letter in zip("ൺൻർൽൾൿ", "ണനരലളക"):
-        text = text.replace(new, f"{letter}്\u200d")
+    for new, old in CHILLUS.items():
+        text = text.replace(new, old)
     return text
 
 
 def packed_size(heading, beginnings, endings):
     words = [beginning + ending for beginning in beginnings for ending in endings]
-    pack([heading, *words])
+    pack_with_sample([heading, *words])
 
     # The words are still spelled as they were written.
     asked = rng.sample(words, 100)
-    for word, line in zip(asked, run("explain", "dict", *asked)[1].splitlines(), strict=True):
+    for word, line in zip(asked, run("explain", "dict", *asked).output.splitlines(), strict=True):
         assert line in [f"{word}: listed", f"{word}: stem {word}, class case, no ending"], line
     return os.path.getsize("dict")
 

@@ -3,11 +3,12 @@
 
 It runs in an empty folder. It compares processor times, so that the machine's speed doesn't matter.
 """
-from variants import CONSONANTS, KINDS, doubled, pack, rng, run, syllables
+from helpers import CONSONANTS, pack_with_sample, rng, run, syllables
+from word_variants import KINDS, doubled
 
 
 def suggest(lines, slips):
-    pack(lines)
+    pack_with_sample(lines)
     return run("check", "--suggest", "dict", text="\n".join(slips), exit_code=1)
 
 
