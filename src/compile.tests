@@ -1,6 +1,6 @@
 // Compares a packed dictionary with a plain list of forms. The model calls none of the real code.
 import ./dictionary { Dictionary }
-import ./source
+import ./fixtures { file_of }
 import ./suggestions { Finder }
 
 // These sequences overlap, but the model can still compare two words by writing them out.
@@ -45,7 +45,7 @@ fn Model.file(self) -> List<u8> {
     }
   }
 
-  to_file(source.parse([source.File { name: "model", bytes: text.bytes }]))
+  file_of(text)
 }
 
 fn Model.forms(self) -> List<ModelForm> {

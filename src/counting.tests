@@ -1,10 +1,8 @@
-import ./samples { Letters, chars }
-import ./source
-
-const school: [u8] = embed "../sample/school.txt"
+import ./fixtures { lexicon_of, school }
+import ./generators { Letters, chars }
 
 test "the sample's table skips five characters" {
-  lexicon = source.parse([source.File { name: "in", bytes: school }])
+  lexicon = lexicon_of(school)
   expect Text.from_chars(skipped_by(lexicon.same.groups).sorted())
     == "\u{d46}\u{d47}\u{d4d}\u{200c}\u{200d}"
 }

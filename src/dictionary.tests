@@ -1,11 +1,4 @@
-import ./compile
-import ./source
-
-const school: [u8] = embed "../sample/school.txt"
-
-fn file_of(text: [u8]) -> List<u8> {
-  compile.to_file(source.parse([source.File { name: "in", bytes: text }]))
-}
+import ./fixtures { file_of, school }
 
 // The words of `candidates` that the source's dictionary accepts.
 fn accepted(text: [u8], candidates: Str) -> Text {

@@ -1,4 +1,4 @@
-import ./samples { Letter, Lines, chars }
+import ./generators { Letter, Lines, chars }
 
 fn table_of(lines: [Str]) -> Table {
   Table.of(lines.map(line => line.split('=').map(sequence => sequence.char_list())))
@@ -40,7 +40,7 @@ test "declared sequences have one key, whatever is around them" (
   after: List<Letter>,
 ) {
   set_time_limit(120s)
-  same = Table.of(samples.groups(lines)) catch _ { return }
+  same = Table.of(generators.groups(lines)) catch _ { return }
   for (a, b) in lines {
     expect same.key(chars(before + a + after)) == same.key(chars(before + b + after))
   }
@@ -64,10 +64,10 @@ test "nothing else has the same key" {
 
 test "in any table, words share a key just when swaps lead from one to the other" (lines: Lines) {
   set_time_limit(120s)
-  same = Table.of(samples.groups(lines)) catch Unsettled(_) { return }
-  keys = Map.of(samples.words_up_to(3), word => (word, same.key(word)))
+  same = Table.of(generators.groups(lines)) catch Unsettled(_) { return }
+  keys = Map.of(generators.words_up_to(3), word => (word, same.key(word)))
   for word, key in keys {
-    spellings = samples.all_spellings(lines, word) else continue
+    spellings = generators.all_spellings(lines, word) else continue
     for other, other_key in keys { expect (other_key == key) == spellings.has(other) }
   }
 }

@@ -1,4 +1,4 @@
-import ./samples { Letters, chars }
+import ./generators { Letters, chars }
 
 type Entry = (List<Char>, Note)
 

@@ -1,4 +1,4 @@
-import ./samples { Letters, Lines, chars }
+import ./generators { Letters, Lines, chars }
 
 test "a word's choices say only where it departs from the commonest way" {
   same = Table.of([[['x'], ['a', 'b']], [['z'], []]])
@@ -15,7 +15,7 @@ test "in any table, each word that's learned from has choices, unless its key is
   drawn: List<(Letters, Letters)>,
 ) {
   set_time_limit(120s)
-  same = Table.of(samples.groups(lines)) catch _ { return }
+  same = Table.of(generators.groups(lines)) catch _ { return }
   words = drawn.map(((start, end)) => chars(start + [:a] + end))
   habits = learn(words, same)
   for word in words {

@@ -1,5 +1,5 @@
-import ./samples { Letters, Lines, chars }
-import ./source
+import ./fixtures { lexicon_of }
+import ./generators { Letters, Lines, chars }
 
 const virama = "\u{d4d}"
 
@@ -46,10 +46,10 @@ test "in any table, a change fits just the stems that can be spelled to end in i
   drop: Letters,
 ) {
   set_time_limit(120s)
-  same = Table.of(samples.groups(lines)) catch _ { return }
+  same = Table.of(generators.groups(lines)) catch _ { return }
   ending = Ending { drop: chars(drop), link: [], suffix: [], label: "" }
-  for stem in samples.words_up_to(3) {
-    spellings = samples.all_spellings(lines, stem) else continue
+  for stem in generators.words_up_to(3) {
+    spellings = generators.all_spellings(lines, stem) else continue
     match ending.attach(stem, same) {
       some(base) => expect spellings.has(base + chars(drop))
       none => expect not spellings.any(spelling => spelling.ends_with(ending.drop))
@@ -75,9 +75,9 @@ test "in any table, searching the end of a stem finds what searching all of it w
   drop: Letters,
 ) {
   set_time_limit(120s)
-  same = Table.of(samples.groups(lines)) catch _ { return }
+  same = Table.of(generators.groups(lines)) catch _ { return }
   ending = Ending { drop: chars(drop), link: [], suffix: [], label: "" }
-  for end in samples.words_up_to(3) {
+  for end in generators.words_up_to(3) {
     stem = chars(start) + end
     base = first_base(stem, ending.drop, same) else continue
     expect ending.attach(stem, same) == base
@@ -89,7 +89,7 @@ test "in any table, a class makes just what its endings make one by one" (
   drops: (Letters, Letters),
 ) {
   set_time_limit(120s)
-  same = Table.of(samples.groups(lines)) catch _ { return }
+  same = Table.of(generators.groups(lines)) catch _ { return }
   endings = [drops.0, drops.1, drops.0].map(drop => Ending {
     drop: chars(drop),
     link: [],
@@ -98,7 +98,7 @@ test "in any table, a class makes just what its endings make one by one" (
   })
 
   grammar = Grammar.of(same, [Class { name: "n", endings }])
-  for stem in samples.words_up_to(3) {
+  for stem in generators.words_up_to(3) {
     expected = endings.map(ending => ending.attach(stem, same)) catch UnsureFit(_) { continue }
     var found: List<List<Char>?> = [none, none, none]
     for form in grammar.forms(stem, [0]) { found[form.line.ending] = form.spelling }
@@ -108,7 +108,7 @@ test "in any table, a class makes just what its endings make one by one" (
 }
 
 fn family_of(stem: Str, classes: Str) -> Family {
-  lexicon = source.parse([source.File { name: "in", bytes: "{classes}\n[stems n]\n{stem}".bytes }])
+  lexicon = lexicon_of("{classes}\n[stems n]\n{stem}")
   lexicon.grammar().family(lexicon.stems[0].spelling, lexicon.stems[0].class)
 }
 

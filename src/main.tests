@@ -6,9 +6,9 @@ import server/scenarios {
   write_file,
 }
 import ./equivalence { Table }
-import ./samples { Letters, LineEnd, Lines, chars }
+import ./fixtures { lexicon_of, school }
+import ./generators { Letters, LineEnd, Lines, chars }
 
-const school: [u8] = embed "../sample/school.txt"
 const virama = "\u{d4d}"
 const half_u = "\u{d41}\u{d4d}"
 const infinitive = "\u{d41}ക"
@@ -643,10 +643,10 @@ data DrawnClass { drops: List<Letters>, stems: List<(Letters, Letters)> }
   where drops.size <= 3, stems.size <= 3
 
 // Every short OLD and stem follows the drawn ones, so that most tables give several warnings.
-fn DrawnClass.all_drops(self) -> List<List<Char>> { @drops.map(chars) + samples.words_up_to(1) }
+fn DrawnClass.all_drops(self) -> List<List<Char>> { @drops.map(chars) + generators.words_up_to(1) }
 
 fn DrawnClass.all_stems(self) -> List<List<Char>> {
-  (@stems.map(((a, b)) => chars(a + b)) + samples.words_up_to(3)).filter(stem => stem.size > 0)
+  (@stems.map(((a, b)) => chars(a + b)) + generators.words_up_to(3)).filter(stem => stem.size > 0)
 }
 
 fn written(sequence: [Char]) -> Text {
@@ -683,12 +683,7 @@ test "in any table, pack gives just the model's warnings, and the same dictionar
   }
 
   // Some tables are too tangled to pack, with or without warnings.
-  lexicon = source.parse([source.File { name: "more", bytes: text.bytes }]) catch source.Mistake {
-    problem: :unsettled,
-    ..,
-  } {
-    return
-  }
+  lexicon = lexicon_of(text) catch source.Mistake { problem: :unsettled, .. } { return }
 
   unwarned = compile.to_file(lexicon) catch _ { return }
 

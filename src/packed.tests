@@ -1,4 +1,4 @@
-import ./samples { Letters, chars }
+import ./generators { Letters, chars }
 
 fn packed_bytes(entries: [(List<Char>, Note)]) -> (List<u8>, Size) {
   var graph = Graph()

@@ -1,7 +1,7 @@
 // Which tables are refused, and how a stem is respelled, depend on the order in which rules are
 // found. Dictionaries that are already packed rely on that, so these compare it with a plain
 // search.
-import ./samples { Letters, chars }
+import ./generators { Letters, chars }
 
 type Drawn = List<(Letters, Letters)> where it.size <= 6
 

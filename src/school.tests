@@ -1,10 +1,9 @@
 // Compares a packed dictionary with a plain model, for the hardest lines of the sample's table. Two
 // have three sequences, and let a word have endless spellings. The model calls none of the real
 // code.
-import ./compile
 import ./dictionary { Dictionary }
-import ./samples
-import ./source
+import ./fixtures { file_of }
+import ./generators
 import ./suggestions { Finder }
 
 // Words are made of these, so that sequences often meet, overlap and break.
@@ -95,7 +94,7 @@ fn Model.file(self) -> List<u8> {
     text += "{ending.drop?.text else "-"} > - + {or_dash(spell(ending.suffix))} : {number}\n"
   }
 
-  compile.to_file(source.parse([source.File { name: "model", bytes: text.bytes }]))
+  file_of(text)
 }
 
 fn Model.forms(self) -> List<Form> {
@@ -146,11 +145,11 @@ test "a slip in a respelled word gets just the model's suggestions" (
   alphabet = Set.of(spell(Piece.all).char_list()).keys()
 
   spellings = respelled(keys.key_at(Int(choices.0) % keys.size)) + [listed.spelling()]
-  slips = samples.edits(spellings[Int(choices.1) % spellings.size].char_list(), alphabet)
+  slips = generators.edits(spellings[Int(choices.1) % spellings.size].char_list(), alphabet)
   typed = Text.from_chars(slips[Int(choices.2) % slips.size])
 
   near = ([typed] + respelled(simplest(typed)))
-    .flat_map(spelling => samples.edits(spelling.char_list(), alphabet))
+    .flat_map(spelling => generators.edits(spelling.char_list(), alphabet))
     .map(edited => simplest(Text.from_chars(edited)))
   expected = near.filter(key => keys.has(key) and key.replace(Piece.joiner.text, "") != "")
 

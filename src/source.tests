@@ -1,16 +1,13 @@
-import ./samples { LineEnd }
-
-const school: [u8] = embed "../sample/school.txt"
-
-fn parsed(text: [u8]) -> Lexicon { parse([File { name: "in", bytes: text }]) }
+import ./fixtures { lexicon_of, school }
+import ./generators { LineEnd }
 
 fn mistake(text: [u8]) -> (Int, Problem)? {
-  _ = parsed(text) catch Mistake(found) { return (found.place.line, found.problem) }
+  _ = lexicon_of(text) catch Mistake(found) { return (found.place.line, found.problem) }
   none
 }
 
 test "every kind of line" {
-  lexicon = parsed("""
+  lexicon = lexicon_of("""
     ഒരു ഈ  # Words need no heading.
     [stems two one]
     s
@@ -37,7 +34,9 @@ test "every kind of line" {
     == [["x", "y\u{200d}z", "\u{d4d}\u{200c}", ""]]
 }
 
-test "a file from Notepad" { expect parsed("\u{feff}[words]\r\nആ\r\n").words == [['ആ']] }
+test "a file from Notepad" {
+  expect lexicon_of("\u{feff}[words]\r\nആ\r\n").words == [['ആ']]
+}
 
 test "a source says the same, however its lines end" (first: LineEnd, others: List<LineEnd>) {
   ends = [first] + others
@@ -45,7 +44,7 @@ test "a source says the same, however its lines end" (first: LineEnd, others: Li
   var text = ""
   for index, line in written { text += line + ends[index % ends.size].text }
 
-  expect parsed(text) == parsed(school)
+  expect lexicon_of(text) == lexicon_of(school)
   expect mistake(text + "[") == (written.size + 1, :bad_heading)
 }
 

@@ -4,7 +4,7 @@ import ./compile
 import ./dictionary { Dictionary }
 import ./equivalence { Table }
 import ./lexicon { Class, Ending, Lexicon, Line, Stem, UnsureFit }
-import ./samples { Letter, Lines, chars }
+import ./generators { Letter, Lines, chars }
 import ./warnings
 
 type Part = List<Letter> where it.size <= 2
@@ -18,7 +18,7 @@ data Way { spelling: List<Char>, steps: Text, then: List<Size>, line: Line? = no
 
 // Each class gets one more line, and the first one more stem, so that most stacks go deep.
 fn Drawn.lexicon(self) -> Lexicon? {
-  same = Table.of(samples.groups(@lines)) catch _ { return none }
+  same = Table.of(generators.groups(@lines)) catch _ { return none }
   onward = DrawnEnding { drop: :a, suffix: [:b, :a], to_next: true, to_last: false }
   last = DrawnClass { endings: [DrawnEnding { ..onward, drop: none, suffix: [] }], stem: none }
   var classes = List<Class>(), stems: List<Stem> = [Stem { spelling: ['c', 'a'], class: 0 }]
@@ -83,7 +83,7 @@ test "stacking accepts what listing the passed-on forms would, and explains each
   (file, listed_file) = (compile.to_file(lexicon), compile.to_file(unstacked(lexicon, ways)))
   (dictionary, listed) = (Dictionary.open(file), Dictionary.open(listed_file))
   by_key = ways.filter(way => way.then.is_empty()).group_by(way => lexicon.same.key(way.spelling))
-  for word in Set.of(ways.map(way => way.spelling) + samples.words_up_to(3)) {
+  for word in Set.of(ways.map(way => way.spelling) + generators.words_up_to(3)) {
     expected = by_key.get(lexicon.same.key(word)) else []
     expect dictionary.accepts(word) == listed.accepts(word)
     expect dictionary.accepts(word) == not expected.is_empty()

@@ -1,11 +1,9 @@
 import ./compile
-import ./samples { Letters, Lines, chars }
-import ./source
-
-const school: [u8] = embed "../sample/school.txt"
+import ./fixtures { file_of, school }
+import ./generators { Letters, Lines, chars }
 
 fn suggested(text: [u8], word: Str) -> (Text, Bool) {
-  file = compile.to_file(source.parse([source.File { name: "in", bytes: text }]))
+  file = file_of(text)
   found = Finder.of(Dictionary.open(file)).find(word.char_list())
   (found.words.map(each => Text.from_chars(each)).join(" "), found.is_complete)
 }
@@ -46,12 +44,12 @@ test "a word that's too long to search, and can't be ruled out, says so" {
 
 test "in any table, each slip leads back to its word" (lines: Lines, start: Letters, end: Letters) {
   set_time_limit(120s)
-  same = Table.of(samples.groups(lines)) catch _ { return }
+  same = Table.of(generators.groups(lines)) catch _ { return }
   meant = chars(start + [:a] + end)
   file = compile.to_file(Lexicon { same, classes: [], stems: [], words: [meant] })
   dictionary = Dictionary.open(file)
   finder = Finder.of(dictionary)
-  for typed in samples.edits(meant, ['b', 'x']) {
+  for typed in generators.edits(meant, ['b', 'x']) {
     expect finder.find(typed) == Suggestions { words: [copy meant], is_complete: true }
   }
 }

@@ -1,11 +1,11 @@
-import ./samples { Letters, chars }
+import ./generators { Letters, chars }
 
 test "a trie finds just what trying each sequence would" (drawn: List<Letters>, side: Side) {
   sequences = drawn.map(chars)
   var trie = Trie(side)
   for sequence in sequences { trie.add(sequence) }
 
-  for word in samples.words_up_to(4) {
+  for word in generators.words_up_to(4) {
     var within = List<Size>(), beyond = List<Size>()
     for id, sequence in sequences {
       if side.has(word, sequence) {

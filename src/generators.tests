@@ -1,3 +1,5 @@
+// What generated tests draw their inputs from, and plain ways to list what follows from those.
+
 // Generated words have few letters, so that they often share beginnings and endings.
 pub table Letter | char: Char {
   a              | 'a'
