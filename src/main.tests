@@ -13,17 +13,36 @@ const virama = "\u{d4d}"
 const half_u = "\u{d41}\u{d4d}"
 const infinitive = "\u{d41}ക"
 
-// Runs a test's commands on a machine where the sample has been packed as `dict`.
-fn with_school(scene: fn()) {
-  scenarios.run(main, autostart: false, files: [("more", "പൂവ്"), ("essay", "ഒരു പൂവ്\n")], () => {
-    write_file("school", school)
-    expect run_command("pack school -o dict") == CommandResult {}
+// Runs a test's commands on a machine that has the sample as `school`, a list of one word that
+// the sample lacks as `flowers`, and a text with that word as `essay`.
+fn with_machine(scene: fn()) {
+  files = [("school", school), ("flowers", "പൂവ്".bytes), ("essay", "ഒരു പൂവ്\n".bytes)]
+  scenarios.run(main, autostart: false, files: files, scene: scene)
+}
+
+// The same, once this source has been packed as `dict`, with no warning.
+fn with_packed(text: [u8], scene: fn()) {
+  with_machine(() => {
+    expect pack_text(text) == CommandResult {}
     scene()
   })
 }
 
-fn reported(lines: [Str]) -> CommandResult {
-  CommandResult { exit_code: 1, stdout: lines.map(line => "{line}\n").join("") }
+// Writes the source as s.txt, and packs it as `dict`.
+fn pack_text(text: [u8]) -> CommandResult {
+  write_file("s.txt", text)
+  run_command("pack s.txt -o dict")
+}
+
+fn printed(lines: [Str]) -> CommandResult {
+  CommandResult { stdout: lines.map(line => "{line}\n").join("") }
+}
+
+// Some word wasn't accepted.
+fn reported(lines: [Str]) -> CommandResult { CommandResult { ..printed(lines), exit_code: 1 } }
+
+fn warned(warnings: [Str]) -> CommandResult {
+  CommandResult { stderr: warnings.map(warning => "spellpack: warning: {warning}\n").join("") }
 }
 
 fn refused(message: Str) -> CommandResult {
@@ -35,17 +54,16 @@ fn spared(name: Str) -> CommandResult {
 }
 
 test "check gives the place of each unknown word" with scenarios {
-  with_school(() => {
+  with_packed(school, () => {
     expect run_command("check dict", input: "ഈ കുട്ടി, ഓടുന്നു!") == CommandResult {}
     expect run_command("check dict", input: "\u{feff}മരംകൾ ഈ\r\n\n“ആ” 3 cats")
-      == CommandResult { exit_code: 1, stdout: "stdin:1:1: മരംകൾ\nstdin:3:7: cats\n" }
-    expect run_command("check dict essay more")
-      == CommandResult { exit_code: 1, stdout: "essay:1:5: പൂവ്\nmore:1:1: പൂവ്\n" }
+      == reported(["stdin:1:1: മരംകൾ", "stdin:3:7: cats"])
+    expect run_command("check dict essay flowers") == reported(["essay:1:5: പൂവ്", "flowers:1:1: പൂവ്"])
   })
 }
 
 test "a joiner belongs to its word, and isn't one by itself" with scenarios {
-  with_school(() => {
+  with_packed(school, () => {
     expect run_command("check dict", input: "അവന്\u{200d}റെ \u{200c} \u{1f469}\u{200d}\u{1f3eb}")
       == CommandResult {}
   })
@@ -54,28 +72,28 @@ test "a joiner belongs to its word, and isn't one by itself" with scenarios {
 test "a word after an emoji is checked by itself" with scenarios {
   (heart, tick, keycap) = ("❤\u{fe0f}", "✔\u{fe0e}", "\u{fe0f}\u{20e3}")
   essay = "{heart}കേരളം{heart}\n1{keycap}മരം {tick}ഒരു ഓടി\n2{keycap}മരo\n{heart}ിമരം\n"
-  with_school(() => {
+  with_packed(school, () => {
     expect run_command("check dict", input: essay)
-      == CommandResult { exit_code: 1, stdout: "stdin:3:4: മരo\nstdin:4:3: ിമരം\n" }
+      == reported(["stdin:3:4: മരo", "stdin:4:3: ിമരം"])
   })
 }
 
 test "a Malayalam digit in a word is a slip, and a number by itself isn't" with scenarios {
   option = each("", "-e")
-  with_school(() => {
+  with_packed(school, () => {
     expect run_command("check {option} dict", input: "ആന൦ \u{200c}൧൦")
       == reported(["stdin:1:1: ആന൦"])
 
-    write_file("s.txt", "[same]\nൻ = ന്\{ZWJ}\nർ = ര്\{ZWJ}\n[words]\nഅവ അവൻ അവര്\{ZWJ} മരം\n")
-    expect run_command("pack s.txt -o d") == CommandResult {}
-    expect run_command("check -s {option} d", input: "അവ൯ മര൦ മ൪രം\n൧൦ അവ5 ൪അവ അവർ ൧൦ൽ\n")
+    text = "[same]\nൻ = ന്\{ZWJ}\nർ = ര്\{ZWJ}\n[words]\nഅവ അവൻ അവര്\{ZWJ} മരം\n"
+    expect pack_text(text) == CommandResult {}
+    expect run_command("check -s {option} dict", input: "അവ൯ മര൦ മ൪രം\n൧൦ അവ5 ൪അവ അവർ ൧൦ൽ\n")
       == reported([
         "stdin:1:1: അവ൯: try അവ, അവര്\u{200d}, അവൻ",
         "stdin:1:5: മര൦: try മരം",
         "stdin:1:9: മ൪രം: try മരം",
         "stdin:2:18: ൽ: no suggestions",
       ])
-    expect run_command("suggest d അവ൯") == reported(["അവ൯: try അവ, അവര്\u{200d}, അവൻ"])
+    expect run_command("suggest dict അവ൯") == reported(["അവ൯: try അവ, അവര്\u{200d}, അവൻ"])
   })
 }
 
@@ -93,36 +111,34 @@ test "check can pass over English words" with scenarios {
     [words]
     ഒരു ഞാൻ Kerala
     """
-  with_school(() => {
-    write_file("s.txt", text)
-    expect run_command("pack s.txt -o d") == CommandResult {}
-    expect run_command("check d", input: essay) == reported([
+  with_packed(text, () => {
+    expect run_command("check dict", input: essay) == reported([
       "stdin:1:5: science",
       "stdin:1:13: Project",
       "stdin:1:21: മരത്തൽ",
       "stdin:2:5: TV",
     ])
-    expect run_command("check {option} d", input: essay) == reported(["stdin:1:21: മരത്തൽ"])
-    expect run_command("check {option} d", input: "I don't e-mail Kerala, AZaz.\nഒരു 2nd മരം\n")
+    expect run_command("check {option} dict", input: essay) == reported(["stdin:1:21: മരത്തൽ"])
+    expect run_command("check {option} dict", input: "I don't e-mail Kerala, AZaz.\nഒരു 2nd മരം\n")
       == CommandResult {}
-    expect run_command("check {option} d", input: "മരo schoolൽ café\nbus-ൽ मैं\n") == reported([
+    expect run_command("check {option} dict", input: "മരo schoolൽ café\nbus-ൽ मैं\n") == reported([
       "stdin:1:1: മരo", "stdin:1:5: schoolൽ", "stdin:1:13: café", "stdin:2:5: ൽ", "stdin:2:7: मैं",
     ])
 
     write_file("a.txt", "Keralo മരo\n")
     write_file("b.txt", "only English\nKeralá\n")
-    expect run_command("check -s {option} d a.txt b.txt")
+    expect run_command("check -s {option} dict a.txt b.txt")
       == reported(["a.txt:1:8: മരo: try മരം", "b.txt:2:1: Keralá: try Kerala"])
 
-    expect run_command("explain d Kerala science")
+    expect run_command("explain dict Kerala science")
       == reported(["Kerala: listed", "science: unknown"])
-    expect run_command("suggest d Keralo") == reported(["Keralo: try Kerala"])
+    expect run_command("suggest dict Keralo") == reported(["Keralo: try Kerala"])
   })
 }
 
 test "only check takes the option to pass over English, and its help shows it" with scenarios {
   (command, option) = (each("explain", "suggest"), each("-e", "--skip-english"))
-  with_school(() => {
+  with_machine(() => {
     expect run_command("{command} {option} dict Keralo")
       == refused("unknown option {option} (see --help)")
     expect run_command("check --help").stdout.contains("-e, --skip-english")
@@ -131,9 +147,9 @@ test "only check takes the option to pass over English, and its help shows it" w
 
 test "spellings that count as the same are passed over together, or not at all" with scenarios {
   essay = "science science\u{200c} science\u{200d}\ncafe café\nenjoy eഞoy"
-  with_school(() => {
-    write_file("more", "[same]\né = e\nഞ = nj")
-    expect run_command("pack school more -o dict") == CommandResult {}
+  with_machine(() => {
+    write_file("s.txt", "[same]\né = e\nഞ = nj")
+    expect run_command("pack school s.txt -o dict") == CommandResult {}
     expect run_command("check -e dict", input: essay)
       == reported(["stdin:1:18: science\u{200d}", "stdin:3:1: enjoy", "stdin:3:7: eഞoy"])
   })
@@ -159,7 +175,7 @@ test "passing over English takes away just the lines of English words" (
 ) with scenarios {
   essay = scraps.map(scrap => scrap.text).join("")
   command = if suggests { "check -s" } else { "check" }
-  with_school(() => {
+  with_packed(school, () => {
     all = run_command("{command} dict", input: essay).stdout
     left = all.lines().filter(line => {
       word = line.split_text(": ").get(1) else panic("each line names a word")
@@ -208,7 +224,7 @@ test "a run with a Malayalam digit after a letter is reported to its end, and no
     essay += run.map(key => key.text).join("") + gap.text
   }
 
-  with_school(() => {
+  with_packed(school, () => {
     found = run_command(if skips_english { "check -e dict" } else { "check dict" }, input: essay)
     with_digits =
       found.stdout.lines().filter(line => line.char_list().any(char => char is '൦'..='൯'))
@@ -221,10 +237,9 @@ test "a dictionary from when sources could have an emoji's marks still opens" wi
   // It lists മരം and ഈ{20E3}, under {FE0F} = -.
   packed = "c3BlbGxwYWNrIDEKI4UWKLguBmSK1h7y6QYCDQgNLg0wDeMgD/"
     + "4RYWLpAQ/+QGADAQUEwSPB4ALjWwcCAgsCMAMECAouAwZ+UYw="
-  with_school(() => {
+  with_machine(() => {
     write_file("dict", codec.from_base64(packed) else panic("it's base64"))
-    expect run_command("check dict", input: "❤\u{fe0f}മരം ആ")
-      == CommandResult { exit_code: 1, stdout: "stdin:1:7: ആ\n" }
+    expect run_command("check dict", input: "❤\u{fe0f}മരം ആ") == reported(["stdin:1:7: ആ"])
   })
 }
 
@@ -233,16 +248,16 @@ test "a dictionary from before endings stacked answers as it did" with scenarios
     + "DekDMg1NDQ0goQLfMJNeQW6jBLILKSTCrGrhQEBAQOkDJA1NDSQN6QECDekCPw19DUJpbkBARHRoZW5ABwEF"
     + "BMEjweABCwrEH4cAAQXpAQINAQgHxB+HAAIEQALuGgoC5RoEAugaBAJ9IwI/AwIkAwJNAwMOBcLcvwDgB8Qf"
     + "hwAAAED0GhAEAhMkFgJBTgIwAwIwCwQSBi4DOavoxQ=="
-  with_school(() => {
+  with_machine(() => {
     write_file("dict", codec.from_base64(packed) else panic("it's base64"))
-    expect run_command("explain dict ഒരു മരം മരത്തില്\u{200d} മരംthen").stdout.lines() == [
+    expect run_command("explain dict ഒരു മരം മരത്തില്\u{200d} മരംthen") == printed([
       "ഒരു: listed",
       "മരം: stem മരം, class n, no ending",
       "മരത്തില്\u{200d}: same as മരത്തിൽ, stem മരം, class n, ം becomes ത്ത, ending ിൽ (in)",
       "മരംthen: stem മരം, class n, ending then",
-    ]
+    ])
     expect run_command("check -s dict", input: "മരം മരത്തൽ")
-      == CommandResult { exit_code: 1, stdout: "stdin:1:5: മരത്തൽ: try മരത്തിൽ\n" }
+      == reported(["stdin:1:5: മരത്തൽ: try മരത്തിൽ"])
     expect run_command("check -e dict", input: "tree മരത്തൽ") == reported(["stdin:1:6: മരത്തൽ"])
     expect run_command("pack school -o dict") == CommandResult {}
   })
@@ -254,23 +269,21 @@ test "a dictionary from when every other spelling was kept whole answers as it d
       + "k15BbqIFsgtUDCkkwqxq4ekBMg1A6QF9DekCPw19DUBAQQFA6QIVDX4NQEFjoQWyC1QMKSTCrGrhQEBAQEAFAQsK"
       + "xB+HAAAD6QF9DQEIB8Sy/AACQAACfgoDERDC3L8A6QUVDR8NMg1NDQ0gFQMCfS8CPwMEMgN9GwEVBMEjweAPwSPB"
       + "6QUqDT4NMg1NDQ0gAh8cAn0aAj4DBBUJKgMDzVpa"
-  with_school(() => {
+  with_machine(() => {
     write_file("dict", codec.from_base64(packed) else panic("it's base64"))
-    expect run_command("explain dict പാൽ കടലിൽ").stdout.lines() == [
+    expect run_command("explain dict പാൽ കടലിൽ") == printed([
       "പാൽ: listed",
       "പാൽ: same as പാല്\u{200d}, listed",
       "കടലിൽ: stem കടല്\u{200d}, class n, ൽ becomes ല, ending ിൽ",
-    ]
+    ])
     expect run_command("suggest dict പൽ കടൽകള")
       == reported(["പൽ: try പാൽ", "കടൽകള: try കടല്\u{200d}കൾ"])
   })
 }
 
 test "explain names the stem, the change and the ending" with scenarios {
-  with_school(() => {
-    result = run_command("explain dict ഒരു മരം മരത്തിൽ ആനയുടെ ഓടി സൌമ്യ എന്റെ അവൻ്റെ ഓട്")
-    expect result.exit_code == 1
-    expect result.stdout.lines() == [
+  with_packed(school, () => {
+    expect run_command("explain dict ഒരു മരം മരത്തിൽ ആനയുടെ ഓടി സൌമ്യ എന്റെ അവൻ്റെ ഓട്") == reported([
       "ഒരു: listed",
       "മരം: stem മരം, class am-noun, no ending (singular)",
       "മരത്തിൽ: stem മരം, class am-noun, ം becomes ത്ത, ending ിൽ (locative)",
@@ -280,14 +293,13 @@ test "explain names the stem, the change and the ending" with scenarios {
       "എന്റെ: listed",
       "അവൻ്റെ: same as അവൻറെ, stem അവൻ, class an-noun, ending റെ (genitive)",
       "ഓട്: unknown",
-    ]
+    ])
   })
 }
 
 test "explain gives every reading, each once" with scenarios {
-  with_school(() => {
-    write_file("more", "ab ab\n[class n]\n+ b\n[class v]\n+ b\n[stems n v]\na a")
-    expect run_command("pack more -o dict") == CommandResult {}
+  text = "ab ab\n[class n]\n+ b\n[class v]\n+ b\n[stems n v]\na a"
+  with_packed(text, () => {
     result = run_command("explain dict ab")
     expect result.exit_code == 0
     expect result.stdout.lines().sorted()
@@ -296,10 +308,9 @@ test "explain gives every reading, each once" with scenarios {
 }
 
 test "an ending that's written twice is explained once" with scenarios {
-  with_school(() => {
-    write_file("more", "[class n]\n+ b\n+ c\n- > - + b\n[stems n]\na")
-    expect run_command("pack more -o dict") == CommandResult {}
-    expect run_command("explain dict ab").stdout == "ab: stem a, class n, ending b\n"
+  text = "[class n]\n+ b\n+ c\n- > - + b\n[stems n]\na"
+  with_packed(text, () => {
+    expect run_command("explain dict ab") == printed(["ab: stem a, class n, ending b"])
   })
 }
 
@@ -326,67 +337,56 @@ test "stacked words are checked, explained and suggested" with scenarios {
   locative = "stem മരം, class am-noun, ം becomes ങ്ങ, ending ൾ (plural); "
     + "then class case, ൾ becomes ള, ending ിൽ (locative); then class clitic"
   genitive = "class case, ള്\u{200d} becomes ള, ending \u{d41}ടെ (genitive)"
-  with_school(() => {
+  with_machine(() => {
     write_file("s.txt", text)
     write_file("clitics.txt", "[class clitic]\n+ -\nൽ > ല + \u{d41}ം : and\n")
-    expect run_command("pack s.txt clitics.txt -o d") == CommandResult {}
+    expect run_command("pack s.txt clitics.txt -o dict") == CommandResult {}
 
     essay = "മരങ്ങൾ മരങ്ങളില്\u{200d} മരങ്ങളിലും കുട്ടികളുടെ അവളിലും\nമരം\nമരങ്ങളും\nഅവൾകൾ\nമരങ്ങളലും\n"
-    checked = run_command("check -s d", input: essay)
-    expect checked.exit_code == 1
-    expect checked.stdout.lines() == [
+    expect run_command("check -s dict", input: essay) == reported([
       "stdin:2:1: മരം: no suggestions",
       "stdin:3:1: മരങ്ങളും: no suggestions",
       "stdin:4:1: അവൾകൾ: no suggestions",
       "stdin:5:1: മരങ്ങളലും: try മരങ്ങളിലും",
-    ]
+    ])
 
-    explained = run_command("explain d മരങ്ങളിലും മരങ്ങളില്\u{200d} കുട്ടികളുടെ അവളുടെ മരം")
-    expect explained.exit_code == 1
-    expect explained.stdout.lines() == [
+    expect run_command("explain dict മരങ്ങളിലും മരങ്ങളില്\u{200d} കുട്ടികളുടെ അവളുടെ മരം") == reported([
       "മരങ്ങളിലും: {locative}, ൽ becomes ല, ending \u{d41}ം (and)",
       "മരങ്ങളില്\u{200d}: same as മരങ്ങളിൽ, {locative}, no ending",
       "കുട്ടികളുടെ: stem കുട്ടി, class vowel-noun, ending കൾ (plural); then {genitive}",
       "അവളുടെ: stem അവൾ, {genitive}",
       "മരം: unknown",
-    ]
+    ])
 
-    expect run_command("pack s.txt -o d") == refused("s.txt:7: there is no class clitic")
-    expect run_command("suggest d കുട്ടികളിലും കുട്ടികളുടേ")
-      == CommandResult { exit_code: 1, stdout: "കുട്ടികളിലും: accepted\nകുട്ടികളുടേ: try കുട്ടികളുടെ\n" }
+    expect run_command("pack s.txt -o dict") == refused("s.txt:7: there is no class clitic")
+    expect run_command("suggest dict കുട്ടികളിലും കുട്ടികളുടേ")
+      == reported(["കുട്ടികളിലും: accepted", "കുട്ടികളുടേ: try കുട്ടികളുടെ"])
   })
 }
 
 test "ways that read the same are explained once, whichever other classes their lines name"
     with scenarios {
-  with_school(() => {
-    write_file(
-      "more",
-      "[class n]\n+ bc\n+ b then x\n+ b then y x\n[class x]\n+ c\n[class y]\n+ c\n[stems n]\na",
-    )
-    expect run_command("pack more -o dict") == CommandResult {}
-    expect run_command("explain dict abc").stdout.lines() == [
+  text = "[class n]\n+ bc\n+ b then x\n+ b then y x\n[class x]\n+ c\n[class y]\n+ c\n[stems n]\na"
+  with_packed(text, () => {
+    expect run_command("explain dict abc") == printed([
       "abc: stem a, class n, ending bc",
       "abc: stem a, class n, ending b; then class x, ending c",
       "abc: stem a, class n, ending b; then class y, ending c",
-    ]
+    ])
   })
 }
 
 test "explain keeps a joiner, but lets no label control the terminal" with scenarios {
-  with_school(() => {
-    write_file("more", "[class n]\n+ b : \u{1b}[2J\n[stems n]\na\u{200d}\u{200c}")
-    expect run_command("pack more -o dict") == CommandResult {}
-    expect run_command("explain dict a\u{200d}\u{200c}b").stdout
-      == "a\u{200d}\u{200c}b: stem a\u{200d}\u{200c}, class n, ending b (\u{fffd}[2J)\n"
+  text = "[class n]\n+ b : \u{1b}[2J\n[stems n]\na\u{200d}\u{200c}"
+  with_packed(text, () => {
+    expect run_command("explain dict a\u{200d}\u{200c}b")
+      == printed(["a\u{200d}\u{200c}b: stem a\u{200d}\u{200c}, class n, ending b (\u{fffd}[2J)"])
   })
 }
 
 test "suggest mends each kind of slip, in the teacher's spelling" with scenarios {
-  with_school(() => {
-    result = run_command("suggest dict മരത്തൽ കുട്ടിി പുസ്ഥകം രമം കാടി എന്റ മരത്തില് മരം xyz")
-    expect result.exit_code == 1
-    expect result.stdout.lines() == [
+  with_packed(school, () => {
+    expect run_command("suggest dict മരത്തൽ കുട്ടിി പുസ്ഥകം രമം കാടി എന്റ മരത്തില് മരം xyz") == reported([
       "മരത്തൽ: try മരത്തിൽ",
       "കുട്ടിി: try കുട്ടി",
       "പുസ്ഥകം: try പുസ്തകം",
@@ -396,117 +396,101 @@ test "suggest mends each kind of slip, in the teacher's spelling" with scenarios
       "മരത്തില്: try മരത്തിൽ",  // This lacks only the joiner of an old chillu.
       "മരം: accepted",
       "xyz: no suggestions",
-    ]
-    expect run_command("check -s dict", input: "ഈ എന്രെ")
-      == CommandResult { exit_code: 1, stdout: "stdin:1:3: എന്രെ: try എന്റെ\n" }
+    ])
+    expect run_command("check -s dict", input: "ഈ എന്രെ") == reported(["stdin:1:3: എന്രെ: try എന്റെ"])
   })
 }
 
 test "suggest says when it may have missed some" with scenarios {
-  with_school(() => {
+  with_packed(school, () => {
     (padded, stuck) = ("രമം{"\u{200c}".repeat(300)}", "\u{d46}".repeat(300))
-    expect run_command("suggest dict {padded} {stuck}").stdout.lines() == [
+    expect run_command("suggest dict {padded} {stuck}") == reported([
       "{padded}: try മരം (too long to search in full)",
       "{stuck}: no suggestions (too long to search in full)",
-    ]
+    ])
   })
 }
 
 test "files whose lines end in a carriage return" with scenarios {
-  with_school(() => {
-    write_file("more", "# Flowers\rപൂവ്\r")
-    expect run_command("pack more -o dict") == CommandResult {}
-    expect run_command("check dict", input: "പൂവ്\rഒരു\r")
-      == CommandResult { exit_code: 1, stdout: "stdin:2:1: ഒരു\n" }
+  text = "# Flowers\rപൂവ്\r"
+  with_packed(text, () => {
+    expect run_command("check dict", input: "പൂവ്\rഒരു\r") == reported(["stdin:2:1: ഒരു"])
   })
 }
 
 test "a word has the same place, however lines end" with scenarios {
   end = each(LineEnd.all).text
-  with_school(() => {
-    expect run_command("check dict", input: "a{end}{end}ഈ b{end}c").stdout
-      == "stdin:1:1: a\nstdin:3:3: b\nstdin:4:1: c\n"
+  with_packed(school, () => {
+    expect run_command("check dict", input: "a{end}{end}ഈ b{end}c")
+      == reported(["stdin:1:1: a", "stdin:3:3: b", "stdin:4:1: c"])
   })
 }
 
 test "several sources make one dictionary" with scenarios {
-  with_school(() => {
-    expect run_command("pack school more -o dict") == CommandResult {}
+  with_packed(school, () => {
+    expect run_command("pack school flowers -o dict") == CommandResult {}
     expect run_command("check dict essay") == CommandResult {}
   })
 }
 
 test "a stem that no ending fits gets a warning" with scenarios {
-  with_school(() => {
-    write_file("more", "[stems verb]\nആന")
-    expect run_command("pack school more -o dict")
-      == CommandResult { stderr: "spellpack: warning: no ending of verb fits ആന\n" }
+  with_machine(() => {
+    write_file("s.txt", "[stems verb]\nആന")
+    expect run_command("pack school s.txt -o dict") == warned(["no ending of verb fits ആന"])
   })
 }
 
 test "a half-dropped sequence gets a warning, and the forms stay as they are" with scenarios {
   warning = "class verb drops only {virama} from തേട{half_u}, though {half_u} counts as the same"
-  with_school(() => {
-    write_file(
-      "verbs",
-      """
-        [same]
-        {half_u} = {virama}
-        [class verb]
-        {virama} > - + {infinitive}
-        {virama} > - + ി
-        [stems verb]
-        പാട് തേട{half_u} ഓട{half_u}
-        """,
-    )
-
-    expect run_command("pack verbs -o dict")
-      == CommandResult { stderr: "spellpack: warning: {warning}\n" }
+  text = """
+    [same]
+    {half_u} = {virama}
+    [class verb]
+    {virama} > - + {infinitive}
+    {virama} > - + ി
+    [stems verb]
+    പാട് തേട{half_u} ഓട{half_u}
+    """
+  with_machine(() => {
+    expect pack_text(text) == warned([warning])
     expect run_command("check dict", input: "പാടുക\nതേടുക\nതേടു{infinitive}\n")
-      == CommandResult { exit_code: 1, stdout: "stdin:2:1: തേടുക\n" }
+      == reported(["stdin:2:1: തേടുക"])
   })
 }
 
 test "a change that drops the whole sequence gets no warning" with scenarios {
   ending = "{half_u} > {each("-", "\u{d41}")} + ക"
-  with_school(() => {
-    write_file("more", "[same]\n{half_u} = {virama}\n[class v]\n{ending}\n[stems v]\nതേട{half_u}")
-    expect run_command("pack more -o dict") == CommandResult {}
-  })
+  text = "[same]\n{half_u} = {virama}\n[class v]\n{ending}\n[stems v]\nതേട{half_u}"
+  with_machine(() => { expect pack_text(text) == CommandResult {} })
 }
 
 test "a stem that doesn't end in OLD as written loses its longest spelling" with scenarios {
-  with_school(() => {
-    write_file(
-      "verbs",
-      """
-        [same]
-        {half_u} = {virama}
-        \{ZWNJ} = -
-        [class verb]
-        {half_u} > - + {infinitive}
-        [stems verb]
-        തേട{half_u}\{ZWNJ} പാട് ഓട{half_u}
-        """,
-    )
-
-    expect run_command("pack verbs -o dict") == CommandResult {}
+  text = """
+    [same]
+    {half_u} = {virama}
+    \{ZWNJ} = -
+    [class verb]
+    {half_u} > - + {infinitive}
+    [stems verb]
+    തേട{half_u}\{ZWNJ} പാട് ഓട{half_u}
+    """
+  with_packed(text, () => {
     expect run_command("check dict", input: "പാടുക\nതേടുക\nതേടു{infinitive}\nഓടുക\n")
-      == CommandResult { exit_code: 1, stdout: "stdin:3:1: തേടു{infinitive}\n" }
+      == reported(["stdin:3:1: തേടു{infinitive}"])
   })
 }
 
 test "half drops follow the other warnings, each with its longest run" with scenarios {
-  with_school(() => {
+  with_machine(() => {
     write_file("stems", "[stems n]\nsua x\n[stems v]\nta tuua tub tua")
     write_file("rules", "[same]\nua = a\nub = b\n[class v]\nb > - + k\na > - + k")
-    write_file("more", "[class n]\na > - + k")
-    expect run_command("pack stems rules more -o dict").stderr.lines() == [
-      "spellpack: warning: no ending of n fits x",
-      "spellpack: warning: class v drops only b from tub, though ub counts as the same",
-      "spellpack: warning: class v drops only a from tuua, though uua counts as the same",
-      "spellpack: warning: class n drops only a from sua, though ua counts as the same",
-    ]
+    write_file("nouns", "[class n]\na > - + k")
+    expect run_command("pack stems rules nouns -o dict") == warned([
+      "no ending of n fits x",
+      "class v drops only b from tub, though ub counts as the same",
+      "class v drops only a from tuua, though uua counts as the same",
+      "class n drops only a from sua, though ua counts as the same",
+    ])
   })
 }
 
@@ -524,15 +508,12 @@ test "passed-on forms get both warnings" with scenarios {
     [stems am-noun]
     മരം പാഠം
     """
-  with_school(() => {
-    write_file("s.txt", text)
-    result = run_command("pack s.txt -o d")
-    expect result.exit_code == 0 and result.stdout == ""
-    expect result.stderr.lines() == [
-      "spellpack: warning: no ending of case fits മരങ്ങൾ, made from മരം",
-      "spellpack: warning: class clitic drops only {virama} from മരത്തിന{half_u}, "
+  with_machine(() => {
+    expect pack_text(text) == warned([
+      "no ending of case fits മരങ്ങൾ, made from മരം",
+      "class clitic drops only {virama} from മരത്തിന{half_u}, "
         + "though {half_u} counts as the same",
-    ]
+    ])
   })
 }
 
@@ -560,21 +541,20 @@ test "warnings follow the lines, and name a listed stem or else the earliest ste
     [stems x]
     lub
     """
-  with_school(() => {
-    write_file("more", text)
-    expect run_command("pack more -o dict").stderr.lines() == [
-      "spellpack: warning: no ending of n fits s",
-      "spellpack: warning: no ending of empty fits sc, made from s",
-      "spellpack: warning: no ending of x fits sc, made from s",
-      "spellpack: warning: no ending of x fits sc, made from s",
-      "spellpack: warning: class x drops only b from lub, though ub counts as the same",
-      "spellpack: warning: class x drops only a from sua, though ua counts as the same",
-    ]
+  with_machine(() => {
+    expect pack_text(text) == warned([
+      "no ending of n fits s",
+      "no ending of empty fits sc, made from s",
+      "no ending of x fits sc, made from s",
+      "no ending of x fits sc, made from s",
+      "class x drops only b from lub, though ub counts as the same",
+      "class x drops only a from sua, though ua counts as the same",
+    ])
   })
 }
 
 fn late_then(place: Str, class: Str) -> Text {
-  "spellpack: warning: {place}: \"then {class}\" is part of the label; put it before the colon\n"
+  "{place}: \"then {class}\" is part of the label; put it before the colon"
 }
 
 test "a then after the label gets a warning, and stays in the label" with scenarios {
@@ -588,10 +568,9 @@ test "a then after the label gets a warning, and stays in the label" with scenar
     [stems noun]
     ആന
     """
-  with_school(() => {
-    write_file("s.txt", text)
-    expect run_command("pack s.txt -o d") == CommandResult { stderr: late_then("s.txt:2", "case") }
-    expect run_command("explain d ആനകൾ ആനകളിൽ")
+  with_machine(() => {
+    expect pack_text(text) == warned([late_then("s.txt:2", "case")])
+    expect run_command("explain dict ആനകൾ ആനകളിൽ")
       == reported(["ആനകൾ: stem ആന, class noun, ending കൾ (plural then case)", "ആനകളിൽ: unknown"])
   })
 }
@@ -611,8 +590,8 @@ data DrawnLabel { is_in_second_file: Bool, stacks: Bool, is_tabbed: Bool, words:
 test "each label that names a class after then gets one warning, in order and before the others" (
   labels: List<DrawnLabel>,
 ) with scenarios {
-  with_school(() => {
-    var expected = ""
+  with_machine(() => {
+    var expected = List<Text>()
     for (file, class, is_second) in [("z", "early", false), ("a", "late", true)] {
       var text = "[class {class}]\n"
       for at, label in labels.filter(label => label.is_in_second_file == is_second) {
@@ -620,7 +599,7 @@ test "each label that names a class after then gets one warning, in order and be
         text += "+ s {if label.stacks { "then end" } else { "" }}:{written} # then late\n"
         for next in 1..label.words.size {
           if label.words[next - 1] is not :then or not label.words[next].is_class { continue }
-          expected += late_then("{file}:{at + 2}", label.words[next].text)
+          expected.push(late_then("{file}:{at + 2}", label.words[next].text))
           break
         }
       }
@@ -628,13 +607,12 @@ test "each label that names a class after then gets one warning, in order and be
       write_file(file, text)
     }
 
-    write_file("more", "[class end]\n[stems end]\nx")
-    expect run_command("pack z a more -o dict")
-      == CommandResult { stderr: "{expected}spellpack: warning: no ending of end fits x\n" }
+    write_file("end", "[class end]\n[stems end]\nx")
+    expect run_command("pack z a end -o dict") == warned(expected + ["no ending of end fits x"])
 
     // A source that's refused gets no warnings, even if that's found after it has been read.
     write_file("long", "[class n]\n+ {"ക".repeat(1000)} then end\n[stems n]\nആ")
-    expect run_command("pack z a more long -o dict")
+    expect run_command("pack z a end long -o dict")
       == refused("stem ആ of class n passes on a form of more than 1,000 characters")
   })
 }
@@ -659,7 +637,7 @@ fn DrawnClass.warning(self, name: Str, drop: [Char], same: Table) -> Text? {
     base = stem.strip_suffix(drop) else continue
     for cut in 0..base.size {
       if same.key(stem[cut..]) == same.key(drop) and same.key(stem[..cut]) != same.key(base) {
-        return "spellpack: warning: class {name} drops only {written(drop)} from {written(stem)}, "
+        return "class {name} drops only {written(drop)} from {written(stem)}, "
           + "though {written(stem[cut..])} counts as the same"
       }
     }
@@ -694,16 +672,14 @@ test "in any table, pack gives just the model's warnings, and the same dictionar
     }
   }
 
-  scenarios.run(main, autostart: false, () => {
-    write_file("more", text)
-    expect run_command("pack more -o dict")
-      == CommandResult { stderr: expected.map(line => "{line}\n").join("") }
+  with_machine(() => {
+    expect pack_text(text) == warned(expected)
     expect read_file_bytes("dict") == unwarned
   })
 }
 
 test "a pack that's refused changes no file" with scenarios {
-  with_school(() => {
+  with_packed(school, () => {
     before = read_file_bytes("dict")
     write_file("typo", "\n[stems noun]")
     write_file("knot", "[same]\naba = bab")
@@ -717,7 +693,7 @@ test "a pack that's refused changes no file" with scenarios {
       "can't tell whether any spelling of bcbcbcbcbcbc ends in a; simplify the [same] sequences"
     )
     expect run_command("pack gone -o dict") == refused(`"gone": no such file or folder`)
-    expect run_command("pack more school -o ./school")
+    expect run_command("pack flowers school -o ./school")
       == refused("the dictionary would replace its source, school")
     expect read_file_bytes("dict") == before and read_file_bytes("school") == school
   })
@@ -733,28 +709,27 @@ test "a class that can follow itself is refused, though no stem reaches it" with
     + -
     ൽ > ല + \u{d41}ം then case
     """
-  with_school(() => {
-    write_file("s.txt", text)
-    expect run_command("pack s.txt -o d") == refused("s.txt:4: class case can follow itself")
-    expect read_file_bytes("d") is none
+  with_machine(() => {
+    expect pack_text(text) == refused("s.txt:4: class case can follow itself")
+    expect read_file_bytes("dict") is none
   })
 }
 
 test "a runaway stem is refused by name" with scenarios {
   doubling = List.filled_by(40, n => "[class c{n}]\n+ ക then c{n + 1}\n+ ട then c{n + 1}\n")
-  with_school(() => {
+  with_machine(() => {
     write_file("many", "{doubling.join("")}[class c40]\n+ -\n[stems c0]\nആന")
     write_file("long", "[class n]\n+ {"ക".repeat(999)} then end\n[class end]\n[stems n]\nആ ആന")
-    expect run_command("pack many -o d")
+    expect run_command("pack many -o dict")
       == refused("stem ആന of class c0 makes more than 100,000 forms by two or more endings")
-    expect run_command("pack long -o d")
+    expect run_command("pack long -o dict")
       == refused("stem ആന of class n passes on a form of more than 1,000 characters")
-    expect read_file_bytes("d") is none
+    expect read_file_bytes("dict") is none
   })
 }
 
 test "pack -o *.txt spares the first word list" with scenarios {
-  with_school(() => {
+  with_machine(() => {
     write_file("nouns.txt", "കേരളം മരം ഒരു\n")
     write_file("verbs.txt", "ഓടി\n")
     expect run_command("pack -o nouns.txt verbs.txt") == spared("nouns.txt")
@@ -764,34 +739,34 @@ test "pack -o *.txt spares the first word list" with scenarios {
 
 test "a file that only resembles a dictionary is spared" with scenarios {
   text = each("s", "\n", "spellpack 1", "spellpack 1\r\n", "spellpack 2\n", " spellpack 1\n")
-  with_school(() => {
+  with_machine(() => {
     write_file("dict", text)
-    expect run_command("pack more -o ./dict") == spared("./dict")
+    expect run_command("pack flowers -o ./dict") == spared("./dict")
     expect read_file("dict") == text
   })
 }
 
 test "an empty file or a damaged dictionary is replaced" with scenarios {
   text = each("", "spellpack 1\n", "spellpack 1\ncut short")
-  with_school(() => {
+  with_machine(() => {
     write_file("dict", text)
-    expect run_command("pack school more -o dict") == CommandResult {}
+    expect run_command("pack school flowers -o dict") == CommandResult {}
     expect run_command("check dict essay") == CommandResult {}
   })
 }
 
 test "a file that can be written but not read is spared" with scenarios {
   text = each("", "ഒരു", "spellpack 1\n")
-  with_school(() => {
+  with_machine(() => {
     write_file("dict", text)
     file_details.chmod("dict", 0o200)
-    expect run_command("pack more -o dict") == refused(`"dict": access is denied`)
+    expect run_command("pack flowers -o dict") == refused(`"dict": access is denied`)
     expect read_file("dict") == text
   })
 }
 
 test "what can't be checked" with scenarios {
-  with_school(() => {
+  with_packed(school, () => {
     write_file("cut", (read_file_bytes("dict") else panic("it was packed"))[..100])
     expect run_command("check cut essay")
       == refused("the dictionary is damaged; copy it or pack it again")
@@ -803,12 +778,14 @@ test "what can't be checked" with scenarios {
 }
 
 test "whatever fails, the dictionary is the old one or the new one" with scenarios {
-  with_school(() => check_all_or_nothing("pack more -o dict", reads: ["check dict essay"]))
+  with_packed(school, () => {
+    check_all_or_nothing("pack flowers -o dict", reads: ["check dict essay"])
+  })
 }
 
 table Concurrent | arguments: Str {
   pack_school    | "pack school -o dict"
-  pack_more      | "pack more -o dict"
+  pack_flowers   | "pack flowers -o dict"
   check          | "check dict essay"
 }
 
@@ -816,5 +793,5 @@ test "two commands at once act as if one ran after the other" (
   first: Concurrent,
   second: Concurrent,
 ) with scenarios {
-  with_school(() => check_concurrent(first.arguments, second.arguments))
+  with_packed(school, () => check_concurrent(first.arguments, second.arguments))
 }
