@@ -105,3 +105,11 @@ test "explain keeps a joiner, but lets no label control the terminal" with scena
       == printed(["a\u{200d}\u{200c}b: stem a\u{200d}\u{200c}, class n, ending b (\u{fffd}[2J)"])
   })
 }
+
+test "a dictionary that's cut short explains nothing" with scenarios {
+  with_machine(() => {
+    write_file("dict", "spellpack 1\ncut short")
+    expect run_command("explain dict മരം")
+      == refused("the dictionary is damaged; copy it or pack it again")
+  })
+}

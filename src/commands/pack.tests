@@ -39,6 +39,30 @@ test "a pack that's refused changes no file" with scenarios {
   })
 }
 
+test "a few plain lines can get a stem or the sample's table refused" with scenarios {
+  text = """
+    [same]
+    \u{d41}ം = ം\u{d41}
+    ിം = ംി
+    [class person]
+    ം > ത്ത + ിൽ
+    ൻ > ന + ിൽ
+    [stems person]
+    അധ്യാപകൻ
+    """
+  unsettled = "this line makes the [same] sequences overlap without end; simplify or remove it"
+  with_machine(() => {
+    write_file("stem", text)
+    write_file("one", "[same]\nാം = ംാ")
+    write_file("two", "[same]\n\u{d43} = \u{d4d}ര\n\{ZWJ} = -")
+    expect run_command("pack school stem -o dict") == refused(
+      "can't tell whether any spelling of അധ്യാപകൻ ends in ം; simplify the [same] sequences"
+    )
+    expect run_command("pack school one -o dict") == refused("one:2: {unsettled}")
+    expect run_command("pack school two -o dict") == refused("two:3: {unsettled}")
+  })
+}
+
 test "a class that can follow itself is refused, though no stem reaches it" with scenarios {
   text = """
     [class noun]

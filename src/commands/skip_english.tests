@@ -92,3 +92,15 @@ test "passing over English takes away just the lines of English words" (
       == if left.is_empty() { CommandResult {} } else { reported(left) }
   })
 }
+
+// README.md gives this as a limit.
+test "a text in UTF-16 is refused only if it has a byte-order mark" with scenarios {
+  var text = List<u8>()
+  for char in "മരത്തൽ ചടി".chars { text.put_le16(u16(Int(char))) }
+
+  with_packed(school, () => {
+    expect run_command("check -e dict", input: text) == CommandResult {}
+    expect run_command("check -e dict", input: [0xff, 0xfe] + text)
+      == refused("stdin:1: this line isn't UTF-8")
+  })
+}
