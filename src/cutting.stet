@@ -42,18 +42,6 @@ pub fn tails_like(rules: Rules, word: [Char], key: [Char]) -> List<Bool> {
   found
 }
 
-// Each letter of the word's reduced form, with the part of the word that it stands for.
-pub fn pieces(rules: Rules, word: [Char]) -> List<(Char, [Char])> {
-  var head = List<Char>(), ends: List<Size> = [0]
-  for at, letter in word {
-    append_reducing(rules, edit head, [letter])
-    ends.truncate(max(head.size, 1))
-    if not head.is_empty() { ends.push(at + 1) }
-  }
-
-  List.filled_by(head.size, at => (head[at], word[ends[at]..ends[at + 1]]))
-}
-
 // This rewrites from the right, which comes to the same once the rules are settled.
 fn prepend_reducing(rules: Rules, edit done: List<Char>, letter: Char) {
   proved require is_settled(rules.all), is_reduced(rules.all, done)
@@ -74,8 +62,6 @@ fn prepend_reducing(rules: Rules, edit done: List<Char>, letter: Char) {
       pending.extend(rules.all[found].to)
     }
   }
-
-  prove first_match(rules.all, done) is none
 }
 
 // ## What's proved

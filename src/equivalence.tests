@@ -32,6 +32,12 @@ test "respellings swap one sequence at a time" {
   expect found.map(word => Text.from_chars(word)) == ["aza", "xyza", "azxy", "bza", "azb", "aa"]
 }
 
+test "a letter's piece takes in what was merged into it, and what counts for nothing beside it" {
+  pieces = table_of(["x=ab", "z="]).pieces("zcabzc".char_list())
+  expect pieces.map(((letter, piece)) => "{letter}:{Text.from_chars(piece)}")
+    == ["c:zc", "x:abz", "c:c"]
+}
+
 test "a table that never settles is refused" { expect table_of(["aba=bab"]) fails Unsettled {} }
 
 test "declared sequences have one key, whatever is around them" (

@@ -37,7 +37,7 @@ fn is_applied_first(rules: Rules, id: Size) -> Bool {
 
   from = rules.all[id].from
   for size in 1..from.size {
-    invariant first_match(rules.all, from[..size - 1]) is none
+    invariant is_reduced(rules.all, from[..size - 1])
 
     if rules.by_end.first_within(from[..size]) is not none { return false }
   }
@@ -113,7 +113,7 @@ proof fn first_match_moves(rules: [Rule], before: [Char], word: [Char]) {
   claim if first_match(rules, word) is some(found) {
     first_match(rules, before + word) == Match { rule: found.rule, at: before.size + found.at }
   } else {
-    first_match(rules, before + word) is none
+    is_reduced(rules, before + word)
   }
 
   if word.size > 0 {

@@ -1,5 +1,5 @@
 // Rules that replace one sequence of characters with a simpler one.
-part cutting, margins, stripping, proofs/rewriting, proofs/stripping
+part cutting, margins, pieces, stripping, proofs/rewriting, proofs/stripping
 
 import ./declared
 import ./equivalence { Group }
@@ -59,13 +59,13 @@ pub fn reduce(rules: Rules, word: [Char]) -> List<Char> {
 
 // Puts letters after a word that's been reduced, without going over that again.
 fn append_reducing(rules: Rules, edit done: List<Char>, letters: [Char]) {
-  proved require first_match(rules.all, done) is none
+  proved require is_reduced(rules.all, done)
 
-  claim done == normal(rules.all, old done + letters), first_match(rules.all, done) is none
+  claim done == normal(rules.all, old done + letters), is_reduced(rules.all, done)
 
   var pending = List<Char>(), rest = letters
   while pending.size > 0 or rest.size > 0 {
-    invariant first_match(rules.all, done) is none
+    invariant is_reduced(rules.all, done)
     invariant normal(rules.all, done + pending.reversed() + rest)
       == normal(rules.all, old done + letters)
 
@@ -196,6 +196,7 @@ spec data Match { rule: Int, at: Int }
 
 // The match that ends first, and the earliest rule among those that end there.
 spec fn first_match(rules: [Rule], word: [Char]) -> Match? {
+  claim (result is none) == is_reduced(rules, word)
   claim if result is some(found) {
     0 <= found.rule < rules.size and applies(rules[found.rule], word, found.at)
   }
@@ -208,6 +209,13 @@ spec fn first_match(rules: [Rule], word: [Char]) -> Match? {
 
 spec fn applies(rule: Rule, word: [Char], at: Int) -> Bool {
   0 <= at <= word.size - rule.from.size and word[at..at + rule.from.size] == rule.from
+}
+
+// No rule applies anywhere in the word.
+spec fn is_reduced(rules: [Rule], word: [Char]) -> Bool {
+  every rule in rules {
+    every at in 0..word.size { not applies(rule, word, at) }
+  }
 }
 
 // What a word becomes when its first match is rewritten, again and again.

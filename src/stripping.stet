@@ -170,7 +170,7 @@ fn strip_by_listing(rules: Rules, key: [Char], tail: [Char]) -> List<Char>? fail
       return base
     }
 
-    found = sources(rules, spellings[done])
+    found = predecessors(rules, spellings[done])
     for index, next in found {
       invariant every i in 0..index { is_among(found[i], spellings) }
 
@@ -192,8 +192,8 @@ fn strip_by_listing(rules: Rules, key: [Char], tail: [Char]) -> List<Char>? fail
 }
 
 // The words that one rule rewrites to this one.
-fn sources(rules: Rules, word: [Char]) -> List<List<Char>> {
-  claim has_sources(rules.all, result, word)
+fn predecessors(rules: Rules, word: [Char]) -> List<List<Char>> {
+  claim has_predecessors(rules.all, result, word)
 
   var found = List<List<Char>>()
   for rule in rules.all {
@@ -213,7 +213,7 @@ spec fn is_among(word: [Char], words: [List<Char>]) -> Bool {
   any each in words { each == word }
 }
 
-spec fn has_sources(rules: [Rule], words: [List<Char>], word: [Char]) -> Bool {
+spec fn has_predecessors(rules: [Rule], words: [List<Char>], word: [Char]) -> Bool {
   every rule in rules {
     every at in 0..word.size + 1 {
       if rule.to.is_prefix_of(word[at..]) {
@@ -255,11 +255,5 @@ spec fn is_followed_up(rules: [Rule], ends: [KeyEnd], letters: [Char]) -> Bool {
 spec fn are_closed(rules: [Rule], ends: [KeyEnd]) -> Bool {
   every end in ends {
     is_reduced(rules, end.letters) and is_followed_up(rules, ends, end.letters)
-  }
-}
-
-spec fn is_reduced(rules: [Rule], word: [Char]) -> Bool {
-  every rule in rules {
-    every at in 0..word.size { not applies(rule, word, at) }
   }
 }

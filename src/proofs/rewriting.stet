@@ -44,7 +44,7 @@ proof fn rule_lowers_rank(before: [Char], rule: Rule, after: [Char]) {
 proof fn first_match_stays(rules: [Rule], word: [Char], size: Int) {
   require 0 <= size <= word.size
 
-  claim if first_match(rules, word[..size]) is not none {
+  claim if not is_reduced(rules, word[..size]) {
     first_match(rules, word) == first_match(rules, word[..size])
   }
 
@@ -52,14 +52,35 @@ proof fn first_match_stays(rules: [Rule], word: [Char], size: Int) {
 }
 
 proof fn first_match_at_end(rules: [Rule], done: [Char], found: Int, rest: [Char]) {
-  require done.size > 0, first_match(rules, done[..done.size - 1]) is none
+  require done.size > 0, is_reduced(rules, done[..done.size - 1])
   require rules.find_where(rule => applies(rule, done, done.size - rule.from.size)) == found
 
   spec kept = done[..done.size - rules[found].from.size]
-  claim first_match(rules, kept) is none
+  claim is_reduced(rules, kept)
   claim normal(rules, done + rest) == normal(rules, kept + rules[found].to + rest)
 
   first_match_stays(rules, done + rest, done.size)
+}
+
+proof fn normal_is_reduced(rules: [Rule], word: [Char]) {
+  decreases rank(word)
+
+  claim is_reduced(rules, normal(rules, word))
+
+  if first_match(rules, word) is some(found) {
+    match_lowers_rank(rules[found.rule], word, found.at)
+    normal_is_reduced(rules, rewritten(rules[found.rule], word, found.at))
+  }
+}
+
+proof fn suffix_is_reduced(rules: [Rule], word: [Char], start: Int) {
+  require is_reduced(rules, word), 0 <= start <= word.size
+
+  claim is_reduced(rules, word[start..])
+
+  prove every rule in rules {
+    every at in 0..word.size - start { not applies(rule, word[start..], at) }
+  }
 }
 
 // ## The order of rewriting doesn't matter
@@ -91,7 +112,7 @@ proof fn any_match_first(rules: [Rule], before: [Char], rule: Int, after: [Char]
     == normal(rules, before + rules[rule].to + after)
 
   word = before + rules[rule].from + after
-  first_match_stays(rules, word, before.size + rules[rule].from.size)
+  prove applies(rules[rule], word, before.size)
   if first_match(rules, word) is some(found) {
     chosen = Match { rule, at: before.size }
     if found.at <= chosen.at {

@@ -1,32 +1,5 @@
 part of rewriting
 
-proof fn normal_is_reduced(rules: [Rule], word: [Char]) {
-  decreases rank(word)
-
-  claim is_reduced(rules, normal(rules, word))
-
-  if first_match(rules, word) is some(found) {
-    match_lowers_rank(rules[found.rule], word, found.at)
-    normal_is_reduced(rules, rewritten(rules[found.rule], word, found.at))
-  } else {
-    prove every rule in rules {
-      every at in 0..word.size { not applies(rule, word, at) }
-    } by {
-      if applies(rule, word, at) { first_match_stays(rules, word, at + rule.from.size) }
-    }
-  }
-}
-
-proof fn suffix_is_reduced(rules: [Rule], word: [Char], start: Int) {
-  require is_reduced(rules, word), 0 <= start <= word.size
-
-  claim is_reduced(rules, word[start..])
-
-  prove every rule in rules {
-    every at in 0..word.size - start { not applies(rule, word[start..], at) }
-  }
-}
-
 // Rewriting never leads out of a closed set of ends.
 proof fn normal_keeps_an_end(rules: [Rule], ends: [KeyEnd], word: [Char]) {
   require is_settled(rules), are_closed(rules, ends), has_end(word, ends)
@@ -75,9 +48,9 @@ proof fn normal_lowers_rank(rules: [Rule], before: [Char], word: [Char]) {
   }
 }
 
-// A list that has each of its words' sources has every word that's reduced to one of them.
+// A list that has each of its words' predecessors has every word that's reduced to one of them.
 proof fn listing_is_complete(rules: [Rule], words: [List<Char>], word: [Char]) {
-  require every each in words { has_sources(rules, words, each) }
+  require every each in words { has_predecessors(rules, words, each) }
   decreases rank(word)
 
   claim if is_among(normal(rules, word), words) { is_among(word, words) }
