@@ -10,7 +10,9 @@ import ./declared
 import ./equivalence { Group, Table }
 import ./graph { Node }
 import ./habits { Choices, Habit }
-import ./lexicon { Class, Ending, Family, Form, Grammar, Lexicon, Line, Stem, is_word_run }
+import ./lexicon {
+  Class, Ending, Family, Form, Grammar, Lexicon, Line, Stem, UnsureFit, is_word_run,
+}
 import ./packed { Damaged, Packed }
 
 pub const magic = "spellpack 1\n"
@@ -302,13 +304,16 @@ fn Dictionary.form_readings(
     }
 
     invariant every i in 0..done {
-      if ending.form_of(stems[i], @same) is some(made) and @same.key_of(made) == key {
+      if ending.form_of(stems[i], @same) is some(form) and @same.key_of(form) == key {
         not readings.is_empty()
       }
     }
 
+    // `pack` refuses an unsure fit, so only damage can lead to one here.
+    made = ending.attach(stem, @same) catch UnsureFit(_) { none }
+
     // Two spellings of one stem make different forms if the change cuts into where they differ.
-    if ending.form(stem, @same) is some(spelling) and @same.key(spelling) == key {
+    if made is some(spelling) and @same.key(spelling) == key {
       readings.push(Reading { spelling, origin: :made(stem, [Step.of(class.name, ending)]) })
     }
   }

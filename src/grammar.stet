@@ -1,4 +1,8 @@
-// Makes all of a stem's forms. Stacks may be of any depth, so nothing here recurses.
+// The quick way to make all of a stem's forms, which is the one that `pack` takes. Endings that
+// drop the same thing share one search for their base, and most that don't fit need no search. The
+// forms are proved to be just those that `Ending.attach` defines, in joining.stet.
+//
+// Stacks may be of any depth, so nothing here recurses.
 part of lexicon
 
 // Far longer than any word. It bounds the depth of recursion when the graph is built.
@@ -235,7 +239,8 @@ fn Class.changes(self, same: Table) -> List<Change> {
   })
 }
 
-// What's left of the stem, whose key is `key`, or none if the change doesn't fit.
+// What's left of the stem, whose key is `key`, or none if the change doesn't fit. This is the quick
+// way to `base_of`.
 fn Change.base(self, stem: [Char], key: [Char], same: Table) -> List<Char>? fails UnsureFit {
   proved require key == same.key_of(stem), @is_for(same)
 
@@ -276,6 +281,10 @@ pub spec fn Family.run_to(self, at: Int) -> [Form] {
   if not 0 <= at < @forms.size { return [] }
   parent = @parents[at] else return [@forms[at]]
   @run_to(parent) + [@forms[at]]
+}
+
+spec fn is_base(base: List<Char>?, stem: [Char], drop: [Char], same: Table) -> Bool {
+  base == base_of(stem, drop, same) and (base is not none) == same.can_end_in(stem, drop)
 }
 
 spec fn Change.is_for(self, same: Table) -> Bool {
