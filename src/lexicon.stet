@@ -23,16 +23,7 @@ pub data Class { name: Text, endings: List<Ending> }
 // A stem that's in two classes is two of these. `position` counts the stems written before it.
 pub data Stem { spelling: List<Char>, class: Size, position: Size = 0 }
 
-// This line's label has "then" and a class's name, which were probably meant to come before it.
-pub data LateThen { file: Text, line: Int, class: Text }
-
-pub data Lexicon {
-  same: Table,
-  classes: List<Class>,
-  stems: List<Stem>,
-  words: List<List<Char>>,
-  late_thens: List<LateThen> = [],
-}
+pub data Lexicon { same: Table, classes: List<Class>, stems: List<Stem>, words: List<List<Char>> }
 
 pub fn Lexicon.grammar(self) -> Grammar { Grammar.of(@same, @classes) }
 

@@ -106,7 +106,7 @@ fn pack(sources: [cli.File], out: Path) -> Outcome {
   claim before io.save(path, saved, _) {
     path == out
       and (any compile.to_file(lexicon) returned packed {
-        packed == saved and last source.parse returned read and read == lexicon
+        packed == saved and last source.parse returned read and read.lexicon == lexicon
       })
       and every file in sources {
         any io.is_same_file(a, b) returned is_same { a == file.path() and b == out and not is_same }
@@ -128,13 +128,13 @@ fn pack(sources: [cli.File], out: Path) -> Outcome {
   }
 
   ensure_replaceable(out)
-  lexicon = source.parse(sources.map(file => source.File {
+  parsed = source.parse(sources.map(file => source.File {
     name: file.text(),
     bytes: io.read(file.path()),
   }))
 
-  print_warnings(lexicon)
-  bytes = compile.to_file(lexicon)
+  print_warnings(parsed)
+  bytes = compile.to_file(parsed.lexicon)
   ensure_replaceable(out)  // Again, since packing can take long enough for a file to be put there.
   io.save(out, bytes)
   :fine
@@ -151,8 +151,9 @@ fn ensure_replaceable(out: Path) {
   }
 }
 
-fn print_warnings(lexicon: Lexicon) {
-  for line in report.warning_lines(warnings.find(lexicon), lexicon.classes) {
+fn print_warnings(parsed: source.Parsed) {
+  found = warnings.find(parsed.lexicon)
+  for line in report.warning_lines(parsed.late_thens, found, parsed.lexicon.classes) {
     io.print_error("spellpack: warning: {line}")
   }
 }

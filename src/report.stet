@@ -1,7 +1,8 @@
 // The wording of answers.
 import printf
 import ./dictionary { Reading, Step }
-import ./lexicon { Class, LateThen }
+import ./lexicon { Class }
+import ./source { LateThen }
 import ./suggestions { Suggestions }
 import ./warnings { Warnings }
 
@@ -24,8 +25,8 @@ pub fn advice(found: Suggestions) -> Text {
   "try {found.words.map(word => Text.from_chars(word)).join(", ")}{caveat}"
 }
 
-pub fn warning_lines(found: Warnings, classes: [Class]) -> List<Text> {
-  var lines = found.late_thens.map(late_then)
+pub fn warning_lines(late_thens: [LateThen], found: Warnings, classes: [Class]) -> List<Text> {
+  var lines = late_thens.map(late_then)
   lines.append(found.unused_stems.map(stem => no_ending(classes[stem.class], stem.spelling)))
   for each in found.dead_ends {
     lines.push(
@@ -43,7 +44,7 @@ pub fn warning_lines(found: Warnings, classes: [Class]) -> List<Text> {
 }
 
 fn late_then(found: LateThen) -> Text {
-  "{found.file}:{found.line}: \"then {found.class}\" is part of the label; put it before the colon"
+  "{found.place}: \"then {found.class}\" is part of the label; put it before the colon"
 }
 
 fn no_ending(class: Class, stem: [Char]) -> Text {

@@ -2,13 +2,23 @@
 import graph
 import unicode
 import ./equivalence { Group, Table }
-import ./lexicon { Class, Ending, LateThen, Lexicon, Line, Stem, max_word_chars }
+import ./lexicon { Class, Ending, Lexicon, Line, Stem, max_word_chars }
 import ./lines
 import ./words
 
 pub data File { name: Text, bytes: List<u8> }
 
+// What the files say, and the slips in them that can only be seen while they're read.
+pub data Parsed { lexicon: Lexicon, late_thens: List<LateThen> }
+
 pub data Place { file: Text, line: Int }
+
+pub Place is Shown {
+  fn text(self) -> Text { "{@file}:{@line}" }
+}
+
+// This line's label has "then" and a class's name, which were probably meant to come before it.
+pub data LateThen { place: Place, class: Text }
 
 pub data Mistake { place: Place, problem: Problem }
 
@@ -27,7 +37,7 @@ pub type Problem =
   | unsettled
 
 Mistake is Shown {
-  fn text(self) -> Text { "{@place.file}:{@place.line}: {@problem.message()}" }
+  fn text(self) -> Text { "{@place}: {@problem.message()}" }
 }
 
 fn Problem.message(self) -> Text {
@@ -47,8 +57,8 @@ fn Problem.message(self) -> Text {
   }
 }
 
-pub fn parse(files: [File]) -> Lexicon fails Mistake {
-  claim if succeeds { Table.of(result.same.groups) == result.same }
+pub fn parse(files: [File]) -> Parsed fails Mistake {
+  claim if succeeds { Table.of(result.lexicon.same.groups) == result.lexicon.same }
 
   var draft = Draft {}
   for file in files {
@@ -127,7 +137,7 @@ fn Draft.add_ending(edit self, name: Str, text: Str, place: Place) fails Problem
   @classes[name].push(ending)
 }
 
-fn Draft.finish(take self) -> Lexicon {
+fn Draft.finish(take self) -> Parsed {
   classes = @linked_classes()
   var stems = List<Stem>(), written_count = 0
   for list in @stem_lists {
@@ -148,14 +158,14 @@ fn Draft.finish(take self) -> Lexicon {
   }
 
   late_thens = @labels.filter_map(((label, place)) => @late_then(label, place))
-  Lexicon { same, classes, stems, words: @words, late_thens }
+  Parsed { lexicon: Lexicon { same, classes, stems, words: @words }, late_thens }
 }
 
 fn Draft.late_then(self, label: Str, place: Place) -> LateThen? {
   parts = unicode.words(label)
   for at in 1..parts.size {
     if parts[at - 1] == "then" and @classes.has(parts[at]) {
-      return LateThen { file: place.file, line: place.line, class: parts[at] }
+      return LateThen { place, class: parts[at] }
     }
   }
 

@@ -52,7 +52,7 @@ test "each file begins with words, and can use another's classes" {
   lexicon = parse([
     File { name: "a", bytes: "[stems n]\ns".bytes },
     File { name: "b", bytes: "w\n[class n]".bytes },
-  ])
+  ]).lexicon
   expect lexicon.stems == [Stem { spelling: ['s'], class: 0 }] and lexicon.words == [['w']]
 }
 
@@ -60,7 +60,7 @@ test "then names classes from any file, each once" {
   lexicon = parse([
     File { name: "a", bytes: "[class n]\na > b + c  then\tv then v: then x\n[class then]".bytes },
     File { name: "b", bytes: "[class v]\n+ then\n+ then then then".bytes },
-  ])
+  ]).lexicon
 
   plain = Ending { drop: [], link: [], suffix: "then".char_list(), label: "" }
   expect lexicon.classes.map(class => class.endings) == [

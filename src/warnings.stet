@@ -1,16 +1,11 @@
-// Finds what's probably a slip in the sources. It has no say in which words are made.
+// Finds what's probably a slip in a lexicon. It has no say in which words are made.
 part proofs/warnings
 
 import ./half_drops { HalfDrop, covers, has_searched }
-import ./lexicon { Family, Form, Grammar, LateThen, Lexicon, Runaway, Stem, UnsureFit, is_run }
+import ./lexicon { Family, Form, Grammar, Lexicon, Runaway, Stem, UnsureFit, is_run }
 
 // Each list is in the order in which it's printed.
-pub data Warnings {
-  late_thens: List<LateThen>,
-  unused_stems: List<Stem>,
-  dead_ends: List<DeadEnd>,
-  half_drops: List<HalfDrop>,
-}
+pub data Warnings { unused_stems: List<Stem>, dead_ends: List<DeadEnd>, half_drops: List<HalfDrop> }
 
 // A form of the stem is passed on to this class, and fits none of its endings.
 pub data DeadEnd { class: Size, form: List<Char>, stem: List<Char> }
@@ -73,12 +68,7 @@ pub fn find(lexicon: Lexicon) -> Warnings fails UnsureFit | Runaway {
     half_drops.search_covers(halves, ordered, lexicon, grammar, form, class)
   }
 
-  Warnings {
-    late_thens: lexicon.late_thens,
-    unused_stems,
-    dead_ends: in_order(dead_ends),
-    half_drops: ordered,
-  }
+  Warnings { unused_stems, dead_ends: in_order(dead_ends), half_drops: ordered }
 }
 
 // The stems whose class passes forms on, in the order in which they're written.
