@@ -5,11 +5,11 @@
 part proofs/graph
 
 // The graph doesn't look inside a note.
-pub type Note = List<u8>
+pub type NoteBytes = List<u8>
 
 pub data Edge { letter: Char, target: Size }
 
-pub data Node { notes: List<Note> = [], edges: List<Edge> = [] }
+pub data Node { notes: List<NoteBytes> = [], edges: List<Edge> = [] }
 
 // Some words and their notes: all that can be reached from `node`, with `prefix` in front. The
 // prefix gets nodes only when a merge needs them, which keeps the graph from filling with paths
@@ -29,10 +29,10 @@ pub fn Graph.node(self, id: Size) -> read Node {
 }
 
 // A branch of one word.
-pub fn Graph.entry(edit self, take word: List<Char>, take note: Note) -> Branch {
+pub fn Graph.entry(edit self, take word: List<Char>, take note: NoteBytes) -> Branch {
   claim (old self).all().is_prefix_of(@all()), result.node < @all().size
   claim every w: List<Char> {
-    every n: Note {
+    every n: NoteBytes {
       branch_has(@all(), result, w, n) == (w == old word and n == old note)
     }
   }
@@ -46,7 +46,7 @@ pub fn Graph.merge_all(edit self, take branches: List<Branch>) -> Branch {
 
   claim (old self).all().is_prefix_of(@all()), result.node < @all().size
   claim every w: List<Char> {
-    every n: Note {
+    every n: NoteBytes {
       branch_has(@all(), result, w, n) == some_has((old self).all(), old branches, w, n)
     }
   }
@@ -64,7 +64,7 @@ pub fn Graph.root(edit self, branch: Branch) -> Size {
 
   claim result < @all().size
   claim every w: List<Char> {
-    every n: Note {
+    every n: NoteBytes {
       has(@all(), result, w, n) == branch_has((old self).all(), branch, w, n)
     }
   }
@@ -102,7 +102,7 @@ fn Graph.merge_halves(edit self, branches: [Branch]) -> Branch {
 
   claim (old self).all().is_prefix_of(@all()), result.node < @all().size
   claim every w: List<Char> {
-    every n: Note {
+    every n: NoteBytes {
       branch_has(@all(), result, w, n) == some_has((old self).all(), branches, w, n)
     }
   }
@@ -119,7 +119,7 @@ fn Graph.merge(edit self, a: Branch, b: Branch) -> Branch {
 
   claim (old self).all().is_prefix_of(@all()), result.node < @all().size
   claim every w: List<Char> {
-    every n: Note {
+    every n: NoteBytes {
       branch_has(@all(), result, w, n)
         == (branch_has((old self).all(), a, w, n) or branch_has((old self).all(), b, w, n))
     }
@@ -137,7 +137,7 @@ fn Graph.path(edit self, letters: [Char], end: Size) -> Size {
 
   claim (old self).all().is_prefix_of(@all()), result < @all().size
   claim every w: List<Char> {
-    every n: Note {
+    every n: NoteBytes {
       has(@all(), result, w, n) == has_after((old self).all(), letters, end, w, n)
     }
   }
@@ -146,7 +146,7 @@ fn Graph.path(edit self, letters: [Char], end: Size) -> Size {
   for at, letter in reverse letters {
     invariant (old self).all().is_prefix_of(@all()) and start < @all().size
     invariant every w: List<Char> {
-      every n: Note {
+      every n: NoteBytes {
         has(@all(), start, w, n) == has_after((old self).all(), letters[at..], end, w, n)
       }
     }
@@ -163,7 +163,7 @@ fn Graph.union(edit self, a: Size, b: Size) -> Size {
 
   claim (old self).all().is_prefix_of(@all()), result < @all().size
   claim every w: List<Char> {
-    every n: Note {
+    every n: NoteBytes {
       has(@all(), result, w, n)
         == (has((old self).all(), a, w, n) or has((old self).all(), b, w, n))
     }
@@ -177,7 +177,7 @@ fn Graph.union(edit self, a: Size, b: Size) -> Size {
   for done, edge in other.edges {
     invariant (old self).all().is_prefix_of(@all()) and are_sound(merged.edges, @all().size)
     invariant every w: List<Char> {
-      every n: Note {
+      every n: NoteBytes {
         leads_to(@all(), merged.edges, w, n)
           == (leads_to((old self).all(), (old self).all()[a].edges, w, n)
             or leads_to((old self).all(), other.edges[..done], w, n))
@@ -191,7 +191,7 @@ fn Graph.union(edit self, a: Size, b: Size) -> Size {
     }
   }
 
-  prove every n: Note {
+  prove every n: NoteBytes {
     merged.notes.has(n) == ((old self).all()[a].notes.has(n) or other.notes.has(n))
   }
 
@@ -205,7 +205,7 @@ fn Graph.share(edit self, take node: Node) -> Size {
 
   claim (old self).all().is_prefix_of(@all()), result < @all().size
   claim every w: List<Char> {
-    every n: Note {
+    every n: NoteBytes {
       has(@all(), result, w, n) == node_has((old self).all(), old node, w, n)
     }
   }
@@ -246,7 +246,7 @@ pub spec fn are_sound(edges: [Edge], id: Int) -> Bool {
 }
 
 // Whether `word` leads from node `id` to a node that has `note`.
-pub spec fn has(nodes: [Node], id: Int, word: [Char], note: Note) -> Bool {
+pub spec fn has(nodes: [Node], id: Int, word: [Char], note: NoteBytes) -> Bool {
   decreases word.size
 
   if not 0 <= id < nodes.size { return false }
@@ -258,30 +258,30 @@ pub spec fn has(nodes: [Node], id: Int, word: [Char], note: Note) -> Bool {
 
 pub spec fn is_within(nodes: [Node], id: Int, max_size: Int) -> Bool {
   every w: List<Char> {
-    every n: Note {
+    every n: NoteBytes {
       if has(nodes, id, w, n) { w.size <= max_size }
     }
   }
 }
 
-spec fn leads_to(nodes: [Node], edges: [Edge], word: [Char], note: Note) -> Bool {
+spec fn leads_to(nodes: [Node], edges: [Edge], word: [Char], note: NoteBytes) -> Bool {
   word.size > 0 and any edge in edges {
     edge.letter == word[0] and has(nodes, edge.target, word[1..], note)
   }
 }
 
-spec fn node_has(nodes: [Node], node: Node, word: [Char], note: Note) -> Bool {
+spec fn node_has(nodes: [Node], node: Node, word: [Char], note: NoteBytes) -> Bool {
   if word.is_empty() { node.notes.has(note) } else { leads_to(nodes, node.edges, word, note) }
 }
 
-spec fn has_after(nodes: [Node], prefix: [Char], id: Int, word: [Char], note: Note) -> Bool {
+spec fn has_after(nodes: [Node], prefix: [Char], id: Int, word: [Char], note: NoteBytes) -> Bool {
   prefix.is_prefix_of(word) and has(nodes, id, word[prefix.size..], note)
 }
 
-pub spec fn branch_has(nodes: [Node], branch: Branch, word: [Char], note: Note) -> Bool {
+pub spec fn branch_has(nodes: [Node], branch: Branch, word: [Char], note: NoteBytes) -> Bool {
   has_after(nodes, branch.prefix, branch.node, word, note)
 }
 
-pub spec fn some_has(nodes: [Node], branches: [Branch], word: [Char], note: Note) -> Bool {
+pub spec fn some_has(nodes: [Node], branches: [Branch], word: [Char], note: NoteBytes) -> Bool {
   any branch in branches { branch_has(nodes, branch, word, note) }
 }

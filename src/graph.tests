@@ -1,6 +1,6 @@
 import ./generators { Letters, chars }
 
-type Entry = (List<Char>, Note)
+type Entry = (List<Char>, NoteBytes)
 
 fn build(entries: [Entry]) -> (Graph, Size) {
   var graph = Graph()

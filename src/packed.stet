@@ -9,7 +9,7 @@ part proofs/packed
 
 import cursor
 import leb128
-import ./graph { Graph, Node, Note, are_sound, has }
+import ./graph { Graph, Node, NoteBytes, are_sound, has }
 
 // `root` is the offset at which every search starts.
 pub data Packed { bytes: [u8], root: Size }
@@ -58,11 +58,11 @@ pub fn pack(graph: Graph, root: Size) -> (List<u8>, Size) {
 }
 
 // The notes of a word, which are none if the graph doesn't have it.
-pub fn Packed.notes(self, word: [Char]) -> List<Note> fails Damaged {
+pub fn Packed.notes(self, word: [Char]) -> List<NoteBytes> fails Damaged {
   claim every nodes: List<Node> {
     every id: Size {
       if stores(@bytes, @root, nodes, id) {
-        succeeds and every n: Note { result.has(n) == has(nodes, id, word, n) }
+        succeeds and every n: NoteBytes { result.has(n) == has(nodes, id, word, n) }
       }
     }
   }
@@ -100,7 +100,7 @@ fn used_nodes(graph: Graph, root: Size) -> List<Bool> {
   is_used
 }
 
-fn put_node(edit out: List<u8>, notes: [Note], links: [Link]) {
+fn put_node(edit out: List<u8>, notes: [NoteBytes], links: [Link]) {
   claim out == old out + node_bytes(notes, links)
 
   leb128.put(edit out, u64(2 * links.size + Int(notes.size > 0)))
@@ -114,7 +114,7 @@ fn put_node(edit out: List<u8>, notes: [Note], links: [Link]) {
   }
 }
 
-fn pack_notes(notes: [Note]) -> List<u8> {
+fn pack_notes(notes: [NoteBytes]) -> List<u8> {
   claim result == notes.flat_map(sized)
 
   var out = List<u8>()
@@ -127,11 +127,11 @@ fn pack_notes(notes: [Note]) -> List<u8> {
 // A node as it lies in the bytes. `edges` runs on past the end of the node.
 data NodeView { notes: [u8], edge_count: Size, edges: [u8] }
 
-fn Packed.search(self, word: [Char]) -> List<Note> {
+fn Packed.search(self, word: [Char]) -> List<NoteBytes> {
   claim every nodes: List<Node> {
     every id: Size {
       if stores(@bytes, @root, nodes, id) {
-        succeeds and every n: Note { result.has(n) == has(nodes, id, word, n) }
+        succeeds and every n: NoteBytes { result.has(n) == has(nodes, id, word, n) }
       }
     }
   }
@@ -142,8 +142,9 @@ fn Packed.search(self, word: [Char]) -> List<Note> {
       every id: Size {
         if stores(@bytes, @root, nodes, id) {
           any here: Size {
-            stores(@bytes, at, nodes, here)
-              and every n: Note { has(nodes, id, word, n) == has(nodes, here, word[done..], n) }
+            stores(@bytes, at, nodes, here) and every n: NoteBytes {
+              has(nodes, id, word, n) == has(nodes, here, word[done..], n)
+            }
           }
         }
       }
@@ -176,7 +177,7 @@ fn follow(bytes: [u8], at: Size, letter: Char) -> Size? {
 }
 
 fn view_node(bytes: [u8], at: Size) -> NodeView {
-  claim every all: List<Note> {
+  claim every all: List<NoteBytes> {
     every links: List<Link> {
       if at <= bytes.size and node_bytes(all, links).is_prefix_of(bytes[at..]) {
         succeeds and result.notes == all.flat_map(sized) and result.has_links(links)
@@ -232,14 +233,14 @@ fn read_link(edit input: cursor.Cursor) -> (u64, Size) {
   (code, input.varint_size())
 }
 
-fn unpack_notes(bytes: [u8]) -> List<Note> {
-  claim every all: List<Note> {
+fn unpack_notes(bytes: [u8]) -> List<NoteBytes> {
+  claim every all: List<NoteBytes> {
     if bytes == all.flat_map(sized) { succeeds and result == all }
   }
 
-  var input = cursor.new(bytes), notes = List<Note>()
+  var input = cursor.new(bytes), notes = List<NoteBytes>()
   while not input.is_at_end() {
-    invariant every all: List<Note> {
+    invariant every all: List<NoteBytes> {
       if bytes == all.flat_map(sized) {
         notes.is_prefix_of(all) and input.rest == all[notes.size..].flat_map(sized)
       }
@@ -259,7 +260,7 @@ spec fn link_bytes(link: Link) -> List<u8> {
   leb128.encoding(Int(letter_code(link.letter))) + leb128.encoding(link.distance)
 }
 
-spec fn node_bytes(notes: [Note], links: [Link]) -> List<u8> {
+spec fn node_bytes(notes: [NoteBytes], links: [Link]) -> List<u8> {
   head = leb128.encoding(2 * links.size + Int(notes.size > 0))
   head
     + (if notes.size > 0 { sized(notes.flat_map(sized)) } else { [] })

@@ -1,6 +1,6 @@
 import ./generators { Letters, chars }
 
-fn packed_bytes(entries: [(List<Char>, Note)]) -> (List<u8>, Size) {
+fn packed_bytes(entries: [(List<Char>, NoteBytes)]) -> (List<u8>, Size) {
   var graph = Graph()
   branches = entries.map(((word, note)) => graph.entry(word, note))
   all = graph.merge_all(branches)
@@ -23,7 +23,7 @@ test "a link takes as many bytes as its distance needs" {
   expect Packed { bytes, root }.notes(['ക']) == [note]
 }
 
-test "a search finds a word's own notes" (drawn: List<(Letters, Note)>, other: Letters) {
+test "a search finds a word's own notes" (drawn: List<(Letters, NoteBytes)>, other: Letters) {
   (bytes, root) = packed_bytes(drawn.map(((letters, note)) => (chars(letters), note)))
   for word in drawn.map(entry => entry.0) + [other] {
     expected = Set.of(drawn.filter(entry => entry.0 == word).map(entry => entry.1))

@@ -1,7 +1,7 @@
 part of graph
 
 // Adding nodes doesn't change the words of those that were there.
-proof fn growth_keeps_words(nodes: [Node], grown: [Node], id: Int, word: [Char], note: Note) {
+proof fn growth_keeps_words(nodes: [Node], grown: [Node], id: Int, word: [Char], note: NoteBytes) {
   about has(grown, id, word, note), nodes.is_prefix_of(grown)
 
   require is_sound(nodes), nodes.is_prefix_of(grown), 0 <= id < nodes.size
