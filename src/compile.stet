@@ -3,7 +3,8 @@
 // Every form is spelled out and goes into the graph whole, since equivalent sequences can straddle
 // the join between a stem and its ending. The graph then finds for itself that the stems of a class
 // end alike. Only one stem's forms are held at a time.
-import ./dictionary { Dictionary, Fact, Header, Note, is_graph_of, is_justified, says }
+import ./dictionary { Dictionary, Fact, Note, is_graph_of, is_justified, says }
+import ./dictionary_file { Header }
 import ./equivalence { Table }
 import ./graph { Branch, Graph, Node, branch_has }
 import ./habits { Habit }
@@ -37,8 +38,8 @@ pub fn to_file(lexicon: Lexicon) -> List<u8> fails UnsureFit | Runaway {
     habits: usual,
   }
 
-  file = dictionary.file_bytes(header, graph_bytes)
-  prove dictionary.split_file(file) == (header, graph_bytes[..])
+  file = dictionary_file.join(header, graph_bytes)
+  prove dictionary_file.split(file) == (header, graph_bytes[..])
   prove Table.of(header.groups) == lexicon.same
   prove Dictionary.open(file).same == lexicon.same
   file

@@ -1,3 +1,5 @@
+import crc
+import ./dictionary_file { Header, checksum_size, magic }
 import ./fixtures { file_of, school }
 
 // The words of `candidates` that the source's dictionary accepts.
@@ -128,8 +130,8 @@ test "a form whose stem is missing isn't explained as unknown" {
   entry = forged.entry(['a'], each(Note.form(0, 0, 0, []), Note.stacked(0, 0, [], true)).encode())
   root_id = forged.root(entry)
   (graph_bytes, root) = packed.pack(forged, root_id)
-  (header, _) = split_file(file_of("[class n]\n+ -"))
-  file = file_bytes(Header { ..header, root }, graph_bytes)
+  (header, _) = dictionary_file.split(file_of("[class n]\n+ -"))
+  file = dictionary_file.join(Header { ..header, root }, graph_bytes)
   expect Dictionary.open(file).readings(['a']) fails Damaged {}
 }
 

@@ -5,6 +5,7 @@ import system { Stdout }
 import ./compile
 import ./declared
 import ./dictionary { Dictionary }
+import ./dictionary_file
 import ./equivalence
 import ./lexicon { Lexicon }
 import ./lines
@@ -118,7 +119,7 @@ fn pack(sources: [cli.File], out: Path) -> Outcome {
     (last io.stat(path) returned found and path == out and found?.kind != :file)
       or every contents: List<u8> {
         if io.holds(out.display(), contents) {
-          contents.is_empty() or contents.starts_with(dictionary.magic)
+          contents.is_empty() or contents.starts_with(dictionary_file.magic)
         }
       }
   }
@@ -144,9 +145,9 @@ fn pack(sources: [cli.File], out: Path) -> Outcome {
 // reading a pipe or a device could wait forever.
 fn ensure_replaceable(out: Path) {
   if io.stat(out)?.kind != :file { return }
-  var start = List.filled(dictionary.magic.size, u8(0))
+  var start = List.filled(dictionary_file.magic.size, u8(0))
   size = io.open(out).read_at(0, edit start)
-  if size > 0 and start[..size] != dictionary.magic.bytes {
+  if size > 0 and start[..size] != dictionary_file.magic.bytes {
     fail Refusal.overwrites_other_file(out.display())
   }
 }
