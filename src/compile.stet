@@ -3,12 +3,13 @@
 // Every form is spelled out and goes into the graph whole, since equivalent sequences can straddle
 // the join between a stem and its ending. The graph then finds for itself that the stems of a class
 // end alike. Only one stem's forms are held at a time.
-import ./dictionary { Dictionary, Fact, Note, is_graph_of, is_justified, says }
+import ./dictionary { Dictionary }
 import ./dictionary_file { Header }
 import ./equivalence { Table }
-import ./graph { Branch, Graph, Node, branch_has }
+import ./graph { Branch, Graph, Node, NoteBytes, branch_has }
 import ./habits { Habit }
 import ./lexicon { Form, Grammar, Lexicon, Runaway, Stem, UnsureFit }
+import ./notes { Note, SavedNote, is_graph_of, is_justified, says }
 import ./packed
 
 pub fn to_file(lexicon: Lexicon) -> List<u8> fails UnsureFit | Runaway {
@@ -108,8 +109,8 @@ fn build_graph(lexicon: Lexicon, grammar: Grammar, usual: [Habit]) -> (Graph, Si
 
   all = graph.merge_all(branches)
   prove every key: List<Char> {
-    every fact: Fact {
-      if fact.is_true(lexicon, key) { has_fact(graph.all(), all, key, fact, usual) }
+    every note: Note {
+      if note.is_true(lexicon, key) { has_note(graph.all(), all, key, note, usual) }
     }
   }
 
@@ -117,7 +118,7 @@ fn build_graph(lexicon: Lexicon, grammar: Grammar, usual: [Habit]) -> (Graph, Si
   (graph, root)
 }
 
-fn word_branch(edit graph: Graph, lexicon: Lexicon, word: [Char], usual: [Habit]) -> Branch {
+fn word_branch(edit graph: Graph, lexicon: Lexicon, word: List<Char>, usual: [Habit]) -> Branch {
   proved require any listed in lexicon.words { listed == word }
 
   claim (old graph).all().is_prefix_of(graph.all()),
@@ -125,7 +126,7 @@ fn word_branch(edit graph: Graph, lexicon: Lexicon, word: [Char], usual: [Habit]
   claim has_word(graph.all(), result, lexicon, word, usual)
 
   key = lexicon.same.key(word)
-  note = listed_note(word, key, lexicon.same, usual)
+  note = SavedNote.of_listed(word, key).by_habit(key, lexicon.same, usual)
   graph.entry(key, note.encode())
 }
 
@@ -149,14 +150,15 @@ fn stem_branch(
   }
 
   stem_key = lexicon.same.key(stem.spelling)
-  own_note = stem_note(stem, stem_key, lexicon.same, usual)
+  own_note =
+    SavedNote.of_stem(stem.class, stem.spelling, stem_key).by_habit(stem_key, lexicon.same, usual)
   var branches: List<Branch> = [graph.entry(stem_key, own_note.encode())]
   family = grammar.family(stem.spelling, stem.class)
   for at, form in family.forms {
     invariant (old graph).all().is_prefix_of(graph.all())
     invariant every branch in branches { adds_nothing(graph.all(), branch, lexicon, usual) }
     invariant branches.size > 0
-      and has_fact(graph.all(), branches[0], stem_key, :stem(stem.class, stem.spelling), usual)
+      and has_note(graph.all(), branches[0], stem_key, :stem(stem.class, stem.spelling), usual)
     invariant every i in 0..at {
       if family.forms[i].line.then(lexicon.classes).is_empty() {
         any branch in branches {
@@ -167,9 +169,14 @@ fn stem_branch(
 
     if not grammar.is_finished(form) { continue }
     key = lexicon.same.key(form.spelling)
-    note = form_note(form, key, stem.class, stem_key, family.is_stacked(at))
-    prove note.saved_fact(key, usual) == Fact.of_run(lexicon, stem, family.run_to(at), key)
-    proof dictionary.run_has_a_fact(lexicon, stem, family.run_to(at), key)
+    note = if family.is_stacked(at) {
+      SavedNote.of_stacked(stem.class, stem_key, form.spelling == key, key)
+    } else {
+      SavedNote.of_form(stem.class, form.line.ending, stem_key, key)
+    }
+
+    prove note.means(Note.of_run(lexicon, stem, family.run_to(at), key), key, usual)
+    proof notes.run_has_a_note(lexicon, stem, family.run_to(at), key)
     saved = note.encode()
     prove is_justified(lexicon, key, saved, usual)
     branches.push(graph.entry(key, saved))
@@ -177,58 +184,31 @@ fn stem_branch(
   }
 
   prove every key: List<Char> {
-    every fact: Fact {
-      if fact.is_of_stem(lexicon, stem, key) {
-        any branch in branches { has_fact(graph.all(), branch, key, fact, usual) }
+    every note: Note {
+      if note.is_of_stem(lexicon, stem, key) {
+        any branch in branches { has_note(graph.all(), branch, key, note, usual) }
       }
     }
   } by {
-    dictionary.fact_has_a_run(lexicon, stem, fact, key)
+    notes.note_has_a_run(lexicon, stem, note, key)
   }
 
   graph.merge_all(branches)
-}
-
-fn form_note(form: Form, key: [Char], class: Size, stem_key: [Char], is_stacked: Bool) -> Note {
-  shared = key.common_prefix(stem_key).size
-  (cut, rest) = (key.size - shared, stem_key[shared..])
-  if is_stacked {
-    :stacked(class, cut, rest, form.spelling == key)
-  } else {
-    :form(class, form.line.ending, cut, rest)
-  }
-}
-
-fn listed_note(word: [Char], key: [Char], same: Table, usual: [Habit]) -> Note {
-  claim result.saved_fact(key, usual) == Fact.listed(word)
-
-  if word == key { return :listed(none) }
-  :listed_by_habit(habits.choices_for(usual, word, key, same) else return :listed(word))
-}
-
-fn stem_note(stem: Stem, key: [Char], same: Table, usual: [Habit]) -> Note {
-  claim result.saved_fact(key, usual) == Fact.stem(stem.class, stem.spelling)
-
-  if stem.spelling == key { return :stem(stem.class, none) }
-  match habits.choices_for(usual, stem.spelling, key, same) {
-    some(choices) => :stem_by_habit(stem.class, choices)
-    none => :stem(stem.class, stem.spelling)
-  }
 }
 
 // ## What's proved
 
 spec fn adds_nothing(nodes: [Node], branch: Branch, lexicon: Lexicon, usual: [Habit]) -> Bool {
   branch.node < nodes.size and every key: List<Char> {
-    every note: List<u8> {
-      if branch_has(nodes, branch, key, note) { is_justified(lexicon, key, note, usual) }
+    every encoded: NoteBytes {
+      if branch_has(nodes, branch, key, encoded) { is_justified(lexicon, key, encoded, usual) }
     }
   }
 }
 
-spec fn has_fact(nodes: [Node], branch: Branch, key: [Char], fact: Fact, usual: [Habit]) -> Bool {
-  any note: List<u8> {
-    branch_has(nodes, branch, key, note) and says(note, key, fact, usual)
+spec fn has_note(nodes: [Node], branch: Branch, key: [Char], note: Note, usual: [Habit]) -> Bool {
+  any encoded: NoteBytes {
+    branch_has(nodes, branch, key, encoded) and says(encoded, key, note, usual)
   }
 }
 
@@ -236,10 +216,10 @@ spec fn has_word(
   nodes: [Node],
   branch: Branch,
   lexicon: Lexicon,
-  word: [Char],
+  word: List<Char>,
   usual: [Habit],
 ) -> Bool {
-  has_fact(nodes, branch, lexicon.same.key_of(word), :listed(word), usual)
+  has_note(nodes, branch, lexicon.same.key_of(word), :listed(word), usual)
 }
 
 spec fn has_run(
@@ -252,7 +232,7 @@ spec fn has_run(
 ) -> Bool {
   last = run.last() else return false
   key = lexicon.same.key_of(last.spelling)
-  has_fact(nodes, branch, key, Fact.of_run(lexicon, stem, run, key), usual)
+  has_note(nodes, branch, key, Note.of_run(lexicon, stem, run, key), usual)
 }
 
 // The stem itself, and each of its forms.
@@ -264,8 +244,8 @@ spec fn has_forms(
   usual: [Habit],
 ) -> Bool {
   every key: List<Char> {
-    every fact: Fact {
-      if fact.is_of_stem(lexicon, stem, key) { has_fact(nodes, branch, key, fact, usual) }
+    every note: Note {
+      if note.is_of_stem(lexicon, stem, key) { has_note(nodes, branch, key, note, usual) }
     }
   }
 }

@@ -1,54 +1,17 @@
 // A packed dictionary, and what it says about a word.
-part readings, proofs/dictionary
+part readings, proofs/readings
 
-import bytes { Bytes }
+import bytes
 import ./declared
 import ./dictionary_file { NotADictionary }
 import ./equivalence { Group, Table }
 import ./graph { Node }
-import ./habits { Choices, Habit }
+import ./habits { Habit }
 import ./lexicon {
   Class, Ending, Family, Form, Grammar, Lexicon, Line, Stem, UnsureFit, is_word_run,
 }
+import ./notes { Note, SavedNote, is_graph_of, notes_cover_keys, run_has_a_note }
 import ./packed { Damaged, Packed }
-
-// What the graph holds at the end of a key. A note has as little of its word in it as it can, since
-// only words with equal notes can share an ending. So a `spelling`, which is the teacher's, is left
-// out if it's the key itself.
-pub type Note =
-  | listed(spelling: List<Char>?)
-  // To get the stem's key, cut that many characters from this one, and add `rest`.
-  | form(class: Size, ending: Size, cut: Size, rest: List<Char>)
-  | stem(class: Size, spelling: List<Char>?)
-  // Like `form`, for two or more endings. A word may be made in thousands of ways, each of any
-  // length, so those are worked out again from the stem when they're asked for. A suggestion needs
-  // none of that if the teacher's spelling is the key itself.
-  | stacked(class: Size, cut: Size, rest: List<Char>, is_key: Bool)
-  // These stand for `listed` and `stem`, with the spelling that the header's habits give.
-  | listed_by_habit(choices: Choices)
-  | stem_by_habit(class: Size, choices: Choices)
-
-pub Note is Bytes { is_saved = true }
-
-pub fn Note.encode(self) -> List<u8> {
-  claim bytes.spells(result, self)
-
-  bytes.encode(self)
-}
-
-// The note with its spelling written out. It stays as it is if its choices are damaged.
-fn Note.in_full(self, key: [Char], usual: [Habit]) -> Note {
-  claim result.fact(key) == @saved_fact(key, usual), result.is_of_word() == @is_of_word()
-
-  match self {
-    :listed_by_habit(choices) => :listed(habits.spell(usual, key, choices) else return self)
-    :stem_by_habit(class, choices) =>
-      :stem(class, habits.spell(usual, key, choices) else return self)
-    :listed(_) | :form(_, _, _, _) | :stem(_, _) | :stacked(_, _, _, _) => self
-  }
-}
-
-fn Note.is_of_word(self) -> Bool { self is not :stem(_, _) | :stem_by_habit(_, _) }
 
 pub type Dictionary {
   pub readonly same: Table,
@@ -78,10 +41,10 @@ pub fn Dictionary.accepts(self, word: [Char]) -> Bool fails Damaged {
   claim every lexicon: Lexicon {
     if @holds(lexicon) { succeeds and result == lexicon.has_key(@same.key_of(word)) }
   } by {
-    facts_cover_keys(lexicon, @same.key_of(word))
+    notes_cover_keys(lexicon, @same.key_of(word))
   }
 
-  @saved_notes(@same.key(word)).any(note => note.is_of_word())
+  @saved_notes(@same.key(word)).any(saved => saved.is_of_word())
 }
 
 // The word as the teacher's files give it, if it's accepted.
@@ -95,12 +58,12 @@ pub fn Dictionary.spelling(self, word: [Char]) -> List<Char>? fails Damaged {
         }
     }
   } by {
-    facts_cover_keys(lexicon, @same.key_of(word))
+    notes_cover_keys(lexicon, @same.key_of(word))
   }
 
   key = @same.key(word)
-  notes = @notes(key)
-  @note_spelling(key, try notes.first_where(note => note is not :stem(_, _)))
+  notes = @notes(key, note => note.is_of_word())
+  @note_spelling(key, try notes.first())
 }
 
 // The stems of a class that have this key, as the teacher spelled them.
@@ -108,7 +71,7 @@ fn Dictionary.stems(self, key: [Char], class: Size) -> List<List<Char>> fails Da
   claim every lexicon: Lexicon {
     if @holds(lexicon) {
       succeeds and every stem: List<Char> {
-        result.has(stem) == Fact.stem(class, stem).is_true(lexicon, key)
+        result.has(stem) == Note.stem(class, stem).is_true(lexicon, key)
       }
     }
   }
@@ -123,46 +86,43 @@ fn Dictionary.stems(self, key: [Char], class: Size) -> List<List<Char>> fails Da
       }
     }
   } by {
-    prove Fact.stem(class, stem.spelling).is_true(lexicon, key)
+    prove Note.stem(class, stem.spelling).is_true(lexicon, key)
   }
 
-  notes = @notes(key)
-  var stems = List<List<Char>>()
-  for done, note in notes {
-    invariant every stem: List<Char> {
-      stems.has(stem) == any i in 0..done { notes[i].fact(key) == Fact.stem(class, stem) }
-    }
-
-    if note is :stem(own_class, spelling) and own_class == class { stems.push(spelling else key) }
-  }
-
-  stems
+  @notes(key, note => note is :stem(own_class, _) and own_class == class)
+    .filter_map(note => if note is :stem(_, spelling) { spelling } else { none })
 }
 
-// In the order of their bytes once they're in full, so that habits make no difference to the order
-// of explanations, or to which spelling is suggested.
-fn Dictionary.notes(self, key: [Char]) -> List<Note> fails Damaged {
+// Those of the key's notes that are wanted, in order.
+fn Dictionary.notes(self, key: [Char], is_wanted: fn(Note) -> Bool) -> List<Note> fails Damaged {
   claim every lexicon: Lexicon {
     if @holds(lexicon) {
-      succeeds and every fact: Fact {
-        fact.is_true(lexicon, key) == any note in result { note.fact(key) == fact }
+      succeeds and every note: Note {
+        result.has(note) == (note.is_true(lexicon, key) and is_wanted(note))
       }
     }
   }
 
-  @saved_notes(key).map(note => note.in_full(key, @habits)).sorted_by(note => note.encode())
+  var notes = @saved_notes(key).map(saved => saved.in_full(key, @habits) else fail Damaged {})
+  notes.retain(note => is_wanted(note))
+  notes.sort_by(note => note.order(key))
+  notes
 }
 
-fn Dictionary.saved_notes(self, key: [Char]) -> List<Note> fails Damaged {
+fn Dictionary.saved_notes(self, key: [Char]) -> List<SavedNote> fails Damaged {
   claim every lexicon: Lexicon {
     if @holds(lexicon) {
-      succeeds and every fact: Fact {
-        fact.is_true(lexicon, key) == any note in result { note.saved_fact(key, @habits) == fact }
-      }
+      succeeds
+        and (every saved in result {
+          any note: Note { saved.means(note, key, @habits) }
+        })
+        and every note: Note {
+          note.is_true(lexicon, key) == any saved in result { saved.means(note, key, @habits) }
+        }
     }
   }
 
-  @graph.notes(key).map(note => bytes.try_decode<Note>(note) else fail Damaged {})
+  @graph.notes(key).map(encoded => bytes.try_decode<SavedNote>(encoded) else fail Damaged {})
 }
 
 // ## What's proved
@@ -197,7 +157,7 @@ pub proof fn header_covers(dictionary: Dictionary, lexicon: Lexicon, word: List<
     unfold lexicon.is_spelled_with(dictionary.alphabet)
   }
 
-  facts_cover_keys(lexicon, dictionary.same.key_of(word))
+  notes_cover_keys(lexicon, dictionary.same.key_of(word))
 }
 
 // Two words that differ only in which of a group's sequences they use get the same verdict.

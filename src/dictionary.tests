@@ -100,7 +100,7 @@ test "a word's spellings come back as they were typed, in the order that they al
     expected = Set.of(keyboards.map(keyboard => typed(word, keyboard)))
       .keys()
       .sorted_by(spelling => {
-        Note.listed(if spelling == key { none } else { spelling }).encode()
+        SavedNote.listed(if spelling == key { none } else { spelling }).encode()
       })
 
     expect dictionary.readings(key).map(reading => reading.spelling) == expected
@@ -127,7 +127,10 @@ test "a file with any byte changed, or cut short anywhere, is refused" {
 
 test "a form whose stem is missing isn't explained as unknown" {
   var forged = graph.Graph()
-  entry = forged.entry(['a'], each(Note.form(0, 0, 0, []), Note.stacked(0, 0, [], true)).encode())
+  entry = forged.entry(
+    ['a'],
+    each(SavedNote.form(0, 0, 0, []), SavedNote.stacked(0, 0, [], true)).encode(),
+  )
   root_id = forged.root(entry)
   (graph_bytes, root) = packed.pack(forged, root_id)
   (header, _) = dictionary_file.split(file_of("[class n]\n+ -"))

@@ -22,7 +22,7 @@ pub fn Dictionary.readings(self, word: [Char]) -> List<Reading> fails Damaged {
       succeeds and result.is_empty() != lexicon.has_key(@same.key_of(word))
     }
   } by {
-    facts_cover_keys(lexicon, @same.key_of(word))
+    notes_cover_keys(lexicon, @same.key_of(word))
   }
 
   // `explain` and `check` agree, whatever is in the file.
@@ -36,15 +36,15 @@ pub fn Dictionary.readings(self, word: [Char]) -> List<Reading> fails Damaged {
   }
 
   key = @same.key(word)
-  notes = @notes(key)
+  notes = @notes(key, note => note.is_of_word())
   var readings = List<Reading>()
   for done, note in notes {
-    invariant readings.is_empty() == every i in 0..done { notes[i] is :stem(_, _) }
+    invariant readings.is_empty() == (done == 0)
     invariant every lexicon: Lexicon {
       every reading: Reading {
         if @holds(lexicon) {
           readings.has(reading)
-            == any i in 0..done { notes[i].fact(key).supports(reading, lexicon, key) }
+            == any i in 0..done { reading.is_supported_by(notes[i], lexicon, key) }
         }
       }
     }
@@ -57,9 +57,9 @@ pub fn Dictionary.readings(self, word: [Char]) -> List<Reading> fails Damaged {
       if @holds(lexicon) { readings.has(reading) == reading.is_true(lexicon, key) }
     }
   } by {
-    prove every note in notes { note.fact(key).is_true(lexicon, key) }
+    prove every note in notes { note.is_true(lexicon, key) }
     prove readings.has(reading) == is_supported(lexicon, key, reading)
-    facts_cover_readings(lexicon, key, reading)
+    notes_cover_readings(lexicon, key, reading)
   }
 
   without_repeats(readings)  // A class may have the same ending twice.
@@ -74,57 +74,52 @@ fn without_repeats(readings: [Reading]) -> List<Reading> {
 
 fn Dictionary.note_spelling(self, key: [Char], note: Note) -> List<Char>? fails Damaged {
   claim every lexicon: Lexicon {
-    if @holds(lexicon) and note.fact(key).is_true(lexicon, key) and note is not :stem(_, _) {
+    if @holds(lexicon) and note.is_true(lexicon, key) and note.is_of_word() {
       succeeds and result is some(found) and lexicon.has_word(found) and @same.key_of(found) == key
     }
   }
 
-  :stacked(class, cut, rest, is_key) = note else {
+  :stacked(class, stem_key, is_key) = note else {
     readings = @note_readings(key, note)
     prove every lexicon: Lexicon {
-      if @holds(lexicon) and note.fact(key).is_true(lexicon, key) and readings.size > 0 {
+      if @holds(lexicon) and note.is_true(lexicon, key) and readings.size > 0 {
         lexicon.has_word(readings[0].spelling)
       }
     } by {
-      supported_is_true(lexicon, note.fact(key), key, readings[0])
+      supported_is_true(lexicon, note, key, readings[0])
       true_reading_is_a_word(lexicon, key, readings[0])
     }
 
     return readings.first()?.spelling
   }
 
-  if is_key { key } else { @stacked_spelling(key, stem_key_of(key, cut, rest), class) }
+  if is_key { key } else { @stacked_spelling(key, stem_key, class) }
 }
 
 fn Dictionary.note_readings(self, key: [Char], note: Note) -> List<Reading> fails Damaged {
-  claim if succeeds { result.is_empty() == (note is :stem(_, _)) }
+  claim if succeeds { result.is_empty() != note.is_of_word() }
   claim every lexicon: Lexicon {
-    if @holds(lexicon) and note.fact(key).is_true(lexicon, key) {
+    if @holds(lexicon) and note.is_true(lexicon, key) {
       succeeds and every reading: Reading {
-        result.has(reading) == note.fact(key).supports(reading, lexicon, key)
+        result.has(reading) == reading.is_supported_by(note, lexicon, key)
       }
     }
   }
 
   match note {
-    :listed(spelling) => [Reading { spelling: spelling else key, origin: :listed }]
-    :form(class, ending, cut, rest) => {
-      readings = @form_readings(key, stem_key_of(key, cut, rest), class, ending)
+    :listed(spelling) => [Reading { spelling, origin: :listed }]
+    :form(class, ending, stem_key) => {
+      readings = @form_readings(key, stem_key, class, ending)
       if readings.is_empty() { fail Damaged {} }
       readings
     }
-    :stacked(class, cut, rest, _) => {
-      readings = @stacked_readings(key, stem_key_of(key, cut, rest), class)
+    :stacked(class, stem_key, _) => {
+      readings = @stacked_readings(key, stem_key, class)
       if readings.is_empty() { fail Damaged {} }
       readings
     }
     :stem(_, _) => []
-    :listed_by_habit(_) | :stem_by_habit(_, _) => fail Damaged {}
   }
-}
-
-fn stem_key_of(key: [Char], cut: Size, rest: [Char]) -> List<Char> fails Damaged {
-  (key.slice(0, key.size - cut) else fail Damaged {}) + rest
 }
 
 // Makes the form again, from each spelling that the teacher gave for its stem.
@@ -135,12 +130,12 @@ fn Dictionary.form_readings(
   class_index: Size,
   ending_index: Size,
 ) -> List<Reading> fails Damaged {
-  spec fact = Fact.form(class_index, ending_index, stem_key)
+  spec note = Note.form(class_index, ending_index, stem_key)
   claim every lexicon: Lexicon {
-    if @holds(lexicon) and fact.is_true(lexicon, key) {
-      succeeds
-        and not result.is_empty()
-        and every reading: Reading { result.has(reading) == fact.supports(reading, lexicon, key) }
+    if @holds(lexicon) and note.is_true(lexicon, key) {
+      succeeds and not result.is_empty() and every reading: Reading {
+        result.has(reading) == reading.is_supported_by(note, lexicon, key)
+      }
     }
   }
 
@@ -171,17 +166,17 @@ fn Dictionary.form_readings(
   }
 
   prove every lexicon: Lexicon {
-    if @holds(lexicon) and fact.is_true(lexicon, key) {
+    if @holds(lexicon) and note.is_true(lexicon, key) {
       not readings.is_empty() and every reading: Reading {
-        readings.has(reading) == fact.supports(reading, lexicon, key)
+        readings.has(reading) == reading.is_supported_by(note, lexicon, key)
       }
     }
   } by {
     prove @same == lexicon.same and @grammar.classes == lexicon.classes
     prove every stem in lexicon.stems {
-      if fact.is_of_stem(lexicon, stem, key) { not readings.is_empty() }
+      if note.is_of_stem(lexicon, stem, key) { not readings.is_empty() }
     } by {
-      prove Fact.stem(class_index, stem.spelling).is_true(lexicon, stem_key)
+      prove Note.stem(class_index, stem.spelling).is_true(lexicon, stem_key)
       prove stems.has(stem.spelling)
     }
   }
