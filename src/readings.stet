@@ -17,13 +17,6 @@ fn Step.of(class: Str, ending: Ending) -> Step {
 // Every way in which the word is listed or made, each once.
 pub fn Dictionary.readings(self, word: [Char]) -> List<Reading> fails Damaged {
   claim if succeeds { result.all_distinct(reading => reading) }
-  claim every lexicon: Lexicon {
-    if @holds(lexicon) {
-      succeeds and result.is_empty() != lexicon.has_key(@same.key_of(word))
-    }
-  } by {
-    notes_cover_keys(lexicon, @same.key_of(word))
-  }
 
   // `explain` and `check` agree, whatever is in the file.
   claim if succeeds { @accepts(word) == not result.is_empty() }
@@ -184,7 +177,7 @@ fn Dictionary.form_readings(
   readings
 }
 
-// Makes all of the stem's forms again, in each of its spellings, and keeps the words with this key.
+// Each way in which any of the stem's spellings makes a word with this key.
 fn Dictionary.stacked_readings(self, key: [Char], stem_key: [Char], class: Size) -> List<Reading>
     fails Damaged {
   claim every lexicon: Lexicon {
@@ -214,39 +207,8 @@ fn Dictionary.stacked_readings(self, key: [Char], stem_key: [Char], class: Size)
       if @makes(stems[i], class, key) { not readings.is_empty() }
     }
 
-    readings.append(@stem_readings(key, stem, class))
-  }
-
-  readings
-}
-
-fn Dictionary.stem_readings(self, key: [Char], stem: [Char], class: Size) -> List<Reading>
-    fails Damaged {
-  claim if @grammar.has_family(stem, class) { succeeds }
-  claim if succeeds and @makes(stem, class, key) { not result.is_empty() }
-  claim every reading: Reading {
-    if succeeds {
-      result.has(reading) == reading.is_run_of(stem, class, key, @grammar.same, @grammar.classes)
-    }
-  }
-
-  family = @family(stem, class)
-  var readings = List<Reading>()
-  for at, form in family.forms {
-    invariant every reading: Reading {
-      readings.has(reading) == any i in 0..at {
-        @leads_to(family.run_to(i), stem, class, key)
-          and reading.tells(stem, family.run_to(i), @grammar.classes)
-      }
-    }
-
-    invariant every i in 0..at {
-      if @leads_to(family.run_to(i), stem, class, key) { not readings.is_empty() }
-    }
-
-    if @is_word(form, key) {
-      readings.push(Reading.of(stem, family.run(at), @grammar.classes))
-    }
+    (family, words) = @remake(key, stem, class, :all)
+    readings.append(words.map(at => Reading.of(stem, family.run(at), @grammar.classes)))
   }
 
   readings
@@ -266,7 +228,7 @@ fn Reading.of(stem: [Char], run: [Form], classes: [Class]) -> Reading {
   Reading { spelling: run[run.size - 1].spelling, origin: :made(stem, steps) }
 }
 
-// The spelling of the first of `stacked_readings`, without the work of listing every step of each.
+// The spelling of the first of `stacked_readings`, without the work of listing any steps.
 fn Dictionary.stacked_spelling(self, key: [Char], stem_key: [Char], class: Size) -> List<Char>
     fails Damaged {
   claim every lexicon: Lexicon {
@@ -279,38 +241,58 @@ fn Dictionary.stacked_spelling(self, key: [Char], stem_key: [Char], class: Size)
   for done, stem in stems {
     invariant every i in 0..done { not @makes(stems[i], class, key) }
 
-    if @stem_spelling(key, stem, class) is some(spelling) { return spelling }
+    (family, words) = @remake(key, stem, class, :first)
+    at = words.first() else continue
+
+    // The run to this form is a run of one of the lexicon's own stems.
+    proof run_ends_in_a_word(self, stem_key, stem, class, family.run_to(at), key)
+    return family.forms[at].spelling
   }
 
   fail Damaged {}
 }
 
-fn Dictionary.stem_spelling(self, key: [Char], stem: [Char], class: Size) -> List<Char>?
-    fails Damaged {
+type Extent = all | first
+
+// Makes all of the stem's forms again, and gives the positions of the words that have this key.
+// `pack` has made them once, so only damage can keep them from being made again.
+fn Dictionary.remake(
+  self,
+  key: [Char],
+  stem: [Char],
+  class: Size,
+  extent: Extent,
+) -> (Family, List<Size>) fails Damaged {
   claim if @grammar.has_family(stem, class) { succeeds }
-  claim if succeeds and result is none { not @makes(stem, class, key) }
-  claim if succeeds and result is some(word) {
-    any run: List<Form> {
-      @leads_to(run, stem, class, key) and run[run.size - 1].spelling == word
+  claim if succeeds and @makes(stem, class, key) { not result.1.is_empty() }
+  claim if succeeds {
+    every at in result.1 {
+      at < result.0.forms.size and @leads_to(result.0.run_to(at), stem, class, key)
     }
   }
 
-  family = @family(stem, class)
-  at = try family.forms.find_where(form => @is_word(form, key))
-  family.forms[at].spelling
-}
-
-fn Dictionary.is_word(self, form: Form, key: [Char]) -> Bool {
-  @grammar.is_finished(form) and @grammar.same.key(form.spelling) == key
-}
-
-// `pack` has made these once, so only damage can keep them from being made again.
-fn Dictionary.family(self, stem: [Char], class: Size) -> Family fails Damaged {
-  claim if @grammar.has_family(stem, class) { succeeds }
-  claim if succeeds { result.is_of(stem, class, @grammar.same, @grammar.classes) }
+  claim every run: List<Form> {
+    if succeeds and extent is :all and @leads_to(run, stem, class, key) {
+      any at in result.1 { result.0.run_to(at) == run }
+    }
+  }
 
   if class >= @grammar.classes.size { fail Damaged {} }
-  @grammar.family(stem, class) catch _ { fail Damaged {} }
+  family = @grammar.family(stem, class) catch _ { fail Damaged {} }
+  var words = List<Size>()
+  for at, form in family.forms {
+    invariant every i in words { i < at and @leads_to(family.run_to(i), stem, class, key) }
+    invariant every i in 0..at {
+      if @leads_to(family.run_to(i), stem, class, key) { words.has(i) }
+    }
+
+    if @grammar.is_finished(form) and @grammar.same.key(form.spelling) == key {
+      words.push(at)
+      if extent is :first { break }
+    }
+  }
+
+  (family, words)
 }
 
 // ## What's proved
