@@ -27,8 +27,8 @@ pub fn to_file(lexicon: Lexicon) -> List<u8> fails UnsureFit | Runaway {
     }
   }
 
-  usual = habits.learn(respelled(lexicon), lexicon.same)
-  (graph, root_id) = build_graph(lexicon, lexicon.grammar(), usual)
+  packer = Packer { lexicon, grammar: lexicon.grammar(), habits: habits.of(lexicon) }
+  (graph, root_id) = packer.build_graph()
   (graph_bytes, root) = packed.pack(graph, root_id)
   header = Header {
     groups: lexicon.same.groups,
@@ -36,7 +36,7 @@ pub fn to_file(lexicon: Lexicon) -> List<u8> fails UnsureFit | Runaway {
     alphabet: lexicon.alphabet(),
     max_word_size: graph.max_word_size(root_id),
     root,
-    habits: usual,
+    habits: packer.habits,
   }
 
   file = dictionary_file.join(header, graph_bytes)
@@ -46,63 +46,53 @@ pub fn to_file(lexicon: Lexicon) -> List<u8> fails UnsureFit | Runaway {
   file
 }
 
-// The words and stems that aren't written as their keys.
-fn respelled(lexicon: Lexicon) -> List<List<Char>> {
-  same = lexicon.same
-  lexicon.words.filter(word => same.key(word) != word)
-    + lexicon.stems.map(stem => stem.spelling).filter(stem => same.key(stem) != stem)
-}
+// A lexicon, and what's worked out from it once for all of its words.
+type Packer { lexicon: read Lexicon, grammar: Grammar, habits: List<Habit> }
+  claim @grammar.is_of(@lexicon)
 
-fn build_graph(lexicon: Lexicon, grammar: Grammar, usual: [Habit]) -> (Graph, Size) {
-  proved require grammar.is_of(lexicon)
-
+fn Packer.build_graph(self) -> (Graph, Size) {
   claim if succeeds {
-    every stem in lexicon.stems {
-      lexicon.misses_no_form(stem) and grammar.has_family(stem.spelling, stem.class)
+    every stem in @lexicon.stems {
+      @lexicon.misses_no_form(stem) and @grammar.has_family(stem.spelling, stem.class)
     }
   }
 
   claim if succeeds {
-    result.1 < result.0.all().size and is_graph_of(result.0.all(), result.1, lexicon, usual)
+    result.1 < result.0.all().size and is_graph_of(result.0.all(), result.1, @lexicon, @habits)
   }
 
   var graph = Graph(), branches = List<Branch>()
-  for done, word in lexicon.words {
-    invariant every i in 0..done {
-      has_word(graph.all(), branches[i], lexicon, lexicon.words[i], usual)
-    }
+  for done, word in @lexicon.words {
+    invariant every i in 0..done { @has_word(graph.all(), branches[i], @lexicon.words[i]) }
 
-    branches.push(word_branch(edit graph, lexicon, word, usual))
+    branches.push(@word_branch(edit graph, word))
   }
 
-  for done, stem in lexicon.stems {
-    invariant branches.size == lexicon.words.size + done
-      and every branch in branches { adds_nothing(graph.all(), branch, lexicon, usual) }
-    invariant every i, word in lexicon.words {
-      has_word(graph.all(), branches[i], lexicon, word, usual)
-    }
+  for done, stem in @lexicon.stems {
+    invariant branches.size == @lexicon.words.size + done
+      and every branch in branches { @adds_nothing(graph.all(), branch) }
+    invariant every i, word in @lexicon.words { @has_word(graph.all(), branches[i], word) }
 
     invariant every i in 0..done {
-      has_forms(graph.all(), branches[lexicon.words.size + i], lexicon, lexicon.stems[i], usual)
+      @has_forms(graph.all(), branches[@lexicon.words.size + i], @lexicon.stems[i])
     }
 
-    invariant every i in 0..done { lexicon.misses_no_form(lexicon.stems[i]) }
+    invariant every i in 0..done { @lexicon.misses_no_form(@lexicon.stems[i]) }
     invariant every i in 0..done {
-      grammar.has_family(lexicon.stems[i].spelling, lexicon.stems[i].class)
+      @grammar.has_family(@lexicon.stems[i].spelling, @lexicon.stems[i].class)
     }
 
     spec before = graph.all()
-    branches.push(stem_branch(edit graph, lexicon, grammar, stem, usual))
+    branches.push(@stem_branch(edit graph, stem))
     prove every i in 0..done {
-      has_forms(graph.all(), branches[lexicon.words.size + i], lexicon, lexicon.stems[i], usual)
+      @has_forms(graph.all(), branches[@lexicon.words.size + i], @lexicon.stems[i])
     } by {
       growth_keeps_forms(
+        self,
         before,
         graph.all(),
-        branches[lexicon.words.size + i],
-        lexicon,
-        lexicon.stems[i],
-        usual,
+        branches[@lexicon.words.size + i],
+        @lexicon.stems[i],
       )
     }
   }
@@ -110,7 +100,7 @@ fn build_graph(lexicon: Lexicon, grammar: Grammar, usual: [Habit]) -> (Graph, Si
   all = graph.merge_all(branches)
   prove every key: List<Char> {
     every note: Note {
-      if note.is_true(lexicon, key) { has_note(graph.all(), all, key, note, usual) }
+      if note.is_true(@lexicon, key) { @has_note(graph.all(), all, key, note) }
     }
   }
 
@@ -118,79 +108,69 @@ fn build_graph(lexicon: Lexicon, grammar: Grammar, usual: [Habit]) -> (Graph, Si
   (graph, root)
 }
 
-fn word_branch(edit graph: Graph, lexicon: Lexicon, word: List<Char>, usual: [Habit]) -> Branch {
-  proved require any listed in lexicon.words { listed == word }
+fn Packer.word_branch(self, edit graph: Graph, word: List<Char>) -> Branch {
+  proved require any listed in @lexicon.words { listed == word }
 
-  claim (old graph).all().is_prefix_of(graph.all()),
-    adds_nothing(graph.all(), result, lexicon, usual)
-  claim has_word(graph.all(), result, lexicon, word, usual)
+  claim (old graph).all().is_prefix_of(graph.all()), @adds_nothing(graph.all(), result)
+  claim @has_word(graph.all(), result, word)
 
-  key = lexicon.same.key(word)
-  note = SavedNote.of_listed(word, key).by_habit(key, lexicon.same, usual)
+  key = @lexicon.same.key(word)
+  note = SavedNote.of_listed(word, key).by_habit(key, @lexicon.same, @habits)
   graph.entry(key, note.encode())
 }
 
-fn stem_branch(
-  edit graph: Graph,
-  lexicon: Lexicon,
-  grammar: Grammar,
-  stem: Stem,
-  usual: [Habit],
-) -> Branch {
-  proved require lexicon.stems.has(stem), grammar.is_of(lexicon)
+fn Packer.stem_branch(self, edit graph: Graph, stem: Stem) -> Branch {
+  proved require @lexicon.stems.has(stem)
 
   claim (old graph).all().is_prefix_of(graph.all())
   claim if succeeds {
-    lexicon.misses_no_form(stem) and grammar.has_family(stem.spelling, stem.class)
+    @lexicon.misses_no_form(stem) and @grammar.has_family(stem.spelling, stem.class)
   }
 
   claim if succeeds {
-    adds_nothing(graph.all(), result, lexicon, usual)
-      and has_forms(graph.all(), result, lexicon, stem, usual)
+    @adds_nothing(graph.all(), result) and @has_forms(graph.all(), result, stem)
   }
 
-  stem_key = lexicon.same.key(stem.spelling)
-  own_note =
-    SavedNote.of_stem(stem.class, stem.spelling, stem_key).by_habit(stem_key, lexicon.same, usual)
+  stem_key = @lexicon.same.key(stem.spelling)
+  own_note = SavedNote.of_stem(stem.class, stem.spelling, stem_key)
+    .by_habit(stem_key, @lexicon.same, @habits)
   var branches: List<Branch> = [graph.entry(stem_key, own_note.encode())]
-  family = grammar.family(stem.spelling, stem.class)
+  family = @grammar.family(stem.spelling, stem.class)
   for at, form in family.forms {
     invariant (old graph).all().is_prefix_of(graph.all())
-    invariant every branch in branches { adds_nothing(graph.all(), branch, lexicon, usual) }
+    invariant every branch in branches { @adds_nothing(graph.all(), branch) }
     invariant branches.size > 0
-      and has_note(graph.all(), branches[0], stem_key, :stem(stem.class, stem.spelling), usual)
+      and @has_note(graph.all(), branches[0], stem_key, :stem(stem.class, stem.spelling))
     invariant every i in 0..at {
-      if family.forms[i].line.then(lexicon.classes).is_empty() {
-        any branch in branches {
-          has_run(graph.all(), branch, lexicon, stem, family.run_to(i), usual)
-        }
+      if family.forms[i].line.then(@lexicon.classes).is_empty() {
+        any branch in branches { @has_run(graph.all(), branch, stem, family.run_to(i)) }
       }
     }
 
-    if not grammar.is_finished(form) { continue }
-    key = lexicon.same.key(form.spelling)
+    if not @grammar.is_finished(form) { continue }
+    key = @lexicon.same.key(form.spelling)
     note = if family.is_stacked(at) {
       SavedNote.of_stacked(stem.class, stem_key, form.spelling == key, key)
     } else {
       SavedNote.of_form(stem.class, form.line.ending, stem_key, key)
     }
 
-    prove note.means(Note.of_run(lexicon, stem, family.run_to(at), key), key, usual)
-    proof notes.run_has_a_note(lexicon, stem, family.run_to(at), key)
+    prove note.means(Note.of_run(@lexicon, stem, family.run_to(at), key), key, @habits)
+    proof notes.run_has_a_note(@lexicon, stem, family.run_to(at), key)
     saved = note.encode()
-    prove is_justified(lexicon, key, saved, usual)
+    prove is_justified(@lexicon, key, saved, @habits)
     branches.push(graph.entry(key, saved))
-    prove has_run(graph.all(), branches[branches.size - 1], lexicon, stem, family.run_to(at), usual)
+    prove @has_run(graph.all(), branches[branches.size - 1], stem, family.run_to(at))
   }
 
   prove every key: List<Char> {
     every note: Note {
-      if note.is_of_stem(lexicon, stem, key) {
-        any branch in branches { has_note(graph.all(), branch, key, note, usual) }
+      if note.is_of_stem(@lexicon, stem, key) {
+        any branch in branches { @has_note(graph.all(), branch, key, note) }
       }
     }
   } by {
-    notes.note_has_a_run(lexicon, stem, note, key)
+    notes.note_has_a_run(@lexicon, stem, note, key)
   }
 
   graph.merge_all(branches)
@@ -198,68 +178,48 @@ fn stem_branch(
 
 // ## What's proved
 
-spec fn adds_nothing(nodes: [Node], branch: Branch, lexicon: Lexicon, usual: [Habit]) -> Bool {
+spec fn Packer.adds_nothing(self, nodes: [Node], branch: Branch) -> Bool {
   branch.node < nodes.size and every key: List<Char> {
     every encoded: NoteBytes {
-      if branch_has(nodes, branch, key, encoded) { is_justified(lexicon, key, encoded, usual) }
+      if branch_has(nodes, branch, key, encoded) { is_justified(@lexicon, key, encoded, @habits) }
     }
   }
 }
 
-spec fn has_note(nodes: [Node], branch: Branch, key: [Char], note: Note, usual: [Habit]) -> Bool {
+spec fn Packer.has_note(self, nodes: [Node], branch: Branch, key: [Char], note: Note) -> Bool {
   any encoded: NoteBytes {
-    branch_has(nodes, branch, key, encoded) and says(encoded, key, note, usual)
+    branch_has(nodes, branch, key, encoded) and says(encoded, key, note, @habits)
   }
 }
 
-spec fn has_word(
-  nodes: [Node],
-  branch: Branch,
-  lexicon: Lexicon,
-  word: List<Char>,
-  usual: [Habit],
-) -> Bool {
-  has_note(nodes, branch, lexicon.same.key_of(word), :listed(word), usual)
+spec fn Packer.has_word(self, nodes: [Node], branch: Branch, word: List<Char>) -> Bool {
+  @has_note(nodes, branch, @lexicon.same.key_of(word), :listed(word))
 }
 
-spec fn has_run(
-  nodes: [Node],
-  branch: Branch,
-  lexicon: Lexicon,
-  stem: Stem,
-  run: [Form],
-  usual: [Habit],
-) -> Bool {
+spec fn Packer.has_run(self, nodes: [Node], branch: Branch, stem: Stem, run: [Form]) -> Bool {
   last = run.last() else return false
-  key = lexicon.same.key_of(last.spelling)
-  has_note(nodes, branch, key, Note.of_run(lexicon, stem, run, key), usual)
+  key = @lexicon.same.key_of(last.spelling)
+  @has_note(nodes, branch, key, Note.of_run(@lexicon, stem, run, key))
 }
 
 // The stem itself, and each of its forms.
-spec fn has_forms(
-  nodes: [Node],
-  branch: Branch,
-  lexicon: Lexicon,
-  stem: Stem,
-  usual: [Habit],
-) -> Bool {
+spec fn Packer.has_forms(self, nodes: [Node], branch: Branch, stem: Stem) -> Bool {
   every key: List<Char> {
     every note: Note {
-      if note.is_of_stem(lexicon, stem, key) { has_note(nodes, branch, key, note, usual) }
+      if note.is_of_stem(@lexicon, stem, key) { @has_note(nodes, branch, key, note) }
     }
   }
 }
 
 proof fn growth_keeps_forms(
+  packer: Packer,
   nodes: [Node],
   grown: [Node],
   branch: Branch,
-  lexicon: Lexicon,
   stem: Stem,
-  usual: [Habit],
 ) {
   require graph.is_sound(nodes), nodes.is_prefix_of(grown), branch.node < nodes.size
-  require has_forms(nodes, branch, lexicon, stem, usual)
+  require packer.has_forms(nodes, branch, stem)
 
-  claim has_forms(grown, branch, lexicon, stem, usual)
+  claim packer.has_forms(grown, branch, stem)
 }

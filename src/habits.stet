@@ -4,6 +4,7 @@
 // spelling would keep it from sharing anything. In place of that, it says where the word departs
 // from these habits, which for most words is nowhere.
 import ./equivalence { Table }
+import ./lexicon { Lexicon }
 
 // The commonest way is first. A letter that's only ever written as itself has no habit.
 pub data Habit { letter: Char, ways: List<List<Char>> }
@@ -13,8 +14,15 @@ pub data Habit { letter: Char, ways: List<List<Char>> }
 // habit.
 pub type Choices = List<Size>
 
-// `words` are those that aren't written as their keys.
-pub fn learn(words: [List<Char>], same: Table) -> List<Habit> {
+// The habits of the words and stems that aren't written as their keys.
+pub fn of(lexicon: Lexicon) -> List<Habit> {
+  same = lexicon.same
+  words = lexicon.words.filter(word => same.key(word) != word)
+  stems = lexicon.stems.map(stem => stem.spelling).filter(stem => same.key(stem) != stem)
+  learn(words + stems, same)
+}
+
+fn learn(words: [List<Char>], same: Table) -> List<Habit> {
   var counts = Map<Char, Map<List<Char>, Int>>()
   for word in words {
     for (letter, way) in same.pieces(word) { counts.get_or_insert(letter, Map()).increment(way) }
