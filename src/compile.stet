@@ -77,11 +77,6 @@ fn Packer.build_graph(self) -> (Graph, Size) {
       @has_forms(graph.all(), branches[@lexicon.words.size + i], @lexicon.stems[i])
     }
 
-    invariant every i in 0..done { @lexicon.misses_no_form(@lexicon.stems[i]) }
-    invariant every i in 0..done {
-      @grammar.has_family(@lexicon.stems[i].spelling, @lexicon.stems[i].class)
-    }
-
     spec before = graph.all()
     branches.push(@stem_branch(edit graph, stem))
     prove every i in 0..done {
@@ -158,7 +153,6 @@ fn Packer.stem_branch(self, edit graph: Graph, stem: Stem) -> Branch {
     prove note.means(Note.of_run(@lexicon, stem, family.run_to(at), key), key, @habits)
     proof notes.run_has_a_note(@lexicon, stem, family.run_to(at), key)
     saved = note.encode()
-    prove is_justified(@lexicon, key, saved, @habits)
     branches.push(graph.entry(key, saved))
     prove @has_run(graph.all(), branches[branches.size - 1], stem, family.run_to(at))
   }

@@ -85,8 +85,6 @@ fn Dictionary.stems(self, key: [Char], class: Size) -> List<List<Char>> fails Da
         result.has(stem.spelling)
       }
     }
-  } by {
-    prove Note.stem(class, stem.spelling).is_true(lexicon, key)
   }
 
   @notes(key, note => note is :stem(own_class, _) and own_class == class)

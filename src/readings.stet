@@ -50,8 +50,6 @@ pub fn Dictionary.readings(self, word: [Char]) -> List<Reading> fails Damaged {
       if @holds(lexicon) { readings.has(reading) == reading.is_true(lexicon, key) }
     }
   } by {
-    prove every note in notes { note.is_true(lexicon, key) }
-    prove readings.has(reading) == is_supported(lexicon, key, reading)
     notes_cover_readings(lexicon, key, reading)
   }
 
@@ -247,6 +245,19 @@ fn Dictionary.stacked_spelling(self, key: [Char], stem_key: [Char], class: Size)
     // The run to this form is a run of one of the lexicon's own stems.
     proof run_ends_in_a_word(self, stem_key, stem, class, family.run_to(at), key)
     return family.forms[at].spelling
+  }
+
+  // Any stem of the lexicon that makes the key was among those tried.
+  prove every lexicon: Lexicon {
+    every stem in lexicon.stems {
+      if @holds(lexicon)
+          and stem.class == class
+          and lexicon.same.key_of(stem.spelling) == stem_key {
+        not lexicon.makes_key(stem, key)
+      }
+    }
+  } by {
+    prove stems.has(stem.spelling) and not @makes(stem.spelling, class, key)
   }
 
   fail Damaged {}

@@ -72,16 +72,14 @@ fn key_ends(rules: Rules, tail: [Char], max_size: Size) -> (List<KeyEnd>, Bool) 
   var ends: List<KeyEnd> = [KeyEnd { before: [], letters: reduce(rules, tail) }]
   var done = 0, allowance = search_allowance
   while done < ends.size {
-    invariant 0 <= done <= ends.size and has_end(normal(rules.all, tail), ends)
     invariant every end in ends { is_reduced(rules.all, end.letters) }
+
+    // So the ends are closed once all of them are done.
     invariant every i in 0..done { is_followed_up(rules.all, ends, ends[i].letters) }
 
     if allowance < 0 { return (ends, false) }
-    spec known = ends
     found = overlapped_ends(rules, ends[done])
     for index, next in found {
-      invariant known.is_prefix_of(ends)
-      invariant every end in ends { is_reduced(rules.all, end.letters) }
       invariant every i in 0..index { has_end(found[i].letters, ends) }
 
       if ends.any(end => next.letters.ends_with(end.letters)) { continue }
@@ -104,7 +102,6 @@ fn overlapped_ends(rules: Rules, end: KeyEnd) -> List<KeyEnd> {
   var found = List<KeyEnd>()
   ids = rules_ending_in(rules, end.letters)
   for done, id in ids {
-    invariant every next in found { is_reduced(rules.all, next.letters) }
     invariant every i in 0..done {
       has_overlaps(rules.all, found, rules.all[ids[i]], end, rules.all[ids[i]].from.size)
     }

@@ -135,11 +135,7 @@ fn sites_of(same: Table, spellings: [List<Char>]) -> List<Site> {
   claim every spelling in spellings { has_sites(result, same, spelling, spelling.size + 1) }
 
   var sites = Set<Site>()
-  for done, spelling in spellings {
-    invariant every i in 0..done {
-      has_sites(sites.keys(), same, spellings[i], spellings[i].size + 1)
-    }
-
+  for spelling in spellings {
     spec earlier = sites.keys()
     for at in 0..spelling.size + 1 {
       invariant earlier.is_prefix_of(sites.keys()) and has_sites(sites.keys(), same, spelling, at)

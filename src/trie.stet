@@ -88,6 +88,7 @@ pub inline fn Trie.first_within(self, word: [Char]) -> Size? {
   // Most words fail on the first letter that's read, which is much quicker to test.
   root = @nodes[0]
   if word.size > 0 and root.whole.is_empty() and root.child(@side.letter(word, 0)) is none {
+    // A sequence that the word has would be empty, or have a node for that letter.
     prove every id, sequence in @sequences { not @side.has(word, sequence) } by {
       reads_alike(@side, word, sequence)
       prove holds(@nodes, @side.read(sequence), id)

@@ -206,7 +206,6 @@ proof fn overlap_is_same(groups: [Group], rules: [Rule], first: Rule, second: Ru
 
   if first.from[offset..offset + overlap] == second.from[..overlap] {
     word = first.from + second.from[overlap..]
-    prove word == first.from[..offset] + second.from + first.from[offset + overlap..]
     declared.in_any_word(groups, [], first.from, first.to, second.from[overlap..])
 
     // And the second rule takes the same word to b.

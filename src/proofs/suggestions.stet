@@ -14,7 +14,6 @@ proof fn long_word_has_no_neighbours(
   claim has_neighbours([], lexicon, spelling)
 
   same = dictionary.same
-  prove same == lexicon.same
   equivalence.key_is_a_spelling(same, word)
   if spelling != word {
     equivalence.one_swap_keeps_key(same, same.key_of(word), spelling)
