@@ -87,6 +87,12 @@ fn Dictionary.stems(self, key: [Char], class: Size) -> List<List<Char>> fails Da
     }
   }
 
+  claim every lexicon: Lexicon {
+    if succeeds and @holds(lexicon) {
+      every stem in result { @grammar.has_family(stem, class) }
+    }
+  }
+
   @notes(key, note => note is :stem(own_class, _) and own_class == class)
     .filter_map(note => if note is :stem(_, spelling) { spelling } else { none })
 }

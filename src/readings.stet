@@ -243,7 +243,16 @@ fn Dictionary.stacked_spelling(self, key: [Char], stem_key: [Char], class: Size)
     at = words.first() else continue
 
     // The run to this form is a run of one of the lexicon's own stems.
-    proof run_ends_in_a_word(self, stem_key, stem, class, family.run_to(at), key)
+    prove every lexicon: Lexicon {
+      every own in lexicon.stems {
+        if @holds(lexicon) and own.spelling == stem and own.class == class {
+          lexicon.has_word(family.forms[at].spelling)
+        }
+      }
+    } by {
+      run_ends_in_a_word(lexicon, own, family.run_to(at), family.forms[at].spelling)
+    }
+
     return family.forms[at].spelling
   }
 

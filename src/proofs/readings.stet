@@ -120,19 +120,9 @@ proof fn true_reading_is_a_word(lexicon: Lexicon, key: [Char], reading: Reading)
   claim lexicon.has_word(reading.spelling)
 }
 
-proof fn run_ends_in_a_word(
-  dictionary: Dictionary,
-  stem_key: [Char],
-  stem: List<Char>,
-  class: Size,
-  run: List<Form>,
-  key: [Char],
-) {
-  require dictionary.leads_to(run, stem, class, key)
+proof fn run_ends_in_a_word(lexicon: Lexicon, stem: Stem, run: List<Form>, word: List<Char>) {
+  require lexicon.stems.has(stem), lexicon.leads_to(run, stem, lexicon.same.key_of(word))
+  require run[run.size - 1].spelling == word
 
-  claim every lexicon: Lexicon {
-    if dictionary.holds(lexicon) and Note.stem(class, stem).is_true(lexicon, stem_key) {
-      lexicon.has_word(run[run.size - 1].spelling)
-    }
-  }
+  claim lexicon.has_word(word)
 }
