@@ -131,7 +131,7 @@ Packing takes far more memory than checking, so pack on a larger computer and co
 - **Packing** 100,000 stems with 100 endings each took 4 seconds and 61 MB, and made a file of 1 MB. A plain list of 500,000 words took 300 MB.
 - **Checking** 100,000 words took a twentieth of a second, and about as much memory as the packed file's size. But a text whose lines end in CR alone takes about three times its own size in memory.
 - **An older keyboard** takes room only where it follows no pattern. 500,000 words packed into 81 KB from either keyboard, and into 700 KB with one picked at random for each word.
-- **A long table** costs a little on every run. With 4,000 lines, packing or checking a word took a tenth of a second and 43 MB. Refusing one of those lines took from 1 to 24 seconds.
+- **A long table** costs a little on every run. With 4,000 lines, packing or checking a word took a tenth of a second and 43 MB. Refusing one of those lines took from 1 to 24 seconds, and twice that on a slower machine.
 - **Explaining a stacked word** makes all of its stem's forms again, and so does suggesting one that isn't written in its simplest spelling. That took under a millisecond for a stem of 435 words, and 20 ms for one of 100,000. With 3,000 characters in each of those, it took a second and 1.6 GB, and packing took 18 seconds and 2.8 GB.
 
 ## Finding your way in the code
